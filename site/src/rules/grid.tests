@@ -1,0 +1,29 @@
+const five = Grid { side: 5 }
+
+test "a neighborhood stops at the edges, and never wraps round to the next row" {
+  expect five.neighborhood(12) == [6, 7, 8, 11, 12, 13, 16, 17, 18]
+  expect five.neighborhood(0) == [0, 1, 5, 6]
+  expect five.neighborhood(9) == [3, 4, 8, 9, 13, 14]
+  expect five.neighborhood(24) == [18, 19, 23, 24]
+}
+
+test "rows read from the left, and columns from the top" {
+  expect five.cells_of(:row(1)) == [5, 6, 7, 8, 9]
+  expect five.cells_of(:column(3)) == [3, 8, 13, 18, 23]
+  expect five.lines().size == 10
+}
+
+test "only cells that are side by side share an edge" {
+  expect five.share_an_edge(6, 7) and five.share_an_edge(6, 1)
+  expect not five.share_an_edge(4, 5) and not five.share_an_edge(6, 12)
+}
+
+test "a stroke joins its ends without a gap" {
+  (from, to) = (each(0..25), each(0..25))
+  cells = five.stroke(from, to)
+  expect cells.first() == from and cells.last() == to
+  for i in 1..cells.size { expect five.distance(cells[i - 1], cells[i]) == 1 }
+}
+
+expect five.step(4, -1, 1) == 4
+expect five.cell_at(0, 5) is none

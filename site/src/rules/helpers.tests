@@ -1,0 +1,19 @@
+// Drawings for the tests of the rules.
+import random
+import ./drawing { Drawing }
+import ./grid { Side }
+
+pub fn drawn(text: Str) -> Drawing { Drawing.parse(text) else panic("that isn't a drawing") }
+
+// Noise of some density, with a circled block that may be any size from nothing to everything.
+pub fn random_drawing(side: Side, seed: Int) -> Drawing {
+  var rng = random.new(seed), drawing = Drawing.blank(side)
+  density = rng.float()
+  (center, reach) = (rng.below(side * side), rng.below(side / 2 + 2))
+  for cell in drawing.grid.cells() {
+    drawing.shaded[cell] = rng.chance(density)
+    drawing.circled[cell] = drawing.grid.distance(center, cell) < reach
+  }
+
+  drawing
+}
