@@ -1,0 +1,15 @@
+// What a solver, or a player, has settled about one cell.
+
+pub type Mark = unknown | shaded | blank
+
+pub fn Mark.of(is_shaded: Bool) -> Mark {
+  if is_shaded { :shaded } else { :blank }
+}
+
+// Whether a cell with this mark could still have this color.
+pub fn Mark.allows(self, is_shaded: Bool) -> Bool { self == :unknown or self == Mark.of(is_shaded) }
+
+// No mark contradicts the picture.
+pub spec fn agree(marks: [Mark], picture: [Bool]) -> Bool {
+  marks.size == picture.size and every i in 0..marks.size { marks[i].allows(picture[i]) }
+}
