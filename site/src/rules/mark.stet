@@ -13,3 +13,7 @@ pub fn Mark.allows(self, is_shaded: Bool) -> Bool { self == :unknown or self == 
 pub spec fn agree(marks: [Mark], picture: [Bool]) -> Bool {
   marks.size == picture.size and every i in 0..marks.size { marks[i].allows(picture[i]) }
 }
+
+pub spec fn shades(picture: [Bool], cell: Int) -> Bool {
+  0 <= cell < picture.size and picture[cell]
+}

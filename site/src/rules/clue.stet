@@ -1,0 +1,65 @@
+// The clues that a puzzle can show, and what each one means.
+import ./drawing { Drawing }
+import ./grid { Grid, Line }
+import ./mark { shades }
+import ./runs
+
+// A given is a cell whose color is simply shown. It's for drawings that offer no other way in.
+pub type Clue =
+  | count(center: Int, total: Int)
+  | runs(line: Line, lengths: List<Int>)
+  | link(first: Int, second: Int)
+  | given(cell: Int, is_shaded: Bool)
+
+pub type Kind = count | runs | link | given
+
+pub fn Clue.kind(self) -> Kind {
+  match self {
+    :count(_, _) => :count
+    :runs(_, _) => :runs
+    :link(_, _) => :link
+    :given(_, _) => :given
+  }
+}
+
+pub fn count_in(drawing: Drawing, center: Int) -> Clue {
+  :count(center, drawing.grid.neighborhood(center).count(cell => drawing.shaded[cell]))
+}
+
+pub fn runs_in(drawing: Drawing, line: Line) -> Clue {
+  :runs(line, runs.lengths_of(drawing.grid.cells_of(line).map(cell => drawing.shaded[cell])))
+}
+
+pub fn given_in(drawing: Drawing, cell: Int) -> Clue { :given(cell, drawing.shaded[cell]) }
+
+// The cells that a clue says something about.
+pub fn Clue.cells(self, grid: Grid) -> List<Int> {
+  match self {
+    :count(center, _) => grid.neighborhood(center)
+    :runs(line, _) => grid.cells_of(line)
+    :link(first, second) => [first, second]
+    :given(cell, _) => [cell]
+  }
+}
+
+// What a clue means. The page explains the clues to a player in just these terms.
+pub spec fn Clue.describes(self, grid: Grid, picture: [Bool]) -> Bool {
+  match self {
+    :count(center, total) => grid.neighborhood(center).count(cell => shades(picture, cell)) == total
+    :runs(line, lengths) =>
+      runs.runs_in(grid.cells_of(line).map(cell => shades(picture, cell))) == lengths
+    :link(first, second) => shades(picture, first) == shades(picture, second)
+    :given(cell, is_shaded) => shades(picture, cell) == is_shaded
+  }
+}
+
+pub fn Clue.is_true_of(self, drawing: Drawing) -> Bool {
+  claim result == @describes(drawing.grid, drawing.shaded)
+
+  match self {
+    :count(center, _) => self == count_in(drawing, center)
+    :runs(line, _) => self == runs_in(drawing, line)
+    :link(first, second) => drawing.shaded[first] == drawing.shaded[second]
+    :given(cell, _) => self == given_in(drawing, cell)
+  }
+}
