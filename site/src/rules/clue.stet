@@ -42,6 +42,14 @@ pub fn Clue.cells(self, grid: Grid) -> List<Int> {
   }
 }
 
+pub fn Clue.fits(self, grid: Grid) -> Bool {
+  match self {
+    :count(cell, _) | :given(cell, _) => grid.has(cell)
+    :runs(line, _) => grid.lines().has(line)
+    :link(first, second) => grid.has(first) and grid.has(second) and first != second
+  }
+}
+
 // What a clue means. The page explains the clues to a player in just these terms.
 pub spec fn Clue.describes(self, grid: Grid, picture: [Bool]) -> Bool {
   match self {

@@ -1,0 +1,30 @@
+// A puzzle whose one answer is its drawing. `Puzzle.checked` is the only way to make one.
+import ./clue { Clue }
+import ./drawing { Drawing }
+import ./mark { Mark }
+import ./solver { is_answer }
+import ./trace { Trace }
+
+pub type Puzzle {
+  pub readonly drawing: Drawing,
+  pub readonly clues: List<Clue>,
+  pub readonly trace: Trace,
+}
+  // The drawing is an answer, and there is no other.
+  claim is_answer(@drawing.grid, @clues, @drawing.shaded)
+  claim every picture: List<Bool> {
+    if is_answer(@drawing.grid, @clues, picture) { picture == @drawing.shaded }
+  }
+  // The solver ends with the drawing, cell for cell.
+  claim @trace.marks.size == @drawing.shaded.size
+  claim every cell in 0..@trace.marks.size { @trace.marks[cell] == Mark.of(@drawing.shaded[cell]) }
+
+// This is none unless every clue is true, and the solver gets to the end with them.
+pub fn Puzzle.checked(drawing: Drawing, clues: [Clue]) -> Puzzle? {
+  claim if result is some(puzzle) { puzzle.drawing == drawing and puzzle.clues == clues }
+
+  if not clues.all(clue => clue.fits(drawing.grid) and clue.is_true_of(drawing)) { return none }
+  trace = solver.solve(drawing.grid, clues)
+  if not trace.is_complete() { return none }
+  Puzzle { drawing, clues, trace }
+}
