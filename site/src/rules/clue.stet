@@ -42,6 +42,11 @@ pub fn Clue.cells(self, grid: Grid) -> List<Int> {
   }
 }
 
+// A link between neighbors is drawn as a bridge, and any other as two matching letters.
+pub fn Clue.is_lettered(self, grid: Grid) -> Bool {
+  self is :link(first, second) and not grid.share_an_edge(first, second)
+}
+
 pub fn Clue.fits(self, grid: Grid) -> Bool {
   match self {
     :count(cell, _) | :given(cell, _) => grid.has(cell)

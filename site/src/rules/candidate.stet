@@ -1,0 +1,57 @@
+// The clues that the composer may choose from.
+import ./clue { Clue }
+import ./drawing { Drawing }
+import ./fact { Fact }
+import ./mark { Mark }
+
+// `comparisons` has what a count would say together with each chosen count that it overlaps. A
+// discreet clue says nothing about the circle, even to someone who knows all the rest.
+pub type Candidate {
+  pub readonly clue: Clue,
+  pub readonly fact: Fact,
+  pub readonly is_discreet: Bool,
+  comparisons: List<Fact> = [],
+}
+
+pub fn Candidate.new(drawing: Drawing, clue: Clue) -> Candidate {
+  fact = Fact.of(drawing.grid, clue)
+  rest = drawing.grid.cells().map(cell => {
+    if drawing.circled[cell] { Mark.unknown } else { Mark.of(drawing.shaded[cell]) }
+  })
+
+  // A count that reaches into the circle could give it away when it's compared with another.
+  peeks = clue.kind() == :count and fact.mentions(drawing.circled)
+  Candidate { clue, fact, is_discreet: not peeks and fact.findings(rest).is_empty() }
+}
+
+// Every count and run clue, and a link for each two cells of one color that are side by side.
+pub fn nearby_clues(drawing: Drawing) -> List<Clue> {
+  grid = drawing.grid
+  var clues = grid.cells().map(cell => clue.count_in(drawing, cell))
+  clues.append(grid.lines().map(line => clue.runs_in(drawing, line)))
+  for cell in grid.cells() {
+    for next in [grid.step(cell, 0, 1), grid.step(cell, 1, 0)] {
+      if next != cell and drawing.shaded[next] == drawing.shaded[cell] {
+        clues.push(:link(cell, next))
+      }
+    }
+  }
+
+  clues
+}
+
+pub fn Candidate.meet(edit self, drawing: Drawing, chosen: Clue) {
+  if Fact.comparing(drawing.grid, @clue, chosen) is some(fact) { @comparisons.push(fact) }
+}
+
+// The cells that this clue would add to the marks.
+pub fn Candidate.gains(self, marks: [Mark], may_compare: Bool) -> List<Int> {
+  var findings = @fact.findings(marks)
+  if may_compare and findings.is_empty() {
+    findings = @comparisons.flat_map(fact => fact.findings(marks))
+  }
+
+  var cells = findings.map(finding => finding.cell).sorted()
+  cells.dedup()
+  cells
+}

@@ -1,0 +1,93 @@
+import random
+import ./fact { Fact }
+import ./helpers { drawn, random_drawing }
+import ./mark { Mark }
+import ./recipe { Level }
+import ./samples { Sample }
+
+type SmallSide = Int where 1 <= it <= 7
+
+fn exposed(puzzle: Puzzle) -> Int {
+  exposure.exposed_cells(puzzle.drawing.circled, puzzle.trace).size
+}
+
+fn comparisons(puzzle: Puzzle) -> Int { puzzle.trace.moves.count(move => move.clues.size == 2) }
+
+test "any drawing gets a puzzle that keeps to its recipe" (
+  side: SmallSide,
+  seed: Int,
+  recipe: Recipe,
+) {
+  set_time_limit(120s)
+  puzzle = compose(random_drawing(side, seed), recipe)
+  expect puzzle.clues.all(clue => recipe.allows(clue.kind()))
+  expect Set.of(puzzle.clues).size == puzzle.clues.size
+  expect recipe.level == :tricky or comparisons(puzzle) == 0
+}
+
+test "every sample keeps its surprise for last, with all three kinds of clue and no givens" {
+  set_time_limit(120s)
+  puzzle = compose(each(Sample.all).drawing(), Recipe { level: each(Level.all), seed: each(0, 1) })
+  expect exposed(puzzle) == 0
+  expect Set.of(puzzle.clues.map(clue => clue.kind())) == Set.of([:count, :runs, :link])
+}
+
+test "full-size noise keeps its surprise for last too" {
+  set_time_limit(120s)
+  expect exposed(compose(random_drawing(15, each(0..6)), Recipe {})) == 0
+}
+
+test "drawings with no foothold, no rest or no circle still get a puzzle" {
+  drawing = drawn(
+    each(
+      "#.#. .@o# #o@. .#.#",
+      ".... .... .... ....",
+      "#### #@@# #@@# ####",
+      "@o@o oo@@ @@@o o@oo",
+      ".@@@ @@@@ @@@@ @@@@",
+    )
+  )
+
+  puzzle = compose(drawing, Recipe { level: each(Level.all), has_links: each(true, false) })
+  expect puzzle.trace.marks == drawing.shaded.map(is_shaded => Mark.of(is_shaded))
+}
+
+test "gentle has more clues than steady, and only tricky needs counts to be compared" {
+  set_time_limit(120s)
+  drawing = each(Sample.all).drawing()
+  [gentle, steady, tricky] =
+    Level.all.map(level => compose(drawing, Recipe { level })) else panic("there are three levels")
+  expect gentle.clues.size > steady.clues.size
+  expect comparisons(gentle) == 0 and comparisons(steady) == 0 and comparisons(tricky) > 0
+}
+
+test "a recipe always gives the same clues, and another seed gives others" {
+  drawing = Sample.letter.drawing()
+  expect compose(drawing, Recipe {}).clues == compose(drawing, Recipe {}).clues
+  expect compose(drawing, Recipe {}).clues != compose(drawing, Recipe { seed: 1 }).clues
+}
+
+// How many cells someone has found when they first get into the circle, if they use one clue at a
+// time, in no particular order.
+fn found_before_circle(puzzle: Puzzle, seed: Int) -> Int {
+  facts = puzzle.clues.map(clue => Fact.of(puzzle.drawing.grid, clue))
+  var rng = random.new(seed), marks = puzzle.trace.marks_after(0)
+  loop {
+    open = facts.map(fact => fact.findings(marks)).filter(findings => not findings.is_empty())
+    findings = rng.choice(open) else panic("the circle is reached in the end")
+    if findings.any(it => puzzle.drawing.circled[it.cell]) {
+      return marks.count(it => it != :unknown)
+    }
+
+    for finding in findings { marks[finding.cell] = Mark.of(finding.is_shaded) }
+  }
+}
+
+test "someone who takes the clues in any order still does nine tenths of the rest first" {
+  set_time_limit(120s)
+  drawing = each(Sample.all).drawing()
+  puzzle = compose(drawing, Recipe {})
+  rest = drawing.grid.size() - drawing.circled_count()
+  average = List.filled_by(10, seed => found_before_circle(puzzle, seed)).sum() / 10
+  expect 10 * average >= 9 * rest
+}

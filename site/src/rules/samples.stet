@@ -1,0 +1,84 @@
+// Drawings to start from.
+import ./drawing { Drawing }
+
+pub table Sample | name_shown: Str | message: Str {
+  cake           | "Cake"          | "Forty looks good on you. Happy birthday!"
+  letter         | "Letter"        | "You worked that out. I knew you would."
+  parcel         | "Parcel"        | "Her name is Biscuit, and she arrives on Saturday."
+  hat            | "Top hat"       | "Two tickets to the magic show. You're taking me."
+}
+
+pub fn Sample.drawing(self) -> Drawing {
+  text = match self {
+    :cake => cake
+    :letter => letter
+    :parcel => parcel
+    :hat => hat
+  }
+
+  Drawing.parse(text) else panic("a sample is a square of the four symbols")
+}
+
+const cake = """
+  ...#..#..#...
+  .............
+  ...#..#..#...
+  ...#..#..#...
+  .###########.
+  .#.........#.
+  .#.@o@o@@@.#.
+  .#.@o@o@o@.#.
+  .#.@@@o@o@.#.
+  .#.oo@o@o@.#.
+  .#.oo@o@@@.#.
+  .#.........#.
+  #############
+  """
+
+const letter = """
+  ..o@@o@@o..
+  ..@@@@@@@..
+  ..@@@@@@@..
+  ..o@@@@@o..
+  #..o@@@o..#
+  ##..o@o..##
+  #.#.....#.#
+  #..#...#..#
+  #...###...#
+  #.........#
+  ###########
+  """
+
+const parcel = """
+  ...@ooooo@...
+  ...@@ooo@@...
+  ...@@@@@@@...
+  ...@o@@@o@...
+  #..@@@o@@@..#
+  .#.o@@@@@o.#.
+  ..#.......#..
+  ..#########..
+  ..###.#.###..
+  ..####.####..
+  ..#.......#..
+  ..####.####..
+  ..####.####..
+  """
+
+const hat = """
+  ....@@ooo@@....
+  ....@@ooo@@..#.
+  .#..@@ooo@@.###
+  ###.@@@@@@@..#.
+  .#..@o@@@o@....
+  ....@@@o@@@....
+  ....o@@@@@o....
+  ...............
+  .#############.
+  ...#########...
+  ...#.......#...
+  ...#########...
+  ...#########...
+  ...#########...
+  ...#########...
+  """

@@ -1,0 +1,67 @@
+// What makes one clue a better choice than another. Nothing here affects whether a puzzle is right.
+import ./candidate { Candidate }
+import ./clue { Clue, Kind }
+import ./drawing { Drawing }
+import ./recipe { Level }
+import ./trace { Trace }
+import ./mark { Mark }
+
+// What's worked out once for each choice, and used to judge every candidate.
+pub type Taste {
+  drawing: Drawing,
+  level: Level,
+  distances: List<Int>,
+  now: List<Mark>,
+  a_round_ago: List<Mark>,
+  shares: List<F64>,
+}
+
+pub fn Taste.new(drawing: Drawing, level: Level, clues: [Clue], trace: Trace) -> Taste {
+  circled = drawing.grid.cells().filter(cell => drawing.circled[cell])
+  Taste {
+    drawing,
+    level,
+    distances: drawing.grid.cells().map(cell => {
+      circled.map(other => drawing.grid.distance(cell, other)).min() else 0
+    }),
+    now: trace.marks,
+    a_round_ago: trace.marks_after(trace.round_count - 1),
+    shares: Kind.all.map(
+      kind => F64(clues.count(clue => clue.kind() == kind)) / F64(clues.size + 4)
+    ),
+  }
+}
+
+// Higher is better. It's none for a clue that wouldn't help yet.
+pub fn Taste.score(self, candidate: Candidate) -> F64? {
+  gains = candidate.gains(@now, @level.may_compare)
+  if gains.is_empty() { return none }
+  progress = 0.6 * F64(min(gains.size, 5))
+
+  // Working inward from far away leaves the solver beside the circle when the rest runs out.
+  remoteness = 0.8 * F64(gains.sum(cell => @distances[cell])) / F64(gains.size)
+
+  // A clue that needs the latest finds extends one thread of reasoning, which a person who takes
+  // the clues in another order still has to follow.
+  follows_on = candidate.gains(@a_round_ago, @level.may_compare).is_empty()
+  needs_comparing = candidate.fact.findings(@now).is_empty()
+  bonus = 5.0 * F64(Int(follows_on)) + 4.0 * F64(Int(needs_comparing))
+  progress + remoteness + bonus - @crowding(candidate.clue.kind()) - @effort(candidate.clue)
+}
+
+// A kind of clue loses favor as it gets more than its share.
+fn Taste.crowding(self, kind: Kind) -> F64 {
+  max(10.0 * (@shares[Int(kind)] / fair_share(kind) - 1.0), -1.0)
+}
+
+table fair_share(kind: Kind) -> F64 {
+  :runs => 0.18
+  :link => 0.2
+  else  => 1.0
+}
+
+// Lettered links are kept rare, since they send the eye across the grid.
+fn Taste.effort(self, clue: Clue) -> F64 {
+  if clue is :runs(_, lengths) { return @level.run_cost * F64(lengths.size) }
+  if clue.is_lettered(@drawing.grid) { 2.5 } else { 0.0 }
+}
