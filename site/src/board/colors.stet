@@ -1,0 +1,9 @@
+// A board is a sheet of paper, so it has the same colors on a dark page as on a light one.
+
+pub const paper = "#ffffff"
+pub const ink = "#23253d"
+pub const undecided = "#ddd5c4"
+pub const rule = "rgb(128 120 110 / 0.4)"
+pub const surprise = "#e04e39"
+pub const surprise_paper = "#ffe4dc"
+pub const cursor = "#2f6fed"

@@ -1,0 +1,78 @@
+// A board that can be drawn on, with a pointer or with the keyboard.
+import ../rules/gesture { Point }
+import ./board { Board }
+import ./scene { Scene }
+
+// `is_reversed` is for the right button, or for Shift.
+pub data Drag { path: List<Point>, is_reversed: Bool }
+
+// `drag` holds the drag that's under way, for the caller to preview. It only counts once it's sent
+// to `on.finish`, so one that's interrupted changes nothing.
+pub view TouchBoard(scene: Scene, label: Str, edit drag: Drag?, on.finish: Drag) {
+  var pointer_id = 0
+  var cursor = 0
+  var shows_cursor = false
+
+  // The grid may have shrunk since the cursor was moved.
+  live cursor_cell = min(@cursor, scene.grid.size() - 1)
+
+  fn begin(event: PointerEvent) {
+    if @drag is not none { return }
+    point = scene.point_under(event)
+    @drag = Drag { path: [point], is_reversed: event.button == 2 or event.shift }
+    @pointer_id = event.id
+    @cursor = point.cell(scene.grid) else @cursor
+    @shows_cursor = false
+  }
+
+  fn extend(event: PointerEvent) {
+    if event.id == @pointer_id and edit @drag is some(held) {
+      held.path.push(scene.point_under(event))
+    }
+  }
+
+  fn finish(event: PointerEvent) {
+    if event.id == @pointer_id and @drag.take() is some(held) { on.finish(held) }
+  }
+
+  fn press(event: KeyEvent) {
+    match event.key {
+      "ArrowUp" => @cursor = scene.grid.step(@cursor_cell, -1, 0)
+      "ArrowDown" => @cursor = scene.grid.step(@cursor_cell, 1, 0)
+      "ArrowLeft" => @cursor = scene.grid.step(@cursor_cell, 0, -1)
+      "ArrowRight" => @cursor = scene.grid.step(@cursor_cell, 0, 1)
+      " " | "Enter" => {
+        on.finish(Drag {
+          path: [gesture.middle_of(scene.grid, @cursor_cell)],
+          is_reversed: event.shift,
+        })
+      }
+      "Escape" => @drag = none
+      else => return
+    }
+
+    @shows_cursor = event.key != "Escape"
+    event.prevent_default()
+  }
+
+  <Board
+    scene={Scene { ..scene, cursor: if @shows_cursor { @cursor_cell } else { none } }}
+    class="touchable"
+    role="application"
+    tabindex="0"
+    aria-label={label}
+    on.pointerdown={begin(event)}
+    on.pointermove={extend(event)}
+    on.pointerup={finish(event)}
+    on.pointercancel={if event.id == @pointer_id { @drag = none }}
+    on.contextmenu={event.prevent_default()}
+    on.keydown={press(event)}
+    on.blur={@shows_cursor = false}
+  />
+  if @shows_cursor {
+    <p class="sr-only" role="status">
+      "Row {scene.grid.row(@cursor_cell) + 1}, column {scene.grid.column(@cursor_cell) + 1}: "
+      {scene.marks[@cursor_cell].name}
+    </p>
+  }
+}

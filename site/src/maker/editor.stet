@@ -1,0 +1,88 @@
+// The panel in which the maker draws the picture and circles its surprise.
+import icons { Icon }
+import ../board/scene { Scene }
+import ../board/touch_board { Drag, TouchBoard }
+import ../rules/drawing { Drawing }
+import ../rules/gesture { Tool }
+import ../rules/grid { Side }
+import ../rules/mark { Mark }
+import ./studio
+
+const sides: List<Side> = [9, 11, 13, 15]
+
+var tool = Tool.pen
+var drag: Drag? = none
+
+live scene = match @drag {
+  some(held) if @tool == :circle => Scene { ..scene_of(studio.drawing), lasso: held.path }
+  some(held) => scene_of(after(held))
+  none => scene_of(studio.drawing)
+}
+
+fn scene_of(drawing: Drawing) -> Scene {
+  Scene { grid: drawing.grid, marks: drawing.shaded.map(Mark.of), circled: drawing.circled }
+}
+
+fn after(held: Drag) -> Drawing {
+  used = if held.is_reversed and @tool == :pen { Tool.eraser } else { @tool }
+  gesture.apply(studio.drawing, used, held.path)
+}
+
+table advice(tool: Tool) -> Str {
+  :pen    => "Drag to draw. Right-click or Shift rubs out."
+  :eraser => "Drag to rub out."
+  :circle => "Draw a loop round the surprise. Tap a cell to move it in or out."
+}
+
+pub view Editor() {
+  <section class="panel" aria-labelledby="draw-title">
+    <h2 id="draw-title"><span class="step">"1"</span>"Draw it, and circle the surprise"</h2>
+    <div class="toolbar">
+      <div class="segmented" role="group" aria-label="Tool">
+        <ToolButton choice={:pen}><Icon name={icons.pencil}/>"Pen"</ToolButton>
+        <ToolButton choice={:eraser}><Icon name={icons.eraser}/>"Eraser"</ToolButton>
+        <ToolButton choice={:circle}><Icon name={icons.lasso}/>"Circle"</ToolButton>
+      </div>
+      <button
+        class="ghost icon end"
+        aria-label="Undo"
+        disabled={not studio.history.can_undo()}
+        on.click={studio.go_back()}
+      >
+        <Icon name={icons.undo_2}/>
+      </button>
+      <button
+        class="ghost icon"
+        aria-label="Redo"
+        disabled={not studio.history.can_redo()}
+        on.click={studio.go_forward()}
+      >
+        <Icon name={icons.redo_2}/>
+      </button>
+    </div>
+    <TouchBoard
+      scene={@scene}
+      label="Your drawing"
+      drag={edit @drag}
+      on.finish={studio.redraw(after(value))}
+    />
+    <p class="caption">{advice(@tool)}</p>
+    <div class="toolbar">
+      <select
+        aria-label="Grid size"
+        value={studio.drawing.grid.side}
+        on.change={studio.redraw(studio.drawing.resized(value))}
+      >
+        for side in sides { <option value="{side}">"{side} × {side}"</option> }
+      </select>
+      <button class="ghost" on.click={studio.redraw(Drawing.blank(studio.drawing.grid.side))}>
+        <Icon name={icons.file}/>"Blank page"
+      </button>
+      <span class="muted end" id="circled-count">"{studio.drawing.circled_count()} circled"</span>
+    </div>
+  </section>
+}
+
+view ToolButton(choice: Tool, children: view()) {
+  <button aria-pressed={@tool == choice} on.click={@tool = choice}>children()</button>
+}

@@ -1,0 +1,93 @@
+import test_tabs { css, open_blank_tab, open_tab, role }
+import ../page_helpers { BoardOnPage, editor_in }
+import ../rules/samples { Sample }
+
+with test_tabs
+
+fn blank_page() -> BoardOnPage {
+  tab = open_tab("/")
+  tab.type("Grid size", "9")
+  tab.click("Blank page")
+  editor_in(tab, 9)
+}
+
+// The top three rows are all that most of these tests draw on.
+fn top(board: BoardOnPage) -> Text { board.read().first_bytes(29) }
+
+const untouched = "......... ......... ........."
+
+test "the page opens with the cake, and its circle" {
+  tab = open_tab("/")
+  expect editor_in(tab, 13).read() == Sample.cake.drawing().to_text().replace("@", "#")
+  expect tab.is_visible("35 circled")
+}
+
+test "the pen draws, the eraser rubs out, and each stroke is one step to undo" {
+  board = blank_page()
+  board.drag([(1.5, 0.5), (5.5, 0.5), (5.5, 2.5)])
+  board.tab.click("Eraser")
+  board.drag([(2.5, 0.5), (3.5, 0.5)])
+  expect top(board) == ".#..##... .....#... .....#..."
+  board.tab.click("Undo")
+  expect top(board) == ".#####... .....#... .....#..."
+  board.tab.click("Undo")
+  expect top(board) == untouched
+  board.tab.click("Redo")
+  expect top(board) == ".#####... .....#... .....#..."
+}
+
+test "a loop circles what's inside it, and leaves the ink alone" {
+  board = blank_page()
+  board.tap(11)
+  board.tab.click("Circle")
+  board.drag([(1.1, 0.1), (4.0, 0.1), (4.0, 2.0), (1.1, 2.0)])
+  board.tap(21)
+  expect top(board) == ".ooo..... .o#o..... ...o....."
+  expect board.tab.is_visible("7 circled")
+}
+
+test "the keyboard can draw, and rub out with Shift" {
+  board = blank_page()
+  for key in ["up", "right", "space", "down", "space", "right", "space", "shift+space"] {
+    board.tab.press_in(board.target, key)
+  }
+
+  expect board.tab.texts(css(".sr-only[role=status]")).has("Row 2, column 3: blank")
+  board.tab.focus("Pen")
+  expect top(board) == ".#....... .#....... ........."
+}
+
+test "a stroke shows while it's made, and Escape takes it back" {
+  board = blank_page()
+  board.point_at(0.5, 0.5)
+  board.tab.pointer_down()
+  board.point_at(2.5, 0.5)
+  expect top(board) == "###...... ......... ........."
+  board.tab.press("escape")
+  board.tab.pointer_up()
+  expect top(board) == untouched
+}
+
+test "a second finger doesn't join a stroke, and an interrupted one draws nothing" {
+  tab = open_blank_tab()
+  tab.add_touch_screen()
+  tab.visit("/")
+  board = editor_in(tab, 13)
+  before = board.read()
+  tab.finger_down(board.target, board.pixel(0.5), board.pixel(1.5))
+  tab.finger_down(board.target, board.pixel(9.5), board.pixel(1.5), finger: 2)
+  tab.finger_move(board.target, board.pixel(11.5), board.pixel(1.5), finger: 2)
+  tab.finger_up(finger: 2)
+  expect board.read().words().list()[1] == "#............"
+  tab.cancel_touch()
+  expect board.read() == before and tab.is_disabled("Undo")
+}
+
+test "a smaller grid cuts the picture's edges off, and Undo brings them back" {
+  tab = open_tab("/")
+  before = editor_in(tab, 13).read()
+  tab.type("Grid size", "9")
+  expect top(editor_in(tab, 9)) == ".#..#..#. .#..#..#. #########"
+  tab.click("Undo")
+  expect editor_in(tab, 13).read() == before and tab.value("Grid size") == "13"
+}

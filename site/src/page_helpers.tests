@@ -1,0 +1,59 @@
+// Lets a page test use a board as a person does: by pointing at it, and by looking at its pixels.
+import test_tabs { BrowserTab, TestColor, css }
+
+// `inset` is how far the grid is from the canvas's top and left, in cells.
+pub data BoardOnPage { tab: BrowserTab, target: Text, side: Int, inset: F64 = 0.15 }
+
+pub fn editor_in(tab: BrowserTab, side: Int) -> BoardOnPage {
+  BoardOnPage { tab, target: css(`canvas[aria-label="Your drawing"]`), side }
+}
+
+pub fn BoardOnPage.pixel(self, cells: F64) -> F64 {
+  (@inset + cells) * @tab.bounding_box(@target).width / (@inset + F64(@side) + 0.15)
+}
+
+// These take cells from the grid's corner, across and then down.
+pub fn BoardOnPage.point_at(self, x: F64, y: F64) { @tab.point_at(@target, @pixel(x), @pixel(y)) }
+
+pub fn BoardOnPage.drag(self, path: [(F64, F64)]) {
+  for i, (x, y) in path {
+    @point_at(x, y)
+    if i == 0 { @tab.pointer_down() }
+  }
+
+  @tab.pointer_up()
+}
+
+pub fn BoardOnPage.tap(self, cell: Int) {
+  @drag([(F64(cell % @side) + 0.5, F64(cell / @side) + 0.5)])
+}
+
+pub fn BoardOnPage.color_at(self, x: F64, y: F64) -> TestColor {
+  @tab.color_at(@target, @pixel(x), @pixel(y))
+}
+
+// The cells in reading order: "#" is ink, "." is white, "?" is undecided, and "o" is a circled
+// white cell. It looks near each cell's bottom right corner, where no clue is drawn.
+pub fn BoardOnPage.read(self) -> Text {
+  (corner, cell_width) = (@pixel(0.78), @pixel(1.0) - @pixel(0.0))
+  var rows = List<Text>()
+  for row in 0..@side {
+    colors = List.filled_by(@side, column => {
+      @tab.color_at(@target, corner + F64(column) * cell_width, corner + F64(row) * cell_width)
+    })
+
+    rows.push(colors.map(color => symbol_of(color)).join(""))
+  }
+
+  rows.join(" ")
+}
+
+fn symbol_of(color: TestColor) -> Text {
+  match (color.r, color.g, color.b) {
+    (0x23, 0x25, 0x3d) => "#"
+    (0xff, 0xff, 0xff) => "."
+    (0xdd, 0xd5, 0xc4) => "?"
+    (0xff, 0xe4, 0xdc) => "o"
+    else => "!"
+  }
+}
