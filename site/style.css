@@ -9,7 +9,7 @@
 }
 
 @media screen {
-  body { background: light-dark(#f7f1e5, #1a1922); }
+  html, body { background: light-dark(#f7f1e5, #1a1922); }
 }
 
 canvas { display: block; width: 100%; aspect-ratio: 1; border-radius: 4px; }
@@ -50,3 +50,32 @@ canvas.touchable { cursor: crosshair; touch-action: none; user-select: none; }
 
 .maker { max-width: 94rem; margin: auto; padding: 1rem 1.25rem 2rem; }
 .panels { display: grid; grid-template-columns: 1fr 1fr 19rem; gap: 1rem; align-items: start; }
+
+#report, .panel > .toolbar:first-of-type { min-height: 2.5rem; }
+#report { display: grid; }
+
+.verdict {
+  display: flex;
+  align-items: center;
+  gap: 0.5rem;
+  padding: 0.15rem 0.7rem;
+  border-radius: 8px;
+  background: var(--muted);
+  font-size: 0.88rem;
+  line-height: 1.2;
+}
+
+.verdict svg { flex: none; }
+.verdict.kept { background: light-dark(#e2f4e8, #1d3a2b); color: light-dark(#14582f, #a8e6bf); }
+.verdict.spoiled { background: light-dark(#ffeec7, #4a3610); color: light-dark(#6b4200, #ffd98a); }
+
+.placeholder {
+  display: grid;
+  place-items: center;
+  aspect-ratio: 1;
+  padding: 2rem;
+  border: 2px dashed var(--border);
+  border-radius: 8px;
+  color: var(--muted-foreground);
+  text-align: center;
+}

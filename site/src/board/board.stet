@@ -2,6 +2,7 @@
 import browser
 import ./colors
 import ./paint_cells
+import ./paint_clues
 import ./scene { Scene }
 
 // CSS scales the canvas down from this, which is sharp enough for dense screens and for paper.
@@ -32,6 +33,8 @@ fn paint(pen: CanvasRenderingContext2D, scene: Scene) {
   paint_cells.cells(pen, scene)
   paint_cells.grid_lines(pen, scene)
   paint_cells.circle(pen, scene)
+  for cell in scene.flagged { paint_cells.frame(pen, scene, cell, colors.warning) }
+  paint_clues.clues(pen, scene)
   paint_cells.lasso(pen, scene.lasso)
   if scene.cursor is some(cell) { paint_cells.frame(pen, scene, cell, colors.cursor) }
 }

@@ -1,4 +1,5 @@
 // All that a board shows, as plain data, and where it goes on the canvas.
+import ../rules/clue { Clue }
 import ../rules/gesture { Point }
 import ../rules/grid { Grid }
 import ../rules/mark { Mark }
@@ -7,14 +8,25 @@ pub data Scene {
   grid: Grid,
   marks: List<Mark>,
   circled: List<Bool> = [],  // It's empty where the circle is kept secret.
+  clues: List<Clue> = [],
+  flagged: List<Int> = [],  // Cells that get a warning frame.
   lasso: List<Point> = [],
   cursor: Int? = none,
 }
 
 // The canvas is square, and these are measured in cells.
 const border = 0.15
+pub const run_spacing = 0.62
 
-pub fn Scene.inset(self) -> F64 { border }
+// The room above and left of the grid, which has to hold the longest run clue.
+pub fn Scene.inset(self) -> F64 {
+  longest = @clues
+      .map(clue => if clue is :runs(_, lengths) { max(lengths.size, 1) } else { 0 })
+      .max()
+    else 0
+  if longest == 0 { border } else { 2.0 * border + run_spacing * F64(longest) }
+}
+
 pub fn Scene.span(self) -> F64 { @inset() + F64(@grid.side) + border }
 
 pub fn Scene.point_under(self, event: PointerEvent) -> Point {

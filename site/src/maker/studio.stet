@@ -1,10 +1,42 @@
 // The maker's work in progress.
+import worker
 import extra/undo
 import ../rules/drawing { Drawing }
+import ../rules/puzzle { Puzzle }
+import ../rules/recipe { Recipe }
+import ../rules/composer
 import ../rules/samples { Sample }
 
 pub var drawing = Sample.cake.drawing()
 pub var history = undo.History<Drawing>.new()
+pub var recipe = Recipe {}
+
+// The latest puzzle to be composed, which lags a moment behind the drawing and the recipe.
+pub var latest: Puzzle? = none
+var latest_recipe = Recipe {}
+
+// Only this one is fit to report on or to share.
+pub live puzzle = if @latest?.drawing == @drawing and @latest_recipe == @recipe {
+  @latest
+} else {
+  none
+}
+
+task compose {
+  restart on @drawing, @recipe
+
+  if @drawing.shaded_count() == 0 {
+    @latest = none
+    return
+  }
+
+  // Stopping a worker is costly, so this waits for a gap between strokes.
+  if @latest is not none { await sleep(200ms) }
+  (picture, choices) = (@drawing, @recipe)
+  @latest = await worker.run(() => composer.compose(picture, choices))
+    else composer.compose(picture, choices)
+  @latest_recipe = choices
+}
 
 // Every change to the drawing comes through here, from something that the maker did.
 pub fn redraw(changed: Drawing) {

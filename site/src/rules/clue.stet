@@ -42,9 +42,15 @@ pub fn Clue.cells(self, grid: Grid) -> List<Int> {
   }
 }
 
-// A link between neighbors is drawn as a bridge, and any other as two matching letters.
+// A link between neighbors is drawn as a stitch, and any other as two matching letters.
 pub fn Clue.is_lettered(self, grid: Grid) -> Bool {
   self is :link(first, second) and not grid.share_an_edge(first, second)
+}
+
+// Lettered links are named A, B and so on, in the order of the puzzle's clues.
+pub fn letter_of(grid: Grid, clues: [Clue], index: Int) -> Text {
+  earlier = clues[..index].count(clue => clue.is_lettered(grid))
+  "{Char('A' + u8(earlier % 26))}"
 }
 
 pub fn Clue.fits(self, grid: Grid) -> Bool {

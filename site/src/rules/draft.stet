@@ -73,8 +73,12 @@ fn Draft.leaps(self, edit rng: random.Rng) -> List<Candidate> {
   grid = @drawing.grid
   lettered = @clues.filter(clue => clue.is_lettered(grid))
   if not @recipe.has_links or lettered.size >= max_lettered_links { return [] }
-  latest = grid.cells().filter(cell => @trace.found_in[cell] == @trace.round_count)
-  unknown = grid.cells().filter(cell => @trace.marks[cell] == :unknown)
+
+  // A cell has room for two letters.
+  tagged = lettered.flat_map(clue => clue.cells(grid))
+  free = grid.cells().filter(cell => tagged.count(other => other == cell) < 2)
+  latest = free.filter(cell => @trace.found_in[cell] == @trace.round_count)
+  unknown = free.filter(cell => @trace.marks[cell] == :unknown)
   var leaps = List<Candidate>()
   for from in rng.sample(latest, 4) {
     alike = unknown.filter(to => {

@@ -1,0 +1,91 @@
+// Paints a board's clues. The pen is scaled so that a cell is 1 wide.
+import browser
+import math { tau }
+import ../rules/clue { letter_of }
+import ../rules/gesture { Point, middle_of }
+import ../rules/grid { Line }
+import ./colors
+import ./paint_cells { segment, stroke }
+import ./scene { Scene, run_spacing }
+
+pub fn clues(pen: CanvasRenderingContext2D, scene: Scene) {
+  for i, clue in scene.clues {
+    match clue {
+      :count(center, total) => count(pen, scene, center, total)
+      :runs(line, lengths) => runs(pen, scene, line, lengths)
+      :link(first, second) if clue.is_lettered(scene.grid) => {
+        tag(pen, scene, i, first)
+        tag(pen, scene, i, second)
+      }
+      :link(first, second) =>
+        stitch(pen, middle_of(scene.grid, first), middle_of(scene.grid, second))
+      :given(cell, is_shaded) => given(pen, middle_of(scene.grid, cell), is_shaded)
+    }
+  }
+}
+
+fn count(pen: CanvasRenderingContext2D, scene: Scene, center: Int, total: Int) {
+  color = if scene.marks[center] == :shaded { colors.paper } else { colors.ink }
+  label(pen, "{total}", middle_of(scene.grid, center), 0.56, color)
+}
+
+fn runs(pen: CanvasRenderingContext2D, scene: Scene, line: Line, lengths: [Int]) {
+  shown = if lengths.is_empty() { [0].list() } else { lengths.list() }
+  for i, length in shown {
+    out = -0.12 - run_spacing * (F64(shown.size - i) - 0.5)
+    at = match line {
+      :row(row) => Point { x: out, y: F64(row) + 0.5 }
+      :column(column) => Point { x: F64(column) + 0.5, y: out }
+    }
+
+    // Two digits are set smaller, so that "11 1" can't be read as "1 11".
+    label(pen, "{length}", at, if length > 9 { 0.44 } else { 0.54 }, colors.ink)
+  }
+}
+
+// A stitch across the edge between two cells.
+fn stitch(pen: CanvasRenderingContext2D, a: Point, b: Point) {
+  (across, down) = (0.35 * (b.x - a.x), 0.35 * (b.y - a.y))
+  pen.begin_path()
+  segment(pen, a.x + across, a.y + down, b.x - across, b.y - down)
+  stroke(pen, colors.paper, 0.25)
+  stroke(pen, colors.link, 0.18)
+}
+
+// A cell's first letter goes in its top right corner, and its second in the top left.
+fn tag(pen: CanvasRenderingContext2D, scene: Scene, index: Int, cell: Int) {
+  earlier = scene.clues[..index].filter(clue => clue.is_lettered(scene.grid))
+  is_first = not earlier.any(clue => clue.cells(scene.grid).has(cell))
+  middle = middle_of(scene.grid, cell)
+  at = Point { x: middle.x + if is_first { 0.27 } else { -0.27 }, y: middle.y - 0.27 }
+  disc(pen, at, 0.235, colors.tags[earlier.size % colors.tags.size])
+  label(pen, letter_of(scene.grid, scene.clues, index), at, 0.35, colors.paper)
+}
+
+// A swatch of the cell's color, in its bottom left corner.
+fn given(pen: CanvasRenderingContext2D, middle: Point, is_shaded: Bool) {
+  at = Point { x: middle.x - 0.26, y: middle.y + 0.26 }
+  disc(pen, at, 0.18, colors.ink)
+  if not is_shaded { disc(pen, at, 0.11, colors.paper) }
+}
+
+fn disc(pen: CanvasRenderingContext2D, at: Point, radius: F64, color: Str) {
+  pen.begin_path()
+  pen.arc(at.x, at.y, radius, 0, tau)
+  stroke(pen, colors.paper, 0.05)
+  pen.fill_style = color
+  pen.fill()
+}
+
+// Browsers don't all honor a font that's under a pixel high, so this sets a large one and shrinks
+// it.
+fn label(pen: CanvasRenderingContext2D, text: Str, at: Point, height: F64, color: Str) {
+  pen.save()
+  pen.translate(at.x, at.y)
+  pen.scale(height / 100.0, height / 100.0)
+  pen.font = "700 100px system-ui, sans-serif"
+  pen.text_align = :center
+  pen.fill_style = color
+  pen.fill_text(text, 0, 36)
+  pen.restore()
+}

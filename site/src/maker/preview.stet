@@ -1,0 +1,59 @@
+// The panel that shows the puzzle, and reports whether its surprise comes last.
+import icons { Icon }
+import ../board/board { Board }
+import ../board/scene { Scene }
+import ../rules/exposure
+import ../rules/puzzle { Puzzle }
+import ./studio
+
+pub view Preview() {
+  <section class="panel" aria-labelledby="preview-title">
+    <h2 id="preview-title"><span class="step">"2"</span>"Watch it being solved"</h2>
+    <div id="report" role="status">
+      if studio.puzzle is some(puzzle) {
+        <Report puzzle={puzzle}/>
+      } else if studio.drawing.shaded_count() > 0 {
+        <p class="verdict"><span class="spinner"></span>"Choosing clues…"</p>
+      }
+    </div>
+    if studio.latest is some(puzzle) {
+      <Board scene={scene_of(puzzle)} role="img" aria-label="The puzzle"/>
+    } else {
+      <div class="placeholder">
+        if studio.drawing.shaded_count() == 0 { "Draw something, and its puzzle will appear here." }
+      </div>
+    }
+  </section>
+}
+
+fn scene_of(puzzle: Puzzle) -> Scene {
+  Scene {
+    grid: puzzle.drawing.grid,
+    marks: puzzle.trace.marks,
+    circled: puzzle.drawing.circled,
+    clues: puzzle.clues,
+    flagged: exposure.exposed_cells(puzzle.drawing.circled, puzzle.trace),
+  }
+}
+
+view Report(puzzle: Puzzle) {
+  circled = puzzle.drawing.circled_count()
+  exposed = exposure.exposed_cells(puzzle.drawing.circled, puzzle.trace).size
+  tally = "{exposed} of {circled.with_noun("circled cell", "circled cells")} exposed early."
+
+  if circled == 0 {
+    <p class="verdict"><Icon name={icons.lasso}/>"Nothing is circled, so nothing is held back."</p>
+  } else if circled == puzzle.drawing.grid.size() {
+    <p class="verdict"><Icon name={icons.lasso}/>"It's all circled, so nothing can come first."</p>
+  } else if exposed == 0 {
+    <p class="verdict kept">
+      <Icon name={icons.lock}/>
+      <span><strong>"The surprise comes last."</strong>" {tally}"</span>
+    </p>
+  } else {
+    <p class="verdict spoiled">
+      <Icon name={icons.eye}/>
+      <span><strong>{tally}</strong>" Look for the orange frames."</span>
+    </p>
+  }
+}

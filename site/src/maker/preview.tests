@@ -1,0 +1,37 @@
+import test_tabs { BrowserTab, css, open_tab, wait }
+import ../page_helpers { editor_in }
+
+with test_tabs
+
+fn report(tab: BrowserTab) -> Text { tab.texts(css("#report")).join("") }
+
+test "the cake's surprise comes last" {
+  tab = open_tab("/")
+  wait(1s)
+  expect report(tab) == "The surprise comes last. 0 of 35 circled cells exposed early."
+}
+
+test "the report never describes a drawing that has since changed" {
+  tab = open_tab("/")
+  wait(1s)
+  tab.click("Circle")
+  editor_in(tab, 13).tap(0)
+  expect report(tab) == "Choosing clues…"
+  wait(1s)
+  expect report(tab) == "The surprise comes last. 0 of 36 circled cells exposed early."
+}
+
+test "a blank page, an empty circle and a circle round everything are each explained" {
+  tab = open_tab("/")
+  tab.click("Blank page")
+  wait(1s)
+  expect tab.is_visible("Draw something, and its puzzle will appear here.") and report(tab) == ""
+  board = editor_in(tab, 13)
+  board.tap(20)
+  wait(1s)
+  expect report(tab) == "Nothing is circled, so nothing is held back."
+  tab.click("Circle")
+  board.drag([(0.1, 0.1), (12.9, 0.1), (12.9, 12.9), (0.1, 12.9)])
+  wait(1s)
+  expect report(tab) == "It's all circled, so nothing can come first."
+}
