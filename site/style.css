@@ -79,3 +79,27 @@ canvas.touchable { cursor: crosshair; touch-action: none; user-select: none; }
   color: var(--muted-foreground);
   text-align: center;
 }
+
+/* The time-lapse */
+
+.rest { --part: var(--foreground); }
+.circled { --part: var(--surprise); }
+
+#progress { display: flex; gap: 0.9rem; font-variant-numeric: tabular-nums; }
+#progress :first-child { margin-inline-end: auto; }
+
+#progress :is(.rest, .circled)::before {
+  content: "";
+  display: inline-block;
+  width: 0.6em;
+  height: 0.6em;
+  margin-inline-end: 0.35em;
+  background: var(--part);
+}
+
+.timeline { flex: 1; min-width: 0; }
+.timeline input { display: block; width: 100%; height: 1rem; min-height: 0; margin: 0; }
+.chart { display: flex; align-items: end; gap: 1px; height: 1.75rem; margin-inline: 0.5rem; }
+.chart > div { display: flex; flex: 1; flex-direction: column; }
+.chart > .ahead { opacity: 0.28; }
+.chart :is(.rest, .circled) { background: var(--part); }

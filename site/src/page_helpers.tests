@@ -1,5 +1,6 @@
 // Lets a page test use a board as a person does: by pointing at it, and by looking at its pixels.
-import test_tabs { BrowserTab, TestColor, css }
+import test_tabs { BrowserTab, TestColor, css, open_blank_tab, wait }
+import ./rules/puzzle { Puzzle }
 
 // `inset` is how far the grid is from the canvas's top and left, in cells.
 pub data BoardOnPage { tab: BrowserTab, target: Text, side: Int, inset: F64 = 0.15 }
@@ -56,4 +57,26 @@ fn symbol_of(color: TestColor) -> Text {
     (0xff, 0xe4, 0xdc) => "o"
     else => "!"
   }
+}
+
+// A board that shows a puzzle has a margin, with room for the most numbers that a run clue has.
+pub fn board_for(tab: BrowserTab, label: Str, puzzle: Puzzle) -> BoardOnPage {
+  most = puzzle.clues
+    .filter_map(clue => if clue is :runs(_, lengths) { max(lengths.size, 1) } else { none })
+    .max()
+  BoardOnPage {
+    tab,
+    target: css("canvas[aria-label=\"{label}\"]"),
+    side: puzzle.drawing.grid.side,
+    inset: most.map(numbers => 0.3 + 0.62 * F64(numbers)) else 0.15,
+  }
+}
+
+// With reduced motion the time-lapse doesn't play by itself, which saves a test from drawing it.
+pub fn open_still(address: Str, browser: Str = "tab") -> BrowserTab {
+  tab = open_blank_tab(browser: browser)
+  tab.set_reduced_motion(true)
+  tab.visit(address)
+  wait(1s)
+  tab
 }

@@ -31,6 +31,7 @@ fn paint(pen: CanvasRenderingContext2D, scene: Scene) {
   pen.line_join = :round
 
   paint_cells.cells(pen, scene)
+  paint_clues.spotlights(pen, scene)
   paint_cells.grid_lines(pen, scene)
   paint_cells.circle(pen, scene)
   for cell in scene.flagged { paint_cells.frame(pen, scene, cell, colors.warning) }

@@ -12,3 +12,4 @@ pub const link = "#0d8a83"
 
 // Each lettered link has a color of its own, so that its ends are quick to pair up.
 pub const tags: List<Text> = ["#7a3fd1", "#1767c9", "#c2267d", "#2c7d2f", "#a35400", "#0b7489"]
+pub const spotlight = "#4d9bff"

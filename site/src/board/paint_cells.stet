@@ -5,15 +5,17 @@ import ./colors
 import ./scene { Scene }
 
 pub fn cells(pen: CanvasRenderingContext2D, scene: Scene) {
+  pen.fill_style = colors.undecided
+  pen.fill_rect(0, 0, F64(scene.grid.side), F64(scene.grid.side))
   for cell, mark in scene.marks {
-    pen.fill_style = match mark {
-      :unknown => colors.undecided
-      :shaded => colors.ink
-      :blank => if scene.is_circled(cell) { colors.surprise_paper } else { colors.paper }
-    }
+    if mark == :unknown { continue }
+    blank = if scene.is_circled(cell) { colors.surprise_paper } else { colors.paper }
+    pen.fill_style = if mark == :shaded { colors.ink } else { blank }
 
-    // The overlap keeps a seam from showing between two cells of one color.
-    pen.fill_rect(F64(scene.grid.column(cell)), F64(scene.grid.row(cell)), 1.01, 1.01)
+    // A full cell overlaps the next a little, so that no seam shows between two of one color.
+    width = 1.01 * if scene.arriving.has(cell) { scene.growth } else { 1.0 }
+    middle = gesture.middle_of(scene.grid, cell)
+    pen.fill_rect(middle.x - width / 2.0, middle.y - width / 2.0, width, width)
   }
 }
 

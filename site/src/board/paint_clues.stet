@@ -24,6 +24,29 @@ pub fn clues(pen: CanvasRenderingContext2D, scene: Scene) {
   }
 }
 
+// Outlines the cells that each lit clue is about.
+pub fn spotlights(pen: CanvasRenderingContext2D, scene: Scene) {
+  for lit in scene.lit {
+    middles = lit.cells(scene.grid).map(cell => middle_of(scene.grid, cell))
+    (first, last) = (middles[0], middles[middles.size - 1])
+    pen.begin_path()
+    if lit.is_lettered(scene.grid) {
+      outline(pen, first, first)
+      outline(pen, last, last)
+      segment(pen, first.x, first.y, last.x, last.y)
+    } else {
+      outline(pen, first, last)
+    }
+
+    stroke(pen, colors.spotlight, 0.11)
+  }
+}
+
+fn outline(pen: CanvasRenderingContext2D, a: Point, b: Point) {
+  (left, top) = (min(a.x, b.x) - 0.46, min(a.y, b.y) - 0.46)
+  pen.rect(left, top, (a.x - b.x).abs() + 0.92, (a.y - b.y).abs() + 0.92)
+}
+
 fn count(pen: CanvasRenderingContext2D, scene: Scene, center: Int, total: Int) {
   color = if scene.marks[center] == :shaded { colors.paper } else { colors.ink }
   label(pen, "{total}", middle_of(scene.grid, center), 0.56, color)

@@ -9,7 +9,10 @@ pub data Scene {
   marks: List<Mark>,
   circled: List<Bool> = [],  // It's empty where the circle is kept secret.
   clues: List<Clue> = [],
-  flagged: List<Int> = [],  // Cells that get a warning frame.
+  lit: List<Clue> = [],      // The clues that are being used.
+  arriving: List<Int> = [],  // Cells whose marks are growing in.
+  growth: F64 = 1.0,         // How far they've grown, from 0 to 1.
+  flagged: List<Int> = [],   // Cells that get a warning frame.
   lasso: List<Point> = [],
   cursor: Int? = none,
 }

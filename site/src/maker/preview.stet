@@ -1,10 +1,9 @@
 // The panel that shows the puzzle, and reports whether its surprise comes last.
 import icons { Icon }
-import ../board/board { Board }
-import ../board/scene { Scene }
 import ../rules/exposure
 import ../rules/puzzle { Puzzle }
 import ./studio
+import ./time_lapse { TimeLapse }
 
 pub view Preview() {
   <section class="panel" aria-labelledby="preview-title">
@@ -17,23 +16,13 @@ pub view Preview() {
       }
     </div>
     if studio.latest is some(puzzle) {
-      <Board scene={scene_of(puzzle)} role="img" aria-label="The puzzle"/>
+      <TimeLapse puzzle={puzzle} key={studio.edition}/>
     } else {
       <div class="placeholder">
         if studio.drawing.shaded_count() == 0 { "Draw something, and its puzzle will appear here." }
       </div>
     }
   </section>
-}
-
-fn scene_of(puzzle: Puzzle) -> Scene {
-  Scene {
-    grid: puzzle.drawing.grid,
-    marks: puzzle.trace.marks,
-    circled: puzzle.drawing.circled,
-    clues: puzzle.clues,
-    flagged: exposure.exposed_cells(puzzle.drawing.circled, puzzle.trace),
-  }
 }
 
 view Report(puzzle: Puzzle) {

@@ -1,19 +1,17 @@
-import test_tabs { BrowserTab, css, open_tab, wait }
-import ../page_helpers { editor_in }
+import test_tabs { BrowserTab, css, wait }
+import ../page_helpers { editor_in, open_still }
 
 with test_tabs
 
 fn report(tab: BrowserTab) -> Text { tab.texts(css("#report")).join("") }
 
 test "the cake's surprise comes last" {
-  tab = open_tab("/")
-  wait(1s)
+  tab = open_still("/")
   expect report(tab) == "The surprise comes last. 0 of 35 circled cells exposed early."
 }
 
 test "the report never describes a drawing that has since changed" {
-  tab = open_tab("/")
-  wait(1s)
+  tab = open_still("/")
   tab.click("Circle")
   editor_in(tab, 13).tap(0)
   expect report(tab) == "Choosing clues…"
@@ -22,7 +20,7 @@ test "the report never describes a drawing that has since changed" {
 }
 
 test "a blank page, an empty circle and a circle round everything are each explained" {
-  tab = open_tab("/")
+  tab = open_still("/")
   tab.click("Blank page")
   wait(1s)
   expect tab.is_visible("Draw something, and its puzzle will appear here.") and report(tab) == ""

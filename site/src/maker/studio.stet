@@ -14,6 +14,7 @@ pub var recipe = Recipe {}
 // The latest puzzle to be composed, which lags a moment behind the drawing and the recipe.
 pub var latest: Puzzle? = none
 var latest_recipe = Recipe {}
+pub var edition = 0
 
 // Only this one is fit to report on or to share.
 pub live puzzle = if @latest?.drawing == @drawing and @latest_recipe == @recipe {
@@ -36,6 +37,7 @@ task compose {
   @latest = await worker.run(() => composer.compose(picture, choices))
     else composer.compose(picture, choices)
   @latest_recipe = choices
+  @edition += 1
 }
 
 // Every change to the drawing comes through here, from something that the maker did.

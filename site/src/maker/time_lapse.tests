@@ -1,0 +1,59 @@
+import test_tabs { BrowserTab, css, open_tab, wait }
+import ../page_helpers { board_for, open_still }
+import ../rules/composer
+import ../rules/recipe { Recipe }
+import ../rules/samples { Sample }
+
+with test_tabs
+
+fn cake() -> Puzzle { composer.compose(Sample.cake.drawing(), Recipe {}) }
+
+fn progress(tab: BrowserTab) -> List<Text> { tab.texts(css("#progress span")) }
+
+test "it goes from an empty grid to the drawing, cell for cell" {
+  (tab, puzzle) = (open_still("/"), cake())
+  board = board_for(tab, "The time-lapse", puzzle)
+  rounds = puzzle.trace.round_count
+  expect board.read() == puzzle.drawing.to_text().replace("@", "#")
+  expect progress(tab) == ["Round {rounds} of {rounds}", "Outside 134/134", "Circled 35/35"]
+  expect tab.count(css(".chart > div")) == rounds
+  tab.type("Round", "0")
+  expect board.read() == List.filled(13, "?????????????").join(" ")
+  expect progress(tab) == ["Round 0 of {rounds}", "Outside 0/134", "Circled 0/35"]
+}
+
+test "the circle is still untouched in the frame that finishes the rest" {
+  (tab, puzzle) = (open_still("/"), cake())
+  round = exposure.round_that_finishes_rest(puzzle.drawing.circled, puzzle.trace) else 0
+  tab.type("Round", "{round}")
+  expected = puzzle.drawing.to_text().replace("@", "?").replace("o", "?")
+  expect board_for(tab, "The time-lapse", puzzle).read() == expected
+  expect progress(tab)[1..] == ["Outside 134/134", "Circled 0/35"]
+  expect tab.count(css(".chart > div:not(.ahead)")) == round
+}
+
+test "it plays by itself, pauses, stops at the end and plays again from the start" {
+  tab = open_tab("/")
+  tab.set_frame_rate(4)
+  wait(2s)
+  tab.click("Pause")
+  paused = progress(tab)
+  expect paused[1] != "Outside 0/134" and paused[2] == "Circled 0/35"
+  wait(2s)
+  expect progress(tab) == paused
+  tab.click("Play")
+  wait(20s)
+  expect progress(tab)[2] == "Circled 35/35"
+  tab.click("Play")
+  wait(1s)
+  expect progress(tab)[2] == "Circled 0/35"
+}
+
+test "moving the slider stops the replay" {
+  tab = open_tab("/")
+  tab.set_frame_rate(4)
+  wait(1s)
+  tab.type("Round", "9")
+  wait(2s)
+  expect tab.value("Round") == "9" and tab.is_visible("Play")
+}
