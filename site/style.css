@@ -103,3 +103,14 @@ canvas.touchable { cursor: crosshair; touch-action: none; user-select: none; }
 .chart > div { display: flex; flex: 1; flex-direction: column; }
 .chart > .ahead { opacity: 0.28; }
 .chart :is(.rest, .circled) { background: var(--part); }
+
+/* The difficulty */
+
+.side-panels { display: grid; gap: 1rem; }
+.segmented.fill { display: flex; width: 100%; }
+.segmented.fill > * { flex: 1; }
+.kinds { display: grid; gap: 0.15rem; }
+.kinds label { display: flex; align-items: center; gap: 0.55rem; font-size: 0.88rem; font-weight: 400; }
+.kinds .number { margin-inline-start: auto; }
+.clue-glyph { flex: none; width: 1.9rem; height: 1.9rem; }
+.clue-glyph text { fill: currentColor; stroke: none; font: 700 9px var(--font-sans); text-anchor: middle; }

@@ -25,6 +25,10 @@ pub view Preview() {
   </section>
 }
 
+fn advice() -> Str {
+  if studio.recipe.has_links { "Try other clues." } else { "Allow links, or try other clues." }
+}
+
 view Report(puzzle: Puzzle) {
   circled = puzzle.drawing.circled_count()
   exposed = exposure.exposed_cells(puzzle.drawing.circled, puzzle.trace).size
@@ -42,7 +46,7 @@ view Report(puzzle: Puzzle) {
   } else {
     <p class="verdict spoiled">
       <Icon name={icons.eye}/>
-      <span><strong>{tally}</strong>" Look for the orange frames."</span>
+      <span><strong>{tally}</strong>" See the orange frames. {advice()}"</span>
     </p>
   }
 }

@@ -49,3 +49,4 @@ pub fn redraw(changed: Drawing) {
 
 pub fn go_back() { @history.undo(edit @drawing) }
 pub fn go_forward() { @history.redo(edit @drawing) }
+pub fn follow(changed: Recipe) { @recipe = changed }

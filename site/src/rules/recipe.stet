@@ -24,3 +24,15 @@ pub fn Recipe.allows(self, kind: Kind) -> Bool {
     :given => true
   }
 }
+
+// This is none if it would leave no kind of clue to use.
+pub fn Recipe.toggled(self, kind: Kind) -> Recipe? {
+  toggled = Recipe {
+    ..self,
+    has_counts: @has_counts != (kind == :count),
+    has_runs: @has_runs != (kind == :runs),
+    has_links: @has_links != (kind == :link),
+  }
+
+  if toggled.has_counts or toggled.has_runs or toggled.has_links { toggled } else { none }
+}
