@@ -1,0 +1,66 @@
+import ./composer
+import ./helpers { drawn, random_drawing }
+import ./recipe { Recipe }
+
+type SmallSide = Int where 1 <= it <= 5
+
+fn tiny() -> Gift {
+  clues: List<Clue> = [:given(0, true), :link(0, 3), :count(1, 2), :runs(:column(1), [1])]
+  puzzle = Puzzle.checked(drawn("#. o@"), clues) else panic("it can be solved")
+  Gift { puzzle, title: "Hi", message: "é" }
+}
+
+// Gives changed bytes a good checksum, as someone who made up a link would.
+fn forged(body: [u8]) -> Text {
+  var bytes = body.list()
+  bytes.put_be32(crc.crc32(0, body))
+  codec.base64_url(bytes)
+}
+
+const tiny_body: List<u8> = [
+  1, 2, 0b1001, 0b1100, 0, 2, 'H', 'i', 0, 2, 0xc3, 0xa9, 3, 0, 2, 0, 3, 0, 1, 1, 3,
+]
+
+test "the format stays as it is, so that links which were sent still open" {
+  expect tiny().code() == forged(tiny_body)
+}
+
+test "a gift comes back from its code unchanged" (
+  side: SmallSide,
+  recipe: Recipe,
+  title: Text,
+  message: Text,
+) {
+  gift = Gift {
+    puzzle: composer.compose(random_drawing(side, recipe.seed), recipe),
+    title,
+    message,
+  }
+
+  expect Gift.from_code(gift.code()) == gift
+}
+
+test "so does one of the largest size, with the most clues" {
+  recipe = Recipe { level: :gentle, has_counts: each(true, false), has_runs: false }
+  gift = Gift { puzzle: composer.compose(random_drawing(15, 3), recipe), title: "", message: "🎂" }
+  expect Gift.from_code(gift.code()) == gift
+}
+
+test "a code that's cut short, or has a letter changed, is refused" {
+  code = tiny().code()
+  at = each(0..code.size)
+  expect Gift.from_code(code[..at]) is none
+  expect Gift.from_code(code[..at] + (if code[at] == 'A' { "B" } else { "A" }) + code[at + 1..])
+    is none
+}
+
+test "a made-up code is refused, or else is a real puzzle" (at: u8, byte: u8) {
+  var body = tiny_body
+  body[Int(at) % body.size] = byte
+  expect Gift.from_code(forged(body))?.puzzle.trace.is_complete() != false
+}
+
+test "a code with too few clues, or far too many, is refused" {
+  expect Gift.from_code(forged(tiny_body[..14])) is none
+  expect Gift.from_code(forged(tiny_body + [u8(0), 1].repeat(max_clues))) is none
+}
