@@ -114,3 +114,45 @@ canvas.touchable { cursor: crosshair; touch-action: none; user-select: none; }
 .kinds .number { margin-inline-start: auto; }
 .clue-glyph { flex: none; width: 1.9rem; height: 1.9rem; }
 .clue-glyph text { fill: currentColor; stroke: none; font: 700 9px var(--font-sans); text-anchor: middle; }
+
+/* The player's screen */
+
+.player { max-width: 66rem; margin: auto; padding: 1rem 1.25rem 2rem; overflow-wrap: anywhere; }
+.player > header { display: flex; flex-wrap: wrap; align-items: baseline; justify-content: space-between; gap: 0 1rem; margin-bottom: 0.8rem; }
+
+/* The board is as large as it can be while all of it stays in the window. */
+.table {
+  display: grid;
+  grid-template-columns: minmax(0, max(22rem, 100dvh - 9.5rem)) 21rem;
+  justify-content: center;
+  align-items: start;
+  gap: 1rem;
+}
+
+.swatch { width: 0.95em; height: 0.95em; border: 1.5px solid #888; border-radius: 3px; background: #fff; }
+.dark-swatch { background: #23253d; }
+.legend { display: grid; gap: 0.7rem; margin: 0; padding: 0; font-size: 0.92rem; line-height: 1.35; }
+.legend li { display: flex; gap: 0.7rem; margin: 0; }
+.legend .clue-glyph { width: 2.5rem; height: 2.5rem; }
+
+.reveal { display: grid; justify-items: center; gap: 1.5rem; padding-top: 0.5rem; }
+
+.photo {
+  width: min(100%, max(18rem, 100dvh - 19rem));
+  padding: 1.5rem;
+  background: #fff;
+  box-shadow: 0 18px 40px -14px rgb(60 40 10 / 0.45);
+  rotate: -1.5deg;
+}
+
+.photo h2 { margin: 1.1rem 0 0; outline: none; color: #23253d; font: italic 500 1.55rem/1.25 var(--font-heading); text-align: center; }
+.confetti { position: fixed; inset: 0; overflow: hidden; pointer-events: none; }
+.confetti i { position: absolute; top: -2rem; width: 0.7rem; height: 0.7rem; }
+
+@media (prefers-reduced-motion: no-preference) {
+  .photo { animation: arrive 0.7s cubic-bezier(0.2, 1.4, 0.4, 1); }
+  .confetti i { animation: fall 2.8s ease-in; }
+}
+
+@keyframes arrive { from { rotate: 0deg; scale: 1.12; } }
+@keyframes fall { to { translate: 3rem 115dvh; rotate: 700deg; } }

@@ -1,10 +1,28 @@
-import ./maker/editor { Editor }
-import ./maker/preview { Preview }
-import ./maker/tuner { Tuner }
+// A puzzle's link ends in "#play=" and its code. Any other address opens the maker's screen.
+import router
+import site
+import ./maker/maker { Maker }
+import ./player/player { Player }
+import ./rules/gift { Gift }
+
+// A link to a puzzle has to work wherever the site's folder is put.
+const config = site.Config { base: "./" }
+
+live code = router.fragment().strip_prefix("play=").map(rest => Text(rest))
+live opened = Gift.from_code(@code else "")
 
 view Page() {
-  <main class="maker">
-    <h1>"A Drawing Worth Deducing"</h1>
-    <div class="panels"><Editor/><Preview/><div class="side-panels"><Tuner/></div></div>
-  </main>
+  if @opened is some(gift) {
+    <Player gift={gift} key={@code}/>
+  } else if @code is not none {
+    <main class="flow narrow">
+      <h1>"This link is damaged"</h1>
+      <p>
+        "Part of it may have been cut off on its way to you. Ask whoever sent it to send it again."
+      </p>
+      <p><a href="#">"Make a puzzle of your own"</a></p>
+    </main>
+  } else {
+    <Maker/>
+  }
 }

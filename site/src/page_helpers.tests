@@ -33,8 +33,9 @@ pub fn BoardOnPage.color_at(self, x: F64, y: F64) -> TestColor {
   @tab.color_at(@target, @pixel(x), @pixel(y))
 }
 
-// The cells in reading order: "#" is ink, "." is white, "?" is undecided, and "o" is a circled
-// white cell. It looks near each cell's bottom right corner, where no clue is drawn.
+// The cells in reading order: "@" is a finished surprise, "#" is ink, "." is white, "?" is
+// undecided, and "o" is a circled white cell. It looks near each cell's bottom right corner, where
+// no clue is drawn.
 pub fn BoardOnPage.read(self) -> Text {
   (corner, cell_width) = (@pixel(0.78), @pixel(1.0) - @pixel(0.0))
   var rows = List<Text>()
@@ -55,6 +56,7 @@ fn symbol_of(color: TestColor) -> Text {
     (0xff, 0xff, 0xff) => "."
     (0xdd, 0xd5, 0xc4) => "?"
     (0xff, 0xe4, 0xdc) => "o"
+    (0xe0, 0x4e, 0x39) => "@"
     else => "!"
   }
 }

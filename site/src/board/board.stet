@@ -31,6 +31,7 @@ fn paint(pen: CanvasRenderingContext2D, scene: Scene) {
   pen.line_join = :round
 
   paint_cells.cells(pen, scene)
+  if scene.is_framed { return }
   paint_clues.spotlights(pen, scene)
   paint_cells.grid_lines(pen, scene)
   paint_cells.circle(pen, scene)

@@ -8,8 +8,9 @@ pub const surprise = "#e04e39"
 pub const surprise_paper = "#ffe4dc"
 pub const cursor = "#2f6fed"
 pub const warning = "#f5a300"
+pub const broken = "#e01e1e"
 pub const link = "#0d8a83"
 
 // Each lettered link has a color of its own, so that its ends are quick to pair up.
-pub const tags: List<Text> = ["#7a3fd1", "#1767c9", "#c2267d", "#2c7d2f", "#a35400", "#0b7489"]
+pub const tags: List<Text> = ["#7a3fd1", "#1767c9", "#8a7400", "#2c7d2f", "#a35400", "#0b7489"]
 pub const spotlight = "#4d9bff"

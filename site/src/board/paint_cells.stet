@@ -5,18 +5,24 @@ import ./colors
 import ./scene { Scene }
 
 pub fn cells(pen: CanvasRenderingContext2D, scene: Scene) {
-  pen.fill_style = colors.undecided
+  pen.fill_style = if scene.is_framed { colors.paper } else { colors.undecided }
   pen.fill_rect(0, 0, F64(scene.grid.side), F64(scene.grid.side))
   for cell, mark in scene.marks {
     if mark == :unknown { continue }
-    blank = if scene.is_circled(cell) { colors.surprise_paper } else { colors.paper }
-    pen.fill_style = if mark == :shaded { colors.ink } else { blank }
+    pen.fill_style = color_of(mark == :shaded, scene.is_circled(cell), scene.is_framed)
 
     // A full cell overlaps the next a little, so that no seam shows between two of one color.
     width = 1.01 * if scene.arriving.has(cell) { scene.growth } else { 1.0 }
     middle = gesture.middle_of(scene.grid, cell)
     pen.fill_rect(middle.x - width / 2.0, middle.y - width / 2.0, width, width)
   }
+}
+
+table color_of(is_shaded: Bool, is_circled: Bool, is_framed: Bool) -> Str {
+  true  | true | true  => colors.surprise
+  true  | _    | _     => colors.ink
+  false | true | false => colors.surprise_paper
+  false | _    | _     => colors.paper
 }
 
 pub fn grid_lines(pen: CanvasRenderingContext2D, scene: Scene) {

@@ -9,18 +9,28 @@ import ./paint_cells { segment, stroke }
 import ./scene { Scene, run_spacing }
 
 pub fn clues(pen: CanvasRenderingContext2D, scene: Scene) {
-  for i, clue in scene.clues {
-    match clue {
-      :count(center, total) => count(pen, scene, center, total)
-      :runs(line, lengths) => runs(pen, scene, line, lengths)
-      :link(first, second) if clue.is_lettered(scene.grid) => {
-        tag(pen, scene, i, first)
-        tag(pen, scene, i, second)
-      }
-      :link(first, second) =>
-        stitch(pen, middle_of(scene.grid, first), middle_of(scene.grid, second))
-      :given(cell, is_shaded) => given(pen, middle_of(scene.grid, cell), is_shaded)
+  for i in 0..scene.clues.size {
+    pen.global_alpha = if scene.faded.has(i) { 0.35 } else { 1.0 }
+    one_clue(pen, scene, i)
+  }
+
+  pen.global_alpha = 1.0
+}
+
+fn one_clue(pen: CanvasRenderingContext2D, scene: Scene, index: Int) {
+  (grid, clue, is_broken) = (scene.grid, scene.clues[index], scene.broken.has(index))
+  match clue {
+    :count(center, total) => {
+      color = if scene.marks[center] == :shaded { colors.paper } else { colors.ink }
+      number(pen, total, middle_of(grid, center), color, is_broken)
     }
+    :runs(line, lengths) => runs(pen, line, lengths, is_broken)
+    :link(first, second) if clue.is_lettered(grid) => {
+      tag(pen, scene, index, first)
+      tag(pen, scene, index, second)
+    }
+    :link(first, second) => stitch(pen, middle_of(grid, first), middle_of(grid, second), is_broken)
+    :given(cell, is_shaded) => given(pen, middle_of(grid, cell), is_shaded, is_broken)
   }
 }
 
@@ -47,12 +57,15 @@ fn outline(pen: CanvasRenderingContext2D, a: Point, b: Point) {
   pen.rect(left, top, (a.x - b.x).abs() + 0.92, (a.y - b.y).abs() + 0.92)
 }
 
-fn count(pen: CanvasRenderingContext2D, scene: Scene, center: Int, total: Int) {
-  color = if scene.marks[center] == :shaded { colors.paper } else { colors.ink }
-  label(pen, "{total}", middle_of(scene.grid, center), 0.56, color)
+fn number(pen: CanvasRenderingContext2D, value: Int, at: Point, color: Str, is_broken: Bool) {
+  if is_broken { disc(pen, at, 0.32, colors.broken) }
+
+  // Two digits are set smaller, so that "11 1" can't be read as "1 11".
+  height = if value > 9 { 0.44 } else { 0.55 }
+  label(pen, "{value}", at, height, if is_broken { colors.paper } else { color })
 }
 
-fn runs(pen: CanvasRenderingContext2D, scene: Scene, line: Line, lengths: [Int]) {
+fn runs(pen: CanvasRenderingContext2D, line: Line, lengths: [Int], is_broken: Bool) {
   shown = if lengths.is_empty() { [0].list() } else { lengths.list() }
   for i, length in shown {
     out = -0.12 - run_spacing * (F64(shown.size - i) - 0.5)
@@ -61,18 +74,17 @@ fn runs(pen: CanvasRenderingContext2D, scene: Scene, line: Line, lengths: [Int])
       :column(column) => Point { x: F64(column) + 0.5, y: out }
     }
 
-    // Two digits are set smaller, so that "11 1" can't be read as "1 11".
-    label(pen, "{length}", at, if length > 9 { 0.44 } else { 0.54 }, colors.ink)
+    number(pen, length, at, colors.ink, is_broken)
   }
 }
 
 // A stitch across the edge between two cells.
-fn stitch(pen: CanvasRenderingContext2D, a: Point, b: Point) {
+fn stitch(pen: CanvasRenderingContext2D, a: Point, b: Point, is_broken: Bool) {
   (across, down) = (0.35 * (b.x - a.x), 0.35 * (b.y - a.y))
   pen.begin_path()
   segment(pen, a.x + across, a.y + down, b.x - across, b.y - down)
   stroke(pen, colors.paper, 0.25)
-  stroke(pen, colors.link, 0.18)
+  stroke(pen, if is_broken { colors.broken } else { colors.link }, 0.18)
 }
 
 // A cell's first letter goes in its top right corner, and its second in the top left.
@@ -81,14 +93,15 @@ fn tag(pen: CanvasRenderingContext2D, scene: Scene, index: Int, cell: Int) {
   is_first = not earlier.any(clue => clue.cells(scene.grid).has(cell))
   middle = middle_of(scene.grid, cell)
   at = Point { x: middle.x + if is_first { 0.27 } else { -0.27 }, y: middle.y - 0.27 }
-  disc(pen, at, 0.235, colors.tags[earlier.size % colors.tags.size])
+  color = colors.tags[earlier.size % colors.tags.size]
+  disc(pen, at, 0.235, if scene.broken.has(index) { colors.broken } else { color })
   label(pen, letter_of(scene.grid, scene.clues, index), at, 0.35, colors.paper)
 }
 
 // A swatch of the cell's color, in its bottom left corner.
-fn given(pen: CanvasRenderingContext2D, middle: Point, is_shaded: Bool) {
+fn given(pen: CanvasRenderingContext2D, middle: Point, is_shaded: Bool, is_broken: Bool) {
   at = Point { x: middle.x - 0.26, y: middle.y + 0.26 }
-  disc(pen, at, 0.18, colors.ink)
+  disc(pen, at, 0.18, if is_broken { colors.broken } else { colors.ink })
   if not is_shaded { disc(pen, at, 0.11, colors.paper) }
 }
 

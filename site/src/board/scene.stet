@@ -9,10 +9,13 @@ pub data Scene {
   marks: List<Mark>,
   circled: List<Bool> = [],  // It's empty where the circle is kept secret.
   clues: List<Clue> = [],
+  faded: List<Int> = [],     // The positions of clues that have nothing more to say.
+  broken: List<Int> = [],    // The positions of clues that the marks contradict.
   lit: List<Clue> = [],      // The clues that are being used.
   arriving: List<Int> = [],  // Cells whose marks are growing in.
   growth: F64 = 1.0,         // How far they've grown, from 0 to 1.
   flagged: List<Int> = [],   // Cells that get a warning frame.
+  is_framed: Bool = false,   // A finished picture has no lines, and its surprise is in color.
   lasso: List<Point> = [],
   cursor: Int? = none,
 }

@@ -30,6 +30,14 @@ pub fn Balance.findings(self, marks: [Mark]) -> List<Finding> {
   }
 }
 
+pub fn Balance.is_within_reach(self, marks: [Mark]) -> Bool {
+  claim every picture: List<Bool> {
+    if agree(marks, picture) and @holds(picture) { result }
+  }
+
+  least(@plus, marks) - most(@minus, marks) <= @total <= most(@plus, marks) - least(@minus, marks)
+}
+
 fn least(cells: [Int], marks: [Mark]) -> Int { cells.count(cell => marks[cell] == :shaded) }
 fn most(cells: [Int], marks: [Mark]) -> Int { cells.count(cell => marks[cell] != :blank) }
 

@@ -81,3 +81,14 @@ fn line_findings(cells: [Int], lengths: [Int], marks: [Mark]) -> List<Finding> {
 
   findings
 }
+
+pub fn Fact.is_contradicted_by(self, marks: [Mark]) -> Bool {
+  claim every picture: List<Bool> {
+    if agree(marks, picture) and @holds(picture) { not result }
+  }
+
+  match self {
+    :balance(balance) => not balance.is_within_reach(marks)
+    :runs(cells, lengths) => not runs.can_fit(lengths, cells.map(cell => marks[cell]))
+  }
+}

@@ -13,6 +13,10 @@ import ./puzzle { Puzzle }
 // The title is shown from the start, and the message only once the puzzle is solved.
 pub data Gift { puzzle: Puzzle, title: Text, message: Text }
 
+pub fn Gift.heading(self) -> Text {
+  if @title.is_blank() { "A puzzle for you" } else { @title }
+}
+
 const version: u8 = 1
 
 // The composer adds at most one clue for each cell, and half as many spares. This bounds the work

@@ -9,6 +9,19 @@ pub fn Mark.of(is_shaded: Bool) -> Mark {
 // Whether a cell with this mark could still have this color.
 pub fn Mark.allows(self, is_shaded: Bool) -> Bool { self == :unknown or self == Mark.of(is_shaded) }
 
+// In text, "#" is shaded, "." is blank, and anything else is unknown.
+pub fn marks_from(text: Str) -> List<Mark> {
+  text.bytes.map(symbol => if symbol is '#' | '.' { Mark.of(symbol == '#') } else { Mark.unknown })
+}
+
+pub fn text_of(marks: [Mark]) -> Text { marks.map(mark => Text(symbol_for(mark))).join("") }
+
+table symbol_for(mark: Mark) -> Str {
+  :shaded  => "#"
+  :blank   => "."
+  :unknown => "?"
+}
+
 // No mark contradicts the picture.
 pub spec fn agree(marks: [Mark], picture: [Bool]) -> Bool {
   marks.size == picture.size and every i in 0..marks.size { marks[i].allows(picture[i]) }

@@ -1,0 +1,89 @@
+import test_tabs { css }
+import ../page_helpers { BoardOnPage, board_for, open_still }
+import ../rules/clue { Clue }
+import ../rules/drawing { Drawing }
+
+with test_tabs
+
+// The answer is "##. ... .#@", and the last cell can only be reached through its link.
+pub fn small_gift() -> Gift {
+  drawing = Drawing.parse("##. ... .#@") else panic("it's a drawing")
+  clues: List<Clue> = [
+    :runs(:row(1), []),
+    :count(0, 2),
+    :count(2, 1),
+    :link(2, 6),
+    :count(6, 1),
+    :link(7, 8),
+  ]
+  puzzle = Puzzle.checked(drawing, clues) else panic("it can be solved")
+  Gift { puzzle, title: "For <Maya>", message: "Surprise!" }
+}
+
+pub fn open_small() -> BoardOnPage {
+  board_for(open_still("/#play={small_gift().code()}"), "The puzzle", small_gift().puzzle)
+}
+
+test "a link opens an empty grid, which shows neither the circle nor the message" {
+  board = open_small()
+  expect board.read() == "??? ??? ???"
+  expect board.tab.texts(css("h1")) == ["For <Maya>"] and board.tab.title() == "For <Maya>"
+  expect not board.tab.screen().contains("Surprise!")
+  expect board.color_at(2.0, 2.2) == board.color_at(2.0, 1.2)
+  expect board.tab.count(css(".legend li")) == 3
+}
+
+test "cells are shaded, blanked and cleared, and each stroke can be undone" {
+  board = open_small()
+  board.tap(0)
+  board.tab.click("Blank")
+  board.drag([(0.5, 1.5), (2.5, 1.5)])
+  board.tap(4)
+  expect board.read() == "#?? .?. ???" and board.tab.is_visible("3 of 9 cells marked")
+  board.tab.click("Start over")
+  expect board.read() == "??? ??? ???"
+  board.tab.click("Undo")
+  board.tab.click("Undo")
+  expect board.read() == "#?? ... ???"
+}
+
+test "a right click uses the other brush" {
+  board = open_small()
+  board.point_at(2.5, 0.5)
+  board.tab.right_click(board.target)
+  expect board.read() == "??. ??? ???"
+}
+
+fn is_red(board: BoardOnPage, x: F64, y: F64) -> Bool {
+  color = board.color_at(x, y)
+  (color.r, color.g, color.b) == (0xe0, 0x1e, 0x1e)
+}
+
+test "a clue turns red while the marks break it" {
+  board = open_small()
+  board.tap(1)
+  expect not is_red(board, 2.76, 0.5)
+  board.tap(2)
+  expect is_red(board, 2.76, 0.5) and not is_red(board, 0.76, 0.5)
+  board.tap(2)
+  expect not is_red(board, 2.76, 0.5)
+}
+
+test "the right shading, and nothing less, reveals the picture and the message" {
+  board = open_small()
+  for cell in [0, 1, 6, 7, 8] { board.tap(cell) }
+  expect not board.tab.is_visible("Surprise!")
+  board.tap(6)
+  expect board.tab.is_visible("Surprise!")
+  picture = BoardOnPage { tab: board.tab, target: css(".photo canvas"), side: 3 }
+  expect picture.read() == "##. ... .#@"
+  board.tab.click("Solve it again")
+  expect board.read() == "??? ??? ???"
+}
+
+test "a link that was cut short says so, and leads to the maker's screen" {
+  tab = open_still("/#play={small_gift().code()[..30]}")
+  expect tab.texts(css("h1")) == ["This link is damaged"]
+  tab.click("Make a puzzle of your own")
+  expect tab.is_visible("Pen")
+}
