@@ -49,7 +49,14 @@ canvas.touchable { cursor: crosshair; touch-action: none; user-select: none; }
 /* The maker's screen */
 
 .maker { max-width: 94rem; margin: auto; padding: 1rem 1.25rem 2rem; }
-.panels { display: grid; grid-template-columns: 1fr 1fr 19rem; gap: 1rem; align-items: start; }
+.maker > header { display: flex; flex-wrap: wrap; align-items: center; justify-content: space-between; gap: 0.5rem 1rem; margin-bottom: 0.9rem; }
+.maker > header p { margin: 0; }
+.maker > header .toolbar { flex-wrap: wrap; }
+h1 em { color: var(--surprise); }
+.panels { display: grid; grid-template-columns: 1fr 1fr 19.5rem; gap: 1rem; }
+.toolbar input { flex: 1; min-width: 0; }
+.toolbar.even > * { flex: 1; }
+.panel textarea { min-height: 3.6rem; resize: none; }
 
 #report, .panel > .toolbar:first-of-type { min-height: 2.5rem; }
 #report { display: grid; }
@@ -156,3 +163,17 @@ canvas.touchable { cursor: crosshair; touch-action: none; user-select: none; }
 
 @keyframes arrive { from { rotate: 0deg; scale: 1.12; } }
 @keyframes fall { to { translate: 3rem 115dvh; rotate: 700deg; } }
+
+/* Narrow screens */
+
+@media screen and (max-width: 72rem) {
+  .panels { grid-template-columns: 1fr 1fr; }
+  .side-panels { grid-column: 1 / -1; grid-template-columns: subgrid; }
+}
+
+@media screen and (max-width: 48rem) {
+  .panels, .table { grid-template-columns: minmax(0, 1fr); }
+  .maker, .player { padding-inline: 0.5rem; }
+  .panel { padding-inline: 0.6rem; }
+  main > header { padding-inline: 0.6rem; }
+}

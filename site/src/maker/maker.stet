@@ -1,11 +1,38 @@
 // The screen on which a puzzle is made.
+import ../rules/samples { Sample }
 import ./editor { Editor }
 import ./preview { Preview }
+import ./sender { Sender }
+import ./studio
 import ./tuner { Tuner }
+import widgets/toasts
 
 pub view Maker() {
+  task keep_composing {
+    restart on studio.drawing, studio.recipe
+
+    await studio.compose()
+  }
+
   <main class="maker">
-    <h1>"A Drawing Worth Deducing"</h1>
-    <div class="panels"><Editor/><Preview/><div class="side-panels"><Tuner/></div></div>
+    <title>"A Drawing Worth Deducing"</title>
+    <header>
+      <hgroup>
+        <h1>"A Drawing Worth " <em>"Deducing"</em></h1>
+        <p>"Turn a small drawing into a shading puzzle that saves its surprise for last."</p>
+      </hgroup>
+      <div class="toolbar" role="group" aria-label="Samples">
+        <span class="caption">"Start from"</span>
+        for sample in Sample.all {
+          <button class="small" on.click={studio.start_from(sample.drawing(), sample.message)}>{sample.label}</button>
+        }
+      </div>
+    </header>
+    <div class="panels">
+      <Editor/>
+      <Preview/>
+      <div class="side-panels"><Tuner/><Sender/></div>
+    </div>
+    <toasts.ToastList/>
   </main>
 }

@@ -10,6 +10,8 @@ import ../rules/samples { Sample }
 pub var drawing = Sample.cake.drawing()
 pub var history = undo.History<Drawing>.new()
 pub var recipe = Recipe {}
+pub var title = ""
+pub var message = Text(Sample.cake.message)
 
 // The latest puzzle to be composed, which lags a moment behind the drawing and the recipe.
 pub var latest: Puzzle? = none
@@ -23,9 +25,8 @@ pub live puzzle = if @latest?.drawing == @drawing and @latest_recipe == @recipe 
   none
 }
 
-task compose {
-  restart on @drawing, @recipe
-
+pub fn compose() {
+  if @puzzle is some(_) { return }
   if @drawing.shaded_count() == 0 {
     @latest = none
     return
@@ -50,3 +51,13 @@ pub fn redraw(changed: Drawing) {
 pub fn go_back() { @history.undo(edit @drawing) }
 pub fn go_forward() { @history.redo(edit @drawing) }
 pub fn follow(changed: Recipe) { @recipe = changed }
+pub fn set_title(typed: Str) { @title = typed }
+pub fn set_message(typed: Str) { @message = typed }
+
+// A sample's message goes with its picture, but one that the maker wrote is kept.
+pub fn start_from(start: Drawing, suggested_message: Str) {
+  redraw(start)
+  if @message.is_empty() or Sample.all.any(sample => sample.message == @message) {
+    @message = suggested_message
+  }
+}

@@ -1,7 +1,7 @@
 // Drawings to start from.
 import ./drawing { Drawing }
 
-pub table Sample | name_shown: Str | message: Str {
+pub table Sample | label: Str | message: Str {
   cake           | "Cake"          | "Forty looks good on you. Happy birthday!"
   letter         | "Letter"        | "You worked that out. I knew you would."
   parcel         | "Parcel"        | "Her name is Biscuit, and she arrives on Saturday."

@@ -1,0 +1,62 @@
+// The panel in which the maker adds some words, and gets the puzzle's link.
+import browser
+import icons { Icon }
+import router
+import widgets/toasts
+import ../rules/gift { Gift }
+import ./studio
+
+live gift = studio.puzzle.map(puzzle => {
+  Gift { puzzle, title: studio.title.trim(), message: studio.message.trim() }
+})
+
+live link = @gift.map(it => "{@page_address}#play={it.code()}")
+
+var page_address = Text(window.location.href.cut('#').0)
+
+action copy_link() {
+  skip if running
+
+  copied = @link else return
+  if await Clipboard.write(copied) {
+    toasts.show("The link is copied. It has the whole puzzle in it.", kind: :success)
+  } else {
+    toasts.show("This browser wouldn't copy it. Select the link and copy it by hand.", kind: :error)
+  }
+}
+
+pub view Sender() {
+  <section class="panel" aria-labelledby="send-title">
+    <h2 id="send-title"><span class="step">"4"</span>"Give it away"</h2>
+    <label>
+      "Title"
+      <input
+        placeholder="A puzzle for you"
+        maxlength="60"
+        value={studio.title}
+        on.input={studio.set_title(value)}
+      />
+    </label>
+    <label>
+      "Message, shown once it's solved"
+      <textarea
+        aria-label="Message"
+        maxlength="160"
+        rows="2"
+        value={studio.message}
+        on.input={studio.set_message(value)}
+      ></textarea>
+    </label>
+    <div class="toolbar">
+      <input aria-label="Link" readonly value={@link else ""}/>
+      <button class="primary" disabled={@link is none} on.click={copy_link()}>
+        <Icon name={icons.link}/>"Copy link"
+      </button>
+    </div>
+    <div class="toolbar even">
+      <button disabled={@gift is none} on.click={router.push("#play={(@gift else return).code()}")}>
+        <Icon name={icons.puzzle}/>"Play it"
+      </button>
+    </div>
+  </section>
+}

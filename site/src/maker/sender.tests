@@ -1,0 +1,79 @@
+import test_tabs { css, wait }
+import ../page_helpers { BoardOnPage, board_for, editor_in, open_still }
+import ../rules/samples { Sample }
+
+with test_tabs
+
+fn code_in(address: Str) -> Text {
+  address.cut_text("#play=").1 else panic("that isn't a puzzle's link")
+}
+
+fn gift_in(address: Str) -> Gift {
+  Gift.from_code(code_in(address)) else panic("the link is damaged")
+}
+
+test "a friend who solves the copied link gets the maker's picture and words" {
+  maker = open_still("/")
+  maker.type("Grid size", "9")
+  maker.click("Blank page")
+  editor = editor_in(maker, 9)
+  editor.drag([(1.5, 1.5), (3.5, 1.5)])
+  editor.tap(70)
+  maker.click("Circle")
+  editor.tap(70)
+  maker.type("Title", " For Zoë ")
+  maker.type("Message", "Mind the dot.")
+  wait(1s)
+  maker.click("Copy link")
+  sent = maker.copied() else ""
+  expect sent == maker.value("Link") and sent.starts_with("http")
+
+  friend = open_still("/#play={code_in(sent)}", browser: "friend")
+  expect friend.texts(css("h1")) == ["For Zoë"]
+  board = board_for(friend, "The puzzle", gift_in(sent).puzzle)
+  for cell in [10, 11, 12, 70] { board.tap(cell) }
+  expect friend.is_visible("Mind the dot.")
+  picture = BoardOnPage { tab: friend, target: css(".photo canvas"), side: 9 }
+  expect picture.read() == "......... .###..... " + "......... ".repeat(5) + ".......@. ........."
+}
+
+test "there's no link while the clues are behind the drawing, or the page is blank" {
+  tab = open_still("/")
+  tab.click("Letter")
+  expect tab.value("Link") == "" and tab.is_disabled("Copy link") and tab.is_disabled("Play it")
+  tab.click("Parcel")
+  wait(1s)
+  expect gift_in(tab.value("Link")).puzzle.drawing == Sample.parcel.drawing()
+  tab.click("Blank page")
+  wait(1s)
+  expect tab.value("Link") == "" and tab.is_disabled("Copy link")
+}
+
+test "a sample brings its own message, but never replaces the maker's" {
+  tab = open_still("/")
+  tab.click("Top hat")
+  expect tab.value("Message") == Sample.hat.message
+  tab.type("Message", "My own words")
+  tab.click("Letter")
+  tab.click("Blank page")
+  expect tab.value("Message") == "My own words"
+}
+
+test "the maker can play the puzzle, and come back to the same one" {
+  tab = open_still("/")
+  tab.click("Letter")
+  wait(1s)
+  sent = tab.value("Link")
+  tab.click("Play it")
+  expect tab.texts(css("h1")) == ["A puzzle for you"] and code_in(tab.address()) == code_in(sent)
+  tab.back()
+  expect tab.value("Link") == sent and tab.title() == "A Drawing Worth Deducing"
+}
+
+test "both screens fit a phone" {
+  tab = open_still("/")
+  tab.resize(360, 740)
+  expect not tab.overflows_horizontally(css("html"))
+  tab.click("Play it")
+  expect not tab.overflows_horizontally(css("html"))
+}
