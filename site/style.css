@@ -128,7 +128,7 @@ h1 em { color: var(--surprise); }
 .player > header { display: flex; flex-wrap: wrap; align-items: baseline; justify-content: space-between; gap: 0 1rem; margin-bottom: 0.8rem; }
 
 /* The board is as large as it can be while all of it stays in the window. */
-.table {
+.desk {
   display: grid;
   grid-template-columns: minmax(0, max(22rem, 100dvh - 9.5rem)) 21rem;
   justify-content: center;
@@ -136,6 +136,8 @@ h1 em { color: var(--surprise); }
   gap: 1rem;
 }
 
+.hint { background: light-dark(#ffeec7, #4a3610); }
+.hint button { background: var(--card); }
 .swatch { width: 0.95em; height: 0.95em; border: 1.5px solid #888; border-radius: 3px; background: #fff; }
 .dark-swatch { background: #23253d; }
 .legend { display: grid; gap: 0.7rem; margin: 0; padding: 0; font-size: 0.92rem; line-height: 1.35; }
@@ -168,11 +170,11 @@ h1 em { color: var(--surprise); }
 
 @media screen and (max-width: 72rem) {
   .panels { grid-template-columns: 1fr 1fr; }
-  .side-panels { grid-column: 1 / -1; grid-template-columns: subgrid; }
+  .panels > .side-panels { grid-column: 1 / -1; grid-template-columns: subgrid; }
 }
 
 @media screen and (max-width: 48rem) {
-  .panels, .table { grid-template-columns: minmax(0, 1fr); }
+  .panels, .desk { grid-template-columns: minmax(0, 1fr); }
   .maker, .player { padding-inline: 0.5rem; }
   .panel { padding-inline: 0.6rem; }
   main > header { padding-inline: 0.6rem; }

@@ -2,6 +2,7 @@ import test_tabs { css }
 import ../page_helpers { BoardOnPage, board_for, open_still }
 import ../rules/clue { Clue }
 import ../rules/drawing { Drawing }
+import ../rules/puzzle { Puzzle }
 
 with test_tabs
 
@@ -86,4 +87,31 @@ test "a link that was cut short says so, and leads to the maker's screen" {
   expect tab.texts(css("h1")) == ["This link is damaged"]
   tab.click("Make a puzzle of your own")
   expect tab.is_visible("Pen")
+}
+
+test "a hint frames its cells, stays until they're all marked, and doesn't come back by itself" {
+  board = open_small()
+  board.tab.click("Hint")
+  expect board.tab.is_visible("Nothing in this line is shaded.") and board.framed() == [3, 4, 5]
+  board.tab.click("Blank")
+  board.tap(4)
+  expect board.framed() == [3, 5]
+  board.tab.click("Mark it for me")
+  expect board.read() == "??? ... ???" and board.tab.count(css(".hint")) == 0
+  board.tab.click("Undo")
+  expect board.tab.count(css(".hint")) == 0
+}
+
+test "hints undo a mistake, and then lead all the way to the end" {
+  board = open_small()
+  board.tap(6)
+  board.tab.click("Hint")
+  expect board.tab.is_visible("The framed cell is wrong.") and board.framed() == [6]
+  board.tab.click("Clear it")
+  for _ in 0..6 {
+    board.tab.click("Hint")
+    board.tab.click("Mark it for me")
+  }
+
+  expect board.tab.is_visible("Surprise!")
 }

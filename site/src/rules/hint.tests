@@ -1,0 +1,47 @@
+import ./composer
+import ./fact { Fact }
+import ./helpers { drawn }
+import ./mark { marks_from, text_of }
+import ./recipe { Level, Recipe }
+import ./samples { Sample }
+
+fn diagonal() -> Puzzle {
+  clues: List<Clue> = [:given(0, true), :link(0, 3), :count(1, 2)]
+  Puzzle.checked(drawn("#. .@"), clues) else panic("it can be solved")
+}
+
+fn hint_at(text: Str) -> (Text, Text) {
+  hint = next_hint(diagonal(), marks_from(text)) else panic("there's more to do")
+  (hint.explanation(), text_of(hint.followed(marks_from(text))))
+}
+
+test "a hint explains the earliest step that's left" {
+  expect hint_at("????") == ("The dot shows that this cell is shaded.", "#???")
+  expect hint_at("#.??") == ("These two cells are linked, so the framed one is shaded too.", "#.?#")
+  expect hint_at("#.?#")
+    == ("This block already has its 2 shaded, so the rest of it is blank.", "#..#")
+  expect next_hint(diagonal(), marks_from("#..#")) is none
+}
+
+test "a mistake is pointed out before anything else" {
+  expect hint_at("???.") == ("The framed cell is wrong.", "????")
+}
+
+test "each hint follows from its clues and the marks so far, and the circle comes last" {
+  set_time_limit(120s)
+  drawing = each(Sample.all).drawing()
+  puzzle = composer.compose(drawing, Recipe { level: each(Level.all) })
+  var marks = puzzle.trace.marks_after(0)
+  while next_hint(puzzle, marks) is some(hint) {
+    :deduction(clues, findings) = hint else panic("a hint led to a mistake")
+    fact = Fact.comparing(drawing.grid, clues[0], clues[clues.size - 1])
+      else Fact.of(drawing.grid, clues[0])
+    expect findings.all(finding => fact.findings(marks).has(finding))
+    is_rest_done =
+      drawing.grid.cells().all(cell => drawing.circled[cell] or marks[cell] != :unknown)
+    expect is_rest_done or not hint.cells().any(cell => drawing.circled[cell])
+    marks = hint.followed(marks)
+  }
+
+  expect marks == puzzle.trace.marks
+}
