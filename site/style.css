@@ -166,6 +166,31 @@ h1 em { color: var(--surprise); }
 @keyframes arrive { from { rotate: 0deg; scale: 1.12; } }
 @keyframes fall { to { translate: 3rem 115dvh; rotate: 700deg; } }
 
+/* The printable sheet */
+
+.paper { background: #fff; color: #000; overflow-wrap: anywhere; }
+.paper h1 { margin: 0 0 0.3rem; font-size: 2rem; text-align: center; }
+.paper > p { margin: 0; text-align: center; }
+.paper canvas { width: min(100%, 16cm); margin: 0.8rem auto 1rem; }
+.paper .legend { max-width: 16cm; margin: auto; gap: 0.4rem; }
+.paper .legend li { align-items: center; }
+.paper .message { font: italic 1.5rem var(--font-heading); }
+
+@media screen {
+  dialog.sheets { width: min(42rem, 100vw - 1rem); max-width: none; background: var(--muted); }
+  .sheet-controls { flex-wrap: wrap; }
+  .paper { margin-top: 1rem; padding: 5%; box-shadow: 0 1px 4px rgb(0 0 0 / 0.2); }
+  .paper canvas { max-width: 48dvh; }
+}
+
+@media print {
+  /* The maker's screen shows the answer, so none of it may be left behind the sheet. */
+  main:has(.sheets) :not(:has(.sheets), .sheets, .sheets *) { display: none; }
+  dialog.sheets { display: block; }
+  .sheet-controls { display: none; }
+  .paper + .paper { break-before: page; }
+}
+
 /* Narrow screens */
 
 @media screen and (max-width: 72rem) {

@@ -3,6 +3,7 @@ import browser
 import icons { Icon }
 import router
 import widgets/toasts
+import ../board/sheet { SheetDialog }
 import ../rules/gift { Gift }
 import ./studio
 
@@ -26,6 +27,8 @@ action copy_link() {
 }
 
 pub view Sender() {
+  var is_printing = false
+
   <section class="panel" aria-labelledby="send-title">
     <h2 id="send-title"><span class="step">"4"</span>"Give it away"</h2>
     <label>
@@ -57,6 +60,10 @@ pub view Sender() {
       <button disabled={@gift is none} on.click={router.push("#play={(@gift else return).code()}")}>
         <Icon name={icons.puzzle}/>"Play it"
       </button>
+      <button disabled={@gift is none} on.click={@is_printing = true}><Icon name={icons.printer}/>"Print a sheet"</button>
     </div>
   </section>
+  if @is_printing and @gift is some(gift) {
+    <SheetDialog gift={gift} offers_answer={true} on.close={@is_printing = false}/>
+  }
 }

@@ -1,6 +1,7 @@
 // The screen that a puzzle's link opens.
 import icons { Icon }
 import extra/undo
+import ../board/sheet { SheetDialog }
 import ../rules/gift { Gift }
 import ../rules/mark { Mark }
 import ../rules/play
@@ -10,6 +11,7 @@ import ./reveal { Reveal }
 pub view Player(gift: Gift) {
   var marks = gift.puzzle.trace.marks_after(0)
   var history = undo.History<List<Mark>>.new()
+  var is_printing = false
 
   fn change(changed: List<Mark>) {
     if changed == @marks { return }
@@ -23,7 +25,10 @@ pub view Player(gift: Gift) {
     <title>{gift.heading()}</title>
     <header>
       <h1>{gift.heading()}</h1>
-      <a href="#">"Make your own"</a>
+      <nav class="row">
+        <button class="link" on.click={@is_printing = true}>"Solve it on paper"</button>
+        <a href="#">"Make your own"</a>
+      </nav>
     </header>
     if play.is_solved(gift.puzzle, @marks) {
       <Reveal gift={gift} on.again={start_over()}/>
@@ -41,6 +46,9 @@ pub view Player(gift: Gift) {
           <Icon name={icons.trash_2}/>
         </button>
       </Desk>
+    }
+    if @is_printing {
+      <SheetDialog gift={gift} offers_answer={false} on.close={@is_printing = false}/>
     }
   </main>
 }

@@ -1,0 +1,38 @@
+import test_tabs { css }
+import ../page_helpers { BoardOnPage, board_for, open_still }
+import ../rules/composer
+import ../rules/recipe { Recipe }
+import ../rules/samples { Sample }
+
+with test_tabs
+
+test "the sheet is printed alone, with an empty grid, no circle and no message" {
+  tab = open_still("/")
+  tab.type("Title", "For Maya")
+  tab.click("Print a sheet")
+  tab.set_printing(true)
+  board = board_for(tab, "The puzzle on paper", composer.compose(Sample.cake.drawing(), Recipe {}))
+  expect board.read() == List.filled(13, ".............").join(" ")
+  expect tab.texts(css("h1")) == ["For Maya"] and tab.count(css(".paper .legend li")) == 3
+  expect not tab.is_visible("Print") and not tab.is_visible(css(".touchable"))
+  expect tab.count(css(".message")) == 0
+}
+
+test "the answer page has the drawing cell for cell, and the message" {
+  tab = open_still("/")
+  tab.click("Print a sheet")
+  tab.click("Add a page with the answer")
+  tab.set_printing(true)
+  answer = BoardOnPage { tab, target: css(`canvas[aria-label="The answer on paper"]`), side: 13 }
+  expect answer.read() == Sample.cake.drawing().to_text().replace("@", "#").replace("o", ".")
+  expect tab.texts(css(".message")) == [Sample.cake.message]
+}
+
+test "a player can print the puzzle, but not its answer" {
+  tab = open_still("/")
+  tab.click("Play it")
+  tab.click("Solve it on paper")
+  expect tab.is_visible("Print") and not tab.is_visible("Add a page with the answer")
+  tab.click("Close")
+  expect not tab.is_visible("Print")
+}
