@@ -138,6 +138,8 @@ h1 em { color: var(--surprise); }
 
 .hint { background: light-dark(#ffeec7, #4a3610); }
 .hint button { background: var(--card); }
+.player nav { gap: 1.25rem; }
+.maker > header button, .reveal > button { background: var(--card); box-shadow: 0 1px 2px rgb(60 40 10 / 0.18); }
 .swatch { width: 0.95em; height: 0.95em; border: 1.5px solid #888; border-radius: 3px; background: #fff; }
 .dark-swatch { background: #23253d; }
 .legend { display: grid; gap: 0.7rem; margin: 0; padding: 0; font-size: 0.92rem; line-height: 1.35; }

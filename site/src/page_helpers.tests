@@ -87,7 +87,7 @@ pub fn open_still(address: Str, browser: Str = "tab") -> BrowserTab {
 pub fn BoardOnPage.framed(self) -> List<Int> {
   (corner, cell_width) = (@pixel(0.0), @pixel(1.0) - @pixel(0.0))
   List.filled_by(@side * @side, cell => cell).filter(cell => {
-    (x, y) = (F64(cell % @side) + 0.9, F64(cell / @side) + 0.8)
+    (x, y) = (F64(cell % @side) + 0.93, F64(cell / @side) + 0.8)
     color = @tab.color_at(@target, corner + x * cell_width, corner + y * cell_width)
     (color.r, color.g, color.b) == (0xf5, 0xa3, 0x00)
   })

@@ -5,23 +5,37 @@ import ./paint_cells
 import ./paint_clues
 import ./scene { Scene }
 
-// CSS scales the canvas down from this, which is sharp enough for dense screens and for paper.
-const pixels = 1400
+// A printer has far finer dots than the screen that the canvas is measured on.
+const pixels_on_paper = 1900
 
-pub view Board(scene: Scene, ...canvas) {
+pub view Board(scene: Scene, is_for_paper: Bool = false, ...canvas) {
   var pen: CanvasRenderingContext2D? = none
+  var pixels = 0
 
-  task repaint {
-    restart on scene, @pen is none
-
-    if @pen is some(pen) { paint(pen, scene) }
+  fn fit(element: HTMLCanvasElement) {
+    on_screen = (F64(element.client_width) * window.device_pixel_ratio).to_int_clamped(1, 4096)
+    @pixels = if is_for_paper { pixels_on_paper } else { on_screen }
   }
 
-  <canvas width={pixels} height={pixels} on.mount={@pen = element.get_context("2d")} ...></canvas>
+  fn attach(element: HTMLCanvasElement) {
+    @pen = element.get_context("2d")
+    fit(element)
+    ResizeObserver(_ => fit(element)).observe(element)
+  }
+
+  task repaint {
+    restart on scene, @pixels
+
+    if @pen is some(pen) { paint(pen, scene, @pixels) }
+  }
+
+  <canvas on.mount={attach(element)} ...></canvas>
 }
 
-fn paint(pen: CanvasRenderingContext2D, scene: Scene) {
-  pen.reset_transform()
+fn paint(pen: CanvasRenderingContext2D, scene: Scene, pixels: Int) {
+  // Setting the size also wipes the canvas, and resets its pen.
+  pen.canvas.width = pixels
+  pen.canvas.height = pixels
   pen.fill_style = colors.paper
   pen.fill_rect(0, 0, F64(pixels), F64(pixels))
   scale = F64(pixels) / scene.span()

@@ -12,7 +12,7 @@ pub fn cells(pen: CanvasRenderingContext2D, scene: Scene) {
     pen.fill_style = color_of(mark == :shaded, scene.is_circled(cell), scene.is_framed)
 
     // A full cell overlaps the next a little, so that no seam shows between two of one color.
-    width = 1.01 * if scene.arriving.has(cell) { scene.growth } else { 1.0 }
+    width = 1.03 * if scene.arriving.has(cell) { scene.growth } else { 1.0 }
     middle = gesture.middle_of(scene.grid, cell)
     pen.fill_rect(middle.x - width / 2.0, middle.y - width / 2.0, width, width)
   }

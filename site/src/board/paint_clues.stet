@@ -48,7 +48,8 @@ pub fn spotlights(pen: CanvasRenderingContext2D, scene: Scene) {
       outline(pen, first, last)
     }
 
-    stroke(pen, colors.spotlight, 0.11)
+    // Many bold outlines at once would hide the picture.
+    stroke(pen, colors.spotlight, if scene.lit.size > 3 { 0.05 } else { 0.11 })
   }
 }
 
@@ -61,7 +62,7 @@ fn number(pen: CanvasRenderingContext2D, value: Int, at: Point, color: Str, is_b
   if is_broken { disc(pen, at, 0.32, colors.broken) }
 
   // Two digits are set smaller, so that "11 1" can't be read as "1 11".
-  height = if value > 9 { 0.44 } else { 0.55 }
+  height = if value > 9 { 0.44 } else { 0.52 }
   label(pen, "{value}", at, height, if is_broken { colors.paper } else { color })
 }
 
@@ -80,11 +81,11 @@ fn runs(pen: CanvasRenderingContext2D, line: Line, lengths: [Int], is_broken: Bo
 
 // A stitch across the edge between two cells.
 fn stitch(pen: CanvasRenderingContext2D, a: Point, b: Point, is_broken: Bool) {
-  (across, down) = (0.35 * (b.x - a.x), 0.35 * (b.y - a.y))
+  (across, down) = (0.38 * (b.x - a.x), 0.38 * (b.y - a.y))
   pen.begin_path()
   segment(pen, a.x + across, a.y + down, b.x - across, b.y - down)
-  stroke(pen, colors.paper, 0.25)
-  stroke(pen, if is_broken { colors.broken } else { colors.link }, 0.18)
+  stroke(pen, colors.paper, 0.21)
+  stroke(pen, if is_broken { colors.broken } else { colors.link }, 0.16)
 }
 
 // A cell's first letter goes in its top right corner, and its second in the top left.
@@ -92,10 +93,10 @@ fn tag(pen: CanvasRenderingContext2D, scene: Scene, index: Int, cell: Int) {
   earlier = scene.clues[..index].filter(clue => clue.is_lettered(scene.grid))
   is_first = not earlier.any(clue => clue.cells(scene.grid).has(cell))
   middle = middle_of(scene.grid, cell)
-  at = Point { x: middle.x + if is_first { 0.27 } else { -0.27 }, y: middle.y - 0.27 }
+  at = Point { x: middle.x + if is_first { 0.3 } else { -0.3 }, y: middle.y - 0.3 }
   color = colors.tags[earlier.size % colors.tags.size]
-  disc(pen, at, 0.235, if scene.broken.has(index) { colors.broken } else { color })
-  label(pen, letter_of(scene.grid, scene.clues, index), at, 0.35, colors.paper)
+  disc(pen, at, 0.21, if scene.broken.has(index) { colors.broken } else { color })
+  label(pen, letter_of(scene.grid, scene.clues, index), at, 0.33, colors.paper)
 }
 
 // A swatch of the cell's color, in its bottom left corner.

@@ -33,6 +33,7 @@ pub view SheetDialog(gift: Gift, offers_answer: Bool, on.close) {
           marks: List.filled(grid.size(), Mark.blank),
           clues: copy gift.puzzle.clues,
         }}
+        is_for_paper={true}
         role="img"
         aria-label="The puzzle on paper"
       />
@@ -43,6 +44,7 @@ pub view SheetDialog(gift: Gift, offers_answer: Bool, on.close) {
         <h1>"The answer"</h1>
         <Board
           scene={Scene { grid, marks: copy gift.puzzle.trace.marks }}
+          is_for_paper={true}
           role="img"
           aria-label="The answer on paper"
         />

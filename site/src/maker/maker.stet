@@ -1,11 +1,11 @@
 // The screen on which a puzzle is made.
+import widgets/toasts
 import ../rules/samples { Sample }
 import ./editor { Editor }
 import ./preview { Preview }
 import ./sender { Sender }
 import ./studio
 import ./tuner { Tuner }
-import widgets/toasts
 
 pub view Maker() {
   task keep_composing {
@@ -24,7 +24,9 @@ pub view Maker() {
       <div class="toolbar" role="group" aria-label="Samples">
         <span class="caption">"Start from"</span>
         for sample in Sample.all {
-          <button class="small" on.click={studio.start_from(sample.drawing(), sample.message)}>{sample.label}</button>
+          <button class="small" on.click={studio.start_from(sample.drawing(), sample.message)}>
+            {sample.label}
+          </button>
         }
       </div>
     </header>

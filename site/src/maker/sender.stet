@@ -60,7 +60,9 @@ pub view Sender() {
       <button disabled={@gift is none} on.click={router.push("#play={(@gift else return).code()}")}>
         <Icon name={icons.puzzle}/>"Play it"
       </button>
-      <button disabled={@gift is none} on.click={@is_printing = true}><Icon name={icons.printer}/>"Print a sheet"</button>
+      <button disabled={@gift is none} on.click={@is_printing = true}>
+        <Icon name={icons.printer}/>"Print a sheet"
+      </button>
     </div>
   </section>
   if @is_printing and @gift is some(gift) {

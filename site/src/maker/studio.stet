@@ -26,7 +26,7 @@ pub live puzzle = if @latest?.drawing == @drawing and @latest_recipe == @recipe 
 }
 
 pub fn compose() {
-  if @puzzle is some(_) { return }
+  if @puzzle is not none { return }
   if @drawing.shaded_count() == 0 {
     @latest = none
     return

@@ -51,13 +51,20 @@ pub view Desk(puzzle: Puzzle, marks: List<Mark>, on.mark: List<Mark>, children: 
         </button>
         children()
       </div>
-      <TouchBoard scene={@scene} label="The puzzle" drag={edit @drag} on.finish={on.mark(after(value))}/>
+      <TouchBoard
+        scene={@scene}
+        label="The puzzle"
+        drag={edit @drag}
+        on.finish={on.mark(after(value))}
+      />
     </section>
     <div class="side-panels">
       if @hint is some(hint) {
         <section class="panel hint" aria-label="Your hint">
           <p role="status">{hint.explanation()}</p>
-          <button on.click={on.mark(hint.followed(marks))}>if hint is :mistake(_) { "Clear it" } else { "Mark it for me" }</button>
+          <button on.click={on.mark(hint.followed(marks))}>
+            if hint is :mistake(_) { "Clear it" } else { "Mark it for me" }
+          </button>
         </section>
       }
       <Instructions puzzle={puzzle} marks={marks}/>

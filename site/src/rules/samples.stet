@@ -2,10 +2,10 @@
 import ./drawing { Drawing }
 
 pub table Sample | label: Str | message: Str {
-  cake           | "Cake"          | "Forty looks good on you. Happy birthday!"
-  letter         | "Letter"        | "You worked that out. I knew you would."
-  parcel         | "Parcel"        | "Her name is Biscuit, and she arrives on Saturday."
-  hat            | "Top hat"       | "Two tickets to the magic show. You're taking me."
+  cake           | "Cake"     | "Forty looks good on you. Happy birthday!"
+  letter         | "Letter"   | "You worked that out. I knew you would."
+  parcel         | "Parcel"   | "Her name is Biscuit, and she arrives on Saturday."
+  hat            | "Top hat"  | "Two tickets to the magic show. You're taking me."
 }
 
 pub fn Sample.drawing(self) -> Drawing {

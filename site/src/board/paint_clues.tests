@@ -1,0 +1,70 @@
+import test_tabs { TestColor }
+import ../page_helpers { BoardOnPage, board_for, open_still }
+import ../rules/clue { Clue }
+import ../rules/drawing { Drawing }
+import ../rules/gift { Gift }
+import ../rules/puzzle { Puzzle }
+
+with test_tabs
+
+// The sheet is used because all of its cells are white.
+fn sheet() -> BoardOnPage {
+  drawing = Drawing.parse("#.## #... .... #...") else panic("it's a drawing")
+  clues: List<Clue> = [
+    :runs(:row(0), [1, 2]),
+    :runs(:column(0), [2, 1]),
+    :count(14, 0),
+    :count(13, 1),
+    :count(7, 2),
+    :link(5, 6),
+    :link(2, 12),
+    :link(12, 4),
+    :given(3, true),
+    :given(8, false),
+  ]
+
+  puzzle = Puzzle.checked(drawing, clues) else panic("it can be solved")
+  tab = open_still("/#play={Gift { puzzle, title: "", message: "" }.code()}")
+  tab.click("Solve it on paper")
+  tab.set_printing(true)
+  board_for(tab, "The puzzle on paper", puzzle)
+}
+
+fn rgb(color: TestColor) -> Int { (color.r << 16) | (color.g << 8) | color.b }
+
+// How many strokes a line down the middle of a digit crosses. That's one for a 1, two for a 0,
+// three for a 2, and none where there's no digit.
+fn strokes_at(board: BoardOnPage, x: F64, y: F64) -> Int {
+  is_ink = List.filled_by(21, i => board.color_at(x, y + 0.025 * F64(i - 10)).r < 128)
+  is_ink.split_where(ink => not ink).count(stroke => not stroke.is_empty())
+}
+
+test "each count is drawn in its own cell" {
+  board = sheet()
+  expect [0.5, 1.5, 2.5, 3.5].map(x => strokes_at(board, x, 3.5)) == [0, 1, 2, 0]
+  expect strokes_at(board, 3.5, 1.5) == 3
+}
+
+test "runs are drawn in order, beside their own row or above their own column" {
+  board = sheet()
+  (outer, inner) = (-1.05, -0.43)
+  expect [outer, inner].map(x => strokes_at(board, x, 0.5)) == [1, 3]
+  expect [outer, inner].map(y => strokes_at(board, 0.5, y)) == [3, 1]
+  expect strokes_at(board, inner, 1.5) == 0 and strokes_at(board, 1.5, inner) == 0
+}
+
+test "a stitch joins its own two cells, and both ends of a lettered link look alike" {
+  board = sheet()
+  expect rgb(board.color_at(2.0, 1.5)) == 0x0d8a83 and rgb(board.color_at(2.0, 2.5)) != 0x0d8a83
+
+  // These points are beside the letters. The bottom left cell has both, one in each top corner.
+  expect [(2.96, 0.2), (0.96, 3.2)].all(((x, y)) => rgb(board.color_at(x, y)) == 0x7a3fd1)
+  expect [(0.96, 1.2), (0.36, 3.2)].all(((x, y)) => rgb(board.color_at(x, y)) == 0x1767c9)
+}
+
+test "a given's dot has its cell's color" {
+  board = sheet()
+  expect rgb(board.color_at(3.24, 0.76)) == 0x23253d
+  expect rgb(board.color_at(0.24, 2.76)) == 0xffffff
+    and rgb(board.color_at(0.385, 2.76)) == 0x23253d
+}
