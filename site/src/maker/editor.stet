@@ -75,10 +75,7 @@ pub view Editor() {
       >
         for side in sides { <option value="{side}">"{side} × {side}"</option> }
       </select>
-      <button
-        class="ghost"
-        on.click={studio.start_from(Drawing.blank(studio.drawing.grid.side), "")}
-      >
+      <button class="ghost" on.click={studio.redraw(Drawing.blank(studio.drawing.grid.side))}>
         <Icon name={icons.file}/>"Blank page"
       </button>
       <span class="muted end" id="circled-count">"{studio.drawing.circled_count()} circled"</span>

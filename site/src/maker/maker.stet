@@ -24,9 +24,7 @@ pub view Maker() {
       <div class="toolbar" role="group" aria-label="Samples">
         <span class="caption">"Start from"</span>
         for sample in Sample.all {
-          <button class="small" on.click={studio.start_from(sample.drawing(), sample.message)}>
-            {sample.label}
-          </button>
+          <button class="small" on.click={studio.redraw(sample.drawing())}>{sample.label}</button>
         }
       </div>
     </header>

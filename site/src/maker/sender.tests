@@ -53,6 +53,10 @@ test "a sample brings its own message, but never replaces the maker's" {
   tab = open_still("/")
   tab.click("Top hat")
   expect tab.value("Message") == Sample.hat.message
+  tab.click("Undo")
+  expect tab.value("Message") == Sample.cake.message
+  editor_in(tab, 13).tap(0)
+  expect tab.value("Message") == ""
   tab.type("Message", "My own words")
   tab.click("Letter")
   tab.click("Blank page")

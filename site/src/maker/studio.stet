@@ -1,22 +1,63 @@
-// The maker's work in progress.
+// The maker's work in progress, which is kept in the browser, and the puzzle that's made from it.
+import json { Json }
+import storage
 import worker
 import extra/undo
+import ../rules/composer
 import ../rules/drawing { Drawing }
 import ../rules/puzzle { Puzzle }
 import ../rules/recipe { Recipe }
-import ../rules/composer
 import ../rules/samples { Sample }
 
-pub var drawing = Sample.cake.drawing()
+data Work {
+  drawing: Text = "",
+  recipe: Recipe = Recipe {},
+  title: Text = "",
+  message: Text? = none,
+}
+
+Work is Json
+
 pub var history = undo.History<Drawing>.new()
-pub var recipe = Recipe {}
-pub var title = ""
-pub var message = Text(Sample.cake.message)
+
+// Undo would otherwise erase what was drawn in another tab.
+live work = storage.slot("work", Work {}, on.outside_change: @history.clear())
+
+pub live drawing = Drawing.parse(@work.value.drawing) else Sample.cake.drawing()
+pub live recipe = @work.value.recipe
+pub live title = @work.value.title
+
+// A sample's message only goes with its own picture, and never replaces one that the maker wrote.
+pub live message = @work.value.message
+  else Text(Sample.all.first_where(sample => sample.drawing() == @drawing)?.message else "")
+
+// Every change to the drawing comes through here, or through Undo and Redo.
+pub fn redraw(changed: Drawing) {
+  if changed == @drawing { return }
+  @history.record(@drawing)
+  save(changed)
+}
+
+pub fn go_back() {
+  var shown = copy @drawing
+  if @history.undo(edit shown) { save(shown) }
+}
+
+pub fn go_forward() {
+  var shown = copy @drawing
+  if @history.redo(edit shown) { save(shown) }
+}
+
+fn save(changed: Drawing) { @work.change(it => it.drawing = changed.to_text()) }
+
+pub fn follow(changed: Recipe) { @work.change(it => it.recipe = changed) }
+pub fn set_title(typed: Str) { @work.change(it => it.title = typed) }
+pub fn set_message(typed: Str) { @work.change(it => it.message = Text(typed)) }
 
 // The latest puzzle to be composed, which lags a moment behind the drawing and the recipe.
 pub var latest: Puzzle? = none
-var latest_recipe = Recipe {}
 pub var edition = 0
+var latest_recipe = Recipe {}
 
 // Only this one is fit to report on or to share.
 pub live puzzle = if @latest?.drawing == @drawing and @latest_recipe == @recipe {
@@ -39,25 +80,4 @@ pub fn compose() {
     else composer.compose(picture, choices)
   @latest_recipe = choices
   @edition += 1
-}
-
-// Every change to the drawing comes through here, from something that the maker did.
-pub fn redraw(changed: Drawing) {
-  if changed == @drawing { return }
-  @history.record(@drawing)
-  @drawing = changed
-}
-
-pub fn go_back() { @history.undo(edit @drawing) }
-pub fn go_forward() { @history.redo(edit @drawing) }
-pub fn follow(changed: Recipe) { @recipe = changed }
-pub fn set_title(typed: Str) { @title = typed }
-pub fn set_message(typed: Str) { @message = typed }
-
-// A sample's message goes with its picture, but one that the maker wrote is kept.
-pub fn start_from(start: Drawing, suggested_message: Str) {
-  redraw(start)
-  if @message.is_empty() or Sample.all.any(sample => sample.message == @message) {
-    @message = suggested_message
-  }
 }

@@ -1,5 +1,7 @@
 // The screen that a puzzle's link opens.
+import crc
 import icons { Icon }
+import storage
 import extra/undo
 import ../board/sheet { SheetDialog }
 import ../rules/gift { Gift }
@@ -8,15 +10,29 @@ import ../rules/play
 import ./desk { Desk }
 import ./reveal { Reveal }
 
+// Each link has its own marks.
+fn storage_key(gift: Gift) -> Text { "marks-{crc.crc32(0, gift.code())}" }
+
 pub view Player(gift: Gift) {
-  var marks = gift.puzzle.trace.marks_after(0)
   var history = undo.History<List<Mark>>.new()
   var is_printing = false
+
+  live saved = storage.slot(storage_key(gift), "", on.outside_change: @history.clear())
+  live marks = if @saved.value.size == gift.puzzle.drawing.grid.size() {
+    mark.marks_from(@saved.value)
+  } else {
+    gift.puzzle.trace.marks_after(0)
+  }
 
   fn change(changed: List<Mark>) {
     if changed == @marks { return }
     @history.record(@marks)
-    @marks = changed
+    @saved.set(mark.text_of(changed))
+  }
+
+  fn go_back() {
+    var shown = copy @marks
+    if @history.undo(edit shown) { @saved.set(mark.text_of(shown)) }
   }
 
   fn start_over() { change(gift.puzzle.trace.marks_after(0)) }
@@ -38,7 +54,7 @@ pub view Player(gift: Gift) {
           class="ghost icon"
           aria-label="Undo"
           disabled={not @history.can_undo()}
-          on.click={@history.undo(edit @marks)}
+          on.click={go_back()}
         >
           <Icon name={icons.undo_2}/>
         </button>

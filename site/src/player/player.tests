@@ -115,3 +115,12 @@ test "hints undo a mistake, and then lead all the way to the end" {
 
   expect board.tab.is_visible("Surprise!")
 }
+
+test "marks outlast a reload, and belong to their own link" {
+  board = open_small()
+  board.tap(0)
+  board.tab.reload()
+  expect board.read() == "#?? ??? ???"
+  board.tab.visit("/#play={Gift { ..small_gift(), title: "Another" }.code()}")
+  expect board.read() == "??? ??? ???"
+}

@@ -1,4 +1,5 @@
 // The maker's choices about a puzzle's clues.
+import json { Json }
 import ./clue { Kind }
 
 // `run_cost` counts against a run clue for each number in it, since long ones are hard to read off.
@@ -15,6 +16,8 @@ pub data Recipe {
   has_links: Bool = true,
   seed: Int = 0,
 }
+
+Recipe is Json
 
 pub fn Recipe.allows(self, kind: Kind) -> Bool {
   match kind {
