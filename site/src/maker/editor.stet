@@ -47,7 +47,7 @@ pub view Editor() {
         class="ghost icon end"
         aria-label="Undo"
         disabled={not studio.history.can_undo()}
-        on.click={studio.go_back()}
+        on.click={studio.travel(:back)}
       >
         <Icon name={icons.undo_2}/>
       </button>
@@ -55,7 +55,7 @@ pub view Editor() {
         class="ghost icon"
         aria-label="Redo"
         disabled={not studio.history.can_redo()}
-        on.click={studio.go_forward()}
+        on.click={studio.travel(:forward)}
       >
         <Icon name={icons.redo_2}/>
       </button>

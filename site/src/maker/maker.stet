@@ -1,5 +1,6 @@
 // The screen on which a puzzle is made.
 import widgets/toasts
+import ../board/undo_keys
 import ../rules/samples { Sample }
 import ./editor { Editor }
 import ./preview { Preview }
@@ -14,7 +15,7 @@ pub view Maker() {
     await studio.compose()
   }
 
-  <main class="maker">
+  <main class="maker" on.keydown={studio.travel(undo_keys.direction_of(event) else return)}>
     <title>"A Drawing Worth Deducing"</title>
     <header>
       <hgroup>

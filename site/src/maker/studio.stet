@@ -3,6 +3,7 @@ import json { Json }
 import storage
 import worker
 import extra/undo
+import ../board/undo_keys { Direction }
 import ../rules/composer
 import ../rules/drawing { Drawing }
 import ../rules/puzzle { Puzzle }
@@ -38,14 +39,14 @@ pub fn redraw(changed: Drawing) {
   save(changed)
 }
 
-pub fn go_back() {
+pub fn travel(direction: Direction) {
   var shown = copy @drawing
-  if @history.undo(edit shown) { save(shown) }
-}
+  match direction {
+    :back => @history.undo(edit shown)
+    :forward => @history.redo(edit shown)
+  }
 
-pub fn go_forward() {
-  var shown = copy @drawing
-  if @history.redo(edit shown) { save(shown) }
+  save(shown)
 }
 
 fn save(changed: Drawing) { @work.change(it => it.drawing = changed.to_text()) }

@@ -4,6 +4,7 @@ import icons { Icon }
 import storage
 import extra/undo
 import ../board/sheet { SheetDialog }
+import ../board/undo_keys { Direction }
 import ../rules/gift { Gift }
 import ../rules/mark { Mark }
 import ../rules/play
@@ -30,14 +31,19 @@ pub view Player(gift: Gift) {
     @saved.set(mark.text_of(changed))
   }
 
-  fn go_back() {
+  fn travel(direction: Direction) {
     var shown = copy @marks
-    if @history.undo(edit shown) { @saved.set(mark.text_of(shown)) }
+    match direction {
+      :back => @history.undo(edit shown)
+      :forward => @history.redo(edit shown)
+    }
+
+    @saved.set(mark.text_of(shown))
   }
 
   fn start_over() { change(gift.puzzle.trace.marks_after(0)) }
 
-  <main class="player">
+  <main class="player" on.keydown={travel(undo_keys.direction_of(event) else return)}>
     <title>{gift.heading()}</title>
     <header>
       <h1>{gift.heading()}</h1>
@@ -54,7 +60,7 @@ pub view Player(gift: Gift) {
           class="ghost icon"
           aria-label="Undo"
           disabled={not @history.can_undo()}
-          on.click={go_back()}
+          on.click={travel(:back)}
         >
           <Icon name={icons.undo_2}/>
         </button>

@@ -1,0 +1,35 @@
+import test_tabs { css, wait }
+import ./page_helpers { editor_in, open_still }
+
+with test_tabs
+
+test "the keys undo and redo a stroke, but leave a text field's own undo alone" {
+  tab = open_still("/")
+  board = editor_in(tab, 13)
+  board.tap(0)
+  tab.press("ctrl+z")
+  expect board.read().starts_with("...#")
+  tab.press("ctrl+shift+z")
+  expect board.read().starts_with("#..#")
+  tab.press_in("Title", "ctrl+z")
+  expect board.read().starts_with("#..#")
+}
+
+test "a player can solve by keyboard, and undo by it too" {
+  tab = open_still("/")
+  tab.click("Play it")
+  for key in ["space", "right", "shift+enter"] { tab.press_in(css(".touchable"), key) }
+  expect tab.is_visible("2 of 169 cells marked")
+  tab.press("ctrl+z")
+  expect tab.is_visible("1 of 169 cells marked")
+}
+
+test "random clicks, keys and reloads break neither screen" {
+  set_time_limit(120s)
+  tab = open_still("/")
+  tab.set_frame_rate(2)
+  if each(false, true) { tab.click("Play it") }
+  tab.run_random_steps(40)
+  wait(1s)
+  expect tab.count(css("h1")) >= 1
+}
