@@ -17,7 +17,8 @@ pub view TouchBoard(scene: Scene, label: Str, edit drag: Drag?, on.finish: Drag)
   live cursor_cell = min(@cursor, scene.grid.size() - 1)
 
   fn begin(event: PointerEvent) {
-    if @drag is not none { return }
+    is_second_finger = @drag is not none and event.id != @pointer_id
+    if is_second_finger or event.button == 1 { return }
     point = scene.point_under(event)
     @drag = Drag { path: [point], is_reversed: event.button == 2 or event.shift }
     @pointer_id = event.id

@@ -11,13 +11,6 @@ import ./studio
 const sides: List<Side> = [9, 11, 13, 15]
 
 var tool = Tool.pen
-var drag: Drag? = none
-
-live scene = match @drag {
-  some(held) if @tool == :circle => Scene { ..scene_of(studio.drawing), lasso: held.path }
-  some(held) => scene_of(after(held))
-  none => scene_of(studio.drawing)
-}
 
 fn scene_of(drawing: Drawing) -> Scene {
   Scene { grid: drawing.grid, marks: drawing.shaded.map(Mark.of), circled: drawing.circled }
@@ -60,12 +53,7 @@ pub view Editor() {
         <Icon name={icons.redo_2}/>
       </button>
     </div>
-    <TouchBoard
-      scene={@scene}
-      label="Your drawing"
-      drag={edit @drag}
-      on.finish={studio.redraw(after(value))}
-    />
+    <Easel/>
     <p class="caption">{advice(@tool)}</p>
     <div class="toolbar">
       <select
@@ -81,6 +69,23 @@ pub view Editor() {
       <span class="muted end" id="circled-count">"{studio.drawing.circled_count()} circled"</span>
     </div>
   </section>
+}
+
+view Easel() {
+  var drag: Drag? = none
+
+  live scene = match @drag {
+    some(held) if @tool == :circle => Scene { ..scene_of(studio.drawing), lasso: held.path }
+    some(held) => scene_of(after(held))
+    none => scene_of(studio.drawing)
+  }
+
+  <TouchBoard
+    scene={@scene}
+    label="Your drawing"
+    drag={edit @drag}
+    on.finish={studio.redraw(after(value))}
+  />
 }
 
 view ToolButton(choice: Tool, children: view()) {

@@ -1,5 +1,5 @@
 import test_tabs { css, open_blank_tab, open_tab, role }
-import ../page_helpers { BoardOnPage, editor_in }
+import ../page_helpers { BoardOnPage, editor_in, open_still }
 import ../rules/samples { Sample }
 
 with test_tabs
@@ -90,4 +90,18 @@ test "a smaller grid cuts the picture's edges off, and Undo brings them back" {
   expect top(editor_in(tab, 9)) == ".#..#..#. .#..#..#. #########"
   tab.click("Undo")
   expect editor_in(tab, 13).read() == before and tab.value("Grid size") == "13"
+}
+
+test "a stroke that's cut off by leaving the screen is forgotten" {
+  tab = open_still("/")
+  board = editor_in(tab, 13)
+  tab.click("Play it")
+  tab.back()
+  board.point_at(0.5, 0.5)
+  tab.pointer_down()
+  tab.forward()
+  tab.pointer_up()
+  tab.back()
+  board.tap(1)
+  expect board.read().starts_with(".#.#")
 }
