@@ -9,7 +9,7 @@
 }
 
 @media screen {
-  html, body { background: light-dark(#f7f1e5, #1a1922); }
+  html, body { background: light-dark(#f7f1e5, #100e0c); }
 }
 
 canvas { display: block; width: 100%; aspect-ratio: 1; border-radius: 4px; }
@@ -22,7 +22,7 @@ canvas.touchable { cursor: crosshair; touch-action: none; user-select: none; }
   min-width: 0;
   padding: 1rem 1.1rem;
   border-radius: 14px;
-  background: light-dark(#fff, #262532);
+  background: light-dark(#fff, #201d19);
   box-shadow: 0 1px 2px rgb(60 40 10 / 0.1), 0 8px 24px -12px rgb(60 40 10 / 0.25);
 }
 
@@ -48,8 +48,16 @@ canvas.touchable { cursor: crosshair; touch-action: none; user-select: none; }
 
 /* The maker's screen */
 
-.maker { max-width: 94rem; margin: auto; padding: 1rem 1.25rem 2rem; }
-.maker > header { display: flex; flex-wrap: wrap; align-items: center; justify-content: space-between; gap: 0.5rem 1rem; margin-bottom: 0.9rem; }
+/* Its width is limited by the window's height, so that both boards fit without scrolling. */
+.maker { max-width: max(72rem, 200dvh - 9.5rem); margin: auto; padding: 1rem 1.25rem; }
+.maker > header {
+  display: flex;
+  flex-wrap: wrap;
+  align-items: center;
+  justify-content: space-between;
+  gap: 0.5rem 1rem;
+  margin-bottom: 0.9rem;
+}
 .maker > header p { margin: 0; }
 .maker > header .toolbar { flex-wrap: wrap; }
 h1 em { color: var(--surprise); }
@@ -116,16 +124,42 @@ h1 em { color: var(--surprise); }
 .side-panels { display: grid; gap: 1rem; }
 .segmented.fill { display: flex; width: 100%; }
 .segmented.fill > * { flex: 1; }
-.kinds { display: grid; gap: 0.15rem; }
-.kinds label { display: flex; align-items: center; gap: 0.55rem; font-size: 0.88rem; font-weight: 400; }
+.kinds { display: grid; gap: 0.35rem; }
+.kinds label {
+  display: flex;
+  align-items: center;
+  gap: 0.55rem;
+  font-size: 0.88rem;
+  font-weight: 400;
+}
 .kinds .number { margin-inline-start: auto; }
-.clue-glyph { flex: none; width: 1.9rem; height: 1.9rem; }
-.clue-glyph text { fill: currentColor; stroke: none; font: 700 9px var(--font-sans); text-anchor: middle; }
+.clue-glyph {
+  flex: none;
+  width: 1.9rem;
+  height: 1.9rem;
+  border-radius: 2px;
+  outline: 1px solid #fff;
+  background: #fff;
+  color: #23253d;
+}
+.clue-glyph text {
+  fill: currentColor;
+  stroke: none;
+  font: 700 9px var(--font-sans);
+  text-anchor: middle;
+}
 
 /* The player's screen */
 
-.player { max-width: 66rem; margin: auto; padding: 1rem 1.25rem 2rem; overflow-wrap: anywhere; }
-.player > header { display: flex; flex-wrap: wrap; align-items: baseline; justify-content: space-between; gap: 0 1rem; margin-bottom: 0.8rem; }
+.player { max-width: 72rem; margin: auto; padding: 1rem 1.25rem; overflow-wrap: anywhere; }
+.player > header {
+  display: flex;
+  flex-wrap: wrap;
+  align-items: baseline;
+  justify-content: space-between;
+  gap: 0 1rem;
+  margin-bottom: 0.8rem;
+}
 
 /* The board is as large as it can be while all of it stays in the window. */
 .desk {
@@ -139,10 +173,26 @@ h1 em { color: var(--surprise); }
 .hint { background: light-dark(#ffeec7, #4a3610); }
 .hint button { background: var(--card); }
 .player nav { gap: 1.25rem; }
-.maker > header button, .reveal > button { background: var(--card); box-shadow: 0 1px 2px rgb(60 40 10 / 0.18); }
-.swatch { width: 0.95em; height: 0.95em; border: 1.5px solid #888; border-radius: 3px; background: #fff; }
+.maker > header button, .reveal > button {
+  background: var(--card);
+  box-shadow: 0 1px 2px rgb(60 40 10 / 0.18);
+}
+.swatch {
+  width: 0.95em;
+  height: 0.95em;
+  border: 1.5px solid #888;
+  border-radius: 3px;
+  background: #fff;
+}
 .dark-swatch { background: #23253d; }
-.legend { display: grid; gap: 0.7rem; margin: 0; padding: 0; font-size: 0.92rem; line-height: 1.35; }
+.legend {
+  display: grid;
+  gap: 0.7rem;
+  margin: 0;
+  padding: 0;
+  font-size: 0.92rem;
+  line-height: 1.35;
+}
 .legend li { display: flex; gap: 0.7rem; margin: 0; }
 .legend .clue-glyph { width: 2.5rem; height: 2.5rem; }
 
@@ -156,7 +206,13 @@ h1 em { color: var(--surprise); }
   rotate: -1.5deg;
 }
 
-.photo h2 { margin: 1.1rem 0 0; outline: none; color: #23253d; font: italic 500 1.55rem/1.25 var(--font-heading); text-align: center; }
+.photo h2 {
+  margin: 1.1rem 0 0;
+  outline: none;
+  color: #23253d;
+  font: italic 500 1.55rem/1.25 var(--font-heading);
+  text-align: center;
+}
 .confetti { position: fixed; inset: 0; overflow: hidden; pointer-events: none; }
 .confetti i { position: absolute; top: -2rem; width: 0.7rem; height: 0.7rem; }
 

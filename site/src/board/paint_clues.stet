@@ -54,8 +54,8 @@ pub fn spotlights(pen: CanvasRenderingContext2D, scene: Scene) {
 }
 
 fn outline(pen: CanvasRenderingContext2D, a: Point, b: Point) {
-  (left, top) = (min(a.x, b.x) - 0.46, min(a.y, b.y) - 0.46)
-  pen.rect(left, top, (a.x - b.x).abs() + 0.92, (a.y - b.y).abs() + 0.92)
+  (left, top) = (min(a.x, b.x) - 0.52, min(a.y, b.y) - 0.52)
+  pen.rect(left, top, (a.x - b.x).abs() + 1.04, (a.y - b.y).abs() + 1.04)
 }
 
 fn number(pen: CanvasRenderingContext2D, value: Int, at: Point, color: Str, is_broken: Bool) {

@@ -63,10 +63,7 @@ pub view Editor() {
       >
         for side in sides { <option value="{side}">"{side} × {side}"</option> }
       </select>
-      <button class="ghost" on.click={studio.redraw(Drawing.blank(studio.drawing.grid.side))}>
-        <Icon name={icons.file}/>"Blank page"
-      </button>
-      <span class="muted end" id="circled-count">"{studio.drawing.circled_count()} circled"</span>
+      <span class="muted end">"{studio.drawing.circled_count()} circled"</span>
     </div>
   </section>
 }

@@ -1,6 +1,7 @@
 // The screen on which a puzzle is made.
 import widgets/toasts
 import ../board/undo_keys
+import ../rules/drawing { Drawing }
 import ../rules/samples { Sample }
 import ./editor { Editor }
 import ./preview { Preview }
@@ -22,8 +23,11 @@ pub view Maker() {
         <h1>"A Drawing Worth " <em>"Deducing"</em></h1>
         <p>"Turn a small drawing into a shading puzzle that saves its surprise for last."</p>
       </hgroup>
-      <div class="toolbar" role="group" aria-label="Samples">
+      <div class="toolbar" role="group" aria-label="Start from">
         <span class="caption">"Start from"</span>
+        <button class="small" on.click={studio.redraw(Drawing.blank(studio.drawing.grid.side))}>
+          "Blank page"
+        </button>
         for sample in Sample.all {
           <button class="small" on.click={studio.redraw(sample.drawing())}>{sample.label}</button>
         }

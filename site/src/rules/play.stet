@@ -1,5 +1,4 @@
 // The rules for someone who's solving a puzzle by hand.
-import ./clue { Clue }
 import ./fact { Fact }
 import ./mark { Mark, agree }
 import ./puzzle { Puzzle }

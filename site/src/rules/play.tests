@@ -1,3 +1,4 @@
+import ./clue { Clue }
 import ./helpers { drawn }
 import ./mark { marks_from, text_of }
 

@@ -58,11 +58,11 @@ const parcel = """
   .#.o@@@@@o.#.
   ..#.......#..
   ..#########..
-  ..###.#.###..
-  ..####.####..
-  ..#.......#..
-  ..####.####..
-  ..####.####..
+  ..#...#...#..
+  ..#########..
+  ..#...#...#..
+  ..#...#...#..
+  ..#########..
   """
 
 const hat = """
