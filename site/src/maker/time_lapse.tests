@@ -57,3 +57,29 @@ test "moving the slider stops the replay" {
   wait(2s)
   expect tab.value("Round") == "9" and tab.is_visible("Play")
 }
+
+test "the chart's bars are dark until the rest is finished, and red after that" {
+  (tab, puzzle) = (open_still("/"), cake())
+  finished = exposure.round_that_finishes_rest(puzzle.drawing.circled, puzzle.trace) else 0
+  is_late = List.filled_by(puzzle.trace.round_count, done => done >= finished)
+  for done, late in is_late {
+    (shown, hidden) = if late { ("circled", "rest") } else { ("rest", "circled") }
+    bar = ".chart > div:nth-of-type({done + 1})"
+    expect tab.attribute(css("{bar} .{hidden}"), "style")?.contains("flex-grow: 0") == true
+    expect tab.bounding_box(css("{bar} .{shown}")).height > 0.0
+  }
+}
+
+test "a clue is outlined in the round that uses it, and in no other" {
+  (tab, puzzle) = (open_still("/"), cake())
+  board = board_for(tab, "The time-lapse", puzzle)
+
+  // The top row's last 1 is in column 11, and its block's left edge is beside the last candle.
+  used = puzzle.trace.moves.first_where(move => puzzle.clues[move.clues[0]] == :count(10, 1))
+    else panic("the cake has that clue")
+  for round in [used.round - 1, used.round, used.round + 1] {
+    tab.type("Round", "{round}")
+    color = board.color_at(8.96, 0.7)
+    expect (color.b - color.r > 60) == (round == used.round)
+  }
+}
