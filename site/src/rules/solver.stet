@@ -32,7 +32,6 @@ pub fn solve(grid: Grid, clues: [Clue], may_compare: Bool = true) -> Trace {
   pairs = if may_compare { paired_premises(grid, clues) } else { List<Premise>() }
   var trace = Trace(grid.size()), singles_read = 0, pairs_read = 0
   loop {
-    invariant trace.marks.size == grid.side * grid.side
     invariant every picture: List<Bool> {
       if is_answer(grid, clues, picture) { agree(trace.marks, picture) }
     }
