@@ -64,9 +64,9 @@ pub fn Clue.fits(self, grid: Grid) -> Bool {
 // What a clue means. The page explains the clues to a player in just these terms.
 pub spec fn Clue.describes(self, grid: Grid, picture: [Bool]) -> Bool {
   match self {
-    :count(center, total) => grid.neighborhood(center).count(cell => shades(picture, cell)) == total
+    :count(center, total) => grid.block(center).count(cell => shades(picture, cell)) == total
     :runs(line, lengths) =>
-      runs.runs_in(grid.cells_of(line).map(cell => shades(picture, cell))) == lengths
+      runs.runs_in(grid.along(line).map(cell => shades(picture, cell))) == lengths
     :link(first, second) => shades(picture, first) == shades(picture, second)
     :given(cell, is_shaded) => shades(picture, cell) == is_shaded
   }

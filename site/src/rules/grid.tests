@@ -13,6 +13,16 @@ test "rows read from the left, and columns from the top" {
   expect five.lines().size == 10
 }
 
+test "on every grid, two cells share an edge just when one is right of or below the other" {
+  grid = Grid { side: Side.of(each(1..=15)) else panic("that's a side") }
+  for a in grid.cells() {
+    for b in a..grid.size() {
+      is_next = b == a + grid.side or (b == a + 1 and b % grid.side != 0)
+      expect grid.share_an_edge(a, b) == is_next and grid.share_an_edge(b, a) == is_next
+    }
+  }
+}
+
 test "only cells that are side by side share an edge" {
   expect five.share_an_edge(6, 7) and five.share_an_edge(6, 1)
   expect not five.share_an_edge(4, 5) and not five.share_an_edge(6, 12)
