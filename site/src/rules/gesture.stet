@@ -1,31 +1,62 @@
 // What a drag or a tap does to a drawing.
 import ./drawing { Drawing }
 import ./grid { Grid }
+import ./stroke { Offset, Square, is_on_the_way }
 
 // Measured in cells from the grid's top left corner. It may be off the grid.
 pub data Point { x: F64, y: F64 }
 
 pub type Tool = pen | eraser | circle
 
-pub fn Point.cell(self, grid: Grid) -> Int? {
-  grid.cell_at(try @y.floor().to_int(), try @x.floor().to_int())
+fn Point.square(self) -> Square? {
+  Square {
+    row: try Offset.of(try @y.floor().to_int()),
+    column: try Offset.of(try @x.floor().to_int()),
+  }
 }
 
-fn Point.nearest_cell(self, grid: Grid) -> Int {
-  @y.to_int_clamped(0, grid.side - 1) * grid.side + @x.to_int_clamped(0, grid.side - 1)
+pub fn Point.cell(self, grid: Grid) -> Int? {
+  square = try @square()
+  grid.cell_at(square.row, square.column)
 }
 
 pub fn middle_of(grid: Grid, cell: Int) -> Point {
   Point { x: F64(grid.column(cell)) + 0.5, y: F64(grid.row(cell)) + 0.5 }
 }
 
+// The cell is on the way from one of the path's points to the next, or under its first.
+pub spec fn is_on_path(grid: Grid, path: [Point], cell: Int) -> Bool {
+  any i in 0..path.size {
+    path[i].square() is some(to)
+      and is_on_the_way(
+        path[max(i - 1, 0)].square() else to,
+        to,
+        cell / grid.side,
+        cell % grid.side,
+      )
+  }
+}
+
 // A quick drag reports few points, so this includes the cells between them.
 pub fn cells_along(grid: Grid, path: [Point]) -> List<Int> {
+  claim every cell in result { grid.has(cell) and is_on_path(grid, path, cell) }
+  claim every point in path {
+    if point.cell(grid) is some(cell) { result.has(cell) }
+  }
+
   var cells = List<Int>()
-  for i, to in path {
-    from = path[max(i - 1, 0)]
-    if from.cell(grid) is none and to.cell(grid) is none { continue }
-    for cell in grid.stroke(from.nearest_cell(grid), to.nearest_cell(grid)) {
+  for i, point in path {
+    invariant every earlier in path[..i] {
+      if earlier.cell(grid) is some(cell) { cells.has(cell) }
+    }
+
+    to = point.square() else continue
+    from = path[max(i - 1, 0)].square() else to
+    between = stroke.cells_between(grid, from, to)
+    spec before = cells
+    for at, cell in between {
+      invariant every kept in before + between[..at] { cells.has(kept) }
+
       cells.push_unique(cell)
     }
   }
@@ -41,6 +72,21 @@ pub fn apply(drawing: Drawing, tool: Tool, path: [Point]) -> Drawing {
     result.circled == drawing.circled
   }
 
+  // The pen only adds ink and the eraser only takes it away, and neither does so off the path.
+  claim result.grid == drawing.grid
+  claim every cell in 0..drawing.shaded.size {
+    if result.shaded[cell] != drawing.shaded[cell] {
+      is_on_path(drawing.grid, path, cell) and result.shaded[cell] == (tool == :pen)
+    }
+  }
+
+  // Neither misses a cell that the pointer was seen in.
+  claim every point in path {
+    if tool != :circle and point.cell(drawing.grid) is some(cell) {
+      result.shaded[cell] == (tool == :pen)
+    }
+  }
+
   if tool == :circle {
     return Drawing { ..drawing, circled: circled_by(drawing, path) }
   }
@@ -53,8 +99,12 @@ pub fn apply(drawing: Drawing, tool: Tool, path: [Point]) -> Drawing {
 // A tap moves one cell in or out of the circle, and a loop replaces the circle. A scribble that
 // encloses nothing leaves it alone.
 fn circled_by(drawing: Drawing, path: [Point]) -> List<Bool> {
+  claim if path is [point] and point.cell(drawing.grid) is some(tapped) {
+    result == drawing.circled.with_item_at(tapped, not drawing.circled[tapped])
+  }
+
   grid = drawing.grid
-  if cells_along(grid, path) is [tapped] and path.all(point => point.cell(grid) == tapped) {
+  if path.first()?.cell(grid) is some(tapped) and path.all(point => point.cell(grid) == tapped) {
     return grid.cells().map(cell => drawing.circled[cell] != (cell == tapped))
   }
 

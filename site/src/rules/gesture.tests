@@ -1,4 +1,5 @@
-import ./helpers { drawn }
+import random
+import ./helpers { drawn, random_drawing }
 
 fn path(points: [(F64, F64)]) -> List<Point> { points.map(((x, y)) => Point { x, y }) }
 
@@ -28,4 +29,37 @@ test "a tap moves one cell in or out of the circle" {
 
 test "a line that encloses nothing leaves the circle alone" {
   expect apply(sketch(), :circle, path([(0.2, 2.2), (3.8, 2.2)])) == sketch()
+}
+
+test "a flick off the grid keeps its direction, and doesn't bend toward a corner" {
+  expect apply(Drawing.blank(4), :pen, path([(1.5, 0.5), (31.5, 3.5)]))
+    == drawn(".### .... .... ....")
+  expect apply(Drawing.blank(4), :pen, path([(9.5, 7.5), (2.5, 0.5)]))
+    == drawn("..#. ...# .... ....")
+}
+
+test "a flick right across the grid draws, though neither of its ends is on it" {
+  expect apply(Drawing.blank(4), :pen, path([(-1.5, 2.5), (5.5, 2.5)]))
+    == drawn(".... .... #### ....")
+}
+
+// It's positive on one side of the line from a to b, and negative on the other.
+fn side_of(a: Point, b: Point, point: Point) -> F64 {
+  (b.x - a.x) * (point.y - a.y) - (b.y - a.y) * (point.x - a.x)
+}
+
+test "a three-cornered loop circles the cells that are on the same side of all its edges" (
+  seed: Int,
+) {
+  var rng = random.new(seed)
+  corners =
+    List.filled_by(3, _ => Point { x: 19.0 * rng.float() - 2.0, y: 19.0 * rng.float() - 2.0 })
+  inside = List.filled_by(225, cell => {
+    middle = Point { x: F64(cell % 15) + 0.5, y: F64(cell / 15) + 0.5 }
+    [0, 1, 2].count(i => side_of(corners[i], corners[(i + 1) % 3], middle) > 0.0) is 0 | 3
+  })
+
+  drawing = random_drawing(15, seed)
+  expected = if inside.has(true) { inside } else { drawing.circled }
+  expect apply(drawing, :circle, corners).circled == expected
 }

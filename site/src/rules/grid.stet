@@ -63,16 +63,6 @@ pub fn Grid.cells_of(self, line: Line) -> List<Int> {
   }
 }
 
-// The cells on a straight stroke between two cells, including both.
-pub fn Grid.stroke(self, from: Int, to: Int) -> List<Int> {
-  steps = @distance(from, to)
-  if steps == 0 { return [from] }
-  (down, across) = (@row(to) - @row(from), @column(to) - @column(from))
-  List.filled_by(steps + 1, i => @step(from, rounded(down * i, steps), rounded(across * i, steps)))
-}
-
-fn rounded(dividend: Int, divisor: Int) -> Int { (2 * dividend + divisor).floor_div(2 * divisor) }
-
 // What the claims mean by a block and by a line. None of this calls the code above.
 
 pub spec fn Grid.are_near(self, a: Int, b: Int) -> Bool {

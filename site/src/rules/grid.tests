@@ -28,12 +28,5 @@ test "only cells that are side by side share an edge" {
   expect not five.share_an_edge(4, 5) and not five.share_an_edge(6, 12)
 }
 
-test "a stroke joins its ends without a gap" {
-  (from, to) = (each(0..25), each(0..25))
-  cells = five.stroke(from, to)
-  expect cells.first() == from and cells.last() == to
-  for i in 1..cells.size { expect five.distance(cells[i - 1], cells[i]) == 1 }
-}
-
 expect five.step(4, -1, 1) == 4
 expect five.cell_at(0, 5) is none

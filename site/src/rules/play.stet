@@ -15,6 +15,17 @@ pub fn is_solved(puzzle: Puzzle, marks: [Mark]) -> Bool {
 // A stroke that starts on the brush's own mark rubs that mark out. Any other marks the cell that it
 // starts on, and after that only undecided ones, so it can sweep over work that's already done.
 pub fn brushed(marks: [Mark], brush: Mark, cells: [Int]) -> List<Mark> {
+  claim result.size == marks.size
+  claim every cell in 0..marks.size {
+    if not cells.has(cell) {
+      result[cell] == marks[cell]
+    } else if marks[cells[0]] == brush {
+      result[cell] == if marks[cell] == brush { Mark.unknown } else { marks[cell] }
+    } else {
+      result[cell] == if cell == cells[0] or marks[cell] == :unknown { brush } else { marks[cell] }
+    }
+  }
+
   var changed = marks.list()
   start = cells.first() else return changed
   (from, to) = if marks[start] == brush { (brush, Mark.unknown) } else { (Mark.unknown, brush) }
