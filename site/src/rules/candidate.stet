@@ -2,7 +2,10 @@
 import ./clue { Clue }
 import ./drawing { Drawing }
 import ./fact { Fact }
+import ./grid { Grid }
 import ./mark { Mark }
+
+const max_lettered_links = 12
 
 // `comparisons` has what a count would say together with each chosen count that it overlaps. A
 // discreet clue says nothing about the circle, even to someone who knows all the rest.
@@ -38,6 +41,28 @@ pub fn nearby_clues(drawing: Drawing) -> List<Clue> {
   }
 
   clues
+}
+
+// The cells that could be an end of one more lettered link. A cell has room for two letters.
+pub fn room_for_letters(grid: Grid, clues: [Clue]) -> List<Int> {
+  lettered = clues.filter(clue => clue.is_lettered(grid))
+  if lettered.size >= max_lettered_links { return [] }
+  tagged = lettered.flat_map(clue => clue.cells(grid))
+  grid.cells().filter(cell => tagged.count(other => other == cell) < 2)
+}
+
+// Every lettered link that there's still room for.
+pub fn distant_links(drawing: Drawing, clues: [Clue]) -> List<Clue> {
+  free = room_for_letters(drawing.grid, clues)
+  var links = List<Clue>()
+  for i, second in free {
+    for first in free[..i] {
+      link = Clue.link(first, second)
+      if link.is_true_of(drawing) and link.is_lettered(drawing.grid) { links.push(link) }
+    }
+  }
+
+  links
 }
 
 pub fn Candidate.meet(edit self, drawing: Drawing, chosen: Clue) {

@@ -3,6 +3,7 @@
 // First it leads the solver through the rest with clues that say nothing about the circle. Then it
 // opens the circle with clues that can't be used until the last of the rest has been found.
 import ./clue { Clue }
+import ./dots
 import ./draft { Draft }
 import ./drawing { Drawing }
 import ./exposure
@@ -24,7 +25,8 @@ pub fn compose(drawing: Drawing, recipe: Recipe) -> Puzzle {
     if other.exposure_in(other.trace) < best.exposure_in(best.trace) { best = other }
   }
 
-  Puzzle.checked(drawing, best.clues) else panic("a draft gets true clues until it's solved")
+  Puzzle.checked(drawing, dots.kept_to_a_minimum(best))
+    else panic("a draft gets true clues until it's solved")
 }
 
 fn attempt(drawing: Drawing, recipe: Recipe, number: Int) -> Draft {

@@ -9,8 +9,6 @@ import ./solver
 import ./taste { Taste }
 import ./trace { Trace }
 
-const max_lettered_links = 12
-
 pub type Draft {
   pub readonly drawing: Drawing,
   pub readonly recipe: Recipe,
@@ -71,12 +69,8 @@ pub fn Draft.ranked(self, is_wanted: fn(Candidate) -> Bool) -> List<Clue> {
 // A few links from the cells that were found last to unknown cells further off.
 fn Draft.leaps(self, edit rng: random.Rng) -> List<Candidate> {
   grid = @drawing.grid
-  lettered = @clues.filter(clue => clue.is_lettered(grid))
-  if not @recipe.has_links or lettered.size >= max_lettered_links { return [] }
-
-  // A cell has room for two letters.
-  tagged = lettered.flat_map(clue => clue.cells(grid))
-  free = grid.cells().filter(cell => tagged.count(other => other == cell) < 2)
+  if not @recipe.has_links { return [] }
+  free = candidate.room_for_letters(grid, @clues)
   latest = free.filter(cell => @trace.found_in[cell] == @trace.round_count)
   unknown = free.filter(cell => @trace.marks[cell] == :unknown)
   var leaps = List<Candidate>()

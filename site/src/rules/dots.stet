@@ -1,0 +1,88 @@
+// A dot simply gives a cell away, so it's the last resort. The composer adds one when it's stuck,
+// but the clues that it adds later may make that dot needless, or let another clue do its work.
+import ./candidate
+import ./clue { Clue }
+import ./draft { Draft }
+import ./exposure { exposed_cells }
+import ./fact { Fact }
+import ./trace { Trace }
+
+// The draft's clues, with each dot taken out or replaced if that loses nothing.
+pub fn kept_to_a_minimum(draft: Draft) -> List<Clue> {
+  // Without any one of the dots that are left, the solver gets stuck or exposes more of the circle.
+  claim every dot in result {
+    if dot.kind() == :given { not is_needless(draft, result, dot) }
+  }
+
+  var clues = copy draft.clues
+  loop {
+    // One change can make room for another, so this goes on until a pass makes none.
+    before = copy clues
+    var has_changed = false
+    for at, dot in before {
+      invariant has_changed
+        or clues == before and every kept in before[..at] {
+          if kept.kind() == :given { not is_needless(draft, before, kept) }
+        }
+
+      if dot.kind() == :given and doing_without(draft, clues, dot) is some(better) {
+        clues = better
+        has_changed = true
+      }
+    }
+
+    if not has_changed { return clues }
+  }
+}
+
+fn without(clues: [Clue], dot: Clue) -> List<Clue> { clues.filter(clue => clue != dot) }
+
+fn is_as_good(draft: Draft, trial: Trace, current: Trace) -> Bool {
+  trial.is_complete() and draft.exposure_in(trial) <= draft.exposure_in(current)
+}
+
+spec fn is_needless(draft: Draft, clues: [Clue], dot: Clue) -> Bool {
+  (current, bare) = (draft.solved_with(clues), draft.solved_with(without(clues, dot)))
+  circled = draft.drawing.circled
+  not bare.marks.has(:unknown)
+    and exposed_cells(circled, bare).size <= exposed_cells(circled, current).size
+}
+
+fn doing_without(draft: Draft, clues: [Clue], dot: Clue) -> List<Clue>? {
+  claim if result is none { not is_needless(draft, clues, dot) }
+
+  others = without(clues, dot)
+  (current, bare) = (draft.solved_with(clues), draft.solved_with(others))
+  if is_as_good(draft, bare, current) { return others }
+
+  // A clue that's about the dot's own cell is the likeliest to do its work.
+  grid = draft.drawing.grid
+  cell = dot.cells(grid)[0]
+  for clue in stand_ins(draft, others, bare).sorted_by(it => not it.cells(grid).has(cell)) {
+    trial = copy others + [clue]
+    if is_as_good(draft, draft.solved_with(trial), current) { return trial }
+  }
+
+  none
+}
+
+// The allowed clues that could join the others. Where those leave the solver stuck, only a clue
+// that gets it going again is worth a whole solve.
+fn stand_ins(draft: Draft, others: [Clue], bare: Trace) -> List<Clue> {
+  drawing = draft.drawing
+  (candidate.nearby_clues(drawing) + candidate.distant_links(drawing, others)).filter(clue => {
+    draft.recipe.allows(clue.kind())
+      and not others.has(clue)
+      and (bare.is_complete() or unsticks(draft, clue, others, bare))
+  })
+}
+
+fn unsticks(draft: Draft, clue: Clue, others: [Clue], stuck: Trace) -> Bool {
+  grid = draft.drawing.grid
+  var facts: List<Fact> = [Fact.of(grid, clue)]
+  if draft.recipe.level.may_compare and clue.kind() == :count {
+    facts.append(others.filter_map(other => Fact.comparing(grid, clue, other)))
+  }
+
+  facts.any(fact => not fact.findings(stuck.marks).is_empty())
+}

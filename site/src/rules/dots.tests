@@ -1,0 +1,97 @@
+import ./clue { count_in, runs_in }
+import ./composer { compose }
+import ./drawing { Drawing }
+import ./exposure { exposed_cells }
+import ./helpers { drawn, random_drawing }
+import ./puzzle { Puzzle }
+import ./recipe { Level, Recipe }
+import ./samples { Sample }
+import ./solver
+
+type SmallSide = Int where 2 <= it <= 6
+
+// Every true clue but a dot, listed without the composer's help.
+fn true_clues(drawing: Drawing) -> List<Clue> {
+  var clues = drawing.grid.lines().map(line => runs_in(drawing, line))
+  for cell in drawing.grid.cells() {
+    clues.push(count_in(drawing, cell))
+    for other in 0..cell {
+      if drawing.shaded[other] == drawing.shaded[cell] { clues.push(:link(other, cell)) }
+    }
+  }
+
+  clues
+}
+
+// A puzzle has at most twelve lettered links, and two letters in a cell.
+fn letters_fit(drawing: Drawing, clues: [Clue]) -> Bool {
+  ends = clues.filter(it => it.is_lettered(drawing.grid)).flat_map(it => it.cells(drawing.grid))
+  ends.size <= 24 and ends.all(cell => ends.count(end => end == cell) <= 2)
+}
+
+// Tries the puzzle without each dot, and then with each allowed clue in that dot's place.
+fn needless_dots(puzzle: Puzzle, recipe: Recipe) -> List<Clue> {
+  drawing = puzzle.drawing
+  exposed = exposed_cells(drawing.circled, puzzle.trace).size
+  allowed = true_clues(drawing).filter(clue => recipe.allows(clue.kind()))
+  puzzle.clues.filter(dot => dot.kind() == :given).filter(dot => {
+    others = puzzle.clues.filter(clue => clue != dot)
+    var trials = allowed.map(clue => copy others + [clue]).filter(it => letters_fit(drawing, it))
+    trials.push(others)
+    trials.any(clues => {
+      trace = solver.solve(drawing.grid, clues, may_compare: recipe.level == :tricky)
+      trace.is_complete() and exposed_cells(drawing.circled, trace).size <= exposed
+    })
+  })
+}
+
+test "a gentle puzzle's spare counts leave no needless dot behind" {
+  set_time_limit(120s)
+  drawing = drawn(
+    "......... .#######. .#.....#. .#@@ooo#. .#@@@@@#. .#@@o@o#. .#.....#. .#######. ........."
+  )
+  recipe = Recipe { level: :gentle, has_runs: false, has_links: false, seed: 1 }
+  puzzle = compose(drawing, recipe)
+  expect needless_dots(puzzle, recipe) == []
+
+  // It once had 28.
+  expect 0 < puzzle.clues.count(clue => clue.kind() == :given) < 28
+}
+
+test "no dot could go, or give way to another allowed clue" (
+  side: SmallSide,
+  seed: Int,
+  recipe: Recipe,
+) {
+  set_time_limit(120s)
+  puzzle = compose(random_drawing(side, seed), recipe)
+  expect needless_dots(puzzle, recipe) == [] and letters_fit(puzzle.drawing, puzzle.clues)
+}
+
+test "nor could one with any choice of clues, at any level" {
+  set_time_limit(120s)
+  kinds = each(1..8)
+  recipe = Recipe {
+    level: each(Level.all),
+    has_counts: (kinds & 1) != 0,
+    has_runs: (kinds & 2) != 0,
+    has_links: (kinds & 4) != 0,
+  }
+
+  for seed in 0..12 {
+    expect needless_dots(compose(random_drawing(7, seed), recipe), recipe) == []
+  }
+}
+
+test "nor could one on the largest grid" {
+  set_time_limit(120s)
+  recipe = Recipe { level: :gentle, has_counts: false, has_links: false }
+  expect needless_dots(compose(each(Sample.hat.drawing(), random_drawing(15, 1)), recipe), recipe)
+    == []
+}
+
+test "at Tricky, a dot gives way to a count that only helps when it's compared" {
+  drawing = drawn("###..# .####. ##@### ##.#.# ###### ..#.#.")
+  recipe = Recipe { level: :tricky, has_runs: false, has_links: false }
+  expect needless_dots(compose(drawing, recipe), recipe) == []
+}
