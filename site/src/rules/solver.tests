@@ -1,7 +1,13 @@
 import random
 import ./clue { count_in, given_in, runs_in }
+import ./composer { compose }
 import ./drawing { Drawing }
+import ./exposure { exposed_cells }
+import ./grid { Side }
 import ./helpers { random_drawing }
+import ./model { rounds_by_trial }
+import ./recipe { Level, Recipe }
+import ./samples { Sample }
 
 const three = Grid { side: 3 }
 
@@ -64,4 +70,37 @@ test "each cell is found in the very round that trying every picture says" {
 
   clues = some_clues(random_drawing(3, seed), seed)
   expect solve(three, clues).found_in == model_rounds(pictures, clues)
+}
+
+test "so is each cell of a grid of any size, whatever its clues" {
+  set_time_limit(120s)
+  side = Side.of(each(1..=15)) else panic("that's a side")
+  seed = 10 * side + each(0..3)
+  drawing = random_drawing(side, seed)
+  var rng = random.new(seed)
+  var clues = drawing.grid.lines().map(line => runs_in(drawing, line))
+  for cell in drawing.grid.cells() {
+    clues.push(count_in(drawing, cell))
+    clues.push(
+      if rng.chance(0.1) { given_in(drawing, cell) } else { :link(cell, rng.below(side * side)) }
+    )
+  }
+
+  share = 0.2 + 0.4 * rng.float()
+  clues.retain(clue => rng.chance(share) and clue.fits(drawing.grid) and clue.is_true_of(drawing))
+  may_compare = each(true, false)
+  expect solve(drawing.grid, clues, may_compare: may_compare).found_in
+    == rounds_by_trial(side, clues, may_compare: may_compare)
+}
+
+test "a full-size puzzle's exposed cells are those that the model finds early" {
+  set_time_limit(120s)
+  drawing = each(Sample.hat.drawing(), random_drawing(15, 1))
+  puzzle = compose(drawing, Recipe { level: each(Level.all), has_links: each(true, false) })
+  rounds = rounds_by_trial(15, puzzle.clues).map(round => round else panic("it can be solved"))
+  expect puzzle.trace.found_in == rounds.map(round => some(round))
+  cells = drawing.grid.cells()
+  last = cells.filter(cell => not drawing.circled[cell]).map(cell => rounds[cell]).max() else 0
+  early = cells.filter(cell => drawing.circled[cell] and rounds[cell] <= last)
+  expect exposed_cells(drawing.circled, puzzle.trace) == early
 }
