@@ -1,6 +1,9 @@
 // Counts, links, givens and comparisons of two counts are all one kind of sum, which is solved
 // here.
-import ./mark { Mark, agree, shades }
+import ./grid { are_distinct }
+import ./mark { Mark, agree, mark_at, shades }
+
+part proofs/balance
 
 pub data Finding { cell: Int, is_shaded: Bool }
 
@@ -15,8 +18,39 @@ pub spec fn are_right(findings: [Finding], picture: [Bool]) -> Bool {
   every finding in findings { shades(picture, finding.cell) == finding.is_shaded }
 }
 
+pub spec fn settles(findings: [Finding], cell: Int) -> Bool {
+  any finding in findings { finding.cell == cell }
+}
+
+pub spec fn Balance.has(self, cell: Int) -> Bool { @plus.has(cell) or @minus.has(cell) }
+
+// Its cells are on a grid of this size, and it names none twice.
+pub spec fn Balance.is_tidy(self, size: Int) -> Bool {
+  are_distinct(@plus, size)
+    and are_distinct(@minus, size)
+    and every cell in @plus { not @minus.has(cell) }
+}
+
+pub spec fn fewest_shaded(cells: [Int], marks: [Mark]) -> Int {
+  cells.count(cell => mark_at(marks, cell) == :shaded)
+}
+
+pub spec fn most_shaded(cells: [Int], marks: [Mark]) -> Int {
+  cells.count(cell => mark_at(marks, cell) != :blank)
+}
+
 // A sum only forces anything when its total is the least or the most that the marks leave possible.
+pub spec fn Balance.is_tight(self, marks: [Mark]) -> Bool {
+  @total == fewest_shaded(@plus, marks) - most_shaded(@minus, marks)
+    or @total == most_shaded(@plus, marks) - fewest_shaded(@minus, marks)
+}
+
+pub spec fn Balance.decides(self, marks: [Mark], cell: Int) -> Bool {
+  @has(cell) and mark_at(marks, cell) == :unknown and @is_tight(marks)
+}
+
 pub fn Balance.findings(self, marks: [Mark]) -> List<Finding> {
+  claim every cell: Int { settles(result, cell) == @decides(marks, cell) }
   claim every picture: List<Bool> {
     if agree(marks, picture) and @holds(picture) { are_right(result, picture) }
   }

@@ -1,9 +1,11 @@
 // A fact is what a solver reasons from: one clue, or two counts that overlap.
-import ./balance { Balance, Finding, are_right }
+import ./balance { Balance, Finding, are_right, flipped, settles }
 import ./clue { Clue }
-import ./grid { Grid }
-import ./mark { Mark, agree, shades }
+import ./grid { Grid, are_distinct }
+import ./mark { Mark, agree, mark_at, shades }
 import ./runs
+
+part proofs/fact
 
 pub type Fact = balance(Balance) | runs(cells: List<Int>, lengths: List<Int>)
 
@@ -14,10 +16,40 @@ pub spec fn Fact.holds(self, picture: [Bool]) -> Bool {
   }
 }
 
-pub fn Fact.of(grid: Grid, clue: Clue) -> Fact {
-  claim every picture: List<Bool> {
-    if clue.describes(grid, picture) { result.holds(picture) }
+pub spec fn Fact.has(self, cell: Int) -> Bool {
+  match self {
+    :balance(balance) => balance.has(cell)
+    :runs(cells, _) => cells.has(cell)
   }
+}
+
+pub spec fn Fact.is_tidy(self, size: Int) -> Bool {
+  match self {
+    :balance(balance) => balance.is_tidy(size)
+    :runs(cells, _) => are_distinct(cells, size)
+  }
+}
+
+pub spec fn marks_along(cells: [Int], marks: [Mark]) -> [Mark] {
+  cells.map(cell => mark_at(marks, cell))
+}
+
+pub spec fn Fact.decides(self, marks: [Mark], cell: Int) -> Bool {
+  match self {
+    :balance(balance) => balance.decides(marks, cell)
+    :runs(cells, lengths) => line_decides(cells, lengths, marks, cell)
+  }
+}
+
+pub spec fn line_decides(cells: [Int], lengths: [Int], marks: [Mark], cell: Int) -> Bool {
+  mark_at(marks, cell) == :unknown and any at in 0..cells.size {
+    cells[at] == cell and not runs.is_open(lengths, marks_along(cells, marks), at)
+  }
+}
+
+pub fn Fact.of(grid: Grid, clue: Clue) -> Fact {
+  claim every picture: List<Bool> { result.holds(picture) == clue.describes(grid, picture) }
+  claim if clue.fits(grid) { result.is_tidy(grid.side * grid.side) }
 
   match clue {
     :count(center, total) => :balance(Balance { plus: grid.neighborhood(center), total })
@@ -45,6 +77,8 @@ pub fn Fact.comparing(grid: Grid, first: Clue, second: Clue) -> Fact? {
 }
 
 pub fn Fact.mentions(self, is_chosen: [Bool]) -> Bool {
+  claim result or every cell in 0..is_chosen.size { not (is_chosen[cell] and @has(cell)) }
+
   match self {
     :balance(balance) =>
       balance.plus.any(cell => is_chosen[cell]) or balance.minus.any(cell => is_chosen[cell])
@@ -54,6 +88,7 @@ pub fn Fact.mentions(self, is_chosen: [Bool]) -> Bool {
 
 // The unknown cells whose colors follow from this fact and the marks.
 pub fn Fact.findings(self, marks: [Mark]) -> List<Finding> {
+  claim every cell: Int { settles(result, cell) == @decides(marks, cell) }
   claim every picture: List<Bool> {
     if agree(marks, picture) and @holds(picture) { are_right(result, picture) }
   }
@@ -65,6 +100,10 @@ pub fn Fact.findings(self, marks: [Mark]) -> List<Finding> {
 }
 
 fn line_findings(cells: [Int], lengths: [Int], marks: [Mark]) -> List<Finding> {
+  claim every cell: Int {
+    settles(result, cell) == line_decides(cells, lengths, marks, cell)
+  }
+
   claim every picture: List<Bool> {
     if agree(marks, picture) and runs.runs_in(cells.map(cell => shades(picture, cell))) == lengths {
       are_right(result, picture)
@@ -72,8 +111,16 @@ fn line_findings(cells: [Int], lengths: [Int], marks: [Mark]) -> List<Finding> {
   }
 
   line = cells.map(cell => marks[cell])
+  prove line == marks_along(cells, marks)
   var findings = List<Finding>()
   for at, cell in cells {
+    invariant every found: Int {
+      settles(findings, found)
+        == (mark_at(marks, found) == :unknown and any done in 0..at {
+          cells[done] == found and not runs.is_open(lengths, line, done)
+        })
+    }
+
     if line[at] == :unknown and runs.forced_color(lengths, line, at) is some(is_shaded) {
       findings.push(Finding { cell, is_shaded })
     }

@@ -30,3 +30,7 @@ pub spec fn agree(marks: [Mark], picture: [Bool]) -> Bool {
 pub spec fn shades(picture: [Bool], cell: Int) -> Bool {
   0 <= cell < picture.size and picture[cell]
 }
+
+pub spec fn mark_at(marks: [Mark], cell: Int) -> Mark {
+  if 0 <= cell < marks.size { marks[cell] } else { :blank }
+}

@@ -1,6 +1,8 @@
 // Run lengths, as in a nonogram, and what they force in a line that's partly known.
 import ./mark { Mark, agree }
 
+part proofs/runs
+
 // The length of each unbroken run of shaded cells, in order.
 pub fn lengths_of(line: [Bool]) -> List<Int> {
   claim result == runs_in(line)
@@ -27,11 +29,30 @@ pub spec fn runs_in(line: [Bool]) -> [Int] {
   [length] + runs_in(line[length..])
 }
 
+pub spec fn is_finish(line: [Bool], lengths: [Int], marks: [Mark]) -> Bool {
+  agree(marks, line) and runs_in(line) == lengths
+}
+
+pub spec fn can_be_finished(lengths: [Int], marks: [Mark]) -> Bool {
+  any line: List<Bool> { is_finish(line, lengths, marks) }
+}
+
+// The line can be finished with this cell in either color.
+pub spec fn is_open(lengths: [Int], marks: [Mark], at: Int) -> Bool {
+  0 <= at < marks.size
+    and can_be_finished(lengths, marks.with_item_at(at, Mark.blank))
+    and can_be_finished(lengths, marks.with_item_at(at, Mark.shaded))
+}
+
 // Whether the runs can be laid along the line without contradicting a mark.
 pub fn can_fit(lengths: [Int], marks: [Mark]) -> Bool {
   claim every line: List<Bool> {
     if agree(marks, line) and runs_in(line) == lengths { result }
   }
+
+  claim if result { can_be_finished(lengths, marks) }
+
+  proof ways_to_fit(lengths, marks)
 
   length = lengths.first() else return not marks.has(:shaded)
   if not 1 <= length <= marks.size { return false }
@@ -53,6 +74,8 @@ pub fn forced_color(lengths: [Int], marks: [Mark], at: Int) -> Bool? {
       line[at] == color
     }
   }
+
+  claim (result is none) == is_open(lengths, marks, at)
 
   var trial = marks.list()
   trial[at] = :blank

@@ -1,0 +1,108 @@
+// A sum that isn't tight decides nothing. From any picture that fits it, one can get another by
+// flipping any unknown cell, together with a partner that makes up for it.
+part of balance
+
+pub spec fn flipped(picture: [Bool], cell: Int) -> [Bool] {
+  if 0 <= cell < picture.size { picture.with_item_at(cell, not picture[cell]) } else { picture }
+}
+
+pub proof fn flip_is_counted(cells: [Int], picture: [Bool], cell: Int) {
+  require are_distinct(cells, picture.size) and 0 <= cell < picture.size
+  claim cells.count(it => shades(flipped(picture, cell), it))
+    == cells.count(it => shades(picture, it))
+      + if not cells.has(cell) { 0 } else if picture[cell] { -1 } else { 1 }
+
+  if cells.find(cell) is some(at) {
+    count_differs_at(cells, at, it => shades(flipped(picture, cell), it), it => shades(picture, it))
+  } else {
+    count_same(cells, it => shades(flipped(picture, cell), it), it => shades(picture, it))
+  }
+}
+
+pub spec fn Balance.can_differ(self, marks: [Mark], picture: [Bool], cell: Int) -> Bool {
+  any other: List<Bool> {
+    agree(marks, other) and @holds(other) and shades(other, cell) != shades(picture, cell)
+  }
+}
+
+pub spec fn has_unknown(cells: [Int], marks: [Mark], picture: [Bool], color: Bool) -> Bool {
+  any cell in cells {
+    mark_at(marks, cell) == :unknown and shades(picture, cell) == color
+  }
+}
+
+// A count is as low as the marks allow just when no unknown cell is shaded, and likewise as high.
+pub proof fn count_between(cells: [Int], marks: [Mark], picture: [Bool]) {
+  require agree(marks, picture) and every cell in cells { 0 <= cell < marks.size }
+
+  spec count = cells.count(it => shades(picture, it))
+  claim has_unknown(cells, marks, picture, true) or count == fewest_shaded(cells, marks)
+  claim has_unknown(cells, marks, picture, false) or count == most_shaded(cells, marks)
+
+  if not has_unknown(cells, marks, picture, true) {
+    count_same(cells, it => shades(picture, it), it => mark_at(marks, it) == :shaded)
+  }
+
+  if not has_unknown(cells, marks, picture, false) {
+    count_same(cells, it => shades(picture, it), it => mark_at(marks, it) != :blank)
+  }
+}
+
+pub proof fn Balance.has_a_partner(self, marks: [Mark], picture: [Bool], color: Bool) {
+  require @is_tidy(marks.size)
+    and agree(marks, picture)
+    and @holds(picture)
+    and not @is_tight(marks)
+  claim has_unknown(@plus, marks, picture, color) or has_unknown(@minus, marks, picture, not color)
+
+  count_between(@plus, marks, picture)
+  count_between(@minus, marks, picture)
+}
+
+proof fn Balance.flipping_two(self, marks: [Mark], picture: [Bool], cell: Int, partner: Int) {
+  require @is_tidy(marks.size) and agree(marks, picture) and @holds(picture)
+  require @has(cell) and @has(partner)
+  require mark_at(marks, cell) == :unknown and mark_at(marks, partner) == :unknown
+  require (@plus.has(cell) == @plus.has(partner))
+    == (shades(picture, cell) != shades(picture, partner))
+  claim @can_differ(marks, picture, cell)
+
+  spec once = flipped(picture, cell)
+  spec twice = flipped(once, partner)
+  flip_is_counted(@plus, picture, cell)
+  flip_is_counted(@minus, picture, cell)
+  flip_is_counted(@plus, once, partner)
+  flip_is_counted(@minus, once, partner)
+  prove agree(marks, twice) and @holds(twice) and shades(twice, cell) != shades(picture, cell)
+}
+
+pub proof fn Balance.leaves_the_rest_open(self, marks: [Mark], picture: [Bool], cell: Int) {
+  require @is_tidy(marks.size) and agree(marks, picture) and @holds(picture)
+  require 0 <= cell < marks.size and marks[cell] == :unknown and not @decides(marks, cell)
+  claim @can_differ(marks, picture, cell)
+
+  if @has(cell) {
+    spec color = @plus.has(cell) != picture[cell]
+    @has_a_partner(marks, picture, color)
+    prove every partner in @plus {
+      if mark_at(marks, partner) == :unknown and shades(picture, partner) == color {
+        @can_differ(marks, picture, cell)
+      }
+    } by {
+      @flipping_two(marks, picture, cell, partner)
+    }
+
+    prove every partner in @minus {
+      if mark_at(marks, partner) == :unknown and shades(picture, partner) != color {
+        @can_differ(marks, picture, cell)
+      }
+    } by {
+      @flipping_two(marks, picture, cell, partner)
+    }
+  } else {
+    spec other = flipped(picture, cell)
+    flip_is_counted(@plus, picture, cell)
+    flip_is_counted(@minus, picture, cell)
+    prove agree(marks, other) and @holds(other) and shades(other, cell) != shades(picture, cell)
+  }
+}
