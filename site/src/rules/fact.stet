@@ -1,11 +1,13 @@
 // A fact is what a solver reasons from: one clue, or two counts that overlap.
-import ./balance { Balance, Finding, are_right, flipped, settles }
+import ./balance { Balance, Finding, are_right, flipped, has_unknown, settles }
 import ./clue { Clue }
+import ./deduction { forces, implies }
 import ./grid { Grid, are_distinct }
 import ./mark { Mark, agree, mark_at, shades }
 import ./runs
 
 part proofs/fact
+part proofs/comparing
 
 pub type Fact = balance(Balance) | runs(cells: List<Int>, lengths: List<Int>)
 
@@ -62,6 +64,7 @@ pub fn Fact.of(grid: Grid, clue: Clue) -> Fact {
 // The cells that two counts share add as much to one as to the other. So the counts differ by just
 // what the cells that they don't share do.
 pub fn Fact.comparing(grid: Grid, first: Clue, second: Clue) -> Fact? {
+  claim is_comparison(result, grid, first, second)
   claim every picture: List<Bool> {
     if result is some(fact) and first.describes(grid, picture) and second.describes(grid, picture) {
       fact.holds(picture)
@@ -73,6 +76,15 @@ pub fn Fact.comparing(grid: Grid, first: Clue, second: Clue) -> Fact? {
   if a == b or grid.distance(a, b) > 2 { return none }
   plus = grid.neighborhood(a).filter(cell => grid.distance(b, cell) > 1)
   minus = grid.neighborhood(b).filter(cell => grid.distance(a, cell) > 1)
+  prove plus == grid.block(a).filter(cell => not grid.are_near(b, cell))
+  prove minus == grid.block(b).filter(cell => not grid.are_near(a, cell))
+  prove every picture: List<Bool> {
+    shaded_among(plus, picture) - shaded_among(minus, picture)
+      == shaded_among(grid.block(a), picture) - shaded_among(grid.block(b), picture)
+  } by {
+    shared_cells_cancel(grid, a, b, picture)
+  }
+
   Fact.balance(Balance { plus, minus, total: a_total - b_total })
 }
 

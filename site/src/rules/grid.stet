@@ -70,6 +70,7 @@ pub spec fn Grid.are_near(self, a: Int, b: Int) -> Bool {
 }
 
 pub spec fn Grid.block(self, center: Int) -> [Int] {
+  claim are_distinct(result, @side * @side)
   claim every cell: Int {
     result.has(cell) == (0 <= cell < @side * @side and @are_near(center, cell))
   }

@@ -36,8 +36,8 @@ pub proof fn count_between(cells: [Int], marks: [Mark], picture: [Bool]) {
   require agree(marks, picture) and every cell in cells { 0 <= cell < marks.size }
 
   spec count = cells.count(it => shades(picture, it))
-  claim has_unknown(cells, marks, picture, true) or count == fewest_shaded(cells, marks)
-  claim has_unknown(cells, marks, picture, false) or count == most_shaded(cells, marks)
+  claim has_unknown(cells, marks, picture, true) == (count != fewest_shaded(cells, marks))
+  claim has_unknown(cells, marks, picture, false) == (count != most_shaded(cells, marks))
 
   if not has_unknown(cells, marks, picture, true) {
     count_same(cells, it => shades(picture, it), it => mark_at(marks, it) == :shaded)
