@@ -2,7 +2,7 @@
 import ./clue { Clue }
 import ./drawing { Drawing }
 import ./mark { Mark }
-import ./solver { is_answer }
+import ./solver { is_answer, is_explained, is_on_time }
 import ./trace { Trace }
 
 pub type Puzzle {
@@ -18,6 +18,11 @@ pub type Puzzle {
   // The solver ends with the drawing, cell for cell.
   claim @trace.marks.size == @drawing.shaded.size
   claim every cell in 0..@trace.marks.size { @trace.marks[cell] == Mark.of(@drawing.shaded[cell]) }
+  // Each cell is found in the very round in which it's due, by a move that follows from its clues.
+  claim every round in 0..=@trace.round_count {
+    is_on_time(@trace, @drawing.grid, @clues, true, round)
+  }
+  claim is_explained(@trace, @drawing.grid, @clues)
 
 // This is none unless every clue is true, and the solver gets to the end with them.
 pub fn Puzzle.checked(drawing: Drawing, clues: [Clue]) -> Puzzle? {

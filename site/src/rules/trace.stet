@@ -1,5 +1,5 @@
 // The record of a solve: what was found in each round, and why.
-import ./balance { Finding, are_right }
+import ./balance { Finding, are_right, settles }
 import ./mark { Mark, agree }
 
 // One deduction. `clues` has the position of one clue, or of two counts that were compared.
@@ -32,6 +32,8 @@ pub fn Trace.is_known_after(self, round: Int, cell: Int) -> Bool {
 
 // The marks as they stood at the end of a round. This is one frame of the time-lapse.
 pub fn Trace.marks_after(self, round: Int) -> List<Mark> {
+  claim result == @frame(round)
+
   List.filled_by(@marks.size, cell => if @is_known_after(round, cell) {
     @marks[cell]
   } else {
@@ -39,8 +41,32 @@ pub fn Trace.marks_after(self, round: Int) -> List<Mark> {
   })
 }
 
+pub spec fn Trace.frame(self, round: Int) -> [Mark] {
+  range_list(0, @marks.size).map(cell => {
+    if @found_in[cell] is some(found) and found <= round { @marks[cell] } else { Mark.unknown }
+  })
+}
+
+pub spec fn any_settles(moves: [Move], cell: Int) -> Bool {
+  any move in moves { settles(move.findings, cell) }
+}
+
+// It has one more round, which finds the cells of these moves and changes no other.
+pub spec fn Trace.is_next_after(self, before: Trace, moves: [Move]) -> Bool {
+  @marks.size == before.marks.size
+    and @round_count == before.round_count + 1
+    and @moves == before.moves + moves
+    and every cell in 0..@marks.size {
+      if any_settles(moves, cell) {
+        @found_in[cell] == some(@round_count)
+      } else {
+        @found_in[cell] == before.found_in[cell] and @marks[cell] == before.marks[cell]
+      }
+    }
+}
+
 pub fn Trace.add_round(edit self, take moves: List<Move>) {
-  claim @marks.size == old @marks.size
+  claim @is_next_after(old self, old moves)
   claim every picture: List<Bool> {
     if agree(old @marks, picture) and every move in moves { are_right(move.findings, picture) } {
       agree(@marks, picture)
@@ -48,8 +74,24 @@ pub fn Trace.add_round(edit self, take moves: List<Move>) {
   }
 
   @round_count += 1
-  for move in moves {
-    for finding in move.findings {
+  for done, move in moves {
+    invariant every cell in 0..@marks.size {
+      if any_settles(moves[..done], cell) {
+        @found_in[cell] == some(@round_count)
+      } else {
+        @found_in[cell] == old @found_in[cell] and @marks[cell] == old @marks[cell]
+      }
+    }
+
+    for at, finding in move.findings {
+      invariant every cell in 0..@marks.size {
+        if any_settles(moves[..done], cell) or settles(move.findings[..at], cell) {
+          @found_in[cell] == some(@round_count)
+        } else {
+          @found_in[cell] == old @found_in[cell] and @marks[cell] == old @marks[cell]
+        }
+      }
+
       @marks[finding.cell] = Mark.of(finding.is_shaded)
       @found_in[finding.cell] = @round_count
     }
