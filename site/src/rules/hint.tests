@@ -45,3 +45,26 @@ test "each hint follows from its clues and the marks so far, and the circle come
 
   expect marks == puzzle.trace.marks
 }
+
+// What the first hint says, with a dot for each cell that has a mark.
+fn words_for(picture: Str, text: Str, clues: [Clue]) -> Text {
+  (drawing, marks) = (drawn(picture), marks_from(text))
+  marked = drawing.grid.cells().filter(cell => marks[cell] != :unknown)
+  dots = marked.map(cell => clue.given_in(drawing, cell))
+  puzzle = Puzzle.checked(drawing, dots + clues) else panic("it can be solved")
+  next_hint(puzzle, marks)?.explanation() else ""
+}
+
+test "each kind of deduction is put in its own words" {
+  expect words_for("## #.", "?#?.", [:count(0, 3)])
+    == "This block can only reach 3 with the framed cells shaded."
+  expect words_for(".. ..", "????", [:count(0, 0)]) == "Nothing in this block is shaded."
+  expect words_for(".. ##", "??##", [:runs(:row(0), [])]) == "Nothing in this line is shaded."
+  expect words_for(".# ##", ".?##", [:runs(:row(0), [1])])
+    == "Every way of fitting this line's runs agrees about the framed cell."
+  expect words_for(".. ##", ".?##", [:link(0, 1)])
+    == "These two cells are linked, so the framed one is blank too."
+  expect words_for(".. ##", ".?##", [:given(1, false)]) == "The dot shows that this cell is blank."
+  expect words_for("#.# ... ...", "?.??.....", [:count(0, 1), :count(1, 2), :link(2, 0)])
+    == "Compare the 1 and the 2. Any difference between them comes from the cells that they don't share, and that settles the framed cell."
+}
