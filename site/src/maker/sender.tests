@@ -1,5 +1,7 @@
 import test_tabs { css, wait }
 import ../page_helpers { BoardOnPage, board_for, editor_in, open_still }
+import ../rules/composer
+import ../rules/recipe { Recipe }
 import ../rules/samples { Sample }
 
 with test_tabs
@@ -35,6 +37,20 @@ test "a friend who solves the copied link gets the maker's picture and words" {
   expect friend.is_visible("Mind the dot.")
   picture = BoardOnPage { tab: friend, target: css(".photo canvas"), side: 9 }
   expect picture.read() == "......... .###..... " + "......... ".repeat(5) + ".......@. ........."
+}
+
+test "the link has the clues that the maker chose last, and there's none while those are chosen" {
+  tab = open_still("/")
+  tab.click("Top hat")
+  wait(1s)
+  for control in ["Gentle", "Run lengths", "Try other clues"] {
+    tab.click(control)
+    expect tab.value("Link") == "" and tab.is_disabled("Print a sheet")
+    wait(1s)
+  }
+
+  recipe = Recipe { level: :gentle, has_runs: false, seed: 1 }
+  expect gift_in(tab.value("Link")).puzzle == composer.compose(Sample.hat.drawing(), recipe)
 }
 
 test "there's no link while the clues are behind the drawing, or the page is blank" {

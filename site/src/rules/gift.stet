@@ -8,7 +8,9 @@ import crc
 import ./clue { Clue, Kind }
 import ./drawing { Drawing }
 import ./grid { Grid, Side }
-import ./puzzle { Puzzle }
+import ./puzzle { Puzzle, max_clues }
+
+part proofs/gift
 
 // The title is shown from the start, and the message only once the puzzle is solved.
 pub data Gift { puzzle: Puzzle, title: Text, message: Text }
@@ -19,85 +21,192 @@ pub fn Gift.heading(self) -> Text {
 
 const version: u8 = 1
 
-// The composer adds at most one clue for each cell, and half as many spares. This bounds the work
-// that a made-up link can ask for.
-const max_clues = 2 * grid.max_side * grid.max_side
+// The page's fields hold far less than this.
+const max_text_size = 65_535
+
+// A link opens the very gift that it was made from: the same drawing, circle, clues, order of
+// discovery and words. Every puzzle comes from `Puzzle.checked`, so this covers them all.
+pub proof fn link_opens_the_same_gift(drawing: Drawing, clues: [Clue], gift: Gift) {
+  require Puzzle.checked(drawing, clues) == some(gift.puzzle) and has_short_words(gift)
+  claim if Gift.from_code(gift.code()) returns received { received == some(gift) }
+
+  codec.base64_round_trip(sealed(body_of(gift)), codec.base64_url_safe)
+}
+
+spec fn has_short_words(gift: Gift) -> Bool {
+  gift.title.size <= max_text_size and gift.message.size <= max_text_size
+}
+
+spec fn sealed(body: [u8]) -> [u8] { body + big_endian_bytes(Int(crc.crc32_of(0, body)), 4) }
 
 pub fn Gift.code(self) -> Text {
+  claim if has_short_words(self) {
+    result == codec.base64_encoded(sealed(body_of(self)), codec.base64_url_safe)
+  }
+
+  var bytes = @body()
+  checksum = crc.crc32(0, bytes)
+  bytes.put_be32(checksum)
+  codec.base64_url(bytes)
+}
+
+fn Gift.body(self) -> List<u8> {
+  claim if has_short_words(self) { result == body_of(self) }
+
   drawing = @puzzle.drawing
   var bytes: List<u8> = [version, u8(drawing.grid.side)]
   put_bits(edit bytes, drawing.shaded)
   put_bits(edit bytes, drawing.circled)
   put_text(edit bytes, @title)
   put_text(edit bytes, @message)
-  for clue in @puzzle.clues { put_clue(edit bytes, drawing.grid, clue) }
-  checksum = crc.crc32(0, bytes)
-  bytes.put_be32(checksum)
-  codec.base64_url(bytes)
+  spec before = bytes
+  for i, clue in @puzzle.clues {
+    invariant bytes == before + clues_bytes(drawing.grid, @puzzle.clues[..i])
+
+    put_clue(edit bytes, drawing.grid, clue)
+  }
+
+  bytes
 }
 
 fn put_bits(edit bytes: List<u8>, bits: [Bool]) {
-  for i, bit in bits {
-    if i % 8 == 0 { bytes.push(0) }
-    bytes[bytes.size - 1] |= u8(Int(bit) << (i % 8))
+  claim bytes == old bytes + bits_bytes(bits)
+
+  for i in 0..bits.size.ceil_div(8) {
+    invariant bytes == old bytes + bits_bytes(bits)[..i]
+
+    var byte = 0
+    for place in 0..8 {
+      invariant byte == number_from(bits, 8 * i, place)
+
+      if bits.get(8 * i + place) == true { byte += 1 << place }
+      prove byte == number_from(bits, 8 * i, place + 1) by { cases place }
+    }
+
+    bytes.push(u8(byte))
   }
 }
 
 fn put_text(edit bytes: List<u8>, text: Str) {
-  kept = text.first_bytes(Int(u16.max_value()))
+  claim if text.size <= max_text_size { bytes == old bytes + text_bytes(text) }
+
+  kept = text.first_bytes(max_text_size)
   bytes.put_be16(u16(kept.size))
   bytes.extend(kept)
 }
 
 fn put_clue(edit bytes: List<u8>, grid: Grid, clue: Clue) {
+  claim if clue.fits(grid) { bytes == old bytes + clue_bytes(grid, clue) }
+
   bytes.push(u8(Int(clue.kind())))
   match clue {
     :count(cell, _) | :given(cell, _) => bytes.push(u8(cell))
-    :runs(line, _) => bytes.push(u8(grid.lines().find(line) else panic("a puzzle's clues fit it")))
+    :runs(:row(row), _) => bytes.push(u8(row))
+    :runs(:column(column), _) => bytes.push(u8(grid.side + column))
     :link(first, second) => bytes.extend([u8(first), u8(second)])
   }
 }
 
 // This is none for a code that's damaged, or whose clues don't lead to its drawing.
 pub fn Gift.from_code(code: Str) -> Gift? {
+  claim every gift: Gift {
+    if has_short_words(gift)
+        and codec.base64_decoded_strict(code, codec.base64_url_safe)
+          == some(sealed(body_of(gift))) {
+      result == opened(gift)
+    }
+  }
+
   bytes = try codec.from_base64_exact(code, codec.base64_url_safe)
   body = try bytes.slice(0, bytes.size - 4)
+  prove every gift: Gift {
+    if bytes == sealed(body_of(gift)) { body == body_of(gift) }
+  }
+
   if bytes.be32(body.size) != crc.crc32(0, body) { return none }
+  Gift.from_body(body)
+}
+
+// The gift, once its puzzle has been checked again.
+fn opened(gift: Gift) -> Gift? {
+  Gift { ..gift, puzzle: try Puzzle.checked(gift.puzzle.drawing, gift.puzzle.clues) }
+}
+
+fn Gift.from_body(body: [u8]) -> Gift? {
+  claim every gift: Gift {
+    if has_short_words(gift) and body == body_of(gift) { result == opened(gift) }
+  }
 
   var reader = Reader { bytes: body }
   if reader.byte() != Int(version) { return none }
   drawing = try reader.drawing()
   title = try reader.text()
   message = try reader.text()
-  var clues = List<Clue>()
-  while reader.at < body.size {
-    if clues.size == max_clues { return none }
-    clues.push(try reader.clue(drawing))
-  }
-
+  clues = try reader.clues(drawing)
   Gift { puzzle: try Puzzle.checked(drawing, clues), title, message }
 }
 
 type Reader { bytes: List<u8>, at: Int = 0 }
+  claim 0 <= @at <= @bytes.size
 
-fn Reader.next(edit self, count: Int) -> List<u8>? {
+fn Reader.next(edit self, count: Size) -> List<u8>? {
+  claim (result is none) == (count > (old self).rest().size)
+  claim if result is some(taken) { taken.size == count and (old self).rest() == taken + @rest() }
+
+  taken = (try @bytes.slice(@at, @at + count)).list()
   @at += count
-  (try @bytes.slice(@at - count, @at)).list()
+  taken
 }
 
-fn Reader.byte(edit self) -> Int? { Int((try @next(1))[0]) }
+fn Reader.byte(edit self) -> Int? {
+  spec ahead = (old self).rest()
+  claim if ahead.size > 0 { result == some(Int(ahead[0])) and @rest() == ahead[1..] }
+
+  Int((try @next(1))[0])
+}
 
 fn Reader.text(edit self) -> Text? {
+  spec ahead = (old self).rest()
+  claim every text: Text {
+    if text.size <= max_text_size and ahead.starts_with(text_bytes(text)) {
+      result == some(text) and ahead == text_bytes(text) + @rest()
+    }
+  }
+
   size = try (try @next(2)).be16(0)
   (try @next(size)).into_text()
 }
 
-fn Reader.bits(edit self, count: Int) -> List<Bool>? {
+fn Reader.bits(edit self, count: Size) -> List<Bool>? {
+  spec ahead = (old self).rest()
+  claim every bits: List<Bool> {
+    if bits.size == count and ahead.starts_with(bits_bytes(bits)) {
+      result == some(bits) and ahead == bits_bytes(bits) + @rest()
+    }
+  }
+
   packed = try @next(count.ceil_div(8))
+  prove every bits: List<Bool> {
+    every i in 0..count {
+      if bits.size == count and packed == bits_bytes(bits) {
+        ((packed[i / 8] >> (i % 8)) & 1 == 1) == bits[i]
+      }
+    }
+  } by {
+    bit_reads_back(bits, i)
+  }
+
   List.filled_by(count, i => (packed[i / 8] >> (i % 8)) & 1 == 1)
 }
 
 fn Reader.drawing(edit self) -> Drawing? {
+  spec ahead = (old self).rest()
+  claim every drawing: Drawing {
+    if ahead.starts_with(drawing_bytes(drawing)) {
+      result == some(drawing) and ahead == drawing_bytes(drawing) + @rest()
+    }
+  }
+
   grid = Grid { side: try Side.of(try @byte()) }
   shaded = try @bits(grid.size())
   Drawing { grid, shaded, circled: try @bits(grid.size()) }
@@ -109,6 +218,13 @@ fn Reader.cell(edit self, grid: Grid) -> Int? {
 }
 
 fn Reader.clue(edit self, drawing: Drawing) -> Clue? {
+  spec ahead = (old self).rest()
+  claim every clue: Clue {
+    if is_about(drawing, clue) and ahead.starts_with(clue_bytes(drawing.grid, clue)) {
+      result == some(clue) and ahead == clue_bytes(drawing.grid, clue) + @rest()
+    }
+  }
+
   grid = drawing.grid
   match try Kind.all.get(try @byte()) {
     :count => clue.count_in(drawing, try @cell(grid))
@@ -116,4 +232,35 @@ fn Reader.clue(edit self, drawing: Drawing) -> Clue? {
     :link => Clue.link(try @cell(grid), try @cell(grid))
     :given => clue.given_in(drawing, try @cell(grid))
   }
+}
+
+// The clues go on to the end.
+fn Reader.clues(edit self, drawing: Drawing) -> List<Clue>? {
+  spec ahead = (old self).rest()
+  claim every sent: List<Clue> {
+    if are_sent(drawing, sent, ahead) { result == some(sent) }
+  }
+
+  var clues = List<Clue>()
+  while @at < @bytes.size {
+    invariant every sent: List<Clue> {
+      if are_sent(drawing, sent, ahead) {
+        clues.is_prefix_of(sent) and @rest() == clues_bytes(drawing.grid, sent[clues.size..])
+      }
+    }
+
+    prove every sent: List<Clue> {
+      if are_sent(drawing, sent, ahead) {
+        clues.size < sent.size
+          and @rest()
+            == clue_bytes(drawing.grid, sent[clues.size])
+              + clues_bytes(drawing.grid, sent[clues.size + 1..])
+      }
+    }
+
+    if clues.size == max_clues { return none }
+    clues.push(try @clue(drawing))
+  }
+
+  clues
 }

@@ -64,3 +64,14 @@ test "a code with too few clues, or far too many, is refused" {
   expect Gift.from_code(forged(tiny_body[..14])) is none
   expect Gift.from_code(forged(tiny_body + [u8(0), 1].repeat(max_clues))) is none
 }
+
+test "a puzzle with as many clues as any can have still opens, and so do the longest words" {
+  drawing = random_drawing(15, 3)
+  cells = drawing.grid.cells()
+  clues = cells.map(cell => clue.given_in(drawing, cell))
+    + cells.map(cell => clue.count_in(drawing, cell))
+  puzzle = Puzzle.checked(drawing, clues) else panic("every cell is given")
+  gift = Gift { puzzle, title: "t".repeat(65_535), message: "é".repeat(32_767) }
+  expect Gift.from_code(gift.code()) == gift
+  expect Puzzle.checked(drawing, clues + [clues[0]]) is none
+}

@@ -1,15 +1,21 @@
 // A puzzle whose one answer is its drawing. `Puzzle.checked` is the only way to make one.
 import ./clue { Clue }
 import ./drawing { Drawing }
+import ./grid
 import ./mark { Mark }
 import ./solver { is_answer, is_explained, is_on_time }
 import ./trace { Trace }
+
+// The composer adds at most one count for each cell, and one clue of another kind. This bounds the
+// work that a made-up link can ask for.
+pub const max_clues = 2 * grid.max_side * grid.max_side
 
 pub type Puzzle {
   pub readonly drawing: Drawing,
   pub readonly clues: List<Clue>,
   pub readonly trace: Trace,
 }
+  claim @clues.size <= max_clues and every clue in @clues { clue.fits(@drawing.grid) }
   // The drawing is an answer, and there is no other.
   claim is_answer(@drawing.grid, @clues, @drawing.shaded)
   claim every picture: List<Bool> {
@@ -28,6 +34,7 @@ pub type Puzzle {
 pub fn Puzzle.checked(drawing: Drawing, clues: [Clue]) -> Puzzle? {
   claim if result is some(puzzle) { puzzle.drawing == drawing and puzzle.clues == clues }
 
+  if clues.size > max_clues { return none }
   if not clues.all(clue => clue.fits(drawing.grid) and clue.is_true_of(drawing)) { return none }
   trace = solver.solve(drawing.grid, clues)
   if not trace.is_complete() { return none }
