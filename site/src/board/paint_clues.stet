@@ -96,7 +96,7 @@ fn tag(pen: CanvasRenderingContext2D, scene: Scene, index: Int, cell: Int) {
   at = Point { x: middle.x + if is_first { 0.3 } else { -0.3 }, y: middle.y - 0.3 }
   color = colors.tags[earlier.size % colors.tags.size]
   disc(pen, at, 0.21, if scene.broken.has(index) { colors.broken } else { color })
-  label(pen, letter_of(scene.grid, scene.clues, index), at, 0.33, colors.paper)
+  label(pen, "{letter_of(scene.grid, scene.clues, index)}", at, 0.33, colors.paper)
 }
 
 // A swatch of the cell's color, in its bottom left corner.

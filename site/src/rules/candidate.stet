@@ -1,11 +1,9 @@
 // The clues that the composer may choose from.
-import ./clue { Clue }
+import ./clue { Clue, letters_per_cell, max_lettered_links }
 import ./drawing { Drawing }
 import ./fact { Fact }
 import ./grid { Grid }
 import ./mark { Mark }
-
-const max_lettered_links = 12
 
 // `comparisons` has what a count would say together with each chosen count that it overlaps. A
 // discreet clue says nothing about the circle, even to someone who knows all the rest.
@@ -43,12 +41,12 @@ pub fn nearby_clues(drawing: Drawing) -> List<Clue> {
   clues
 }
 
-// The cells that could be an end of one more lettered link. A cell has room for two letters.
+// The cells that could be an end of one more lettered link.
 pub fn room_for_letters(grid: Grid, clues: [Clue]) -> List<Int> {
   lettered = clues.filter(clue => clue.is_lettered(grid))
   if lettered.size >= max_lettered_links { return [] }
-  tagged = lettered.flat_map(clue => clue.cells(grid))
-  grid.cells().filter(cell => tagged.count(other => other == cell) < 2)
+  grid.cells()
+    .filter(cell => lettered.count(it => it.puts_a_letter_in(grid, cell)) < letters_per_cell)
 }
 
 // Every lettered link that there's still room for.

@@ -47,10 +47,24 @@ pub fn Clue.is_lettered(self, grid: Grid) -> Bool {
   self is :link(first, second) and not grid.share_an_edge(first, second)
 }
 
+pub const max_lettered_links = 12
+pub const letters_per_cell = 2
+
 // Lettered links are named A, B and so on, in the order of the puzzle's clues.
-pub fn letter_of(grid: Grid, clues: [Clue], index: Int) -> Text {
-  earlier = clues[..index].count(clue => clue.is_lettered(grid))
-  "{Char('A' + u8(earlier % 26))}"
+pub fn letter_of(grid: Grid, clues: [Clue], index: Int) -> Char {
+  Char('A' + u8(clues[..index].count(clue => clue.is_lettered(grid))))
+}
+
+pub fn Clue.puts_a_letter_in(self, grid: Grid, cell: Int) -> Bool {
+  @is_lettered(grid) and self is :link(first, second) and (first == cell or second == cell)
+}
+
+// There's a letter for each link that needs one, and none has to be drawn on top of another.
+pub fn letters_fit(grid: Grid, clues: [Clue]) -> Bool {
+  lettered = clues.filter(clue => clue.is_lettered(grid))
+  lettered.size <= max_lettered_links
+    and grid.cells()
+      .all(cell => lettered.count(it => it.puts_a_letter_in(grid, cell)) <= letters_per_cell)
 }
 
 pub fn Clue.fits(self, grid: Grid) -> Bool {

@@ -24,5 +24,5 @@ test "a clue that misdescribes the drawing isn't true of it" {
 
 test "only the links that aren't between neighbors use up a letter" {
   clues: List<Clue> = [:link(0, 5), :link(0, 1), :count(2, 2), :link(3, 4)]
-  expect letter_of(flag().grid, clues, 0) == "A" and letter_of(flag().grid, clues, 3) == "B"
+  expect letter_of(flag().grid, clues, 0) == 'A' and letter_of(flag().grid, clues, 3) == 'B'
 }

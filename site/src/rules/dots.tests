@@ -24,7 +24,7 @@ fn true_clues(drawing: Drawing) -> List<Clue> {
 }
 
 // A puzzle has at most twelve lettered links, and two letters in a cell.
-fn letters_fit(drawing: Drawing, clues: [Clue]) -> Bool {
+fn has_room_for_letters(drawing: Drawing, clues: [Clue]) -> Bool {
   ends = clues.filter(it => it.is_lettered(drawing.grid)).flat_map(it => it.cells(drawing.grid))
   ends.size <= 24 and ends.all(cell => ends.count(end => end == cell) <= 2)
 }
@@ -36,7 +36,8 @@ fn needless_dots(puzzle: Puzzle, recipe: Recipe) -> List<Clue> {
   allowed = true_clues(drawing).filter(clue => recipe.allows(clue.kind()))
   puzzle.clues.filter(dot => dot.kind() == :given).filter(dot => {
     others = puzzle.clues.filter(clue => clue != dot)
-    var trials = allowed.map(clue => copy others + [clue]).filter(it => letters_fit(drawing, it))
+    var trials =
+      allowed.map(clue => copy others + [clue]).filter(it => has_room_for_letters(drawing, it))
     trials.push(others)
     trials.any(clues => {
       trace = solver.solve(drawing.grid, clues, may_compare: recipe.level == :tricky)
@@ -65,7 +66,7 @@ test "no dot could go, or give way to another allowed clue" (
 ) {
   set_time_limit(120s)
   puzzle = compose(random_drawing(side, seed), recipe)
-  expect needless_dots(puzzle, recipe) == [] and letters_fit(puzzle.drawing, puzzle.clues)
+  expect needless_dots(puzzle, recipe) == [] and has_room_for_letters(puzzle.drawing, puzzle.clues)
 }
 
 test "nor could one with any choice of clues, at any level" {

@@ -1,5 +1,5 @@
 // A puzzle whose one answer is its drawing. `Puzzle.checked` is the only way to make one.
-import ./clue { Clue }
+import ./clue { Clue, letter_of, letters_fit }
 import ./drawing { Drawing }
 import ./grid
 import ./mark { Mark }
@@ -16,6 +16,7 @@ pub type Puzzle {
   pub readonly trace: Trace,
 }
   claim @clues.size <= max_clues and every clue in @clues { clue.fits(@drawing.grid) }
+  claim letters_fit(@drawing.grid, @clues)
   // The drawing is an answer, and there is no other.
   claim is_answer(@drawing.grid, @clues, @drawing.shaded)
   claim every picture: List<Bool> {
@@ -30,13 +31,35 @@ pub type Puzzle {
   }
   claim is_explained(@trace, @drawing.grid, @clues)
 
-// This is none unless every clue is true, and the solver gets to the end with them.
+// This is none unless every clue is true and can be drawn, and the solver gets to the end with
+// them.
 pub fn Puzzle.checked(drawing: Drawing, clues: [Clue]) -> Puzzle? {
   claim if result is some(puzzle) { puzzle.drawing == drawing and puzzle.clues == clues }
 
   if clues.size > max_clues { return none }
   if not clues.all(clue => clue.fits(drawing.grid) and clue.is_true_of(drawing)) { return none }
+  if not letters_fit(drawing.grid, clues) { return none }
   trace = solver.solve(drawing.grid, clues)
   if not trace.is_complete() { return none }
   Puzzle { drawing, clues, trace }
+}
+
+// The harm: two links get the same letter, so that a player takes all four cells to be alike.
+pub proof fn no_letter_is_shared(puzzle: Puzzle, first: Int, second: Int) {
+  spec (grid, clues) = (puzzle.drawing.grid, puzzle.clues)
+
+  require 0 <= first < second < clues.size
+  require clues[first].is_lettered(grid) and clues[second].is_lettered(grid)
+
+  claim if letter_of(grid, clues, first) returns one
+      and letter_of(grid, clues, second) returns other {
+    'A' <= one < other <= 'L'
+  }
+
+  prove clues[..second] == clues[..first] + [clues[first]] + clues[first + 1..second]
+  prove clues == clues[..second] + [clues[second]] + clues[second + 1..]
+  prove clues[..first].count(it => it.is_lettered(grid))
+    < clues[..second].count(it => it.is_lettered(grid))
+  prove clues[..second].count(it => it.is_lettered(grid)) < clues.count(it => it.is_lettered(grid))
+  prove clues.count(it => it.is_lettered(grid)) <= 12
 }

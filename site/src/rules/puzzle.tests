@@ -19,3 +19,16 @@ test "a clue that's off the grid is refused" {
   stray: Clue = each(:link(0, 4), :count(-1, 0), :given(4, true), :runs(:row(2), []), :link(1, 1))
   expect Puzzle.checked(diagonal(), [:given(0, true), :link(0, 3), :count(1, 2), stray]) is none
 }
+
+test "links whose letters couldn't all be read are refused" {
+  blank = Drawing.blank(9)
+  dots = blank.grid.cells().map(cell => Clue.given(cell, false))
+  apart = List.filled_by(13, cell => Clue.link(cell, cell + 40))
+  expect Puzzle.checked(blank, dots + apart[..12]) is not none
+  expect Puzzle.checked(blank, dots + apart) is none
+
+  // A stitch takes up no letter.
+  crowded: List<Clue> = [:link(0, 1), :link(0, 20), :link(30, 0), :link(0, 40)]
+  expect Puzzle.checked(blank, dots + crowded[..3]) is not none
+  expect Puzzle.checked(blank, dots + crowded) is none
+}
