@@ -1,0 +1,144 @@
+// A person solves the clues that are drawn, so these read every clue back from each kind of board.
+import test_tabs { BrowserTab, wait }
+import ../page_helpers { board_for, open_still }
+import ../rules/clue { Clue, count_in, given_in, runs_in }
+import ../rules/composer
+import ../rules/drawing { Drawing }
+import ../rules/gift { Gift }
+import ../rules/mark { Mark }
+import ../rules/play
+import ../rules/puzzle { Puzzle, max_clues }
+import ../rules/recipe { Recipe }
+import ../rules/samples { Sample }
+import ./clue_reader { misprints }
+
+with test_tabs
+
+const staircase = """
+  ###############
+  .##############
+  #.#############
+  ##.############
+  ###.###########
+  ####.##########
+  #####.#########
+  ######.########
+  #######.#######
+  ...............
+  #.#.#.#.#.#.#.#
+  ...............
+  ....#.#.#.#.#.#
+  ...............
+  .#..##..#.#.#.#
+  """
+
+// It has as many clues as a puzzle can, with every count, every length of run and every letter.
+fn fullest() -> Puzzle {
+  drawing = Drawing.parse(staircase) else panic("it's a drawing")
+  cells = drawing.grid.cells()
+  var clues = drawing.grid.lines().map(line => runs_in(drawing, line))
+  for total in 0..=9 {
+    clues.extend(
+      cells
+        .map(it => count_in(drawing, it))
+        .filter(it => it is :count(_, n) and n == total)
+        .first_items(3)
+    )
+  }
+
+  // These are in a ring, so that each of their cells has two letters.
+  ring = [0, 14, 6, 44, 60, 119, 150, 224, 186, 211, 128, 71]
+  for i, cell in ring { clues.push(:link(cell, ring[(i + 1) % 12])) }
+  for cell in cells {
+    for next in [drawing.grid.step(cell, 0, 1), drawing.grid.step(cell, 1, 0)] {
+      if next == cell or drawing.shaded[next] != drawing.shaded[cell] { continue }
+      clues.push(if cell % 2 == 0 { :link(cell, next) } else { :link(next, cell) })
+    }
+  }
+
+  clues.extend(cells.reversed().map(cell => given_in(drawing, cell)))
+  Puzzle.checked(drawing, clues[..max_clues]) else panic("it can be solved")
+}
+
+// The screen is a sharp one, so that the smallest letters have enough pixels to read.
+fn open_sharp(address: Str) -> BrowserTab {
+  tab = open_still(address)
+  tab.resize(1280, 800, pixel_ratio: 4.0)
+  tab.reload()
+  wait(1s)
+  tab
+}
+
+fn open_player(puzzle: Puzzle) -> BrowserTab {
+  open_sharp("/#play={Gift { puzzle, title: "", message: "" }.code()}")
+}
+
+test "the fullest puzzle has every number and every letter" {
+  clues = fullest().clues
+  counts = clues.filter_map(clue => if clue is :count(_, total) { total } else { none })
+  runs = clues.filter_map(clue => if clue is :runs(_, lengths) { lengths } else { none })
+  expect Set.of(counts).size == 10 and Set.of(runs.flat_map(lengths => lengths)).size == 15
+  expect runs.has([]) and runs.any(lengths => lengths.size == 8)
+  expect clues.count(clue => clue.is_lettered(fullest().drawing.grid)) == 12
+}
+
+test "a printed sheet shows the puzzle's clues, and no others" {
+  set_time_limit(4m)
+  tab = open_player(fullest())
+  tab.click("Solve it on paper")
+  tab.set_printing(true)
+  expect misprints(board_for(tab, "The puzzle on paper", fullest()), fullest().clues) == ([], [])
+}
+
+test "so does a player's board, when it's empty and when most of its clues have faded" {
+  set_time_limit(4m)
+  puzzle = fullest()
+  tab = open_player(puzzle)
+  board = board_for(tab, "The puzzle", puzzle)
+  if each(false, true) {
+    board.tap(0)
+    var marks = copy puzzle.trace.marks
+    for cell in 0..225 by 23 { marks[cell] = :unknown }
+    tab.store(
+      :local,
+      tab.stored_keys(:local).first_where(key => key.starts_with("marks")) else "",
+      "\"{mark.text_of(marks)}\"",
+    )
+    wait(1s)
+    expect tab.is_visible("215 of 225 cells marked")
+  }
+
+  expect misprints(board, puzzle.clues) == ([], [])
+}
+
+test "the maker's time-lapse and sheet show the composed clues" {
+  set_time_limit(4m)
+  tab = open_sharp("/")
+  puzzle = composer.compose(Sample.cake.drawing(), Recipe {})
+  label = each("The time-lapse", "The puzzle on paper")
+  if label == "The puzzle on paper" { tab.click("Print a sheet") }
+  expect misprints(board_for(tab, label, puzzle), puzzle.clues) == ([], [])
+}
+
+test "a clue that the marks break still says the same" {
+  drawing = Drawing.parse("#.# #.. ..#") else panic("it's a drawing")
+  clues: List<Clue> = [
+    :runs(:row(0), [1, 1]),
+    :runs(:column(1), []),
+    :count(4, 4),
+    :link(0, 8),
+    :link(0, 3),
+    :link(5, 4),
+    :given(6, false),
+    :given(2, true),
+  ]
+
+  puzzle = Puzzle.checked(drawing, clues) else panic("it can be solved")
+  board = board_for(open_player(puzzle), "The puzzle", puzzle)
+  for cell in [0, 1, 5, 6, 7] { board.tap(cell) }
+  board.tab.click("Blank")
+  for cell in [2, 3, 4, 8] { board.tap(cell) }
+  marks = mark.marks_from("##...###.")
+  expect List.filled_by(8, index => play.standing(puzzle, index, marks)).all(it => it == :broken)
+  expect misprints(board, clues) == ([], [])
+}

@@ -1,0 +1,177 @@
+// Reads a board's clues from its pixels, as a person would. It's told nothing about the puzzle but
+// the grid's size and margin, and it shares no code with the painting.
+import test_tabs { TestColor }
+import ../page_helpers { BoardOnPage }
+import ../rules/clue { Clue }
+import ../rules/grid { Line }
+
+// A glyph is taken for whichever of these it's most like. They suit DejaVu Sans, which is the
+// system's font where the tests run. In Liberation Sans, a few are misread and the tests fail.
+const digits = """
+  .###. ###.. ####. ####. ..##. ####. .###. ##### .###. .###.
+  ##.## .##.. ...## ...## .###. ##... ##... ...## ##.## ##.##
+  ##.## .##.. ...## ...## .#.#. ####. ####. ..##. ##.## ##.##
+  ##.## .##.. ..##. .###. #..#. ...## ##.## ..##. .###. ##.##
+  ##.## .##.. .##.. ...## ##### ...## ##.## .##.. ##.## .####
+  ##.## .##.. ##... ...## ...#. ...## ##.## .##.. ##.## ...##
+  .###. ##### ##### ####. ...#. ####. .###. .#... .###. .###.
+  """
+
+// These have an eighth row, since only its tail tells J from I.
+const letters = """
+  ..#.. ####. .#### ####. ##### ##### .#### #...# ##### ..### #..## ##...
+  .###. ##.## ##... ##.## ##... ##... ##... #...# ##### ..### #.##. ##...
+  .#.#. ##.## ##... #...# ##... ##... #.... #...# ##### ..### ###.. ##...
+  .#.#. ####. #.... #...# ##### ##### #..## ##### ##### ..### ###.. ##...
+  .###. ##.## ##... #...# ##... ##... #...# #...# ##### ..### ####. ##...
+  ##.## ##.## ##... ##.## ##... ##... ##.## #...# ##### ..### #.##. ##...
+  #...# ####. .#### ####. ##### ##... .#### #...# ##### .#### #..## #####
+  ..... ..... ..... ..... ..... ..... ..... ..... ..... ####. ..... .....
+  """
+
+// Places are in cells from the grid's corner, across and then down.
+data Eye { board: BoardOnPage, corner: F64, cell_width: F64 }
+
+fn Eye.color(self, x: F64, y: F64) -> TestColor {
+  @board.tab.color_at(@board.target, @corner + x * @cell_width, @corner + y * @cell_width)
+}
+
+fn contrast(a: TestColor, b: TestColor) -> Int {
+  max((a.r - b.r).abs(), max((a.g - b.g).abs(), (a.b - b.b).abs()))
+}
+
+// Even a faded clue has to stand out by this much.
+fn stands_out(a: TestColor, b: TestColor) -> Bool { contrast(a, b) > 40 }
+
+type Place = margin | cell | tag
+
+// Where a glyph may be, and the color behind it.
+data Spot { x: F64, y: F64, size: F64, ground: TestColor, place: Place }
+
+// Whether there's ink so many font sizes from the spot's middle, or none if that can't be seen.
+fn Eye.ink_at(self, spot: Spot, across: F64, down: F64) -> Bool? {
+  (x, y) = (across * spot.size, down * spot.size)
+  is_hidden = match spot.place {
+    :margin => false
+    // A letter or a dot may cover a count's corners, and a letter's own disc has a white rim.
+    :cell => (x.abs() - 0.3).hypot(y + 0.3) < 0.245 or (x + 0.26).hypot(y - 0.26) < 0.215
+    :tag => x.hypot(y) > 0.175
+  }
+
+  if is_hidden { return none }
+  stands_out(@color(spot.x + x, spot.y + y), spot.ground)
+}
+
+const row_heights = [-0.31, -0.2, -0.11, -0.01, 0.1, 0.19, 0.3, 0.48]
+
+// The glyph's position in the font, or none if the spot is empty.
+fn Eye.glyph(self, spot: Spot, font: Str) -> Int? {
+  rows = font.lines()
+  heights = row_heights[..rows.size]
+  if not heights.any(down => @ink_at(spot, 0.0, down) == true) { return none }
+  columns = List.filled_by(15, i => heights.map(down => @ink_at(spot, 0.05 * F64(i - 7), down)))
+  left = try columns.find_where(column => column.has(true))
+  width = (try columns.find_last_where(column => column.has(true))) - left + 1
+  List.filled_by((rows[0].size + 1) / 6, index => index).min_by(index => {
+    var misses = 0
+    for i in 0..width {
+      for row, seen in columns[left + i] {
+        expected = rows[row][6 * index + (10 * i + 5) / (2 * width)] == '#'
+        if seen is some(is_ink) and is_ink != expected { misses += 1 }
+      }
+    }
+
+    misses
+  })
+}
+
+// A number of one digit or two, in the margin.
+fn Eye.number(self, x: F64, y: F64) -> Int? {
+  spot = Spot { x, y, size: 0.52, ground: @color(x, y + 0.25), place: :margin }
+  is_wide =
+    [-0.41, 0.41].any(across => row_heights[..7].any(down => @ink_at(spot, across, down) == true))
+  if not is_wide { return @glyph(spot, digits) }
+  [tens, ones] = [-0.15, 0.15].map(
+    shift => @glyph(Spot { ..spot, x: x + shift, size: 0.44 }, digits)
+  ) else panic("there are two")
+  10 * (try tens) + (try ones)
+}
+
+// It reads outward from the grid, until there's a gap. A lone 0 means that there are no runs.
+fn Eye.runs(self, line: Line) -> Clue? {
+  var numbers = List<Int>(), out = -0.43
+  while out > 0.3 - @board.inset {
+    number = match line {
+      :row(row) => @number(out, F64(row) + 0.5)
+      :column(column) => @number(F64(column) + 0.5, out)
+    }
+
+    numbers.insert(0, number else break)
+    out -= 0.62
+  }
+
+  if numbers.is_empty() { return none }
+  Clue.runs(line, if numbers == [0] { [] } else { numbers })
+}
+
+// A cell's count and its dot, and the stitches on its right and below it.
+fn Eye.clues_in(self, cell: Int) -> List<Clue> {
+  (x, y) = @middle(cell)
+  var clues = List<Clue>()
+  count = Spot { x, y, size: 0.52, ground: @color(x + 0.24, y + 0.1), place: :cell }
+  if @glyph(count, digits) is some(total) { clues.push(:count(cell, total)) }
+
+  // A dot has a dark rim, inside a white one.
+  rim = @color(x - 0.115, y + 0.26)
+  if stands_out(rim, @color(x - 0.067, y + 0.26)) {
+    clues.push(:given(cell, contrast(rim, @color(x - 0.26, y + 0.26)) < 10))
+  }
+
+  paint = @color(x + 0.3, y + 0.3)
+  if stands_out(@color(x + 0.41, y), paint) { clues.push(:link(cell, cell + 1)) }
+  if stands_out(@color(x, y + 0.41), paint) { clues.push(:link(cell, cell + @board.side)) }
+  clues
+}
+
+// The letters in a cell's top corners, with A as 0.
+fn Eye.letters_in(self, cell: Int) -> List<Int> {
+  (x, y) = @middle(cell)
+  paint = @color(x + 0.3, y + 0.3)
+  [0.3, -0.3].filter_map(shift => {
+    ground = @color(x + 0.47 * shift, y - 0.3)
+    if contrast(ground, paint) < 10 { return none }
+    @glyph(Spot { x: x + shift, y: y - 0.3, size: 0.33, ground, place: :tag }, letters)
+  })
+}
+
+fn Eye.middle(self, cell: Int) -> (F64, F64) {
+  (F64(cell % @board.side) + 0.5, F64(cell / @board.side) + 0.5)
+}
+
+fn clues_on(board: BoardOnPage) -> List<Clue> {
+  eye = Eye { board, corner: board.pixel(0.0), cell_width: board.pixel(1.0) - board.pixel(0.0) }
+  var clues = List<Clue>(), ends = Map<Int, List<Int>>()
+  for i in 0..board.side {
+    clues.append([Line.row(i), :column(i)].filter_map(line => eye.runs(line)))
+  }
+
+  for cell in 0..board.side * board.side {
+    clues.append(eye.clues_in(cell))
+    for letter in eye.letters_in(cell) { ends.get_or_insert(letter, []).push(cell) }
+  }
+
+  // All the cells that have one letter are linked. One that's alone is linked to itself.
+  for _, cells in ends {
+    for other in cells[min(1, cells.size - 1)..] { clues.push(:link(cells[0], other)) }
+  }
+
+  clues
+}
+
+// The clues that the board should show and doesn't, and those that it shows and shouldn't.
+pub fn misprints(board: BoardOnPage, clues: [Clue]) -> (List<Clue>, List<Clue>) {
+  meant =
+    clues.map(clue => if clue is :link(a, b) { Clue.link(min(a, b), max(a, b)) } else { clue })
+  seen = clues_on(board)
+  (meant.filter(clue => not seen.has(clue)), seen.filter(clue => not meant.has(clue)))
+}
