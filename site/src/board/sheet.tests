@@ -1,4 +1,4 @@
-import test_tabs { css }
+import test_tabs { css, wait }
 import ../page_helpers { BoardOnPage, board_for, open_still }
 import ../rules/composer
 import ../rules/recipe { Recipe }
@@ -35,4 +35,26 @@ test "a player can print the puzzle, but not its answer" {
   expect tab.is_visible("Print") and not tab.is_visible("Add a page with the answer")
   tab.click("Close")
   expect not tab.is_visible("Print")
+}
+
+test "the legend says what each of the puzzle's kinds of clue means, and explains no other" {
+  tab = open_still("/")
+  tab.click("Neighborhood counts")
+  tab.click("Run lengths")
+  wait(1s)
+  tab.click("Print a sheet")
+  expect tab.texts(css(".paper .legend li")) == [
+    "Two cells that are joined by a stitch, or have the same letter, are the same color.",
+    "A dark dot means that its cell is shaded, and a white dot that it's blank.",
+  ]
+
+  tab.click("Close")
+  for kind in ["Neighborhood counts", "Run lengths"] { tab.click(kind) }
+  wait(1s)
+  tab.click("Print a sheet")
+  legend = tab.texts(css(".paper .legend li"))
+  expect legend[0].ends_with(
+    "counts the shaded cells in the 3 × 3 block around it, including its own."
+  )
+  expect legend[1].contains("a row or column are the lengths of its shaded runs, in order.")
 }

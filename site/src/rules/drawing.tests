@@ -21,3 +21,15 @@ test "resizing keeps the picture and its circle in the middle" {
   expect small.resized(5).resized(3) == small
   expect small.resized(1) == drawn("@")
 }
+
+test "a larger grid adds only blank cells, and going back loses nothing" (
+  a: Side,
+  b: Side,
+  seed: Int,
+) {
+  small = random_drawing(min(a, b), seed)
+  large = small.resized(max(a, b))
+  expect large.shaded_count() == small.shaded_count()
+  expect large.circled_count() == small.circled_count()
+  expect large.resized(min(a, b)) == small
+}

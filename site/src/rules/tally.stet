@@ -5,6 +5,13 @@ import ./puzzle { Puzzle }
 pub data Tally { rest: Int, circled: Int }
 
 pub fn found_by(puzzle: Puzzle, round: Int) -> Tally {
+  spec frame = puzzle.trace.frame(round)
+  spec is_circled = puzzle.drawing.circled
+  claim result.circled
+    == range_list(0, frame.size).count(cell => frame[cell] != :unknown and is_circled[cell])
+  claim result.rest
+    == range_list(0, frame.size).count(cell => frame[cell] != :unknown and not is_circled[cell])
+
   known = puzzle.drawing.grid.cells().filter(cell => puzzle.trace.is_known_after(round, cell))
   circled = known.count(cell => puzzle.drawing.circled[cell])
   Tally { rest: known.size - circled, circled }
