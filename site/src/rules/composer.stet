@@ -17,6 +17,11 @@ const max_trials = 8
 
 pub fn compose(drawing: Drawing, recipe: Recipe) -> Puzzle {
   claim result.drawing == drawing
+  claim every dot in result.clues {
+    if dot.kind() == :given {
+      not dots.is_needless(drawing, recipe.level, result.clues, dot)
+    }
+  }
 
   var best = attempt(drawing, recipe, 0)
   for number in 1..max_attempts {

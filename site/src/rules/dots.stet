@@ -3,15 +3,19 @@
 import ./candidate
 import ./clue { Clue }
 import ./draft { Draft }
+import ./drawing { Drawing }
 import ./exposure { exposed_cells }
 import ./fact { Fact }
+import ./recipe { Level }
+import ./solver
 import ./trace { Trace }
 
 // The draft's clues, with each dot taken out or replaced if that loses nothing.
 pub fn kept_to_a_minimum(draft: Draft) -> List<Clue> {
-  // Without any one of the dots that are left, the solver gets stuck or exposes more of the circle.
   claim every dot in result {
-    if dot.kind() == :given { not is_needless(draft, result, dot) }
+    if dot.kind() == :given {
+      not is_needless(draft.drawing, draft.recipe.level, result, dot)
+    }
   }
 
   var clues = copy draft.clues
@@ -22,7 +26,9 @@ pub fn kept_to_a_minimum(draft: Draft) -> List<Clue> {
     for at, dot in before {
       invariant has_changed
         or clues == before and every kept in before[..at] {
-          if kept.kind() == :given { not is_needless(draft, before, kept) }
+          if kept.kind() == :given {
+            not is_needless(draft.drawing, draft.recipe.level, before, kept)
+          }
         }
 
       if dot.kind() == :given and doing_without(draft, clues, dot) is some(better) {
@@ -41,15 +47,18 @@ fn is_as_good(draft: Draft, trial: Trace, current: Trace) -> Bool {
   trial.is_complete() and draft.exposure_in(trial) <= draft.exposure_in(current)
 }
 
-spec fn is_needless(draft: Draft, clues: [Clue], dot: Clue) -> Bool {
-  (current, bare) = (draft.solved_with(clues), draft.solved_with(without(clues, dot)))
-  circled = draft.drawing.circled
+// Without the dot, the level's solver still finishes, and exposes no more of the circle.
+pub spec fn is_needless(drawing: Drawing, level: Level, clues: [Clue], dot: Clue) -> Bool {
+  current = solver.solve(drawing.grid, clues, may_compare: level.may_compare)
+  bare = solver.solve(drawing.grid, without(clues, dot), may_compare: level.may_compare)
   not bare.marks.has(:unknown)
-    and exposed_cells(circled, bare).size <= exposed_cells(circled, current).size
+    and exposed_cells(drawing.circled, bare).size <= exposed_cells(drawing.circled, current).size
 }
 
 fn doing_without(draft: Draft, clues: [Clue], dot: Clue) -> List<Clue>? {
-  claim if result is none { not is_needless(draft, clues, dot) }
+  claim if result is none {
+    not is_needless(draft.drawing, draft.recipe.level, clues, dot)
+  }
 
   others = without(clues, dot)
   (current, bare) = (draft.solved_with(clues), draft.solved_with(others))
