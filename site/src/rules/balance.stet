@@ -53,6 +53,9 @@ pub fn Balance.findings(self, marks: [Mark]) -> List<Finding> {
   claim every cell: Int { settles(result, cell) == @decides(marks, cell) }
   claim every picture: List<Bool> {
     if agree(marks, picture) and @holds(picture) { are_right(result, picture) }
+  } by {
+    // Without this lemma, the search only sometimes finds a proof.
+    @at_its_limits(marks, picture)
   }
 
   if @total == least(@plus, marks) - most(@minus, marks) {
@@ -72,9 +75,23 @@ pub fn Balance.is_within_reach(self, marks: [Mark]) -> Bool {
   least(@plus, marks) - most(@minus, marks) <= @total <= most(@plus, marks) - least(@minus, marks)
 }
 
-fn least(cells: [Int], marks: [Mark]) -> Int { cells.count(cell => marks[cell] == :shaded) }
-fn most(cells: [Int], marks: [Mark]) -> Int { cells.count(cell => marks[cell] != :blank) }
+fn least(cells: [Int], marks: [Mark]) -> Int {
+  claim result == fewest_shaded(cells, marks)
+
+  cells.count(cell => marks[cell] == :shaded)
+}
+
+fn most(cells: [Int], marks: [Mark]) -> Int {
+  claim result == most_shaded(cells, marks)
+
+  cells.count(cell => marks[cell] != :blank)
+}
 
 fn fill(cells: [Int], marks: [Mark], is_shaded: Bool) -> List<Finding> {
+  claim every finding in result { finding.is_shaded == is_shaded }
+  claim every cell: Int {
+    settles(result, cell) == (cells.has(cell) and mark_at(marks, cell) == :unknown)
+  }
+
   cells.filter(cell => marks[cell] == :unknown).map(cell => Finding { cell, is_shaded })
 }

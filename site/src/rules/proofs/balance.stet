@@ -33,9 +33,10 @@ pub spec fn has_unknown(cells: [Int], marks: [Mark], picture: [Bool], color: Boo
 
 // A count is as low as the marks allow just when no unknown cell is shaded, and likewise as high.
 pub proof fn count_between(cells: [Int], marks: [Mark], picture: [Bool]) {
-  require agree(marks, picture) and every cell in cells { 0 <= cell < marks.size }
+  require agree(marks, picture)
 
   spec count = cells.count(it => shades(picture, it))
+  claim fewest_shaded(cells, marks) <= count <= most_shaded(cells, marks)
   claim has_unknown(cells, marks, picture, true) == (count != fewest_shaded(cells, marks))
   claim has_unknown(cells, marks, picture, false) == (count != most_shaded(cells, marks))
 
@@ -46,6 +47,22 @@ pub proof fn count_between(cells: [Int], marks: [Mark], picture: [Bool]) {
   if not has_unknown(cells, marks, picture, false) {
     count_same(cells, it => shades(picture, it), it => mark_at(marks, it) != :blank)
   }
+}
+
+// At its least a sum has no unknown cell that adds to it, and at its most none that fails to.
+proof fn Balance.at_its_limits(self, marks: [Mark], picture: [Bool]) {
+  require agree(marks, picture) and @holds(picture)
+
+  spec lowest = fewest_shaded(@plus, marks) - most_shaded(@minus, marks)
+  spec highest = most_shaded(@plus, marks) - fewest_shaded(@minus, marks)
+  claim lowest <= @total <= highest
+  claim @total > lowest
+    or not (has_unknown(@plus, marks, picture, true) or has_unknown(@minus, marks, picture, false))
+  claim @total < highest
+    or not (has_unknown(@plus, marks, picture, false) or has_unknown(@minus, marks, picture, true))
+
+  count_between(@plus, marks, picture)
+  count_between(@minus, marks, picture)
 }
 
 pub proof fn Balance.has_a_partner(self, marks: [Mark], picture: [Bool], color: Bool) {
