@@ -46,10 +46,6 @@ pub fn cells_along(grid: Grid, path: [Point]) -> List<Int> {
 
   var cells = List<Int>()
   for i, point in path {
-    invariant every earlier in path[..i] {
-      if earlier.cell(grid) is some(cell) { cells.has(cell) }
-    }
-
     to = point.square() else continue
     from = path[max(i - 1, 0)].square() else to
     between = stroke.cells_between(grid, from, to)

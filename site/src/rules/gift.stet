@@ -80,7 +80,6 @@ fn put_bits(edit bytes: List<u8>, bits: [Bool]) {
       invariant byte == number_from(bits, 8 * i, place)
 
       if bits.get(8 * i + place) == true { byte += 1 << place }
-      prove byte == number_from(bits, 8 * i, place + 1) by { cases place }
     }
 
     bytes.push(u8(byte))

@@ -109,18 +109,7 @@ pub proof fn block_is_three_by_three(grid: Grid, row: Int, column: Int) {
     every x in 0..grid.side {
       block.has(y * grid.side + x) == (row - 1 <= y <= row + 1 and column - 1 <= x <= column + 1)
     }
-  } by {
-    grid.numbering(row, column)
-    grid.numbering(y, x)
-    prove range_list(0, grid.side * grid.side)[y * grid.side + x] == y * grid.side + x
   }
-}
-
-pub proof fn Grid.numbering(self, row: Int, column: Int) {
-  require 0 <= row < @side and 0 <= column < @side
-
-  spec cell = row * @side + column
-  claim 0 <= cell < @side * @side and cell / @side == row and cell % @side == column
 }
 
 // A line crosses the whole grid, from the left or from the top, and never strays.

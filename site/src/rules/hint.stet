@@ -30,8 +30,6 @@ pub fn next_hint(puzzle: Puzzle, marks: [Mark]) -> Hint? {
   }
 
   for at, move in puzzle.trace.moves {
-    invariant are_finished(puzzle.trace.moves[..at], marks)
-
     findings = move.findings.filter(finding => marks[finding.cell] == :unknown)
     if findings.is_empty() { continue }
     clues = move.clues.map(index => puzzle.clues[index])

@@ -56,10 +56,6 @@ pub proof fn no_letter_is_shared(puzzle: Puzzle, first: Int, second: Int) {
     'A' <= one < other <= 'L'
   }
 
-  prove clues[..second] == clues[..first] + [clues[first]] + clues[first + 1..second]
   prove clues == clues[..second] + [clues[second]] + clues[second + 1..]
-  prove clues[..first].count(it => it.is_lettered(grid))
-    < clues[..second].count(it => it.is_lettered(grid))
   prove clues[..second].count(it => it.is_lettered(grid)) < clues.count(it => it.is_lettered(grid))
-  prove clues.count(it => it.is_lettered(grid)) <= 12
 }

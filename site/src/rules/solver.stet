@@ -90,12 +90,14 @@ pub fn solve(grid: Grid, clues: [Clue], may_compare: Bool = true) -> Trace {
   pairs = if may_compare { paired_premises(grid, clues) } else { List<Premise>() }
   var trace = Trace(grid.size()), singles_read = 0, pairs_read = 0
   loop {
-    invariant trace.marks.size == grid.side * grid.side and is_explained(trace, grid, clues)
-    invariant singles_read <= trace.round_count and can_skip(singles, trace, singles_read)
-    invariant pairs_read <= trace.round_count and can_skip(pairs, trace, pairs_read)
+    // These are the claims above for the rounds so far, and what makes it safe to skip a premise.
+    invariant is_explained(trace, grid, clues)
     invariant every picture: List<Bool> {
       if is_answer(grid, clues, picture) { agree(trace.marks, picture) }
     }
+
+    invariant singles_read <= trace.round_count and can_skip(singles, trace, singles_read)
+    invariant pairs_read <= trace.round_count and can_skip(pairs, trace, pairs_read)
 
     invariant if are_sound(grid, clues) {
       every round in 0..trace.round_count { is_on_time(trace, grid, clues, may_compare, round) }
@@ -113,7 +115,7 @@ pub fn solve(grid: Grid, clues: [Clue], may_compare: Bool = true) -> Trace {
     spec (before, made) = (trace, moves)
     trace.add_round(moves)
     proof skipping_stays_safe(singles, before, trace, made, singles_read)
-    proof skipping_stays_safe(pairs, before, trace, made, pairs_read)
+    proof skipping_stays_safe(pairs, before, trace, made, pairs_read)  // They may have gone unread.
     proof record_grows(grid, clues, before, trace, made)
     proof if are_sound(grid, clues) { stays_on_time(grid, clues, may_compare, before, trace, made) }
   }
@@ -124,8 +126,6 @@ fn single_premises(grid: Grid, clues: [Clue]) -> List<Premise> {
 
   var premises = List<Premise>()
   for i, clue in clues {
-    invariant premises.size == i and are_singles(premises, grid, clues)
-
     premises.push(Premise { clues: [i], fact: Fact.of(grid, clue) })
   }
 
@@ -137,18 +137,11 @@ fn paired_premises(grid: Grid, clues: [Clue]) -> List<Premise> {
 
   var premises = List<Premise>()
   for second in 0..clues.size {
-    invariant every premise in premises { premise.is_pair(grid, clues) }
-    invariant every j in 0..second {
-      every i in 0..j { has_pair(premises, grid, clues, i, j) }
-    }
-
     for first in 0..second {
       invariant every premise in premises { premise.is_pair(grid, clues) }
       invariant every j in 0..second {
         every i in 0..j { has_pair(premises, grid, clues, i, j) }
       }
-
-      invariant every i in 0..first { has_pair(premises, grid, clues, i, second) }
 
       fact = Fact.comparing(grid, clues[first], clues[second]) else continue
       premises.push(Premise { clues: [first, second], fact })
@@ -166,19 +159,11 @@ fn moves_from(premises: [Premise], trace: Trace, last_read: Int) -> List<Move> {
 
   has_changed = trace.found_in.map(found => (found else 0) >= last_read)
   var moves = List<Move>()
-  for at, premise in premises {
-    invariant are_moves_from(moves, premises, trace)
-    invariant every done in premises[..at] {
-      every cell in 0..trace.marks.size {
-        if done.fact.decides(trace.marks, cell) { any_settles(moves, cell) }
-      }
-    }
-
+  for premise in premises {
     if not premise.fact.mentions(has_changed) { continue }
     findings = premise.fact.findings(trace.marks)
     if findings.is_empty() { continue }
     move = Move { round: trace.round_count + 1, clues: premise.clues, findings }
-    prove premise.leads_to(move, trace.marks)
     moves.push(move)
   }
 

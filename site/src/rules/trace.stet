@@ -75,14 +75,6 @@ pub fn Trace.add_round(edit self, take moves: List<Move>) {
 
   @round_count += 1
   for done, move in moves {
-    invariant every cell in 0..@marks.size {
-      if any_settles(moves[..done], cell) {
-        @found_in[cell] == some(@round_count)
-      } else {
-        @found_in[cell] == old @found_in[cell] and @marks[cell] == old @marks[cell]
-      }
-    }
-
     for at, finding in move.findings {
       invariant every cell in 0..@marks.size {
         if any_settles(moves[..done], cell) or settles(move.findings[..at], cell) {

@@ -11,12 +11,6 @@ pub proof fn flip_is_counted(cells: [Int], picture: [Bool], cell: Int) {
   claim cells.count(it => shades(flipped(picture, cell), it))
     == cells.count(it => shades(picture, it))
       + if not cells.has(cell) { 0 } else if picture[cell] { -1 } else { 1 }
-
-  if cells.find(cell) is some(at) {
-    count_differs_at(cells, at, it => shades(flipped(picture, cell), it), it => shades(picture, it))
-  } else {
-    count_same(cells, it => shades(flipped(picture, cell), it), it => shades(picture, it))
-  }
 }
 
 pub spec fn Balance.can_differ(self, marks: [Mark], picture: [Bool], cell: Int) -> Bool {
@@ -39,14 +33,6 @@ pub proof fn count_between(cells: [Int], marks: [Mark], picture: [Bool]) {
   claim fewest_shaded(cells, marks) <= count <= most_shaded(cells, marks)
   claim has_unknown(cells, marks, picture, true) == (count != fewest_shaded(cells, marks))
   claim has_unknown(cells, marks, picture, false) == (count != most_shaded(cells, marks))
-
-  if not has_unknown(cells, marks, picture, true) {
-    count_same(cells, it => shades(picture, it), it => mark_at(marks, it) == :shaded)
-  }
-
-  if not has_unknown(cells, marks, picture, false) {
-    count_same(cells, it => shades(picture, it), it => mark_at(marks, it) != :blank)
-  }
 }
 
 // At its least a sum has no unknown cell that adds to it, and at its most none that fails to.
@@ -61,7 +47,6 @@ proof fn Balance.at_its_limits(self, marks: [Mark], picture: [Bool]) {
   claim @total < highest
     or not (has_unknown(@plus, marks, picture, false) or has_unknown(@minus, marks, picture, true))
 
-  count_between(@plus, marks, picture)
   count_between(@minus, marks, picture)
 }
 
@@ -71,9 +56,6 @@ pub proof fn Balance.has_a_partner(self, marks: [Mark], picture: [Bool], color: 
     and @holds(picture)
     and not @is_tight(marks)
   claim has_unknown(@plus, marks, picture, color) or has_unknown(@minus, marks, picture, not color)
-
-  count_between(@plus, marks, picture)
-  count_between(@minus, marks, picture)
 }
 
 proof fn Balance.flipping_two(self, marks: [Mark], picture: [Bool], cell: Int, partner: Int) {
@@ -84,6 +66,7 @@ proof fn Balance.flipping_two(self, marks: [Mark], picture: [Bool], cell: Int, p
     == (shades(picture, cell) != shades(picture, partner))
   claim @can_differ(marks, picture, cell)
 
+  // The other picture has both cells flipped, and the two changes cancel out.
   spec once = flipped(picture, cell)
   spec twice = flipped(once, partner)
   flip_is_counted(@plus, picture, cell)
@@ -101,6 +84,8 @@ pub proof fn Balance.leaves_the_rest_open(self, marks: [Mark], picture: [Bool], 
   if @has(cell) {
     spec color = @plus.has(cell) != picture[cell]
     @has_a_partner(marks, picture, color)
+
+    // The partner is on one side of the sum or the other.
     prove every partner in @plus {
       if mark_at(marks, partner) == :unknown and shades(picture, partner) == color {
         @can_differ(marks, picture, cell)
@@ -117,6 +102,7 @@ pub proof fn Balance.leaves_the_rest_open(self, marks: [Mark], picture: [Bool], 
       @flipping_two(marks, picture, cell, partner)
     }
   } else {
+    // A cell that isn't in the sum can be flipped alone.
     spec other = flipped(picture, cell)
     flip_is_counted(@plus, picture, cell)
     flip_is_counted(@minus, picture, cell)

@@ -42,7 +42,6 @@ proof fn flipping(a: [Int], b: [Int], marks: [Mark], picture: [Bool], cell: Int)
   claim shaded_among(b, other) == shaded_among(b, picture) + shift(b, picture, cell)
 
   balance.flip_is_counted(a, picture, cell)
-  balance.flip_is_counted(b, picture, cell)
 }
 
 // The cell is in block a, and x makes up for it there. If that upsets block b, y makes up for that.
@@ -69,12 +68,7 @@ proof fn flipping_more(
   spec twice = flipped(once, x)
   flipping(a, b, marks, picture, cell)
   flipping(a, b, marks, once, x)
-  if upset != 0 {
-    flipping(a, b, marks, twice, y)
-    prove shaded_among(b, flipped(twice, y)) == shaded_among(b, picture)
-  } else {
-    prove shaded_among(b, twice) == shaded_among(b, picture)
-  }
+  if upset != 0 { flipping(a, b, marks, twice, y) }
 }
 
 spec fn unknown_in(cells: [Int], marks: [Mark], picture: [Bool], color: Bool) -> Int {
@@ -152,7 +146,6 @@ proof fn count_has_a_partner(
     }
   } by {
     balance.count_between(block, marks, other)
-    prove has_unknown(block, marks, other, shades(other, cell))
   }
 }
 
@@ -181,10 +174,8 @@ pub proof fn comparing_misses_nothing(
   spec a = grid.block(i)
   spec b = grid.block(j)
   spec color = shades(picture, cell)
-  prove implies(grid, first, second, marks, cell, color)
   prove not both_can_differ(a, b, marks, picture, cell)
     and not both_can_differ(b, a, marks, picture, cell)
-  prove is_flip(a, b, marks, picture, cell)
   if a.has(cell) { count_has_a_partner(grid, i, i_total, marks, picture, cell) }
   if b.has(cell) { count_has_a_partner(grid, j, j_total, marks, picture, cell) }
   if not a.has(cell) and not b.has(cell) {

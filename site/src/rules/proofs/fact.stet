@@ -30,10 +30,7 @@ proof fn line_can_differ(
   }
 
   spec other = with_line(picture, cells, line)
-  prove every i in 0..cells.size { cells.find(cells[i]) == i }
   prove cells.map(it => shades(other, it)) == line
-  prove agree(marks, other)
-  prove shades(other, cells[at]) != shades(picture, cells[at])
 }
 
 pub proof fn Fact.leaves_the_rest_open(self, marks: [Mark], picture: [Bool], cell: Int) {

@@ -32,6 +32,8 @@ proof fn fits_with_no_runs(marks: [Mark]) {
 
   spec line = marks.map(_ => false)
   has_no_runs(line)
+
+  // The all-blank line shows it.
   prove is_finish(line, [], marks)
 }
 

@@ -96,11 +96,6 @@ proof fn only_its_own_cells_matter(fact: Fact, before: [Mark], after: [Mark], ce
 
   match fact {
     :balance(sum) => {
-      count_same(
-        sum.plus,
-        it => mark_at(before, it) == :shaded,
-        it => mark_at(after, it) == :shaded,
-      )
       count_same(sum.plus, it => mark_at(before, it) != :blank, it => mark_at(after, it) != :blank)
       count_same(
         sum.minus,
@@ -110,6 +105,7 @@ proof fn only_its_own_cells_matter(fact: Fact, before: [Mark], after: [Mark], ce
       count_same(sum.minus, it => mark_at(before, it) != :blank, it => mark_at(after, it) != :blank)
     }
     :runs(cells, _) => {
+      // A run clue only sees its own line.
       prove marks_along(cells, before) == marks_along(cells, after)
     }
   }
@@ -133,16 +129,7 @@ proof fn skipping_stays_safe(
       }
     }
   } by {
-    prove every it in 0..after.marks.size {
-      if premise.fact.has(it) { not any_settles(moves, it) }
-    }
-
     only_its_own_cells_matter(premise.fact, before.marks, after.marks, cell)
-    prove if premise.fact.decides(before.marks, cell) {
-      premise.fact.has(cell) and any_decides(premises, before.marks, cell)
-    }
-
-    prove not has_news(premise.fact, before, last_read)
   }
 }
 
@@ -168,8 +155,6 @@ proof fn singles_miss_nothing(
   prove every i, clue in clues {
     if forces(grid, clue, clue, marks, cell) { singles[i].fact.decides(marks, cell) }
   } by {
-    prove singles[i].is_single(grid, clues, i)
-    prove implies(grid, clue, clue, marks, cell, answer[cell])
     if not singles[i].fact.decides(marks, cell) {
       singles[i].fact.leaves_the_rest_open(marks, answer, cell)
     }
@@ -198,35 +183,9 @@ proof fn pairs_miss_nothing(
       }
     }
   } by {
-    prove has_pair(pairs, grid, clues, i, j)
     spec difference =
       pairs.first_where(premise => premise.clues == [i, j]).map(premise => premise.fact)
     fact.comparing_misses_nothing(grid, clues[i], clues[j], difference, marks, answer, cell)
-  }
-}
-
-proof fn move_is_justified(grid: Grid, clues: [Clue], marks: [Mark], premise: Premise, move: Move) {
-  require premise.is_backed(grid, clues) and premise.leads_to(move, marks)
-  claim is_justified(move, grid, clues, marks)
-}
-
-proof fn moves_are_justified(
-  grid: Grid,
-  clues: [Clue],
-  trace: Trace,
-  premises: [Premise],
-  moves: [Move],
-) {
-  require are_moves_from(moves, premises, trace)
-  require every premise in premises { premise.is_backed(grid, clues) }
-  claim every move in moves { is_justified(move, grid, clues, trace.marks) }
-
-  prove every move in moves {
-    every premise in premises {
-      if premise.leads_to(move, trace.marks) { is_justified(move, grid, clues, trace.marks) }
-    }
-  } by {
-    move_is_justified(grid, clues, trace.marks, premise, move)
   }
 }
 
@@ -267,18 +226,6 @@ proof fn round_is_justified(
   claim every move in moves {
     move.round == trace.round_count + 1 and is_justified(move, grid, clues, trace.marks)
   }
-
-  prove every i, premise in singles { premise.is_backed(grid, clues) } by {
-    prove premise.is_single(grid, clues, i)
-  }
-
-  moves_are_justified(
-    grid,
-    clues,
-    trace,
-    if are_moves_from(moves, singles, trace) { singles } else { pairs },
-    moves,
-  )
 }
 
 proof fn round_is_on_time(
@@ -307,13 +254,11 @@ proof fn round_is_on_time(
   }
 
   if moves.size > 0 and are_moves_from(moves, singles, trace) {
-    prove every move in moves { move.clues.size == 1 }
     prove every move in moves {
       every finding in move.findings { follows_from_one_clue(grid, clues, marks, finding.cell) }
     }
 
     prove follows_from_one_clue(grid, clues, marks, moves[0].findings[0].cell)
-    prove 0 <= moves[0].findings[0].cell < marks.size
   } else {
     prove every cell in 0..marks.size { not follows_from_one_clue(grid, clues, marks, cell) }
     prove every cell in 0..marks.size {
@@ -322,14 +267,6 @@ proof fn round_is_on_time(
       }
     } by {
       pairs_miss_nothing(grid, clues, marks, answer, pairs, cell)
-    }
-
-    prove every move in moves {
-      may_compare
-        and move.clues.size == 2
-        and 0 <= move.clues[0] < move.clues[1] < clues.size
-        and clues[move.clues[0]] is :count(_, _)
-        and clues[move.clues[1]] is :count(_, _)
     }
 
     prove every move in moves {
@@ -371,7 +308,6 @@ proof fn round_is_right(
 
   claim trace.frame(trace.round_count) == trace.marks
 
-  round_is_justified(grid, clues, may_compare, singles, pairs, trace, moves)
   prove every answer: List<Bool> {
     if is_setting(grid, clues, trace.marks, answer) {
       every cell in 0..trace.marks.size {
@@ -400,14 +336,9 @@ proof fn record_grows(grid: Grid, clues: [Clue], before: Trace, after: Trace, mo
   }
 
   claim is_explained(after, grid, clues)
-  claim every round in 0..=before.round_count { after.frame(round) == before.frame(round) } by {
-    frames_are_kept(before, after, moves, round)
-  }
+  claim every round in 0..=before.round_count { after.frame(round) == before.frame(round) }
 
   frames_are_kept(before, after, moves, before.round_count)
-  prove every move in after.moves { is_on_record(move, after, grid, clues) } by {
-    frames_are_kept(before, after, moves, move.round - 1)
-  }
 }
 
 proof fn stays_on_time(
