@@ -27,7 +27,10 @@ kept in the browser.
 | A dot | The cell's own color. It's only used when no other allowed clue will do |
 
 The composer first leads the solver through the rest, with clues that say nothing about the circle.
-Then it looks for a way into the circle that needs the last cell to be found.
+Then it looks for a way into the circle that needs the last cell to be found. Last, it goes back over
+its dots. One stays only if, without it, the level's solver would get stuck or expose more of the
+circle, and no one allowed clue in its place would mend that. A puzzle has at most twelve lettered
+links, and two letters in a cell.
 
 ## What "early" means
 
@@ -41,33 +44,63 @@ get into the circle sooner.
 
 ## The rules, and how they're checked
 
-**Proved,** for calls that return:
+**Proved,** for calls that return. The files are in site/src/rules.
 
 - **The solution is the drawing.** Every puzzle has exactly one picture that fits its clues, and
-  that's its drawing, cell for cell. The solver gets there by forced moves alone. This holds for a
-  puzzle that's opened from a link too (`puzzle.stet`, `solver.stet`).
+  that's its drawing, cell for cell. This holds for a puzzle that's opened from a link too
+  (`puzzle.stet`).
+- **Blocks and lines are what they seem.** A block is the cells within one row and one column of its
+  center, and a line is one whole row or column, in order (`grid.stet`).
+- **The solver misses nothing, and never guesses.** A round finds a cell exactly when all the
+  pictures that fit one clue and the marks so far agree on it. If there's no such cell, it does the
+  same for each two counts (`deduction.stet`, `solver.stet`, `puzzle.stet`).
+- **The count of exposed cells is exact** for those rounds. A circled cell that's known in any frame
+  while the rest has a gap is always counted, and the figures under a frame count that frame's cells
+  (`exposure.stet`, `tally.stet`).
 - **The drawing is never altered.** The composer's puzzle has the very drawing and circle that it
   was given. Circling never changes the ink, and the pen never moves the circle (`composer.stet`,
   `gesture.stet`).
-- **The count of exposed cells is exact** for the solver's recorded rounds. A circled cell that's
-  known in any frame while the rest has a gap is always counted (`exposure.stet`).
+- **No dot could simply go.** Without any one of a composed puzzle's dots, the level's solver gets
+  stuck or exposes more (`composer.stet`, `dots.stet`).
+- **A stroke changes only the cells on its path.** Those are within half a cell of the line from the
+  middle of one cell in which the pointer was seen to the middle of the next. The pen and the eraser
+  miss no cell in which it was seen, and a player's brush changes no cell but those it's given
+  (`stroke.stet`, `gesture.stet`, `play.stet`).
+- **A link opens what the maker saw.** A puzzle's code reads back as the same drawing, circle, clues,
+  rounds, title and message. That's for words of up to 65,535 bytes, far more than the fields hold
+  (`gift.stet`).
 - **A player is judged fairly.** A puzzle counts as solved exactly when its shading matches the
-  drawing. No clue is called broken while the marks are all right, and a cell that a hint calls
-  wrong is wrong (`play.stet`, `hint.stet`).
+  drawing, and no clue is called broken while the marks are all right (`play.stet`).
+- **A hint is right.** If any mark is wrong, it names a wrong one. Otherwise it gives unmarked cells
+  their colors in the drawing. Those follow from the one or two clues that it names and the player's
+  own marks, and no cell of an earlier round is still unmarked. There's a hint until every cell is
+  marked rightly (`hint.stet`).
+- **No two links have the same letter** (`puzzle.stet`).
+
+**Checked on every call:** that the composer's clues are true, can be solved and have room for their
+letters. It would stop with an error before it showed a bad puzzle, and the same check refuses a
+made-up link. So a proof about "every puzzle" is about those that passed.
 
 **Only tested:**
 
-- Which cells make up a block, a row or a column. The proofs take those as given.
-- That the composer always finishes. Its clues are checked on every call, and it would stop with an
-  error before it showed a bad puzzle.
+- That the composer always finishes and passes that check, and that nothing panics.
+- That no other allowed clue could take a dot's place, against trying every one. Swapping several
+  clues at once isn't tried, so another puzzle for the same drawing may have fewer dots.
 - That the surprise does come last. It does for each sample at each level, and for the random
   drawings that were tried. With a kind of clue turned off it often doesn't, and the report says so.
-- That the solver finds each cell in the earliest round it can, against trying every 3 × 3 picture.
-- That Gentle and Steady never need counts to be compared, and that hints follow from a player's
-  marks and keep to the solver's order.
-- That a link brings back the same puzzle and words, and that a damaged one is refused.
-- All that the page shows. Tests read the cells, some clues and the orange frames back from the
-  canvas, and compare the report with the time-lapse's own frames.
+- That Gentle and Steady never need counts to be compared, and that a broken clue does turn red.
+- Which cell the pointer is in, that a quick stroke has no gaps, which cells a loop encloses, and
+  that resizing and saving keep the drawing.
+- That the page puts the maker's latest puzzle in the link, and that a damaged link is refused.
+- **That the clues which are drawn are the proved ones.** Tests read every number, letter, stitch and
+  dot back from the pixels of the sheet, the player's board and the time-lapse. One puzzle has 450
+  clues, with every count, length of run and letter, and is read faded too. The reader knows the
+  shapes of DejaVu Sans, so those tests may fail where the system's font is another.
+- All else that the page shows, including a hint's words and the legend. Tests read the cells and the
+  orange frames back from the canvas, and compare the report with the time-lapse's own frames.
+
+The solver's rounds are also tested against a slow model on grids of every size, in case its claims
+say the wrong thing.
 
 ## Limits
 
@@ -78,8 +111,8 @@ get into the circle sooner.
 
 ## The code
 
-site/src/rules has the rules, with no page in them. board paints a canvas and takes strokes, and
-maker and player are the two screens.
+site/src/rules has the rules, with no page in them, and its proofs folder has their lemmas. board
+paints a canvas and takes strokes, and maker and player are the two screens.
 
 It uses Stet's look, icons, dialog, toasts, shortcuts and extra/undo. It leaves extra/gestures and
 extra/zoomable, since a drag here draws and mustn't pan, and widgets/tabs, since the tools and
