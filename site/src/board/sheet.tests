@@ -58,3 +58,17 @@ test "the legend says what each of the puzzle's kinds of clue means, and explain
   )
   expect legend[1].contains("a row or column are the lengths of its shaded runs, in order.")
 }
+
+test "a verse on the answer page keeps its lines" {
+  tab = open_still("/")
+  heights = ["Hi Sam", "Hi\nSam"].map(message => {
+    tab.type("Message", message)
+    tab.click("Print a sheet")
+    tab.click("Add a page with the answer")
+    height = tab.bounding_box(css(".message")).height
+    tab.click("Close")
+    height
+  })
+
+  expect (heights[1] / heights[0]).round() == 2.0
+}
