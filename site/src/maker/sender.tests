@@ -97,3 +97,26 @@ test "both screens fit a phone" {
   tab.click("Play it")
   expect not tab.overflows_horizontally(css("html"))
 }
+
+test "wherever a message is shown, it has the lines that the maker typed" {
+  set_time_limit(120s)
+  tab = open_still("/")
+  tab.click("Blank page")
+  editor_in(tab, 13).tap(0)
+  wait(1s)
+  board = board_for(tab, "The puzzle", gift_in(tab.value("Link")).puzzle)
+  is_on_paper = each(false, true)
+  heights = ["Zip", "Zip\nZap", "Zip\n\nZap", "Zip\nZap \n Zop\nZup"].map(message => {
+    tab.type("Message", message)
+    tab.click(if is_on_paper { "Print a sheet" } else { "Play it" })
+    if is_on_paper { tab.click("Add a page with the answer") } else { board.tap(0) }
+    height = tab.bounding_box(css(".paper .message, .photo h2")).height
+    if is_on_paper { tab.click("Close") } else { tab.back() }
+    height
+  })
+
+  // The finished picture is tilted, which adds the same to each height.
+  line = heights[1] - heights[0]
+  expect line > 20.0
+  expect heights.map(height => ((height - heights[0]) / line).round()) == [0.0, 1.0, 2.0, 3.0]
+}
