@@ -212,6 +212,7 @@ h1 em { color: var(--surprise); }
   color: #23253d;
   font: italic 500 1.55rem/1.25 var(--font-heading);
   text-align: center;
+  white-space: pre-line;
 }
 .confetti { position: fixed; inset: 0; overflow: hidden; pointer-events: none; }
 .confetti i { position: absolute; top: -2rem; width: 0.7rem; height: 0.7rem; }
@@ -232,7 +233,7 @@ h1 em { color: var(--surprise); }
 .paper canvas { width: min(100%, 16cm); margin: 0.8rem auto 1rem; }
 .paper .legend { max-width: 16cm; margin: auto; gap: 0.4rem; }
 .paper .legend li { align-items: center; }
-.paper .message { font: italic 1.5rem var(--font-heading); }
+.paper .message { font: italic 1.5rem var(--font-heading); white-space: pre-line; }
 
 @media screen {
   dialog.sheets { width: min(42rem, 100vw - 1rem); max-width: none; background: var(--muted); }
