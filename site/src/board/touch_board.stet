@@ -6,6 +6,8 @@ import ./scene { Scene }
 // `is_reversed` is for the right button, or for Shift.
 pub data Drag { path: List<Point>, is_reversed: Bool }
 
+fn can_draw(button: Int) -> Bool { button != 1 }
+
 // `drag` holds the drag that's under way, for the caller to preview. It only counts once it's sent
 // to `on.finish`, so one that's interrupted changes nothing.
 pub view TouchBoard(scene: Scene, label: Str, edit drag: Drag?, on.finish: Drag) {
@@ -18,7 +20,7 @@ pub view TouchBoard(scene: Scene, label: Str, edit drag: Drag?, on.finish: Drag)
 
   fn begin(event: PointerEvent) {
     is_second_finger = @drag is not none and event.id != @pointer_id
-    if is_second_finger or event.button == 1 { return }
+    if is_second_finger or not can_draw(event.button) { return }
     point = scene.point_under(event)
     @drag = Drag { path: [point], is_reversed: event.button == 2 or event.shift }
     @pointer_id = event.id
