@@ -6,7 +6,11 @@ import ./scene { Scene }
 // `is_reversed` is for the right button, or for Shift.
 pub data Drag { path: List<Point>, is_reversed: Bool }
 
-fn can_draw(button: Int) -> Bool { button != 1 }
+// A finger or a pen's tip counts as the main button.
+const main_button = 0
+const right_button = 2
+
+fn can_draw(button: Int) -> Bool { button == main_button or button == right_button }
 
 // `drag` holds the drag that's under way, for the caller to preview. It only counts once it's sent
 // to `on.finish`, so one that's interrupted changes nothing.
@@ -22,7 +26,7 @@ pub view TouchBoard(scene: Scene, label: Str, edit drag: Drag?, on.finish: Drag)
     is_second_finger = @drag is not none and event.id != @pointer_id
     if is_second_finger or not can_draw(event.button) { return }
     point = scene.point_under(event)
-    @drag = Drag { path: [point], is_reversed: event.button == 2 or event.shift }
+    @drag = Drag { path: [point], is_reversed: event.button == right_button or event.shift }
     @pointer_id = event.id
     @cursor = point.cell(scene.grid) else @cursor
     @shows_cursor = false
