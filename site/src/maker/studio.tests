@@ -42,3 +42,12 @@ test "saved work that can't be read gives way to the cake" {
   tab.reload()
   expect tab.is_visible("35 circled")
 }
+
+test "a drawing outlasts a look at a sample and a reload" {
+  tab = open_still("/")
+  editor_in(tab, 13).tap(0)
+  tab.click("Parcel")
+  tab.reload()
+  tab.press("ctrl+z")
+  expect editor_in(tab, 13).read().starts_with("#..#..#..#...")
+}
