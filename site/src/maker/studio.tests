@@ -1,4 +1,4 @@
-import test_tabs { wait }
+import test_tabs { BrowserTab, wait }
 import ../page_helpers { editor_in, open_still }
 
 with test_tabs
@@ -50,4 +50,53 @@ test "a drawing outlasts a look at a sample and a reload" {
   tab.reload()
   tab.press("ctrl+z")
   expect editor_in(tab, 13).read().starts_with("#..#..#..#...")
+}
+
+type Interruption = reload | new_tab | title_in_another_tab
+
+// Returns the tab in which the maker goes on.
+fn interrupted(tab: BrowserTab, interruption: Interruption, step: Int) -> BrowserTab {
+  match interruption {
+    :reload => tab.reload()
+    :new_tab => {
+      tab.close()
+      return open_still("/")
+    }
+    :title_in_another_tab => {
+      other = open_still("/")
+      other.type("Title", "Step {step}")
+      other.close()
+    }
+  }
+
+  wait(1s)
+  tab
+}
+
+fn shown_in(tab: BrowserTab) -> Text {
+  editor_in(tab, tab.value("Grid size").to_int() else panic("it's a number")).read()
+}
+
+test "Undo and Redo bring back every drawing, whatever replaced it and whatever came between" {
+  set_time_limit(4m)
+  interruption = each(Interruption.all)
+  var tab = open_still("/")
+  var versions: List<Text> = [shown_in(tab)]
+  for control in ["Pen", "Grid size", "Parcel", "Circle", "Blank page"] {
+    if control == "Grid size" { tab.type(control, "9") } else { tab.click(control) }
+    if control is "Pen" | "Circle" { editor_in(tab, 13).tap(0) }
+    versions.push(shown_in(tab))
+  }
+
+  expect Set.of(versions).size == versions.size
+  for step, (button, expected) in [("Undo", versions.reversed()), ("Redo", versions)] {
+    tab = interrupted(tab, interruption, step)
+    for version in expected[1..] {
+      expect tab.is_enabled(button)
+      tab.click(button)
+      expect shown_in(tab) == version
+    }
+
+    expect tab.is_disabled(button)
+  }
 }
