@@ -39,7 +39,7 @@ pub view Editor() {
       <button
         class="ghost icon end"
         aria-label="Undo"
-        disabled={not studio.history.can_undo()}
+        disabled={not studio.can_undo}
         on.click={studio.travel(:back)}
       >
         <Icon name={icons.undo_2}/>
@@ -47,7 +47,7 @@ pub view Editor() {
       <button
         class="ghost icon"
         aria-label="Redo"
-        disabled={not studio.history.can_redo()}
+        disabled={not studio.can_redo}
         on.click={studio.travel(:forward)}
       >
         <Icon name={icons.redo_2}/>

@@ -2,16 +2,17 @@
 import json { Json }
 import storage
 import worker
-import extra/undo
 import ../board/undo_keys { Direction }
 import ../rules/composer
 import ../rules/drawing { Drawing }
+import ../rules/history { History }
 import ../rules/puzzle { Puzzle }
 import ../rules/recipe { Recipe }
 import ../rules/samples { Sample }
 
 data Work {
   drawing: Text = "",
+  history: History = History {},
   recipe: Recipe = Recipe {},
   title: Text = "",
   message: Text? = none,
@@ -19,12 +20,11 @@ data Work {
 
 Work is Json
 
-pub var history = undo.History<Drawing>.new()
-
-// Undo would otherwise erase what was drawn in another tab.
-live work = storage.slot("work", Work {}, on.outside_change: @history.clear())
+live work = storage.slot("work", Work {})
 
 pub live drawing = Drawing.parse(@work.value.drawing) else Sample.cake.drawing()
+pub live can_undo = @work.value.history.can_undo()
+pub live can_redo = @work.value.history.can_redo()
 pub live recipe = @work.value.recipe
 pub live title = @work.value.title
 
@@ -35,21 +35,15 @@ pub live message = @work.value.message
 // Every change to the drawing comes through here, or through Undo and Redo.
 pub fn redraw(changed: Drawing) {
   if changed == @drawing { return }
-  @history.record(@drawing)
-  save(changed)
+  @work.change(it => it.history.change(edit it.drawing, changed.to_text()))
 }
 
 pub fn travel(direction: Direction) {
-  var shown = copy @drawing
   match direction {
-    :back => @history.undo(edit shown)
-    :forward => @history.redo(edit shown)
+    :back => @work.change(it => it.history.undo(edit it.drawing))
+    :forward => @work.change(it => it.history.redo(edit it.drawing))
   }
-
-  save(shown)
 }
-
-fn save(changed: Drawing) { @work.change(it => it.drawing = changed.to_text()) }
 
 pub fn follow(changed: Recipe) { @work.change(it => it.recipe = changed) }
 pub fn set_title(typed: Str) { @work.change(it => it.title = typed) }

@@ -3,6 +3,8 @@ import ../page_helpers { editor_in, open_still }
 
 with test_tabs
 
+const stripes = List.filled(9, "#.#.#.#.#").join(" ")
+
 test "a reload keeps the drawing, the difficulty and the words, and so the same link" {
   tab = open_still("/")
   tab.click("Letter")
@@ -18,14 +20,29 @@ test "a reload keeps the drawing, the difficulty and the words, and so the same 
   expect link != "" and tab.value("Link") == link and tab.value("Title") == "For Sam"
 }
 
-test "two tabs work on one drawing, and neither can undo the other's stroke" {
+test "two tabs work on one drawing, and share its Undo and Redo" {
+  set_time_limit(120s)
   (first, second) = (open_still("/"), open_still("/"))
   editor_in(first, 13).tap(0)
   wait(1s)
   editor_in(second, 13).tap(1)
   wait(1s)
-  expect editor_in(first, 13).read().starts_with("##.#") and first.is_disabled("Undo")
+  expect editor_in(first, 13).read().starts_with("##.#")
   expect first.value("Link") == second.value("Link")
+  first.click("Undo")
+  wait(1s)
+  expect editor_in(second, 13).read().starts_with("#..#")
+  second.click("Redo")
+  wait(1s)
+  expect editor_in(first, 13).read().starts_with("##.#")
+}
+
+test "a tab that missed another's drawing doesn't erase it for good" {
+  tab = open_still("/")
+  tab.store(:local, "work", `{"drawing": "` + stripes + `"}`, is_heard: false)
+  editor_in(tab, 13).tap(0)
+  tab.click("Undo")
+  expect editor_in(tab, 9).read() == stripes
 }
 
 test "drawing goes on when the browser's storage is full" {
@@ -34,6 +51,8 @@ test "drawing goes on when the browser's storage is full" {
   editor_in(tab, 13).tap(0)
   editor_in(tab, 13).tap(1)
   expect editor_in(tab, 13).read().starts_with("##.#")
+  tab.click("Undo")
+  expect editor_in(tab, 13).read().starts_with("#..#")
 }
 
 test "saved work that can't be read gives way to the cake" {
