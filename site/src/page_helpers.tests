@@ -92,3 +92,12 @@ pub fn BoardOnPage.framed(self) -> List<Int> {
     (color.r, color.g, color.b) == (0xf5, 0xa3, 0x00)
   })
 }
+
+// A browser that's killed can lose the last minute of what was saved in :local, and here that's all
+// of it. Stet puts back what was in :unsent.
+pub fn crash(tab: BrowserTab) {
+  wait(1s)
+  for key in tab.stored_keys(:local) { tab.store(:local, key, none, is_heard: false) }
+  tab.reload()
+  wait(1s)
+}

@@ -1,5 +1,5 @@
 import test_tabs { BrowserTab, wait }
-import ../page_helpers { editor_in, open_still }
+import ../page_helpers { crash, editor_in, open_still }
 
 with test_tabs
 
@@ -118,4 +118,11 @@ test "Undo and Redo bring back every drawing, whatever replaced it and whatever 
 
     expect tab.is_disabled(button)
   }
+}
+
+test "a drawing outlasts a crash of the browser" {
+  tab = open_still("/")
+  editor_in(tab, 13).tap(0)
+  crash(tab)
+  expect editor_in(tab, 13).read().starts_with("#..#")
 }
