@@ -1,5 +1,5 @@
 import test_tabs { css, wait }
-import ./page_helpers { editor_in, open_still }
+import ./page_helpers { crash, editor_in, open_still }
 
 with test_tabs
 
@@ -32,4 +32,20 @@ test "random clicks, keys and reloads break neither screen" {
   tab.run_random_steps(40)
   wait(1s)
   expect tab.count(css("h1")) >= 1
+}
+
+test "a crash of the browser loses nothing that was done on either screen" {
+  set_time_limit(120s)
+  tab = open_still("/")
+  for control in ["Letter", "Gentle", "Run lengths", "Try other clues"] { tab.click(control) }
+  for field in ["Title", "Message"] { tab.type(field, "My {field}") }
+  wait(1s)
+  link = tab.value("Link")
+  tab.click("Play it")
+  tab.press_in(css(".touchable"), "space")
+  crash(tab)
+  expect tab.is_visible("1 of 121 cells marked")
+  tab.click("Make your own")
+  wait(1s)
+  expect tab.value("Link") == link and tab.is_enabled("Undo")
 }
