@@ -100,8 +100,8 @@ test "so does a player's board, when it's empty and when most of its clues have 
     var marks = copy puzzle.trace.marks
     for cell in 0..225 by 23 { marks[cell] = :unknown }
     tab.store(
-      :local,
-      tab.stored_keys(:local).first_where(key => key.starts_with("marks")) else "",
+      :unsent,
+      tab.stored_keys(:unsent).first_where(key => key.starts_with("marks")) else "",
       "\"{mark.text_of(marks)}\"",
     )
     wait(1s)

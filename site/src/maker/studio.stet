@@ -20,7 +20,10 @@ data Work {
 
 Work is Json
 
-live work = storage.slot("work", Work {})
+// :unsent outlasts a crash of the browser. Earlier versions of the page saved in :local, so that's
+// where the work comes from until it's next changed.
+live older_work = storage.slot("work", Work {})
+live work = storage.slot("work", @older_work.value, area: :unsent)
 
 pub live drawing = Drawing.parse(@work.value.drawing) else Sample.cake.drawing()
 pub live can_undo = @work.value.history.can_undo()

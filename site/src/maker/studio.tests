@@ -1,4 +1,4 @@
-import test_tabs { BrowserTab, wait }
+import test_tabs { BrowserTab, TabStorageArea, wait }
 import ../page_helpers { crash, editor_in, open_still }
 
 with test_tabs
@@ -39,7 +39,7 @@ test "two tabs work on one drawing, and share its Undo and Redo" {
 
 test "a tab that missed another's drawing doesn't erase it for good" {
   tab = open_still("/")
-  tab.store(:local, "work", `{"drawing": "` + stripes + `"}`, is_heard: false)
+  tab.store(:unsent, "work", `{"drawing": "` + stripes + `"}`, is_heard: false)
   editor_in(tab, 13).tap(0)
   tab.click("Undo")
   expect editor_in(tab, 9).read() == stripes
@@ -57,7 +57,7 @@ test "drawing goes on when the browser's storage is full" {
 
 test "saved work that can't be read gives way to the cake" {
   tab = open_still("/")
-  tab.store(:local, "work", each("[", `{"drawing": "#x"}`))
+  tab.store(each(TabStorageArea.local, :unsent), "work", each("[", `{"drawing": "#x"}`))
   tab.reload()
   expect tab.is_visible("35 circled")
 }
@@ -125,4 +125,13 @@ test "a drawing outlasts a crash of the browser" {
   editor_in(tab, 13).tap(0)
   crash(tab)
   expect editor_in(tab, 13).read().starts_with("#..#")
+}
+
+test "work that an earlier version of the page saved is carried on" {
+  tab = open_still("/")
+  tab.store(:local, "work", `{"title": "For Sam", "drawing": "` + stripes + `"}`)
+  tab.reload()
+  editor_in(tab, 9).tap(1)
+  crash(tab)
+  expect editor_in(tab, 9).read() == "##{stripes[2..]}" and tab.value("Title") == "For Sam"
 }

@@ -18,7 +18,14 @@ pub view Player(gift: Gift) {
   var history = undo.History<List<Mark>>.new()
   var is_printing = false
 
-  live saved = storage.slot(storage_key(gift), "", on.outside_change: @history.clear())
+  // As with the maker's work, :unsent outlasts a crash, and earlier versions saved in :local.
+  live older = storage.slot(storage_key(gift), "")
+  live saved = storage.slot(
+    storage_key(gift),
+    @older.value,
+    area: :unsent,
+    on.outside_change: @history.clear(),
+  )
   live marks = if @saved.value.size == gift.puzzle.drawing.grid.size() {
     mark.marks_from(@saved.value)
   } else {

@@ -124,3 +124,14 @@ test "marks outlast a reload, and belong to their own link" {
   board.tab.visit("/#play={Gift { ..small_gift(), title: "Another" }.code()}")
   expect board.read() == "??? ??? ???"
 }
+
+test "marks that an earlier version of the page saved are carried on, until they're cleared" {
+  board = open_small()
+  board.tab.store(:local, storage_key(small_gift()), `"#??...???"`)
+  board.tab.reload()
+  board.tap(1)
+  expect board.read() == "##? ... ???"
+  board.tab.click("Start over")
+  board.tab.reload()
+  expect board.read() == "??? ??? ???"
+}
