@@ -1,3 +1,4 @@
+import tasks
 import ./clue { count_in, runs_in }
 import ./composer { compose }
 import ./drawing { Drawing }
@@ -95,4 +96,31 @@ test "at Tricky, a dot gives way to a count that only helps when it's compared" 
   drawing = drawn("###..# .####. ##@### ##.#.# ###### ..#.#.")
   recipe = Recipe { level: :tricky, has_runs: false, has_links: false }
   expect needless_dots(compose(drawing, recipe), recipe) == []
+}
+
+const speckled = """
+  #.#.#.@.#.#.#
+  .#.#.#.#.#o#o
+  #o#.#.#o.o#o#
+  o#.#.###.#.#.
+  #.#.#.#.@.#.#
+  o#o#.#.#o#.#.
+  #.#o#.#.#.@.#
+  o#.#.#.#.@.#.
+  #o#o#.#.#.#o#
+  .#.#.#o#.@.#.
+  #.#.#o#.#.#..
+  o@.#o@.#.#.#.
+  #.#.@.#.#.@.@
+  """
+
+// The limit is about ten times what these tests' drawings should take.
+fn composed_promptly(drawing: Drawing, recipe: Recipe) -> Puzzle {
+  tasks.isolated(limits: tasks.Limits { cpu: :total(15s) }, () => compose(drawing, recipe))
+}
+
+test "dots that no link can replace don't hold the composer up" {
+  set_time_limit(120s)
+  puzzle = composed_promptly(drawn(speckled), Recipe { level: :tricky, has_counts: false })
+  expect puzzle.clues.any(clue => clue.kind() == :given)
 }
