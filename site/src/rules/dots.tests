@@ -3,7 +3,7 @@ import ./clue { count_in, runs_in }
 import ./composer { compose }
 import ./drawing { Drawing }
 import ./exposure { exposed_cells }
-import ./helpers { drawn, random_drawing }
+import ./helpers { drawn, random_drawing, speckled_drawing }
 import ./puzzle { Puzzle }
 import ./recipe { Level, Recipe }
 import ./samples { Sample }
@@ -123,4 +123,24 @@ test "dots that no link can replace don't hold the composer up" {
   set_time_limit(120s)
   puzzle = composed_promptly(drawn(speckled), Recipe { level: :tricky, has_counts: false })
   expect puzzle.clues.any(clue => clue.kind() == :given)
+}
+
+test "nor do they on other drawings whose circle is in many pieces" {
+  set_time_limit(120s)
+  recipe = Recipe { level: each(Level.all), has_counts: false }
+  drawing = speckled_drawing(15, each(0..4))
+  expect composed_promptly(drawing, recipe).drawing == drawing
+}
+
+test "a circle in many pieces leaves no dot that another clue could replace" {
+  set_time_limit(120s)
+  recipe = Recipe {
+    level: each(Level.all),
+    has_counts: each(false, true),
+    has_runs: each(false, true),
+  }
+
+  for seed in 0..20 {
+    expect needless_dots(compose(speckled_drawing(7, seed), recipe), recipe) == []
+  }
 }

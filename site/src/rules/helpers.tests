@@ -17,3 +17,10 @@ pub fn random_drawing(side: Side, seed: Int) -> Drawing {
 
   drawing
 }
+
+// Noise with a fifth of its cells circled, one here and one there.
+pub fn speckled_drawing(side: Side, seed: Int) -> Drawing {
+  var rng = random.stream(seed, 1), drawing = random_drawing(side, seed)
+  for cell in drawing.grid.cells() { drawing.circled[cell] = rng.chance(0.2) }
+  drawing
+}
