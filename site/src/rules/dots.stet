@@ -67,12 +67,33 @@ fn doing_without(draft: Draft, clues: [Clue], dot: Clue) -> List<Clue>? {
   // A clue that's about the dot's own cell is the likeliest to do its work.
   grid = draft.drawing.grid
   cell = dot.cells(grid)[0]
+  var tried = Set<Handover>(), dead_ends = Set<Int>()
   for clue in stand_ins(draft, others, bare).sorted_by(it => not it.cells(grid).has(cell)) {
+    handover = handover_by(clue, bare)
+    if handover is some(it) and (tried.has(it) or dead_ends.has(it.cell)) { continue }
     trial = copy others + [clue]
-    if is_as_good(draft, draft.solved_with(trial), current) { return trial }
+    trace = draft.solved_with(trial)
+    if is_as_good(draft, trace, current) { return trial }
+    if handover is some(it) {
+      tried.add(it)
+
+      // Where the solver gets stuck doesn't depend on when it's handed the cell.
+      if not trace.is_complete() { dead_ends.add(it.cell) }
+    }
   }
 
   none
+}
+
+// All that one more link does is to hand the solver its later cell, once the earlier one is found.
+// There are thousands of links, but those with the same handover all lead to the same solve.
+data Handover { cell: Int, after_round: Int }
+
+fn handover_by(clue: Clue, bare: Trace) -> Handover? {
+  :link(first, second) = clue else return none
+  is_first_earlier = bare.is_known_after(bare.found_in[second] else bare.round_count, first)
+  (earlier, later) = if is_first_earlier { (first, second) } else { (second, first) }
+  Handover { cell: later, after_round: try bare.found_in[earlier] }
 }
 
 // The allowed clues that could join the others. Where those leave the solver stuck, only a clue
