@@ -41,7 +41,12 @@ pub fn kept_to_a_minimum(draft: Draft) -> List<Clue> {
   }
 }
 
-fn without(clues: [Clue], dot: Clue) -> List<Clue> { clues.filter(clue => clue != dot) }
+fn without(clues: [Clue], dot: Clue) -> List<Clue> {
+  // The claims about needless dots share this with the code, so it has to be right by itself.
+  claim every clue: Clue { result.has(clue) == (clues.has(clue) and clue != dot) }
+
+  clues.filter(clue => clue != dot)
+}
 
 fn is_as_good(draft: Draft, trial: Trace, current: Trace) -> Bool {
   trial.is_complete() and draft.exposure_in(trial) <= draft.exposure_in(current)

@@ -83,6 +83,7 @@ pub fn Hint.is_part_of(self, earlier: Hint) -> Bool {
 pub fn Hint.followed(self, marks: [Mark]) -> List<Mark> {
   claim result.size == marks.size
   claim every cell in 0..marks.size { @cells().has(cell) or result[cell] == marks[cell] }
+  claim if self is :mistake(cell) { result[cell] == :unknown }
   claim every picture: List<Bool> {
     if self is :deduction(_, findings) and agree(marks, picture) and are_right(findings, picture) {
       agree(result, picture) and every finding in findings { result[finding.cell] != :unknown }

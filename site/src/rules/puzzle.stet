@@ -35,6 +35,12 @@ pub type Puzzle {
 // them.
 pub fn Puzzle.checked(drawing: Drawing, clues: [Clue]) -> Puzzle? {
   claim if result is some(puzzle) { puzzle.drawing == drawing and puzzle.clues == clues }
+  claim (result is not none)
+    == (clues.size <= max_clues
+      and (every clue in clues { clue.fits(drawing.grid) })
+      and is_answer(drawing.grid, clues, drawing.shaded)
+      and letters_fit(drawing.grid, clues)
+      and not solver.solve(drawing.grid, clues).marks.has(:unknown))
 
   if clues.size > max_clues { return none }
   if not clues.all(clue => clue.fits(drawing.grid) and clue.is_true_of(drawing)) { return none }
