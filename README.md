@@ -10,12 +10,27 @@ tried in Chromium.
 4. **Give it away** as a link, which has hints and ends with your message, or as a printed sheet.
 
 The boards also take the arrow keys, Space and Shift+Space. Your drawing and a player's marks are
-kept in the browser.
+kept in the browser, even if it crashes. So are your last 1,000 steps of Undo, which every tab
+shares, and which lead back to a drawing that a sample or a smaller grid has replaced.
 
     stet run --watch    # serves it at http://127.0.0.1:8080 (needs Node 22.15 or later)
     stet test           # runs the tests, most of the page's in Chromium
     stet prove          # proves the claims
     stet release        # writes the site to site/dist, to host in any folder
+
+## Open questions for the owner
+
+1. **Should the surprise come last in any order of solving?** It's only last in the solver's order.
+   On the samples, with none reported as exposed, someone who picks one thread can reach the circle
+   after as little as 28% of the rest. The report could give that figure too.
+2. **Is a dot better than an exposed cell?** The rest may use up all twelve letters, and leave none
+   to open the circle with. On scattered circles, holding two back exposed a third fewer cells, but
+   took nearly a third more dots. None are held back.
+3. **Should a level that changes nothing be offered?** With links alone, the cake gets the same
+   puzzle at all three. The page could say so.
+4. **Should a sample's message outlast a change to its picture?** It goes at the first stroke, unless
+   the maker has edited it.
+5. **Should a player's Start over ask first?** Undo takes it back, but not after a reload.
 
 ## The clues
 
@@ -76,28 +91,36 @@ get into the circle sooner.
   own marks, and no cell of an earlier round is still unmarked. There's a hint until every cell is
   marked rightly (`hint.stet`).
 - **No two links have the same letter** (`puzzle.stet`).
+- **The maker's Undo and Redo lose no drawing.** A change leaves the old drawing one step back. It
+  only drops what could have been redone, and steps beyond the last 1,000 (`history.stet`).
 
 **Checked on every call:** that the composer's clues are true, can be solved and have room for their
 letters. It would stop with an error before it showed a bad puzzle, and the same check refuses a
-made-up link. So a proof about "every puzzle" is about those that passed.
+made-up link. So a proof about "every puzzle" is about those that passed. It's proved to pass all
+such puzzles of up to 450 clues.
 
 **Only tested:**
 
-- That the composer always finishes and passes that check, and that nothing panics.
+- That the composer always finishes, passes that check and keeps to the chosen kinds of clue, and
+  that nothing panics.
 - That no other allowed clue could take a dot's place, against trying every one. Swapping several
   clues at once isn't tried, so another puzzle for the same drawing may have fewer dots.
-- That the surprise does come last. It does for each sample at each level, and for the random
-  drawings that were tried. With a kind of clue turned off it often doesn't, and the report says so.
+- That the surprise does come last. It does for each sample at each level, and nearly always for a
+  circle in one piece. It usually doesn't for scattered cells or with links turned off, and often
+  doesn't with another kind of clue off. The report then says so.
 - That Gentle and Steady never need counts to be compared, and that a broken clue does turn red.
 - Which cell the pointer is in, that a quick stroke has no gaps, which cells a loop encloses, and
-  that resizing and saving keep the drawing.
+  which buttons draw.
+- That resizing and saving keep the drawing, and that every change to it is a step of Undo. The
+  tests of a crash only check that work is saved in the area that Stet restores.
 - That the page puts the maker's latest puzzle in the link, and that a damaged link is refused.
 - **That the clues which are drawn are the proved ones.** Tests read every number, letter, stitch and
   dot back from the pixels of the sheet, the player's board and the time-lapse. One puzzle has 450
   clues, with every count, length of run and letter, and is read faded too. The reader knows the
   shapes of DejaVu Sans, so those tests may fail where the system's font is another.
-- All else that the page shows, including a hint's words and the legend. Tests read the cells and the
-  orange frames back from the canvas, and compare the report with the time-lapse's own frames.
+- All else that the page shows, including a hint's words, the chart and the legend. Tests read the
+  cells and the orange frames back from the canvas, and compare the report with the time-lapse's own
+  frames.
 
 The solver's rounds are also tested against a slow model on grids of every size, in case its claims
 say the wrong thing.
@@ -106,14 +129,16 @@ say the wrong thing.
 
 - A link holds the drawing and the message. They aren't readable at a glance, but aren't encrypted.
 - A screen reader is told the cell under the cursor and its mark, but not the clues.
-- Composing usually takes under a second, in a worker. Tricky on 15 × 15 noise with no links took
-  about four.
+- Composing usually takes under a second, in a worker. The slowest that's been found takes 25
+  seconds: Tricky on a 15 × 15 checkerboard with scattered circled cells.
+- The sheet fits upright A4 or Letter paper. On A5, or sideways, it runs onto a second page.
 
 ## The code
 
 site/src/rules has the rules, with no page in them, and its proofs folder has their lemmas. board
 paints a canvas and takes strokes, and maker and player are the two screens.
 
-It uses Stet's look, icons, dialog, toasts, shortcuts and extra/undo. It leaves extra/gestures and
-extra/zoomable, since a drag here draws and mustn't pan, and widgets/tabs, since the tools and
-levels are toggles with no panels of their own.
+It uses Stet's look, icons, dialog, toasts, shortcuts and, for the player, extra/undo. The maker has
+a history of its own, since that one can't be saved. It leaves extra/gestures and extra/zoomable,
+since a drag here draws and mustn't pan, and widgets/tabs, since the tools and levels are toggles
+with no panels of their own.
