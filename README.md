@@ -11,26 +11,14 @@ tried in Chromium.
 
 The boards also take the arrow keys, Space and Shift+Space. Your drawing and a player's marks are
 kept in the browser, even if it crashes. So are your last 1,000 steps of Undo, which every tab
-shares, and which lead back to a drawing that a sample or a smaller grid has replaced.
+shares, and which lead back to a drawing that a sample or a smaller grid has replaced. A
+sample's message goes when its picture changes, since "Forty" would be wrong on a 30. One that you
+wrote stays.
 
     stet run --watch    # serves it at http://127.0.0.1:8080 (needs Node 22.15 or later)
     stet test           # runs the tests, most of the page's in Chromium
     stet prove          # proves the claims
     stet release        # writes the site to site/dist, to host in any folder
-
-## Open questions for the owner
-
-1. **Should the surprise come last in any order of solving?** It's only last in the solver's order.
-   On the samples, with none reported as exposed, someone who picks one thread can reach the circle
-   after as little as 28% of the rest. The report could give that figure too.
-2. **Is a dot better than an exposed cell?** The rest may use up all twelve letters, and leave none
-   to open the circle with. On scattered circles, holding two back exposed a third fewer cells, but
-   took nearly a third more dots. None are held back.
-3. **Should a level that changes nothing be offered?** With links alone, the cake gets the same
-   puzzle at all three. The page could say so.
-4. **Should a sample's message outlast a change to its picture?** It goes at the first stroke, unless
-   the maker has edited it.
-5. **Should a player's Start over ask first?** Undo takes it back, but not after a reload.
 
 ## The clues
 
@@ -44,8 +32,20 @@ shares, and which lead back to a drawing that a sample or a smaller grid has rep
 The composer first leads the solver through the rest, with clues that say nothing about the circle.
 Then it looks for a way into the circle that needs the last cell to be found. Last, it goes back over
 its dots. One stays only if, without it, the level's solver would get stuck or expose more of the
-circle, and no one allowed clue in its place would mend that. A puzzle has at most twelve lettered
-links, and two letters in a cell.
+circle, and no other allowed clue will do. That means no one clue in that dot's place, by the level's
+solver, with no more exposed. A puzzle has at most twelve lettered links, and two letters in a cell.
+No letters are held back for the circle, so the rest may use them all.
+
+## Playing
+
+- **A clue is red** exactly when no way of filling in the unmarked cells could meet it.
+- **A screen reader** is told the row, column and mark of the cell under the cursor, and then every
+  clue there: its count, its row's and its column's run lengths, each link with the other cell's row
+  and column, and its dot's color. It's told which of those are broken, or that there's no clue. A
+  hint says where its clues and its framed cells are. It's told nothing that a sighted player can't
+  see.
+- **Start over asks first,** and clears nothing until the player agrees. Escape keeps the marks, and
+  Undo takes a clearing back. With no marks it asks nothing, and nor does "Solve it again".
 
 ## What "early" means
 
@@ -55,7 +55,7 @@ knew. If there's none, it compares overlapping counts, which only Tricky puzzles
 cell is **exposed** if it's found before, or in the same round as, the last cell outside the circle.
 
 That's an expected order. Someone who guesses, or follows one thread and neglects the others, can
-get into the circle sooner.
+get into the circle sooner. The report says so wherever it gives a count, and gives no second figure.
 
 ## The rules, and how they're checked
 
@@ -128,9 +128,10 @@ say the wrong thing.
 ## Limits
 
 - A link holds the drawing and the message. They aren't readable at a glance, but aren't encrypted.
-- A screen reader is told the cell under the cursor and its mark, but not the clues.
+- With links alone, the three levels may give the same puzzle.
+- The page ships no font, so its boards use the system's.
 - Composing usually takes under a second, in a worker. The slowest that's been found takes 25
-  seconds: Tricky on a 15 × 15 checkerboard with scattered circled cells.
+  seconds: Tricky on a 15 × 15 checkerboard with scattered circled cells. That's accepted.
 - The sheet fits upright A4 or Letter paper. On A5, or sideways, it runs onto a second page.
 
 ## The code
