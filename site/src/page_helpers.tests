@@ -1,5 +1,6 @@
 // Lets a page test use a board as a person does: by pointing at it, and by looking at its pixels.
 import test_tabs { BrowserTab, TestColor, css, open_blank_tab, wait }
+import ./rules/gift { Gift }
 import ./rules/puzzle { Puzzle }
 
 // `inset` is how far the grid is from the canvas's top and left, in cells.
@@ -81,6 +82,20 @@ pub fn open_still(address: Str, browser: Str = "tab") -> BrowserTab {
   tab.visit(address)
   wait(1s)
   tab
+}
+
+// The screen is a sharp one, so that the smallest letters have enough pixels to read.
+pub fn open_sharp(address: Str) -> BrowserTab {
+  tab = open_still(address)
+  tab.resize(1280, 800, pixel_ratio: 4.0)
+  tab.reload()
+  wait(1s)
+  tab
+}
+
+pub fn open_sharp_player(puzzle: Puzzle) -> BoardOnPage {
+  tab = open_sharp("/#play={Gift { puzzle, title: "", message: "" }.code()}")
+  board_for(tab, "The puzzle", puzzle)
 }
 
 // The cells that have an orange frame.

@@ -1,10 +1,9 @@
 // A person solves the clues that are drawn, so these read every clue back from each kind of board.
-import test_tabs { BrowserTab, wait }
-import ../page_helpers { board_for, open_still }
+import test_tabs { wait }
+import ../page_helpers { board_for, open_sharp, open_sharp_player }
 import ../rules/clue { Clue, count_in, given_in, runs_in }
 import ../rules/composer
 import ../rules/drawing { Drawing }
-import ../rules/gift { Gift }
 import ../rules/mark { Mark }
 import ../rules/play
 import ../rules/puzzle { Puzzle, max_clues }
@@ -60,19 +59,6 @@ fn fullest() -> Puzzle {
   Puzzle.checked(drawing, clues[..max_clues]) else panic("it can be solved")
 }
 
-// The screen is a sharp one, so that the smallest letters have enough pixels to read.
-fn open_sharp(address: Str) -> BrowserTab {
-  tab = open_still(address)
-  tab.resize(1280, 800, pixel_ratio: 4.0)
-  tab.reload()
-  wait(1s)
-  tab
-}
-
-fn open_player(puzzle: Puzzle) -> BrowserTab {
-  open_sharp("/#play={Gift { puzzle, title: "", message: "" }.code()}")
-}
-
 test "the fullest puzzle has every number and every letter" {
   clues = fullest().clues
   counts = clues.filter_map(clue => if clue is :count(_, total) { total } else { none })
@@ -84,7 +70,7 @@ test "the fullest puzzle has every number and every letter" {
 
 test "a printed sheet shows the puzzle's clues, and no others" {
   set_time_limit(4m)
-  tab = open_player(fullest())
+  tab = open_sharp_player(fullest()).tab
   tab.click("Solve it on paper")
   tab.set_printing(true)
   expect misprints(board_for(tab, "The puzzle on paper", fullest()), fullest().clues) == ([], [])
@@ -93,8 +79,8 @@ test "a printed sheet shows the puzzle's clues, and no others" {
 test "so does a player's board, when it's empty and when most of its clues have faded" {
   set_time_limit(4m)
   puzzle = fullest()
-  tab = open_player(puzzle)
-  board = board_for(tab, "The puzzle", puzzle)
+  board = open_sharp_player(puzzle)
+  tab = board.tab
   if each(false, true) {
     board.tap(0)
     var marks = copy puzzle.trace.marks
@@ -134,7 +120,7 @@ test "a clue that the marks break still says the same" {
   ]
 
   puzzle = Puzzle.checked(drawing, clues) else panic("it can be solved")
-  board = board_for(open_player(puzzle), "The puzzle", puzzle)
+  board = open_sharp_player(puzzle)
   for cell in [0, 1, 5, 6, 7] { board.tap(cell) }
   board.tab.click("Blank")
   for cell in [2, 3, 4, 8] { board.tap(cell) }

@@ -1,9 +1,12 @@
 import test_tabs { TestColor }
-import ../page_helpers { BoardOnPage, board_for, open_still }
+import ../page_helpers { BoardOnPage, board_for, open_sharp_player, open_still }
 import ../rules/clue { Clue }
+import ../rules/composer
 import ../rules/drawing { Drawing }
 import ../rules/gift { Gift }
 import ../rules/puzzle { Puzzle }
+import ../rules/recipe { Recipe }
+import ../rules/samples { Sample }
 
 with test_tabs
 
@@ -67,4 +70,22 @@ test "a given's dot has its cell's color" {
   expect rgb(board.color_at(3.24, 0.76)) == 0x23253d
   expect rgb(board.color_at(0.24, 2.76)) == 0xffffff
     and rgb(board.color_at(0.385, 2.76)) == 0x23253d
+}
+
+// The cake with only counts. Row 8, column 1 is marked blank, and row 7, column 12 is shaded.
+fn cake_with_two_marks() -> BoardOnPage {
+  puzzle = composer.compose(Sample.cake.drawing(), Recipe { has_runs: false, has_links: false })
+  clues: List<Clue> = [:given(91, false), :count(91, 3), :given(89, true), :count(89, 3)]
+  expect clues.all(clue => puzzle.clues.has(clue))
+  board = open_sharp_player(puzzle)
+  board.tap(89)
+  board.tab.click("Blank")
+  board.tap(91)
+  board
+}
+
+test "once their cells are marked, a white dot keeps its white middle and a dark one is solid" {
+  board = cake_with_two_marks()
+  expect rgb(board.color_at(0.215, 7.785)) == 0xffffff
+  expect rgb(board.color_at(11.215, 6.785)) != rgb(board.color_at(11.785, 6.785))
 }
