@@ -9,7 +9,7 @@ import ../rules/play
 import ../rules/puzzle { Puzzle, max_clues }
 import ../rules/recipe { Recipe }
 import ../rules/samples { Sample }
-import ./clue_reader { misprints }
+import ./clue_reader { dots_on, misprints }
 
 with test_tabs
 
@@ -127,4 +127,26 @@ test "a clue that the marks break still says the same" {
   marks = mark.marks_from("##...###.")
   expect List.filled_by(8, index => play.standing(puzzle, index, marks)).all(it => it == :broken)
   expect misprints(board, clues) == ([], [])
+}
+
+test "each color of dot looks like itself on each mark, whether it's plain, faded or broken" {
+  drawing = Drawing.parse("### ... ...") else panic("it's a drawing")
+  dots = drawing.grid.cells().map(cell => given_in(drawing, cell))
+  board = open_sharp_player(Puzzle.checked(drawing, dots) else panic("it can be solved"))
+  for cell in [1, 4] { board.tap(cell) }
+  board.tab.click("Blank")
+  for cell in [2, 5] { board.tap(cell) }
+  expect board.read() == "?#. ?#. ???"
+  expect dots_on(board) == dots
+}
+
+test "so it does in the time-lapse, where nothing fades" {
+  tab = open_sharp("/")
+  for kind in ["Run lengths", "Same-color links"] { tab.click(kind) }
+  wait(1s)
+  puzzle = composer.compose(Sample.cake.drawing(), Recipe { has_runs: false, has_links: false })
+  dots = puzzle.drawing.grid.cells().map(cell => given_in(puzzle.drawing, cell))
+  tab.type("Round", "{each(0, puzzle.trace.round_count)}")
+  expect dots_on(board_for(tab, "The time-lapse", puzzle))
+    == dots.filter(dot => puzzle.clues.has(dot))
 }

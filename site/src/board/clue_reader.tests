@@ -36,6 +36,8 @@ fn Eye.color(self, x: F64, y: F64) -> TestColor {
   @board.tab.color_at(@board.target, @corner + x * @cell_width, @corner + y * @cell_width)
 }
 
+const white = TestColor { r: 255, g: 255, b: 255 }
+
 fn contrast(a: TestColor, b: TestColor) -> Int {
   max((a.r - b.r).abs(), max((a.g - b.g).abs(), (a.b - b.b).abs()))
 }
@@ -114,19 +116,24 @@ fn Eye.runs(self, line: Line) -> Clue? {
   Clue.runs(line, if numbers == [0] { [] } else { numbers })
 }
 
+// As in the legend, a white dot is a ring round pure white, and a dark one is a disc of one color
+// that isn't pale. Both stand out from their cell. Anything else isn't a dot.
+fn Eye.dot_in(self, cell: Int) -> Clue? {
+  (x, y) = @middle(cell)
+  (edge, middle) = (@color(x - 0.115, y + 0.26), @color(x - 0.26, y + 0.26))
+  if not stands_out(edge, @color(x + 0.3, y + 0.3)) or not stands_out(edge, white) { return none }
+  if contrast(edge, @color(x - 0.405, y + 0.26)) >= 10 { return none }
+  if contrast(middle, white) == 0 { return Clue.given(cell, false) }
+  if contrast(middle, edge) < 10 and contrast(middle, white) > 128 { Clue.given(cell, true) } else { none }
+}
+
 // A cell's count and its dot, and the stitches on its right and below it.
 fn Eye.clues_in(self, cell: Int) -> List<Clue> {
   (x, y) = @middle(cell)
   var clues = List<Clue>()
   count = Spot { x, y, size: 0.52, ground: @color(x + 0.24, y + 0.1), place: :cell }
   if @glyph(count, digits) is some(total) { clues.push(:count(cell, total)) }
-
-  // A dot has a dark rim, inside a white one.
-  rim = @color(x - 0.115, y + 0.26)
-  if stands_out(rim, @color(x - 0.067, y + 0.26)) {
-    clues.push(:given(cell, contrast(rim, @color(x - 0.26, y + 0.26)) < 10))
-  }
-
+  if @dot_in(cell) is some(dot) { clues.push(dot) }
   paint = @color(x + 0.3, y + 0.3)
   if stands_out(@color(x + 0.41, y), paint) { clues.push(:link(cell, cell + 1)) }
   if stands_out(@color(x, y + 0.41), paint) { clues.push(:link(cell, cell + @board.side)) }
@@ -148,8 +155,17 @@ fn Eye.middle(self, cell: Int) -> (F64, F64) {
   (F64(cell % @board.side) + 0.5, F64(cell / @board.side) + 0.5)
 }
 
+fn eye_on(board: BoardOnPage) -> Eye {
+  Eye { board, corner: board.pixel(0.0), cell_width: board.pixel(1.0) - board.pixel(0.0) }
+}
+
+pub fn dots_on(board: BoardOnPage) -> List<Clue> {
+  eye = eye_on(board)
+  List.filled_by(board.side * board.side, cell => cell).filter_map(cell => eye.dot_in(cell))
+}
+
 fn clues_on(board: BoardOnPage) -> List<Clue> {
-  eye = Eye { board, corner: board.pixel(0.0), cell_width: board.pixel(1.0) - board.pixel(0.0) }
+  eye = eye_on(board)
   var clues = List<Clue>(), ends = Map<Int, List<Int>>()
   for i in 0..board.side {
     clues.append([Line.row(i), :column(i)].filter_map(line => eye.runs(line)))
