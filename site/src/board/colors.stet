@@ -2,6 +2,8 @@
 
 pub const paper = "#ffffff"
 pub const ink = "#23253d"
+pub const faded_ink = "#b2b3bb"
+pub const dot_on_ink = "#707181"
 pub const undecided = "#ddd5c4"
 pub const rule = "rgb(128 120 110 / 0.4)"
 pub const surprise = "#e04e39"

@@ -4,6 +4,7 @@ import math { tau }
 import ../rules/clue { letter_of }
 import ../rules/gesture { Point, middle_of }
 import ../rules/grid { Line }
+import ../rules/mark { Mark }
 import ./colors
 import ./paint_cells { segment, stroke }
 import ./scene { Scene, run_spacing }
@@ -30,7 +31,7 @@ fn one_clue(pen: CanvasRenderingContext2D, scene: Scene, index: Int) {
       tag(pen, scene, index, second)
     }
     :link(first, second) => stitch(pen, middle_of(grid, first), middle_of(grid, second), is_broken)
-    :given(cell, is_shaded) => given(pen, middle_of(grid, cell), is_shaded, is_broken)
+    :given(cell, is_shaded) => given(pen, scene, index, cell, is_shaded)
   }
 }
 
@@ -99,17 +100,35 @@ fn tag(pen: CanvasRenderingContext2D, scene: Scene, index: Int, cell: Int) {
   label(pen, "{letter_of(scene.grid, scene.clues, index)}", at, 0.33, colors.paper)
 }
 
-// A swatch of the cell's color, in its bottom left corner.
-fn given(pen: CanvasRenderingContext2D, middle: Point, is_shaded: Bool, is_broken: Bool) {
+// A swatch of the cell's color, in its bottom left corner. It fades by its color, since it would
+// pass for the other kind if anything showed through it. For the same reason it has no white rim.
+fn given(pen: CanvasRenderingContext2D, scene: Scene, index: Int, cell: Int, is_shaded: Bool) {
+  middle = middle_of(scene.grid, cell)
   at = Point { x: middle.x - 0.26, y: middle.y + 0.26 }
-  disc(pen, at, 0.18, if is_broken { colors.broken } else { colors.ink })
-  if not is_shaded { disc(pen, at, 0.11, colors.paper) }
+  color = dot_color(scene.broken.has(index), scene.faded.has(index), scene.marks[cell])
+  pen.global_alpha = 1.0
+  spot(pen, at, 0.18, color)
+  if not is_shaded { spot(pen, at, 0.11, colors.paper) }
 }
 
+table dot_color(is_broken: Bool, is_faded: Bool, mark: Mark) -> Str {
+  true  | _     | _       => colors.broken
+  false | _     | :shaded => colors.dot_on_ink
+  false | true  | _       => colors.faded_ink
+  false | false | _       => colors.ink
+}
+
+// A spot with a white rim.
 fn disc(pen: CanvasRenderingContext2D, at: Point, radius: F64, color: Str) {
   pen.begin_path()
   pen.arc(at.x, at.y, radius, 0, tau)
   stroke(pen, colors.paper, 0.05)
+  spot(pen, at, radius, color)
+}
+
+fn spot(pen: CanvasRenderingContext2D, at: Point, radius: F64, color: Str) {
+  pen.begin_path()
+  pen.arc(at.x, at.y, radius, 0, tau)
   pen.fill_style = color
   pen.fill()
 }
