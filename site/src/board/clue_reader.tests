@@ -1,5 +1,6 @@
 // Reads a board's clues from its pixels, as a person would. It's told nothing about the puzzle but
 // the grid's size and margin, and it shares no code with the painting.
+import math { tau }
 import test_tabs { TestColor }
 import ../page_helpers { BoardOnPage }
 import ../rules/clue { Clue }
@@ -162,6 +163,18 @@ fn eye_on(board: BoardOnPage) -> Eye {
 pub fn dots_on(board: BoardOnPage) -> List<Clue> {
   eye = eye_on(board)
   List.filled_by(board.side * board.side, cell => cell).filter_map(cell => eye.dot_in(cell))
+}
+
+// Whether one could go right round the cell's number, on nothing but the cell's own color. A digit
+// is too tall for even the smallest of these circles to fit inside it.
+pub fn has_clear_number(board: BoardOnPage, cell: Int) -> Bool {
+  eye = eye_on(board)
+  (x, y) = eye.middle(cell)
+  paint = eye.color(x + 0.3, y + 0.3)
+  angles = List.filled_by(120, step => tau * F64(step) / 120.0)
+  List.filled_by(45, step => 0.14 + 0.005 * F64(step)).any(radius => {
+    angles.all(it => contrast(eye.color(x + radius * it.cos(), y + radius * it.sin()), paint) < 10)
+  })
 }
 
 fn clues_on(board: BoardOnPage) -> List<Clue> {

@@ -7,6 +7,7 @@ import ../rules/gift { Gift }
 import ../rules/puzzle { Puzzle }
 import ../rules/recipe { Recipe }
 import ../rules/samples { Sample }
+import ./clue_reader { has_clear_number }
 
 with test_tabs
 
@@ -88,4 +89,22 @@ test "once their cells are marked, a white dot keeps its white middle and a dark
   board = cake_with_two_marks()
   expect rgb(board.color_at(0.215, 7.785)) == 0xffffff
   expect rgb(board.color_at(11.215, 6.785)) != rgb(board.color_at(11.785, 6.785))
+}
+
+test "those two dots are clear of their 3s" {
+  expect has_clear_number(cake_with_two_marks(), each(89, 91))
+}
+
+test "the top hat's letter at row 3, column 6 is clear of its 7, on the screen and on the sheet" {
+  puzzle = composer.compose(Sample.hat.drawing(), Recipe {})
+  expect puzzle.clues.has(:count(35, 7))
+  expect puzzle.clues.any(clue => clue.puts_a_letter_in(puzzle.drawing.grid, 35))
+  tab = open_sharp_player(puzzle).tab
+  label = each("The puzzle", "The puzzle on paper")
+  if label == "The puzzle on paper" {
+    tab.click("Solve it on paper")
+    tab.set_printing(true)
+  }
+
+  expect has_clear_number(board_for(tab, label, puzzle), 35)
 }
