@@ -1,6 +1,7 @@
 // Lets a page test use a board as a person does: by pointing at it, and by looking at its pixels.
 import test_tabs { BrowserTab, TestColor, css, open_blank_tab, wait }
 import ./rules/gift { Gift }
+import ./rules/mark { Mark }
 import ./rules/puzzle { Puzzle }
 
 // `inset` is how far the grid is from the canvas's top and left, in cells.
@@ -96,6 +97,15 @@ pub fn open_sharp(address: Str) -> BrowserTab {
 pub fn open_sharp_player(puzzle: Puzzle) -> BoardOnPage {
   tab = open_sharp("/#play={Gift { puzzle, title: "", message: "" }.code()}")
   board_for(tab, "The puzzle", puzzle)
+}
+
+// Sets all of a player's marks at once, as another tab would. The tap has the page choose their key.
+pub fn store_marks(board: BoardOnPage, marks: [Mark]) {
+  board.tap(0)
+  key = board.tab.stored_keys(:unsent).first_where(it => it.starts_with("marks"))
+    else panic("the tap was saved")
+  board.tab.store(:unsent, key, "\"{mark.text_of(marks)}\"")
+  wait(1s)
 }
 
 // The cells that have an orange frame.

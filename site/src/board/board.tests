@@ -1,6 +1,6 @@
 // A person solves the clues that are drawn, so these read every clue back from each kind of board.
 import test_tabs { wait }
-import ../page_helpers { board_for, open_sharp, open_sharp_player }
+import ../page_helpers { board_for, open_sharp, open_sharp_player, store_marks }
 import ../rules/clue { Clue, count_in, given_in, runs_in }
 import ../rules/composer
 import ../rules/drawing { Drawing }
@@ -9,7 +9,7 @@ import ../rules/play
 import ../rules/puzzle { Puzzle, max_clues }
 import ../rules/recipe { Recipe }
 import ../rules/samples { Sample }
-import ./clue_reader { dots_on, misprints }
+import ./clue_reader { dots_on, has_clear_number, misprints }
 
 with test_tabs
 
@@ -80,18 +80,11 @@ test "so does a player's board, when it's empty and when most of its clues have 
   set_time_limit(4m)
   puzzle = fullest()
   board = open_sharp_player(puzzle)
-  tab = board.tab
   if each(false, true) {
-    board.tap(0)
     var marks = copy puzzle.trace.marks
     for cell in 0..225 by 23 { marks[cell] = :unknown }
-    tab.store(
-      :unsent,
-      tab.stored_keys(:unsent).first_where(key => key.starts_with("marks")) else "",
-      "\"{mark.text_of(marks)}\"",
-    )
-    wait(1s)
-    expect tab.is_visible("215 of 225 cells marked")
+    store_marks(board, marks)
+    expect board.tab.is_visible("215 of 225 cells marked")
   }
 
   expect misprints(board, puzzle.clues) == ([], [])
@@ -149,4 +142,41 @@ test "so it does in the time-lapse, where nothing fades" {
   tab.type("Round", "{each(0, puzzle.trace.round_count)}")
   expect dots_on(board_for(tab, "The time-lapse", puzzle))
     == dots.filter(dot => puzzle.clues.has(dot))
+}
+
+// Ten blocks of 3 × 3, with a count from 0 to 9 in the middle of each.
+fn middles() -> List<Int> {
+  List.filled_by(10, total => 13 + 36 * (total / 4) + 3 * (total % 4))
+}
+
+// Each count shares its cell with a dot and two letters.
+fn most_crowded() -> Puzzle {
+  var drawing = Drawing.blank(12), clues = List<Clue>()
+  for total, middle in middles() {
+    for cell in drawing.grid.neighborhood(middle)[..total] { drawing.shaded[cell] = true }
+    clues.push(:count(middle, total))
+    clues.push(:link(middle, middles()[total / 5 * 5 + (total + 1) % 5]))
+  }
+
+  dots = drawing.grid.cells().map(cell => given_in(drawing, cell))
+  Puzzle.checked(drawing, clues + dots) else panic("it can be solved")
+}
+
+test "every count is clear of a dot and two letters, whether plain, faded, broken or printed" {
+  set_time_limit(4m)
+  puzzle = most_crowded()
+  var board = open_sharp_player(puzzle)
+  match each("plain", "faded", "broken", "printed") {
+    "faded" => store_marks(board, puzzle.trace.marks[..143].list() + [Mark.shaded])
+    "broken" => store_marks(board, puzzle.drawing.shaded.map(it => Mark.of(not it)))
+    "printed" => {
+      board.tab.click("Solve it on paper")
+      board.tab.set_printing(true)
+      board = board_for(board.tab, "The puzzle on paper", puzzle)
+    }
+    else => {}
+  }
+
+  expect middles().filter(cell => not has_clear_number(board, cell)) == []
+  expect misprints(board, puzzle.clues) == ([], [])
 }

@@ -46,22 +46,15 @@ fn contrast(a: TestColor, b: TestColor) -> Int {
 // Even a faded clue has to stand out by this much.
 fn stands_out(a: TestColor, b: TestColor) -> Bool { contrast(a, b) > 40 }
 
-type Place = margin | cell | tag
-
 // Where a glyph may be, and the color behind it.
-data Spot { x: F64, y: F64, size: F64, ground: TestColor, place: Place }
+data Spot { x: F64, y: F64, size: F64, ground: TestColor, is_letter: Bool = false }
 
 // Whether there's ink so many font sizes from the spot's middle, or none if that can't be seen.
 fn Eye.ink_at(self, spot: Spot, across: F64, down: F64) -> Bool? {
   (x, y) = (across * spot.size, down * spot.size)
-  is_hidden = match spot.place {
-    :margin => false
-    // A letter or a dot may cover a count's corners, and a letter's own disc has a white rim.
-    :cell => (x.abs() - 0.3).hypot(y + 0.3) < 0.245 or (x + 0.26).hypot(y - 0.26) < 0.215
-    :tag => x.hypot(y) > 0.175
-  }
 
-  if is_hidden { return none }
+  // A letter's own disc has a white rim.
+  if spot.is_letter and x.hypot(y) > 0.175 { return none }
   stands_out(@color(spot.x + x, spot.y + y), spot.ground)
 }
 
@@ -90,7 +83,7 @@ fn Eye.glyph(self, spot: Spot, font: Str) -> Int? {
 
 // A number of one digit or two, in the margin.
 fn Eye.number(self, x: F64, y: F64) -> Int? {
-  spot = Spot { x, y, size: 0.52, ground: @color(x, y + 0.25), place: :margin }
+  spot = Spot { x, y, size: 0.52, ground: @color(x, y + 0.25) }
   is_wide =
     [-0.41, 0.41].any(across => row_heights[..7].any(down => @ink_at(spot, across, down) == true))
   if not is_wide { return @glyph(spot, digits) }
@@ -132,7 +125,7 @@ fn Eye.dot_in(self, cell: Int) -> Clue? {
 fn Eye.clues_in(self, cell: Int) -> List<Clue> {
   (x, y) = @middle(cell)
   var clues = List<Clue>()
-  count = Spot { x, y, size: 0.52, ground: @color(x + 0.24, y + 0.1), place: :cell }
+  count = Spot { x, y, size: 0.52, ground: @color(x + 0.24, y + 0.1) }
   if @glyph(count, digits) is some(total) { clues.push(:count(cell, total)) }
   if @dot_in(cell) is some(dot) { clues.push(dot) }
   paint = @color(x + 0.3, y + 0.3)
@@ -148,7 +141,7 @@ fn Eye.letters_in(self, cell: Int) -> List<Int> {
   [0.3, -0.3].filter_map(shift => {
     ground = @color(x + 0.47 * shift, y - 0.3)
     if contrast(ground, paint) < 10 { return none }
-    @glyph(Spot { x: x + shift, y: y - 0.3, size: 0.33, ground, place: :tag }, letters)
+    @glyph(Spot { x: x + shift, y: y - 0.3, size: 0.33, ground, is_letter: true }, letters)
   })
 }
 
