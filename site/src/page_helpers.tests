@@ -88,7 +88,7 @@ pub fn open_still(address: Str, browser: Str = "tab") -> BrowserTab {
 // The screen is a sharp one, so that the smallest letters have enough pixels to read.
 pub fn open_sharp(address: Str) -> BrowserTab {
   tab = open_still(address)
-  tab.resize(1280, 800, pixel_ratio: 4.0)
+  tab.resize(1280, 800, pixel_ratio: 5.0)
   tab.reload()
   wait(1s)
   tab

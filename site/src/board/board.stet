@@ -50,7 +50,7 @@ fn paint(pen: CanvasRenderingContext2D, scene: Scene, pixels: Int) {
   paint_cells.grid_lines(pen, scene)
   paint_cells.circle(pen, scene)
   for cell in scene.flagged { paint_cells.frame(pen, scene, cell, colors.warning) }
+  if scene.cursor is some(cell) { paint_cells.frame(pen, scene, cell, colors.cursor) }
   paint_clues.clues(pen, scene)
   paint_cells.lasso(pen, scene.lasso)
-  if scene.cursor is some(cell) { paint_cells.frame(pen, scene, cell, colors.cursor) }
 }

@@ -54,7 +54,7 @@ fn Eye.ink_at(self, spot: Spot, across: F64, down: F64) -> Bool? {
   (x, y) = (across * spot.size, down * spot.size)
 
   // A letter's own disc has a white rim.
-  if spot.is_letter and x.hypot(y) > 0.175 { return none }
+  if spot.is_letter and x.hypot(y) > 0.148 { return none }
   stands_out(@color(spot.x + x, spot.y + y), spot.ground)
 }
 
@@ -114,9 +114,9 @@ fn Eye.runs(self, line: Line) -> Clue? {
 // that isn't pale. Both stand out from their cell. Anything else isn't a dot.
 fn Eye.dot_in(self, cell: Int) -> Clue? {
   (x, y) = @middle(cell)
-  (edge, middle) = (@color(x - 0.115, y + 0.26), @color(x - 0.26, y + 0.26))
+  (edge, middle) = (@color(x - 0.183, y + 0.305), @color(x - 0.305, y + 0.305))
   if not stands_out(edge, @color(x + 0.3, y + 0.3)) or not stands_out(edge, white) { return none }
-  if contrast(edge, @color(x - 0.405, y + 0.26)) >= 10 { return none }
+  if contrast(edge, @color(x - 0.427, y + 0.305)) >= 10 { return none }
   if contrast(middle, white) == 0 { return Clue.given(cell, false) }
   if contrast(middle, edge) < 10 and contrast(middle, white) > 128 { Clue.given(cell, true) } else { none }
 }
@@ -125,9 +125,12 @@ fn Eye.dot_in(self, cell: Int) -> Clue? {
 fn Eye.clues_in(self, cell: Int) -> List<Clue> {
   (x, y) = @middle(cell)
   var clues = List<Clue>()
-  count = Spot { x, y, size: 0.52, ground: @color(x + 0.24, y + 0.1) }
-  if @glyph(count, digits) is some(total) { clues.push(:count(cell, total)) }
   if @dot_in(cell) is some(dot) { clues.push(dot) }
+
+  // A count is smaller beside a dot or a letter.
+  size = if clues.is_empty() and @letters_in(cell).is_empty() { 0.52 } else { 0.42 }
+  count = Spot { x, y, size, ground: @color(x + 0.46 * size, y + 0.1 * size) }
+  if @glyph(count, digits) is some(total) { clues.push(:count(cell, total)) }
   paint = @color(x + 0.3, y + 0.3)
   if stands_out(@color(x + 0.41, y), paint) { clues.push(:link(cell, cell + 1)) }
   if stands_out(@color(x, y + 0.41), paint) { clues.push(:link(cell, cell + @board.side)) }
@@ -138,10 +141,10 @@ fn Eye.clues_in(self, cell: Int) -> List<Clue> {
 fn Eye.letters_in(self, cell: Int) -> List<Int> {
   (x, y) = @middle(cell)
   paint = @color(x + 0.3, y + 0.3)
-  [0.3, -0.3].filter_map(shift => {
-    ground = @color(x + 0.47 * shift, y - 0.3)
+  [0.335, -0.335].filter_map(shift => {
+    ground = @color(x + 0.57 * shift, y - 0.335)
     if contrast(ground, paint) < 10 { return none }
-    @glyph(Spot { x: x + shift, y: y - 0.3, size: 0.33, ground, is_letter: true }, letters)
+    @glyph(Spot { x: x + shift, y: y - 0.335, size: 0.28, ground, is_letter: true }, letters)
   })
 }
 

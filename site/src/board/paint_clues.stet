@@ -9,21 +9,37 @@ import ./colors
 import ./paint_cells { segment, stroke }
 import ./scene { Scene, run_spacing }
 
+// A number's height, and the radius of the disc that it has while it's broken.
+data NumberSize { height: F64, radius: F64 }
+
+const full_number = NumberSize { height: 0.52, radius: 0.32 }
+
+// Two digits are set smaller, so that "11 1" can't be read as "1 11".
+const two_digits = NumberSize { height: 0.44, radius: 0.32 }
+
+// Even its disc leaves the cell's corners free for a dot and two letters.
+const crowded_number = NumberSize { height: 0.42, radius: 0.23 }
+
 pub fn clues(pen: CanvasRenderingContext2D, scene: Scene) {
+  crowded = scene.clues
+    .filter(clue => clue.kind() == :given or clue.is_lettered(scene.grid))
+    .flat_map(clue => clue.cells(scene.grid))
   for i in 0..scene.clues.size {
     pen.global_alpha = if scene.faded.has(i) { 0.35 } else { 1.0 }
-    one_clue(pen, scene, i)
+    one_clue(pen, scene, i, crowded)
   }
 
   pen.global_alpha = 1.0
 }
 
-fn one_clue(pen: CanvasRenderingContext2D, scene: Scene, index: Int) {
+// The crowded cells are those that have a dot or a letter.
+fn one_clue(pen: CanvasRenderingContext2D, scene: Scene, index: Int, crowded: [Int]) {
   (grid, clue, is_broken) = (scene.grid, scene.clues[index], scene.broken.has(index))
   match clue {
     :count(center, total) => {
       color = if scene.marks[center] == :shaded { colors.paper } else { colors.ink }
-      number(pen, total, middle_of(grid, center), color, is_broken)
+      size = if crowded.has(center) { crowded_number } else { full_number }
+      number(pen, total, middle_of(grid, center), size, color, is_broken)
     }
     :runs(line, lengths) => runs(pen, line, lengths, is_broken)
     :link(first, second) if clue.is_lettered(grid) => {
@@ -59,12 +75,16 @@ fn outline(pen: CanvasRenderingContext2D, a: Point, b: Point) {
   pen.rect(left, top, (a.x - b.x).abs() + 1.04, (a.y - b.y).abs() + 1.04)
 }
 
-fn number(pen: CanvasRenderingContext2D, value: Int, at: Point, color: Str, is_broken: Bool) {
-  if is_broken { disc(pen, at, 0.32, colors.broken) }
-
-  // Two digits are set smaller, so that "11 1" can't be read as "1 11".
-  height = if value > 9 { 0.44 } else { 0.52 }
-  label(pen, "{value}", at, height, if is_broken { colors.paper } else { color })
+fn number(
+  pen: CanvasRenderingContext2D,
+  value: Int,
+  at: Point,
+  size: NumberSize,
+  color: Str,
+  is_broken: Bool,
+) {
+  if is_broken { disc(pen, at, size.radius, colors.broken) }
+  label(pen, "{value}", at, size.height, if is_broken { colors.paper } else { color })
 }
 
 fn runs(pen: CanvasRenderingContext2D, line: Line, lengths: [Int], is_broken: Bool) {
@@ -76,7 +96,14 @@ fn runs(pen: CanvasRenderingContext2D, line: Line, lengths: [Int], is_broken: Bo
       :column(column) => Point { x: F64(column) + 0.5, y: out }
     }
 
-    number(pen, length, at, colors.ink, is_broken)
+    number(
+      pen,
+      length,
+      at,
+      if length > 9 { two_digits } else { full_number },
+      colors.ink,
+      is_broken,
+    )
   }
 }
 
@@ -94,21 +121,21 @@ fn tag(pen: CanvasRenderingContext2D, scene: Scene, index: Int, cell: Int) {
   earlier = scene.clues[..index].filter(clue => clue.is_lettered(scene.grid))
   is_first = not earlier.any(clue => clue.cells(scene.grid).has(cell))
   middle = middle_of(scene.grid, cell)
-  at = Point { x: middle.x + if is_first { 0.3 } else { -0.3 }, y: middle.y - 0.3 }
+  at = Point { x: middle.x + if is_first { 0.335 } else { -0.335 }, y: middle.y - 0.335 }
   color = colors.tags[earlier.size % colors.tags.size]
-  disc(pen, at, 0.21, if scene.broken.has(index) { colors.broken } else { color })
-  label(pen, "{letter_of(scene.grid, scene.clues, index)}", at, 0.33, colors.paper)
+  disc(pen, at, 0.175, if scene.broken.has(index) { colors.broken } else { color })
+  label(pen, "{letter_of(scene.grid, scene.clues, index)}", at, 0.28, colors.paper)
 }
 
 // A swatch of the cell's color, in its bottom left corner. It fades by its color, since it would
 // pass for the other kind if anything showed through it. For the same reason it has no white rim.
 fn given(pen: CanvasRenderingContext2D, scene: Scene, index: Int, cell: Int, is_shaded: Bool) {
   middle = middle_of(scene.grid, cell)
-  at = Point { x: middle.x - 0.26, y: middle.y + 0.26 }
+  at = Point { x: middle.x - 0.305, y: middle.y + 0.305 }
   color = dot_color(scene.broken.has(index), scene.faded.has(index), scene.marks[cell])
   pen.global_alpha = 1.0
-  spot(pen, at, 0.18, color)
-  if not is_shaded { spot(pen, at, 0.11, colors.paper) }
+  spot(pen, at, 0.15, color)
+  if not is_shaded { spot(pen, at, 0.095, colors.paper) }
 }
 
 table dot_color(is_broken: Bool, is_faded: Bool, mark: Mark) -> Str {

@@ -62,15 +62,15 @@ test "a stitch joins its own two cells, and both ends of a lettered link look al
   expect rgb(board.color_at(2.0, 1.5)) == 0x0d8a83 and rgb(board.color_at(2.0, 2.5)) != 0x0d8a83
 
   // These points are beside the letters. The bottom left cell has both, one in each top corner.
-  expect [(2.96, 0.2), (0.96, 3.2)].all(((x, y)) => rgb(board.color_at(x, y)) == 0x7a3fd1)
-  expect [(0.96, 1.2), (0.36, 3.2)].all(((x, y)) => rgb(board.color_at(x, y)) == 0x1767c9)
+  expect [(2.97, 0.165), (0.97, 3.165)].all(((x, y)) => rgb(board.color_at(x, y)) == 0x7a3fd1)
+  expect [(0.97, 1.165), (0.3, 3.165)].all(((x, y)) => rgb(board.color_at(x, y)) == 0x1767c9)
 }
 
 test "a given's dot has its cell's color" {
   board = sheet()
-  expect rgb(board.color_at(3.24, 0.76)) == 0x23253d
-  expect rgb(board.color_at(0.24, 2.76)) == 0xffffff
-    and rgb(board.color_at(0.385, 2.76)) == 0x23253d
+  expect rgb(board.color_at(3.195, 0.805)) == 0x23253d
+  expect rgb(board.color_at(0.195, 2.805)) == 0xffffff
+    and rgb(board.color_at(0.317, 2.805)) == 0x23253d
 }
 
 // The cake with only counts. Row 8, column 1 is marked blank, and row 7, column 12 is shaded.

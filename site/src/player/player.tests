@@ -63,11 +63,11 @@ fn is_red(board: BoardOnPage, x: F64, y: F64) -> Bool {
 test "a clue turns red while the marks break it" {
   board = open_small()
   board.tap(1)
-  expect not is_red(board, 2.76, 0.5)
+  expect not is_red(board, 2.7, 0.5)
   board.tap(2)
-  expect is_red(board, 2.76, 0.5) and not is_red(board, 0.76, 0.5)
+  expect is_red(board, 2.7, 0.5) and not is_red(board, 0.7, 0.5)
   board.tap(2)
-  expect not is_red(board, 2.76, 0.5)
+  expect not is_red(board, 2.7, 0.5)
 }
 
 test "the right shading, and nothing less, reveals the picture and the message" {
