@@ -124,7 +124,12 @@ fn tag(pen: CanvasRenderingContext2D, scene: Scene, index: Int, cell: Int) {
   at = Point { x: middle.x + if is_first { 0.335 } else { -0.335 }, y: middle.y - 0.335 }
   color = colors.tags[earlier.size % colors.tags.size]
   disc(pen, at, 0.175, if scene.broken.has(index) { colors.broken } else { color })
+
+  // On white, a faded disc is so pale that its letter has to stay fully white.
+  pen.save()
+  if scene.marks[cell] == :blank { pen.global_alpha = 1.0 }
   label(pen, "{letter_of(scene.grid, scene.clues, index)}", at, 0.28, colors.paper)
+  pen.restore()
 }
 
 // A swatch of the cell's color, in its bottom left corner. It fades by its color, since it would
