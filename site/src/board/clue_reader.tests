@@ -200,3 +200,30 @@ pub fn misprints(board: BoardOnPage, clues: [Clue]) -> (List<Clue>, List<Clue>) 
   seen = clues_on(board)
   (meant.filter(clue => not seen.has(clue)), seen.filter(clue => not meant.has(clue)))
 }
+
+// What's red on the board, such as "dot (1,1)", with rows and columns from 1. Each number of a
+// line's runs is listed, and so is each end of a lettered link.
+pub fn red_on(board: BoardOnPage) -> List<Text> {
+  var places = List<(Text, F64, F64)>()
+  for i in 0..board.side {
+    var out = -0.43
+    while out > 0.3 - board.inset {
+      places.push(("row {i + 1}", out, F64(i) + 0.76))
+      places.push(("column {i + 1}", F64(i) + 0.76, out))
+      out -= 0.62
+    }
+  }
+
+  eye = eye_on(board)
+  for cell in 0..board.side * board.side {
+    ((x, y), name) = (eye.middle(cell), "({cell / board.side + 1},{cell % board.side + 1})")
+    places.push(("count {name}", x + 0.205, y))
+    places.push(("dot {name}", x - 0.183, y + 0.305))
+    for shift in [0.19, -0.19] { places.push(("letter {name}", x + shift, y - 0.335)) }
+    places.push(("stitch right of {name}", x + 0.5, y))
+    places.push(("stitch below {name}", x, y + 0.5))
+  }
+
+  red = TestColor { r: 0xe0, g: 0x1e, b: 0x1e }
+  places.filter(((_, x, y)) => contrast(eye.color(x, y), red) == 0).map(place => place.0).sorted()
+}
