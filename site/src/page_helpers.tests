@@ -99,7 +99,8 @@ pub fn open_sharp_player(puzzle: Puzzle) -> BoardOnPage {
   board_for(tab, "The puzzle", puzzle)
 }
 
-// Sets all of a player's marks at once, as another tab would. The tap has the page choose their key.
+// Sets all of a player's marks at once, as another tab would. The tap has the page choose their
+// key.
 pub fn store_marks(board: BoardOnPage, marks: [Mark]) {
   board.tap(0)
   key = board.tab.stored_keys(:unsent).first_where(it => it.starts_with("marks"))

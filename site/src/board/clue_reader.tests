@@ -118,7 +118,11 @@ fn Eye.dot_in(self, cell: Int) -> Clue? {
   if not stands_out(edge, @color(x + 0.3, y + 0.3)) or not stands_out(edge, white) { return none }
   if contrast(edge, @color(x - 0.427, y + 0.305)) >= 10 { return none }
   if contrast(middle, white) == 0 { return Clue.given(cell, false) }
-  if contrast(middle, edge) < 10 and contrast(middle, white) > 128 { Clue.given(cell, true) } else { none }
+  if contrast(middle, edge) < 10 and contrast(middle, white) > 128 {
+    Clue.given(cell, true)
+  } else {
+    none
+  }
 }
 
 // A cell's count and its dot, and the stitches on its right and below it.

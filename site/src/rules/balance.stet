@@ -1,7 +1,7 @@
 // Counts, links, givens and comparisons of two counts are all one kind of sum, which is solved
 // here.
 import ./grid { are_distinct }
-import ./mark { Mark, agree, mark_at, shades }
+import ./mark { Mark, agree, mark_at, shades, shading_of }
 
 part proofs/balance
 
@@ -67,9 +67,17 @@ pub fn Balance.findings(self, marks: [Mark]) -> List<Finding> {
   }
 }
 
+pub spec fn Balance.can_be_met(self, marks: [Mark]) -> Bool {
+  any picture: List<Bool> { agree(marks, picture) and @holds(picture) }
+}
+
 pub fn Balance.is_within_reach(self, marks: [Mark]) -> Bool {
   claim every picture: List<Bool> {
     if agree(marks, picture) and @holds(picture) { result }
+  }
+
+  claim if result and @is_tidy(marks.size) { @can_be_met(marks) } by {
+    @flip_until_met(marks, shading_of(marks))
   }
 
   least(@plus, marks) - most(@minus, marks) <= @total <= most(@plus, marks) - least(@minus, marks)

@@ -3,7 +3,7 @@ import ./balance { Balance, Finding, are_right, flipped, has_unknown, settles }
 import ./clue { Clue }
 import ./deduction { forces, implies }
 import ./grid { Grid, are_distinct }
-import ./mark { Mark, agree, mark_at, shades }
+import ./mark { Mark, agree, mark_at, shades, shading_of }
 import ./runs
 
 part proofs/fact
@@ -144,6 +144,12 @@ fn line_findings(cells: [Int], lengths: [Int], marks: [Mark]) -> List<Finding> {
 pub fn Fact.is_contradicted_by(self, marks: [Mark]) -> Bool {
   claim every picture: List<Bool> {
     if agree(marks, picture) and @holds(picture) { not result }
+  }
+
+  claim if not result and @is_tidy(marks.size) {
+    any picture: List<Bool> { agree(marks, picture) and @holds(picture) }
+  } by {
+    if self is :runs(cells, lengths) { finished_line_is_a_picture(cells, lengths, marks) }
   }
 
   match self {

@@ -34,3 +34,10 @@ pub spec fn shades(picture: [Bool], cell: Int) -> Bool {
 pub spec fn mark_at(marks: [Mark], cell: Int) -> Mark {
   if 0 <= cell < marks.size { marks[cell] } else { :blank }
 }
+
+// The picture in which every unknown cell is blank.
+pub spec fn shading_of(marks: [Mark]) -> [Bool] {
+  claim agree(marks, result)
+
+  marks.map(mark => mark == :shaded)
+}

@@ -42,6 +42,13 @@ pub type Standing = open | used_up | broken
 pub fn standing(puzzle: Puzzle, index: Int, marks: [Mark]) -> Standing {
   require 0 <= index < puzzle.clues.size
 
+  // It's broken exactly when no way of filling in the unmarked cells could meet it.
+  claim if marks.size == puzzle.drawing.shaded.size {
+    (result != :broken) == any picture: List<Bool> {
+      agree(marks, picture) and puzzle.clues[index].describes(puzzle.drawing.grid, picture)
+    }
+  }
+
   // A player who has made no mistake is never told of one.
   claim if agree(marks, puzzle.drawing.shaded) { result != :broken }
 

@@ -109,3 +109,34 @@ pub proof fn Balance.leaves_the_rest_open(self, marks: [Mark], picture: [Bool], 
     prove agree(marks, other) and @holds(other) and shades(other, cell) != shades(picture, cell)
   }
 }
+
+spec fn Balance.shortfall(self, picture: [Bool]) -> Int {
+  @total - @plus.count(cell => shades(picture, cell)) + @minus.count(cell => shades(picture, cell))
+}
+
+// Any total between a sum's limits can be met. Until it is, there's an unknown cell whose flip
+// brings the sum one nearer.
+proof fn Balance.flip_until_met(self, marks: [Mark], picture: [Bool]) {
+  require @is_tidy(marks.size) and agree(marks, picture)
+  require fewest_shaded(@plus, marks) - most_shaded(@minus, marks) <= @total
+  require @total <= most_shaded(@plus, marks) - fewest_shaded(@minus, marks)
+  decreases @shortfall(picture).abs()
+  claim @can_be_met(marks)
+
+  if not @holds(picture) {
+    spec is_over = @shortfall(picture) < 0
+    count_between(@plus, marks, picture)
+    count_between(@minus, marks, picture)
+    prove every cell: Int {
+      if @has(cell)
+          and mark_at(marks, cell) == :unknown
+          and shades(picture, cell) == (@plus.has(cell) == is_over) {
+        @can_be_met(marks)
+      }
+    } by {
+      flip_is_counted(@plus, picture, cell)
+      flip_is_counted(@minus, picture, cell)
+      @flip_until_met(marks, flipped(picture, cell))
+    }
+  }
+}

@@ -8,6 +8,25 @@ spec fn with_line(picture: [Bool], cells: [Int], line: [Bool]) -> [Bool] {
   })
 }
 
+// A way to finish a line can be set into a whole picture.
+proof fn finished_line_is_a_picture(cells: [Int], lengths: [Int], marks: [Mark]) {
+  require are_distinct(cells, marks.size)
+
+  spec has_picture = any picture: List<Bool> {
+    agree(marks, picture) and runs.runs_in(cells.map(it => shades(picture, it))) == lengths
+  }
+
+  claim if runs.can_be_finished(lengths, marks_along(cells, marks)) { has_picture }
+
+  prove every line: List<Bool> {
+    if runs.is_finish(line, lengths, marks_along(cells, marks)) { has_picture }
+  } by {
+    spec whole = with_line(shading_of(marks), cells, line)
+    prove cells.map(it => shades(whole, it)) == line
+    prove agree(marks, whole)
+  }
+}
+
 proof fn line_can_differ(
   cells: [Int],
   lengths: [Int],
