@@ -109,6 +109,13 @@ pub fn store_marks(board: BoardOnPage, marks: [Mark]) {
   wait(1s)
 }
 
+// What a screen reader is told of the cell under the cursor, after these keys.
+pub fn BoardOnPage.told_after(self, keys: [Str]) -> Text {
+  @tab.focus(@target)
+  for key in keys { @tab.press(key) }
+  @tab.texts(css(".cell-speech[role=status]")).join("")
+}
+
 // The cells that have an orange frame.
 pub fn BoardOnPage.framed(self) -> List<Int> {
   (corner, cell_width) = (@pixel(0.0), @pixel(1.0) - @pixel(0.0))

@@ -1,5 +1,6 @@
 // A board that can be drawn on, with a pointer or with the keyboard.
 import ../rules/gesture { Point }
+import ../rules/speech
 import ./board { Board }
 import ./scene { Scene }
 
@@ -18,6 +19,7 @@ pub view TouchBoard(scene: Scene, label: Str, edit drag: Drag?, on.finish: Drag)
   var pointer_id = 0
   var cursor = 0
   var shows_cursor = false
+  var has_focus = false
 
   // The grid may have shrunk since the cursor was moved.
   live cursor_cell = min(@cursor, scene.grid.size() - 1)
@@ -74,12 +76,16 @@ pub view TouchBoard(scene: Scene, label: Str, edit drag: Drag?, on.finish: Drag)
     on.pointercancel={if event.id == @pointer_id { @drag = none }}
     on.contextmenu={event.prevent_default()}
     on.keydown={press(event)}
-    on.blur={@shows_cursor = false}
+    on.focus={@has_focus = true}
+    on.blur={
+      @has_focus = false
+      @shows_cursor = false
+    }
   />
-  if @shows_cursor {
-    <p class="sr-only" role="status">
-      "Row {scene.grid.row(@cursor_cell) + 1}, column {scene.grid.column(@cursor_cell) + 1}: "
-      {scene.marks[@cursor_cell].name}
-    </p>
-  }
+  // This is always there, since a screen reader may miss a status that arrives with its text.
+  <p class="sr-only cell-speech" role="status">
+    if @has_focus {
+      {speech.of_cell(scene.grid, scene.marks, scene.clues, scene.broken, @cursor_cell)}
+    }
+  </p>
 }

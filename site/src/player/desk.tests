@@ -1,4 +1,4 @@
-import test_tabs
+import test_tabs { css }
 import ../board/clue_reader { red_on }
 import ../page_helpers { BoardOnPage, board_for, open_still }
 import ../rules/gift { Gift }
@@ -48,4 +48,32 @@ test "a count of nine cells turns red once too many of them are blank" {
   expect red_on(board) == []
   tap_marks(board, "??? ??? ??.")
   expect red_on(board) == ["count (2,2)"]
+}
+
+test "a screen reader is told the clues at the cursor, and no others" {
+  board = open_every_kind()
+  expect board.told_after([]) == "Row 1, column 1: unmarked. Clue: a dark dot, for shaded."
+  expect board.told_after(["right", "right"])
+    == "Row 1, column 3: unmarked. Clues: a count of 1; the same color as row 3, column 1."
+  expect board.told_after(["down", "left"])
+    == "Row 2, column 2: unmarked. Clues: a count of 4; no shaded cell in the row; "
+      + "runs of 1 and 1 in the column."
+  expect board.told_after(["down", "right"])
+    == "Row 3, column 3: unmarked. Clue: the same color as row 3, column 2."
+}
+
+test "it's told when a cell has no clue" {
+  tab = open_still("/")
+  tab.click("Play it")
+  board = BoardOnPage { tab, target: css(".touchable"), side: 13 }
+  expect board.told_after(["down", "down", "right", "right"])
+    == "Row 3, column 3: unmarked. No clue here."
+}
+
+test "it's told the new mark, and which clue that breaks" {
+  board = open_every_kind()
+  expect board.told_after(["down", "space"])
+    == "Row 2, column 1: shaded. Clue: no shaded cell in the row (broken)."
+  expect board.told_after(["space"])
+    == "Row 2, column 1: unmarked. Clue: no shaded cell in the row."
 }
