@@ -8,6 +8,7 @@ import ../rules/hint { Hint, next_hint }
 import ../rules/mark { Mark }
 import ../rules/play
 import ../rules/puzzle { Puzzle }
+import ../rules/speech
 
 // The children are more buttons for the toolbar.
 pub view Desk(puzzle: Puzzle, marks: List<Mark>, on.mark: List<Mark>, children: view()) {
@@ -59,9 +60,12 @@ pub view Desk(puzzle: Puzzle, marks: List<Mark>, on.mark: List<Mark>, children: 
       />
     </section>
     <div class="side-panels">
+      <p class="sr-only hint-speech" role="status">
+        if @hint is some(hint) { {speech.of_hint(puzzle.drawing.grid, hint)} }
+      </p>
       if @hint is some(hint) {
         <section class="panel hint" aria-label="Your hint">
-          <p role="status">{hint.explanation()}</p>
+          <p>{hint.explanation()}</p>
           <button on.click={on.mark(hint.followed(marks))}>
             if hint is :mistake(_) { "Clear it" } else { "Mark it for me" }
           </button>

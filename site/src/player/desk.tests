@@ -77,3 +77,20 @@ test "it's told the new mark, and which clue that breaks" {
   expect board.told_after(["space"])
     == "Row 2, column 1: unmarked. Clue: no shaded cell in the row."
 }
+
+fn hint_told(board: BoardOnPage) -> List<Text> {
+  board.tab.click("Hint")
+  board.tab.texts(css(".hint-speech[role=status]"))
+}
+
+test "a hint tells it where its clue and its framed cells are, or which mark is wrong" {
+  board = open_every_kind()
+  expect hint_told(board) == [
+    "Nothing in this line is shaded. This uses the run lengths of row 2. "
+      + "The framed cells are at row 2, column 1; row 2, column 2; row 2, column 3.",
+  ]
+
+  expect board.framed() == [3, 4, 5]
+  board.tap(6)
+  expect hint_told(board) == ["The framed cell, at row 3, column 1, is wrong."]
+}

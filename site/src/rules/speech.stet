@@ -1,6 +1,7 @@
 // What a screen reader is told of a board. Nothing here is given the drawing or its circle.
 import ./clue { Clue }
 import ./grid { Grid }
+import ./hint { Hint }
 import ./mark { Mark }
 
 // `broken` has the positions of the clues that are red. The maker's board has no clues at all, and
@@ -74,6 +75,26 @@ fn runs_phrase(lengths: [Int]) -> Text {
   last = lengths.last() else return "no shaded cell"
   earlier = lengths[..lengths.size - 1].map(length => "{length}")
   if earlier.is_empty() { "a run of {last}" } else { "runs of {earlier.join(", ")} and {last}" }
+}
+
+// The hint's own words, and then where its outlines and its frames are.
+pub fn of_hint(grid: Grid, hint: Hint) -> Text {
+  // The solver lists cells by color, so these are put in reading order.
+  framed = hint.cells().sorted().map(cell => place_of(grid, cell))
+  :deduction(clues, _) = hint else return "The framed cell, at {framed[0]}, is wrong."
+  used = clues.map(clue => whereabouts(grid, clue)).join(" and ")
+  noun = if framed.size == 1 { "cell is" } else { "cells are" }
+  "{hint.explanation()} This uses {used}. The framed {noun} at {framed.join("; ")}."
+}
+
+fn whereabouts(grid: Grid, clue: Clue) -> Text {
+  match clue {
+    :count(center, total) => "the count of {total} at {place_of(grid, center)}"
+    :runs(:row(row), _) => "the run lengths of row {row + 1}"
+    :runs(:column(column), _) => "the run lengths of column {column + 1}"
+    :link(first, second) => "the link between {place_of(grid, min(first, second))} and {place_of(grid, max(first, second))}"
+    :given(cell, _) => "the dot at {place_of(grid, cell)}"
+  }
 }
 
 fn place_of(grid: Grid, cell: Int) -> Text {
