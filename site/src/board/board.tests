@@ -9,6 +9,7 @@ import ../rules/play
 import ../rules/puzzle { Puzzle, max_clues }
 import ../rules/recipe { Recipe }
 import ../rules/samples { Sample }
+import ./clue_listener { listen_to, to_be_heard }
 import ./clue_reader { dots_on, has_clear_number, misprints }
 
 with test_tabs
@@ -88,6 +89,11 @@ test "so does a player's board, when it's empty and when most of its clues have 
   }
 
   expect misprints(board, puzzle.clues) == ([], [])
+}
+
+test "a screen reader is told those same clues, each in its own cells, and no others" {
+  set_time_limit(4m)
+  expect listen_to(open_sharp_player(fullest())) == to_be_heard(15, fullest().clues, [])
 }
 
 test "the maker's time-lapse and sheet show the composed clues" {

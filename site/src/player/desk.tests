@@ -1,6 +1,10 @@
+import random
 import test_tabs { css }
+import ../board/clue_listener { listen_to, to_be_heard }
 import ../board/clue_reader { red_on }
-import ../page_helpers { BoardOnPage, board_for, open_still }
+import ../page_helpers { BoardOnPage, board_for, open_still, store_marks }
+import ../rules/clue { Clue }
+import ../rules/drawing { Drawing }
 import ../rules/gift { Gift }
 
 with test_tabs
@@ -10,9 +14,12 @@ with test_tabs
 // (1,1) has a dark dot.
 const code = "AQODAQABAAAAAAEBAQQAAgICBgIHCAMAAAQ9BRM9"
 
+fn every_kind() -> Puzzle {
+  Gift.from_code(code)?.puzzle else panic("an old link still opens")
+}
+
 pub fn open_every_kind() -> BoardOnPage {
-  gift = Gift.from_code(code) else panic("an old link still opens")
-  board_for(open_still("/#play={code}"), "The puzzle", gift.puzzle)
+  board_for(open_still("/#play={code}"), "The puzzle", every_kind())
 }
 
 // Taps each cell that has a mark in the text, with that mark's brush. Twice clears them again.
@@ -93,4 +100,38 @@ test "a hint tells it where its clue and its framed cells are, or which mark is 
   expect board.framed() == [3, 4, 5]
   board.tap(6)
   expect hint_told(board) == ["The framed cell, at row 3, column 1, is wrong."]
+}
+
+// This tries all 512 pictures.
+fn can_be_met(clue: Clue, marks: [Mark]) -> Bool {
+  List.filled_by(512, bits => List.filled_by(9, cell => (bits >> cell) & 1 == 1)).any(shaded => {
+    List.filled_by(9, cell => marks[cell].allows(shaded[cell])).all(is_allowed => is_allowed)
+      and clue.is_true_of(Drawing { ..Drawing.blank(3), shaded })
+  })
+}
+
+test "for random marks, the clues that are red and called broken are those that can't be met" {
+  set_time_limit(4m)
+  parts: List<(Clue, List<Text>)> = [
+    (:runs(:row(1), []), ["row 2"]),
+    (:runs(:column(1), [1, 1]), ["column 2", "column 2"]),
+    (:count(2, 1), ["count (1,3)"]),
+    (:count(4, 4), ["count (2,2)"]),
+    (:link(2, 6), ["letter (1,3)", "letter (3,1)"]),
+    (:link(7, 8), ["stitch right of (3,2)"]),
+    (:given(0, true), ["dot (1,1)"]),
+  ]
+
+  board = open_every_kind()
+  var rng = random.new(1), ever_broken = Set<Clue>()
+  for _ in 0..30 {
+    marks = List.filled_by(9, _ => Mark.all[rng.below(3)])
+    broken = parts.filter(part => not can_be_met(part.0, marks))
+    store_marks(board, marks)
+    expect red_on(board) == broken.flat_map(part => part.1).sorted()
+    expect listen_to(board) == to_be_heard(3, parts.map(part => part.0), broken.map(part => part.0))
+    for (clue, _) in broken { ever_broken.add(clue) }
+  }
+
+  expect ever_broken.size == parts.size
 }
