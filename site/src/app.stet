@@ -1,12 +1,16 @@
 // A puzzle's link ends in "#play=" and its code. Any other address opens the maker's screen.
 import router
 import site
+import widgets/dialog
 import ./maker/maker { Maker }
 import ./player/player { Player }
 import ./rules/gift { Gift }
 
 // A link to a puzzle has to work wherever the site's folder is put.
 const config = site.Config { base: "./" }
+
+// Start over clears nothing until the player agrees.
+claim before Player.clear_marks() { dialog.confirm returned true }
 
 live code = router.fragment().strip_prefix("play=").map(rest => Text(rest))
 live opened = Gift.from_code(@code else "")

@@ -3,6 +3,7 @@ import crc
 import icons { Icon }
 import storage
 import extra/undo
+import widgets/dialog
 import ../board/sheet { SheetDialog }
 import ../board/undo_keys { Direction }
 import ../rules/gift { Gift }
@@ -13,6 +14,8 @@ import ./reveal { Reveal }
 
 // Each link has its own marks.
 fn storage_key(gift: Gift) -> Text { "marks-{crc.crc32(0, gift.code())}" }
+
+fn unmarked(gift: Gift) -> List<Mark> { gift.puzzle.trace.marks_after(0) }
 
 pub view Player(gift: Gift) {
   var history = undo.History<List<Mark>>.new()
@@ -29,7 +32,7 @@ pub view Player(gift: Gift) {
   live marks = if @saved.value.size == gift.puzzle.drawing.grid.size() {
     mark.marks_from(@saved.value)
   } else {
-    gift.puzzle.trace.marks_after(0)
+    unmarked(gift)
   }
 
   fn change(changed: List<Mark>) {
@@ -48,7 +51,19 @@ pub view Player(gift: Gift) {
     @saved.set(mark.text_of(shown))
   }
 
-  fn start_over() { change(gift.puzzle.trace.marks_after(0)) }
+  // A claim in app.stet says when this may be called.
+  fn clear_marks() { change(unmarked(gift)) }
+
+  fn start_over() {
+    if @marks.all(mark => mark == :unknown) { return }
+    agrees = await dialog.confirm(
+      "Clear all your marks?",
+      accept: "Clear them",
+      decline: "Keep them",
+      is_destructive: true,
+    )
+    if agrees { clear_marks() }
+  }
 
   <main class="player" on.keydown={travel(undo_keys.direction_of(event) else return)}>
     <title>{gift.heading()}</title>
@@ -60,7 +75,7 @@ pub view Player(gift: Gift) {
       </nav>
     </header>
     if play.is_solved(gift.puzzle, @marks) {
-      <Reveal gift={gift} on.again={start_over()}/>
+      <Reveal gift={gift} on.again={change(unmarked(gift))}/>
     } else {
       <Desk puzzle={gift.puzzle} marks={@marks} on.mark={change(value)}>
         <button
@@ -71,7 +86,7 @@ pub view Player(gift: Gift) {
         >
           <Icon name={icons.undo_2}/>
         </button>
-        <button class="ghost icon" aria-label="Start over" on.click={start_over()}>
+        <button class="ghost icon" aria-label="Start over" on.click={await start_over()}>
           <Icon name={icons.trash_2}/>
         </button>
       </Desk>
@@ -79,5 +94,6 @@ pub view Player(gift: Gift) {
     if @is_printing {
       <SheetDialog gift={gift} offers_answer={false} on.close={@is_printing = false}/>
     }
+    <dialog.ConfirmDialog/>
   </main>
 }

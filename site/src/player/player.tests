@@ -1,8 +1,9 @@
-import test_tabs { css }
+import test_tabs { css, wait }
 import ../page_helpers { BoardOnPage, board_for, open_still }
 import ../rules/clue { Clue }
 import ../rules/drawing { Drawing }
 import ../rules/puzzle { Puzzle }
+import ./desk { open_every_kind }
 
 with test_tabs
 
@@ -42,6 +43,7 @@ test "cells are shaded, blanked and cleared, and each stroke can be undone" {
   board.tap(4)
   expect board.read() == "#?? .?. ???" and board.tab.is_visible("3 of 9 cells marked")
   board.tab.click("Start over")
+  board.tab.click("Clear them")
   expect board.read() == "??? ??? ???"
   board.tab.click("Undo")
   board.tab.click("Undo")
@@ -79,7 +81,7 @@ test "the right shading, and nothing less, reveals the picture and the message" 
   picture = BoardOnPage { tab: board.tab, target: css(".photo canvas"), side: 3 }
   expect picture.read() == "##. ... .#@"
   board.tab.click("Solve it again")
-  expect board.read() == "??? ??? ???"
+  expect board.read() == "??? ??? ???" and not is_asking(board)
 }
 
 test "a link that was cut short says so, and leads to the maker's screen" {
@@ -132,6 +134,71 @@ test "marks that an earlier version of the page saved are carried on, until they
   board.tap(1)
   expect board.read() == "##? ... ???"
   board.tab.click("Start over")
+  board.tab.click("Clear them")
   board.tab.reload()
   expect board.read() == "??? ??? ???"
+}
+
+fn is_asking(board: BoardOnPage) -> Bool {
+  board.tab.count(css("dialog"), showing: "Clear all your marks?") == 1
+}
+
+test "Start over asks nothing with no marks, and asks with one of either kind" {
+  board = open_every_kind()
+  board.tab.click("Start over")
+  expect not is_asking(board) and board.tab.is_disabled("Undo")
+  board.tab.click(each("Shade", "Blank"))
+  board.tap(0)
+  board.tab.click("Start over")
+  expect is_asking(board)
+}
+
+test "Start over keeps the marks unless the player agrees" {
+  board = open_every_kind()
+  board.tap(0)
+  board.tab.click("Start over")
+  expect is_asking(board) and board.read() == "#?? ??? ???"
+  match each("Keep them", "escape", "enter", "reload") {
+    "Keep them" => board.tab.click("Keep them")
+    "reload" => board.tab.reload()
+    key => board.tab.press(key)
+  }
+
+  expect not is_asking(board) and board.read() == "#?? ??? ???"
+}
+
+test "once they agree nothing is marked, and Undo takes that back" {
+  board = open_every_kind()
+  board.tap(0)
+  board.tab.click("Start over")
+  board.tab.click("Clear them")
+  expect not is_asking(board) and board.read() == "??? ??? ???"
+  board.tab.click("Undo")
+  expect board.read() == "#?? ??? ???"
+}
+
+test "Undo also brings back what another tab marked while the question was open" {
+  (board, other) = (open_every_kind(), open_every_kind())
+  board.tap(0)
+  board.tab.click("Start over")
+  wait(1s)
+  other.tap(1)
+  wait(1s)
+  board.tab.click("Clear them")
+  expect board.read() == "??? ??? ???"
+  board.tab.click("Undo")
+  expect board.read() == "##? ??? ???"
+}
+
+test "the question goes when another link is opened, and clears neither puzzle" {
+  board = open_every_kind()
+  board.tap(0)
+  board.tab.visit("/#play={small_gift().code()}")
+  board_for(board.tab, "The puzzle", small_gift().puzzle).tap(1)
+  board.tab.click("Start over")
+  board.tab.back()
+  wait(1s)
+  expect not is_asking(board) and board.read() == "#?? ??? ???"
+  board.tab.forward()
+  expect board.tab.is_visible("1 of 9 cells marked")
 }
