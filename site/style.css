@@ -49,7 +49,7 @@ canvas.touchable { cursor: crosshair; touch-action: none; user-select: none; }
 /* The maker's screen */
 
 /* Its width is limited by the window's height, so that both boards fit without scrolling. */
-.maker { max-width: max(72rem, 200dvh - 9.5rem); margin: auto; padding: 1rem 1.25rem; }
+.maker { max-width: max(72rem, 200dvh - 13.7rem); margin: auto; padding: 1rem 1.25rem; }
 .maker > header {
   display: flex;
   flex-wrap: wrap;
@@ -66,8 +66,10 @@ h1 em { color: var(--surprise); }
 .toolbar.even > * { flex: 1; }
 .panel textarea { min-height: 3.6rem; resize: none; }
 
-#report, .panel > .toolbar:first-of-type { min-height: 2.5rem; }
-#report { display: grid; }
+.panel > .toolbar:first-of-type { min-height: 2.5rem; }
+
+/* It has room for four lines, so that the time-lapse doesn't jump whenever clues are chosen. */
+#report { display: grid; min-height: 4.6rem; }
 
 .verdict {
   display: flex;

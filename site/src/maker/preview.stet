@@ -29,6 +29,9 @@ fn advice() -> Str {
   if studio.recipe.has_links { "Try other clues." } else { "Allow links, or try other clues." }
 }
 
+// This follows every count of exposed cells, which only holds for the solver's own rounds.
+const caveat = "That's in the order shown. Someone who follows one thread may get there sooner."
+
 view Report(puzzle: Puzzle) {
   circled = puzzle.drawing.circled_count()
   exposed = exposure.exposed_cells(puzzle.drawing.circled, puzzle.trace).size
@@ -41,12 +44,12 @@ view Report(puzzle: Puzzle) {
   } else if exposed == 0 {
     <p class="verdict kept">
       <Icon name={icons.lock}/>
-      <span><strong>"The surprise comes last."</strong>" {tally}"</span>
+      <span><strong>"The surprise comes last."</strong>" {tally} {caveat}"</span>
     </p>
   } else {
     <p class="verdict spoiled">
       <Icon name={icons.eye}/>
-      <span><strong>{tally}</strong>" See the orange frames. {advice()}"</span>
+      <span><strong>{tally}</strong>" {caveat} See the orange frames. {advice()}"</span>
     </p>
   }
 }

@@ -5,9 +5,22 @@ with test_tabs
 
 fn report(tab: BrowserTab) -> Text { tab.texts(css("#report")).join("") }
 
+const whose_order =
+  "That's in the order shown. Someone who follows one thread may get there sooner."
+
 test "the cake's surprise comes last" {
   tab = open_still("/")
-  expect report(tab) == "The surprise comes last. 0 of 35 circled cells exposed early."
+  expect report(tab)
+    == "The surprise comes last. 0 of 35 circled cells exposed early. {whose_order}"
+}
+
+test "with only run lengths it comes early, and that count too is for the order shown" {
+  tab = open_still("/")
+  for kind in ["Neighborhood counts", "Same-color links"] { tab.click(kind) }
+  wait(1s)
+  expect report(tab)
+    == "22 of 35 circled cells exposed early. {whose_order} "
+      + "See the orange frames. Allow links, or try other clues."
 }
 
 test "the report never describes a drawing that has since changed" {
@@ -15,8 +28,11 @@ test "the report never describes a drawing that has since changed" {
   tab.click("Circle")
   editor_in(tab, 13).tap(0)
   expect report(tab) == "Choosing clues…"
+  room = tab.bounding_box(css("#report"))
   wait(1s)
-  expect report(tab) == "The surprise comes last. 0 of 36 circled cells exposed early."
+  expect tab.bounding_box(css("#report")) == room
+  expect report(tab)
+    == "The surprise comes last. 0 of 36 circled cells exposed early. {whose_order}"
 }
 
 test "a blank page, an empty circle and a circle round everything are each explained" {
