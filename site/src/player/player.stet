@@ -54,7 +54,9 @@ pub view Player(gift: Gift) {
   // A claim in app.stet says when this may be called.
   fn clear_marks() { change(unmarked(gift)) }
 
-  fn start_over() {
+  action start_over() {
+    skip if running
+
     if @marks.all(mark => mark == :unknown) { return }
     agrees = await dialog.confirm(
       "Clear all your marks?",
@@ -86,7 +88,7 @@ pub view Player(gift: Gift) {
         >
           <Icon name={icons.undo_2}/>
         </button>
-        <button class="ghost icon" aria-label="Start over" on.click={await start_over()}>
+        <button class="ghost icon" aria-label="Start over" on.click={start_over()}>
           <Icon name={icons.trash_2}/>
         </button>
       </Desk>

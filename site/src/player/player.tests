@@ -173,6 +173,7 @@ test "once they agree nothing is marked, and Undo takes that back" {
   board.tab.click("Start over")
   board.tab.click("Clear them")
   expect not is_asking(board) and board.read() == "??? ??? ???"
+  expect board.tab.is_focused("Start over")
   board.tab.click("Undo")
   expect board.read() == "#?? ??? ???"
 }
