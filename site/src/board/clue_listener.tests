@@ -64,7 +64,9 @@ pub fn to_be_heard(side: Int, clues: [Clue], broken: [Clue]) -> Set<Heard> {
     }
 
     said = if clue is :link(a, b) { Clue.link(min(a, b), max(a, b)) } else { clue }
-    for cell in cells { heard.add(Heard { cell, clue: said, is_broken: broken.has(clue) }) }
+    for cell in cells {
+      heard.add(Heard { cell, clue: said, is_broken: broken.has(clue) })
+    }
   }
 
   heard

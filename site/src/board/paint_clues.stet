@@ -96,14 +96,8 @@ fn runs(pen: CanvasRenderingContext2D, line: Line, lengths: [Int], is_broken: Bo
       :column(column) => Point { x: F64(column) + 0.5, y: out }
     }
 
-    number(
-      pen,
-      length,
-      at,
-      if length > 9 { two_digits } else { full_number },
-      colors.ink,
-      is_broken,
-    )
+    size = if length > 9 { two_digits } else { full_number }
+    number(pen, length, at, size, colors.ink, is_broken)
   }
 }
 

@@ -82,6 +82,7 @@ pub view TouchBoard(scene: Scene, label: Str, edit drag: Drag?, on.finish: Drag)
       @shows_cursor = false
     }
   />
+
   // This is always there, since a screen reader may miss a status that arrives with its text.
   <p class="sr-only cell-speech" role="status">
     if @has_focus {

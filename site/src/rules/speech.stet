@@ -92,7 +92,7 @@ fn whereabouts(grid: Grid, clue: Clue) -> Text {
     :count(center, total) => "the count of {total} at {place_of(grid, center)}"
     :runs(:row(row), _) => "the run lengths of row {row + 1}"
     :runs(:column(column), _) => "the run lengths of column {column + 1}"
-    :link(first, second) => "the link between {place_of(grid, min(first, second))} and {place_of(grid, max(first, second))}"
+    :link(a, b) => "the link between {place_of(grid, min(a, b))} and {place_of(grid, max(a, b))}"
     :given(cell, _) => "the dot at {place_of(grid, cell)}"
   }
 }

@@ -124,6 +124,7 @@ proof fn Balance.flip_until_met(self, marks: [Mark], picture: [Bool]) {
   claim @can_be_met(marks)
 
   if not @holds(picture) {
+    // That cell may be on either side of the sum, so each step is taken for both.
     spec is_over = @shortfall(picture) < 0
     count_between(@plus, marks, picture)
     count_between(@minus, marks, picture)
