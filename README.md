@@ -36,6 +36,10 @@ circle, and no other allowed clue will do. That means no one clue in that dot's 
 solver, with no more exposed. A puzzle has at most twelve lettered links, and two letters in a cell.
 No letters are held back for the circle, so the rest may use them all.
 
+On every board and on paper, a white dot is a ring round pure white and a dark one is solid, whatever
+the cell's mark. On a shaded cell a dark dot is gray, so that it shows. No dot or letter overlaps a
+number, since a count that shares its cell with one is set smaller.
+
 ## Playing
 
 - **A clue is red** exactly when no way of filling in the unmarked cells could meet it.
@@ -85,7 +89,14 @@ get into the circle sooner. The report says so wherever it gives a count, and gi
   rounds, title and message. That's for words of up to 65,535 bytes, far more than the fields hold
   (`gift.stet`).
 - **A player is judged fairly.** A puzzle counts as solved exactly when its shading matches the
-  drawing, and no clue is called broken while the marks are all right (`play.stet`).
+  drawing. A clue is judged broken exactly when no way of filling in the unmarked cells could meet
+  it, and so never while the marks are all right (`play.stet`). Painting it red is only tested.
+- **A screen reader's clues are the cell's own.** Those that are picked for a cell are exactly the
+  board's clues that belong in it, or beside its row or column (`speech.stet`). Their words are only
+  tested.
+- **The code that clears the marks for Start over only runs after a yes** (site/src/app.stet). That
+  rests on Stet's experimental model of a page. That the button uses that code, and what the
+  question says, are only tested.
 - **A hint is right.** If any mark is wrong, it names a wrong one. Otherwise it gives unmarked cells
   their colors in the drawing. Those follow from the one or two clues that it names and the player's
   own marks, and no cell of an earlier round is still unmarked. There's a hint until every cell is
@@ -108,7 +119,12 @@ such puzzles of up to 450 clues.
 - That the surprise does come last. It does for each sample at each level, and nearly always for a
   circle in one piece. It usually doesn't for scattered cells or with links turned off, and often
   doesn't with another kind of clue off. The report then says so.
-- That Gentle and Steady never need counts to be compared, and that a broken clue does turn red.
+- That Gentle and Steady never need counts to be compared.
+- That each kind of clue is red, and is spoken of as broken, just when it's judged so. For random
+  marks on a 3 × 3 puzzle, that's compared with trying every picture.
+- That a screen reader is told the clues that are drawn, and nothing more. Tests walk the board by
+  the arrow keys, and turn the words back into clues. They read the page's status lines, and no real
+  screen reader has been tried.
 - Which cell the pointer is in, that a quick stroke has no gaps, which cells a loop encloses, and
   which buttons draw.
 - That resizing and saving keep the drawing, and that every change to it is a step of Undo. The
@@ -116,8 +132,9 @@ such puzzles of up to 450 clues.
 - That the page puts the maker's latest puzzle in the link, and that a damaged link is refused.
 - **That the clues which are drawn are the proved ones.** Tests read every number, letter, stitch and
   dot back from the pixels of the sheet, the player's board and the time-lapse. One puzzle has 450
-  clues, with every count, length of run and letter, and is read faded too. The reader knows the
-  shapes of DejaVu Sans, so those tests may fail where the system's font is another.
+  clues, with every count, length of run and letter, and is read faded too. Each dot is read on each
+  mark, and each count is checked to be clear of a dot and two letters. The reader knows the shapes
+  of DejaVu Sans, so those tests may fail where the system's font is another.
 - All else that the page shows, including a hint's words, the chart and the legend. Tests read the
   cells and the orange frames back from the canvas, and compare the report with the time-lapse's own
   frames.
