@@ -4,21 +4,38 @@ Turn a small black-and-white drawing into a shading puzzle that saves its surpri
 web page written in Stet, with no server. Stet's pages are experimental, and this one has only been
 tried in Chromium.
 
-1. **Draw** on a grid of up to 15 × 15, and **circle** the part that gives the joke away.
+1. **Draw** on a grid of up to 15 × 15, and **circle** up to three surprises, in the order of the joke.
 2. **Watch** a time-lapse of it being solved, under a report of how many circled cells come early.
 3. **Set the difficulty,** choose which kinds of clue to use, or try another set of clues.
-4. **Give it away** as a link, which has hints and ends with your message, or as a printed sheet.
+4. **Give it away** as a link, which has hints, your captions and your message, or as a printed sheet.
 
 The boards also take the arrow keys, Space and Shift+Space. Your drawing and a player's marks are
 kept in the browser, even if it crashes. So are your last 1,000 steps of Undo, which every tab
 shares, and which lead back to a drawing that a sample or a smaller grid has replaced. A
-sample's message goes when its picture changes, since "Forty" would be wrong on a 30. One that you
-wrote stays.
+sample's message and captions go when its picture changes, since "Forty" would be wrong on a 30.
+Those that you wrote stay.
 
     stet run --watch    # serves it at http://127.0.0.1:8080 (needs Node 22.15 or later)
     stet test           # runs the tests, most of the page's in Chromium
     stet prove          # proves the claims
     stet release        # writes the site to site/dist, to host in any folder
+
+## Surprises and captions
+
+- **Circle works on surprise 1, 2 or 3,** and starts on 1. A loop replaces that surprise alone, and
+  takes its cells from the others. A tap puts a cell in it, or uncircles one that's already in it. An
+  empty surprise is skipped, and none is renumbered. Undo, saving and resizing keep each cell's
+  surprise.
+- **The maker's boards** give each surprise its own color, and put its number on each of its pieces.
+  On the drawing, a screen reader is told a cell's surprise.
+- **With two or more,** the report gives the total exposed and then each one's count, and the
+  time-lapse's figures and chart show each apart. With one, whatever its number, the clues and the
+  report are those of a plain circle.
+- **Each may have a caption** of up to 60 characters. An empty surprise's caption is kept for the
+  maker, but isn't sent or printed. The finished picture and the sheet's answer page have all the
+  captions in order, and then the message. The sheet's puzzle page has none.
+- **Older links and saved work,** with their steps of Undo, open with their circle as surprise 1.
+  Their players keep their marks.
 
 ## The clues
 
@@ -30,9 +47,10 @@ wrote stays.
 | A dot | The cell's own color. It's only used when no other allowed clue will do |
 
 The composer first leads the solver through the rest, with clues that say nothing about the circle.
-Then it looks for a way into the circle that needs the last cell to be found. Last, it goes back over
-its dots. One stays only if, without it, the level's solver would get stuck or expose more of the
-circle, and no other allowed clue will do. That means no one clue in that dot's place, by the level's
+Then it takes each surprise in turn, and looks for a way in that needs the last cell before it, with
+clues that say nothing about the later ones. Last, it goes back over its dots. One stays only if,
+without it, the level's solver would get stuck or expose more cells in
+all, and no other allowed clue will do. That means no one clue in that dot's place, by the level's
 solver, with no more exposed. A puzzle has at most twelve lettered links, and two letters in a cell.
 No letters are held back for the circle, so the rest may use them all.
 
@@ -48,6 +66,14 @@ number, since a count that shares its cell with one is set smaller.
   and column, and its dot's color. It's told which of those are broken, or that there's no clue. A
   hint says where its clues and its framed cells are. It's told nothing that a sighted player can't
   see.
+- **A caption shows** exactly while the player has rightly marked every uncircled cell, and every
+  cell of its surprise and the lower-numbered ones. Blank cells have to be marked too, and other
+  marks don't matter. It appears in view without moving the board, and a screen reader is told it.
+  Until the puzzle is solved, nothing else shows where the surprises are, or how many. Solving still
+  needs only the shading.
+- **On a phone there's a Zoom switch,** for cells of at least 36 pixels. While it's on, a finger's
+  drag moves the board and marks nothing, and a tap marks one cell. The keyboard's cursor stays in
+  view, and a hint brings a framed cell into view.
 - **Start over asks first,** and clears nothing until the player agrees. Escape keeps the marks, and
   Undo takes a clearing back. With no marks it asks nothing, and nor does "Solve it again".
 
@@ -56,7 +82,8 @@ number, since a count that shares its cell with one is set smaller.
 The brief leaves this open, so here is what the page does. Its solver works in rounds, and never
 guesses. In each round it makes every deduction that follows from one clue and what it already
 knew. If there's none, it compares overlapping counts, which only Tricky puzzles need. A circled
-cell is **exposed** if it's found before, or in the same round as, the last cell outside the circle.
+cell is **exposed** if it's found before, or in the same round as, the last cell that's uncircled or
+in any lower-numbered surprise.
 
 That's an expected order. Someone who guesses, or follows one thread and neglects the others, can
 get into the circle sooner. The report says so wherever it gives a count, and gives no second figure.
