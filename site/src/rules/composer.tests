@@ -1,6 +1,8 @@
+import crc
 import random
 import ./fact { Fact }
-import ./helpers { drawn, random_drawing }
+import ./gift { Gift }
+import ./helpers { drawn, random_drawing, speckled_drawing }
 import ./mark { Mark }
 import ./recipe { Level }
 import ./samples { Sample }
@@ -90,4 +92,45 @@ test "someone who takes the clues in any order still does nine tenths of the res
   rest = drawing.grid.size() - drawing.circled_count()
   average = List.filled_by(10, seed => found_before_circle(puzzle, seed)).sum() / 10
   expect 10 * average >= 9 * rest
+}
+
+fn code_for(drawing: Drawing, recipe: Recipe) -> Text {
+  Gift { puzzle: compose(drawing, recipe), title: "", message: "" }.code()
+}
+
+// The checksums in these two tests are from the page as it was when a drawing had just one circle.
+test "a sample with one surprise has the clues and the link that it has always had" {
+  set_time_limit(120s)
+  (sample, checksums) = each(
+    (Sample.cake, [3173199485, 3496290923, 2489296161]),
+    (Sample.letter, [1013411025, 3251582842, 3650048122]),
+    (Sample.parcel, [2589864040, 3345779077, 1533923789]),
+    (Sample.hat, [3145878168, 1187187210, 2028374308]),
+  )
+
+  expect Level.all.map(level => Int(crc.crc32(0, code_for(sample.drawing(), Recipe { level }))))
+    == checksums
+}
+
+test "so has noise with one surprise or none, with any choice of clues" {
+  set_time_limit(120s)
+  (level, checksum) =
+    each((Level.gentle, 3621252208), (Level.steady, 1254676540), (Level.tricky, 3549915021))
+  var codes = ""
+  for kinds in 1..8 {
+    for seed in 0..10 {
+      recipe = Recipe {
+        level,
+        has_counts: (kinds & 1) != 0,
+        has_runs: (kinds & 2) != 0,
+        has_links: (kinds & 4) != 0,
+        seed,
+      }
+
+      drawing = if seed < 8 { random_drawing(7, seed) } else { speckled_drawing(7, seed) }
+      codes.add(code_for(drawing, recipe))
+    }
+  }
+
+  expect Int(crc.crc32(0, codes)) == checksum
 }
