@@ -1,5 +1,6 @@
 // All that a board shows, as plain data, and where it goes on the canvas.
 import ../rules/clue { Clue }
+import ../rules/drawing { Stage, uncircled }
 import ../rules/gesture { Point }
 import ../rules/grid { Grid }
 import ../rules/mark { Mark }
@@ -7,7 +8,7 @@ import ../rules/mark { Mark }
 pub data Scene {
   grid: Grid,
   marks: List<Mark>,
-  circled: List<Bool> = [],  // It's empty where the circle is kept secret.
+  stages: List<Stage> = [],  // It's empty where the surprises are kept secret.
   clues: List<Clue> = [],
   faded: List<Int> = [],     // The positions of clues that have nothing more to say.
   broken: List<Int> = [],    // The positions of clues that the marks contradict.
@@ -40,4 +41,4 @@ pub fn Scene.point_under(self, event: PointerEvent) -> Point {
   Point { x: event.x * scale - @inset(), y: event.y * scale - @inset() }
 }
 
-pub fn Scene.is_circled(self, cell: Int) -> Bool { @circled.get(cell) == true }
+pub fn Scene.is_circled(self, cell: Int) -> Bool { (@stages.get(cell) else uncircled) != uncircled }

@@ -13,7 +13,7 @@ const sides: List<Side> = [9, 11, 13, 15]
 var tool = Tool.pen
 
 fn scene_of(drawing: Drawing) -> Scene {
-  Scene { grid: drawing.grid, marks: drawing.shaded.map(Mark.of), circled: drawing.circled }
+  Scene { grid: drawing.grid, marks: drawing.shaded.map(Mark.of), stages: drawing.stages }
 }
 
 fn after(held: Drag) -> Drawing {
@@ -22,9 +22,9 @@ fn after(held: Drag) -> Drawing {
 }
 
 table advice(tool: Tool) -> Str {
-  :pen    => "Drag to draw. Right-click or Shift rubs out."
-  :eraser => "Drag to rub out."
-  :circle => "Draw a loop round the surprise. Tap a cell to move it in or out."
+  :pen       => "Drag to draw. Right-click or Shift rubs out."
+  :eraser    => "Drag to rub out."
+  :circle(_) => "Draw a loop round the surprise. Tap a cell to move it in or out."
 }
 
 pub view Editor() {
@@ -34,7 +34,7 @@ pub view Editor() {
       <div class="segmented" role="group" aria-label="Tool">
         <ToolButton choice={:pen}><Icon name={icons.pencil}/>"Pen"</ToolButton>
         <ToolButton choice={:eraser}><Icon name={icons.eraser}/>"Eraser"</ToolButton>
-        <ToolButton choice={:circle}><Icon name={icons.lasso}/>"Circle"</ToolButton>
+        <ToolButton choice={:circle(1)}><Icon name={icons.lasso}/>"Circle"</ToolButton>
       </div>
       <button
         class="ghost icon end"
@@ -72,7 +72,7 @@ view Easel() {
   var drag: Drag? = none
 
   live scene = match @drag {
-    some(held) if @tool == :circle => Scene { ..scene_of(studio.drawing), lasso: held.path }
+    some(held) if @tool is :circle(_) => Scene { ..scene_of(studio.drawing), lasso: held.path }
     some(held) => scene_of(after(held))
     none => scene_of(studio.drawing)
   }

@@ -34,7 +34,7 @@ const caveat = "That's in the order shown. Someone who follows one thread may ge
 
 view Report(puzzle: Puzzle) {
   circled = puzzle.drawing.circled_count()
-  exposed = exposure.exposed_cells(puzzle.drawing.circled, puzzle.trace).size
+  exposed = exposure.exposed_cells(puzzle.drawing.stages, puzzle.trace).size
   tally = "{exposed} of {circled.with_noun("circled cell", "circled cells")} exposed early."
 
   if circled == 0 {

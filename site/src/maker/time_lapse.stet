@@ -15,7 +15,7 @@ pub view TimeLapse(puzzle: Puzzle) {
   var growth = 1.0
 
   live last_round = puzzle.trace.round_count
-  live exposed = exposure.exposed_cells(puzzle.drawing.circled, puzzle.trace)
+  live exposed = exposure.exposed_cells(puzzle.drawing.stages, puzzle.trace)
   live still = frame_of(puzzle, @round, @exposed)
   live found = tally.found_by(puzzle, @round)
   live total = tally.found_by(puzzle, @last_round)
@@ -84,7 +84,7 @@ fn frame_of(puzzle: Puzzle, round: Int, exposed: [Int]) -> Scene {
   Scene {
     grid: puzzle.drawing.grid,
     marks: trace.marks_after(round),
-    circled: puzzle.drawing.circled,
+    stages: puzzle.drawing.stages,
     clues: puzzle.clues,
     lit: if round < trace.round_count { used.map(index => puzzle.clues[index]) } else { [] },
     arriving: puzzle.drawing.grid.cells().filter(cell => trace.found_in[cell] == round),

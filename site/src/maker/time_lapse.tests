@@ -24,7 +24,7 @@ test "it goes from an empty grid to the drawing, cell for cell" {
 
 test "the circle is still untouched in the frame that finishes the rest" {
   (tab, puzzle) = (open_still("/"), cake())
-  round = exposure.round_that_finishes_rest(puzzle.drawing.circled, puzzle.trace) else 0
+  round = exposure.round_that_leads_to(1, puzzle.drawing.stages, puzzle.trace) else 0
   tab.type("Round", "{round}")
   expected = puzzle.drawing.to_text().replace("@", "?").replace("o", "?")
   expect board_for(tab, "The time-lapse", puzzle).read() == expected
@@ -60,7 +60,7 @@ test "moving the slider stops the replay" {
 
 test "the chart's bars are dark until the rest is finished, and red after that" {
   (tab, puzzle) = (open_still("/"), cake())
-  finished = exposure.round_that_finishes_rest(puzzle.drawing.circled, puzzle.trace) else 0
+  finished = exposure.round_that_leads_to(1, puzzle.drawing.stages, puzzle.trace) else 0
   is_late = List.filled_by(puzzle.trace.round_count, done => done >= finished)
   for done, late in is_late {
     (shown, hidden) = if late { ("circled", "rest") } else { ("rest", "circled") }

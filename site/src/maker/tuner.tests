@@ -46,7 +46,8 @@ test "the exposed cells that are reported and framed are those that the time-lap
   tab.click("Same-color links")
   wait(1s)
   puzzle = cake(Recipe { has_links: false })
-  (board, circled) = (board_for(tab, "The time-lapse", puzzle), puzzle.drawing.circled)
+  board = board_for(tab, "The time-lapse", puzzle)
+  circled = puzzle.drawing.stages.map(stage => stage > 0)
   cells = puzzle.drawing.grid.cells()
 
   // This steps to the first frame that has all of the rest, and looks at what's in the circle.

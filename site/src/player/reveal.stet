@@ -10,7 +10,7 @@ pub view Reveal(gift: Gift, on.again) {
   scene = Scene {
     grid: drawing.grid,
     marks: gift.puzzle.trace.marks,
-    circled: drawing.circled,
+    stages: drawing.stages,
     is_framed: true,
   }
 

@@ -17,11 +17,11 @@ pub type Candidate {
 pub fn Candidate.new(drawing: Drawing, clue: Clue) -> Candidate {
   fact = Fact.of(drawing.grid, clue)
   rest = drawing.grid.cells().map(cell => {
-    if drawing.circled[cell] { Mark.unknown } else { Mark.of(drawing.shaded[cell]) }
+    if drawing.stages[cell] > 0 { Mark.unknown } else { Mark.of(drawing.shaded[cell]) }
   })
 
   // A count that reaches into the circle could give it away when it's compared with another.
-  peeks = clue.kind() == :count and fact.mentions(drawing.circled)
+  peeks = clue.kind() == :count and fact.mentions(drawing.stages.map(stage => stage > 0))
   Candidate { clue, fact, is_discreet: not peeks and fact.findings(rest).is_empty() }
 }
 

@@ -64,11 +64,10 @@ fn open_circle(edit draft: Draft) {
 
 // The helpful clues that are of no use before the rest is finished, even if counts are compared.
 fn patient_clues(draft: Draft) -> List<Clue> {
-  circled = draft.drawing.circled
-  finished =
-    exposure.round_that_finishes_rest(circled, draft.trace) else panic("the rest is solved")
+  stages = draft.drawing.stages
+  finished = exposure.round_that_leads_to(1, stages, draft.trace) else panic("the rest is solved")
   too_soon = draft.trace.marks_after(finished - 1)
-  draft.ranked(candidate => not candidate.gains(too_soon, true).any(cell => circled[cell]))
+  draft.ranked(candidate => not candidate.gains(too_soon, true).any(cell => stages[cell] > 0))
 }
 
 // A clue can also speed up the rest, and so expose the circle. Only a whole solve shows that.
@@ -86,6 +85,6 @@ fn least_revealing(draft: Draft, ranked: [Clue]) -> Clue? {
 
 fn first_unknown(draft: Draft, is_circled: Bool = false) -> Int? {
   draft.drawing.grid.cells().first_where(cell => {
-    draft.trace.marks[cell] == :unknown and draft.drawing.circled[cell] == is_circled
+    draft.trace.marks[cell] == :unknown and (draft.drawing.stages[cell] > 0) == is_circled
   })
 }

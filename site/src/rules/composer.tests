@@ -10,7 +10,7 @@ import ./samples { Sample }
 type SmallSide = Int where 1 <= it <= 7
 
 fn exposed(puzzle: Puzzle) -> Int {
-  exposure.exposed_cells(puzzle.drawing.circled, puzzle.trace).size
+  exposure.exposed_cells(puzzle.drawing.stages, puzzle.trace).size
 }
 
 fn comparisons(puzzle: Puzzle) -> Int { puzzle.trace.moves.count(move => move.clues.size == 2) }
@@ -77,7 +77,7 @@ fn found_before_circle(puzzle: Puzzle, seed: Int) -> Int {
   loop {
     open = facts.map(fact => fact.findings(marks)).filter(findings => not findings.is_empty())
     findings = rng.choice(open) else panic("the circle is reached in the end")
-    if findings.any(it => puzzle.drawing.circled[it.cell]) {
+    if findings.any(it => puzzle.drawing.stages[it.cell] > 0) {
       return marks.count(it => it != :unknown)
     }
 

@@ -52,12 +52,12 @@ fn is_as_good(draft: Draft, trial: Trace, current: Trace) -> Bool {
   trial.is_complete() and draft.exposure_in(trial) <= draft.exposure_in(current)
 }
 
-// Without the dot, the level's solver still finishes, and exposes no more of the circle.
+// Without the dot, the level's solver still finishes, and exposes no more cells.
 pub spec fn is_needless(drawing: Drawing, level: Level, clues: [Clue], dot: Clue) -> Bool {
   current = solver.solve(drawing.grid, clues, may_compare: level.may_compare)
   bare = solver.solve(drawing.grid, without(clues, dot), may_compare: level.may_compare)
   not bare.marks.has(:unknown)
-    and exposed_cells(drawing.circled, bare).size <= exposed_cells(drawing.circled, current).size
+    and exposed_cells(drawing.stages, bare).size <= exposed_cells(drawing.stages, current).size
 }
 
 fn doing_without(draft: Draft, clues: [Clue], dot: Clue) -> List<Clue>? {

@@ -33,7 +33,7 @@ fn has_room_for_letters(drawing: Drawing, clues: [Clue]) -> Bool {
 // Tries the puzzle without each dot, and then with each allowed clue in that dot's place.
 fn needless_dots(puzzle: Puzzle, recipe: Recipe) -> List<Clue> {
   drawing = puzzle.drawing
-  exposed = exposed_cells(drawing.circled, puzzle.trace).size
+  exposed = exposed_cells(drawing.stages, puzzle.trace).size
   allowed = true_clues(drawing).filter(clue => recipe.allows(clue.kind()))
   puzzle.clues.filter(dot => dot.kind() == :given).filter(dot => {
     others = puzzle.clues.filter(clue => clue != dot)
@@ -42,7 +42,7 @@ fn needless_dots(puzzle: Puzzle, recipe: Recipe) -> List<Clue> {
     trials.push(others)
     trials.any(clues => {
       trace = solver.solve(drawing.grid, clues, may_compare: recipe.level == :tricky)
-      trace.is_complete() and exposed_cells(drawing.circled, trace).size <= exposed
+      trace.is_complete() and exposed_cells(drawing.stages, trace).size <= exposed
     })
   })
 }

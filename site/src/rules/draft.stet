@@ -37,7 +37,7 @@ pub fn Draft.solved_with(self, clues: [Clue]) -> Trace {
 }
 
 pub fn Draft.exposure_in(self, trace: Trace) -> Int {
-  exposure.exposed_cells(@drawing.circled, trace).size
+  exposure.exposed_cells(@drawing.stages, trace).size
 }
 
 pub fn Draft.add(edit self, clue: Clue) {
@@ -95,7 +95,7 @@ pub fn Draft.scatter_counts(edit self) {
   for count in rng.sample(counts, counts.size / 4) { @add(count) }
 }
 
-// Takes out each clue whose loss costs no cell, and exposes no more of the circle.
+// Takes out each clue whose loss costs no cell, and exposes no more cells.
 pub fn Draft.prune(edit self) {
   var rng = @dice()
   for clue in rng.sample(@clues, @clues.size) {

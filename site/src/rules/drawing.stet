@@ -1,16 +1,32 @@
-// What the maker draws: a black-and-white picture, and the part of it that's the surprise.
+// What the maker draws: a black-and-white picture, and the parts of it that are its surprises.
 import ./grid { Grid, Side }
 
-pub data Drawing { grid: Grid, shaded: List<Bool>, circled: List<Bool> }
-  where shaded.size == grid.side * grid.side and circled.size == shaded.size
+// A cell's stage is the number of its surprise, or 0 if it isn't circled. The cells are meant to
+// emerge in the order of their stages.
+pub type Stage = Int where 0 <= it <= 3
+pub type Surprise = Int where 1 <= it <= 3
+
+pub const uncircled: Stage = 0
+pub const all_surprises: List<Surprise> = [1, 2, 3]
+
+pub data Drawing { grid: Grid, shaded: List<Bool>, stages: List<Stage> }
+  where shaded.size == grid.side * grid.side and stages.size == shaded.size
 
 pub fn Drawing.blank(side: Side) -> Drawing {
-  empty = List.filled(side * side, false)
-  Drawing { grid: Grid { side }, shaded: empty, circled: empty }
+  Drawing {
+    grid: Grid { side },
+    shaded: List.filled(side * side, false),
+    stages: List.filled(side * side, uncircled),
+  }
 }
 
 pub fn Drawing.shaded_count(self) -> Int { @shaded.count(is_shaded => is_shaded) }
-pub fn Drawing.circled_count(self) -> Int { @circled.count(is_circled => is_circled) }
+pub fn Drawing.circled_count(self) -> Int { @stages.count(stage => stage != uncircled) }
+
+// The surprises that aren't empty, in order.
+pub fn Drawing.surprises(self) -> List<Surprise> {
+  all_surprises.filter(surprise => @stages.has(surprise))
+}
 
 // The same picture in the middle of another grid. What doesn't fit is cut off.
 pub fn Drawing.resized(self, side: Side) -> Drawing {
@@ -20,23 +36,26 @@ pub fn Drawing.resized(self, side: Side) -> Drawing {
     moved =
       resized.grid.cell_at(@grid.row(cell) + margin, @grid.column(cell) + margin) else continue
     resized.shaded[moved] = @shaded[cell]
-    resized.circled[moved] = @circled[cell]
+    resized.stages[moved] = @stages[cell]
   }
 
   resized
 }
 
-// In a drawing's text, "." is blank and "#" is shaded. Inside the circle they're "o" and "@".
+// In a drawing's text, each stage has a symbol for blank and then one for shaded. Saved work from
+// before surprises had numbers uses the first four.
+const symbols = ".#o@bBcC"
+
 pub fn Drawing.parse(text: Str) -> Drawing? {
   rows = text.words().list()
   side = try Side.of(rows.size)
   var drawing = Drawing.blank(side)
-  for row, symbols in rows {
-    if symbols.size != side { return none }
-    for column, symbol in symbols.bytes {
-      if symbol is not '.' | '#' | 'o' | '@' { return none }
-      drawing.shaded[row * side + column] = symbol is '#' | '@'
-      drawing.circled[row * side + column] = symbol is 'o' | '@'
+  for row, written in rows {
+    if written.size != side { return none }
+    for column, symbol in written.bytes {
+      position = try symbols.bytes.find(symbol)
+      drawing.shaded[row * side + column] = position % 2 == 1
+      drawing.stages[row * side + column] = position / 2
     }
   }
 
@@ -47,15 +66,8 @@ pub fn Drawing.to_text(self) -> Text {
   var text = ""
   for cell in @grid.cells() {
     if cell > 0 and @grid.column(cell) == 0 { text.add(" ") }
-    text.add(symbol_for(@shaded[cell], @circled[cell]))
+    text.push(symbols[2 * @stages[cell] + Int(@shaded[cell])])
   }
 
   text
-}
-
-table symbol_for(is_shaded: Bool, is_circled: Bool) -> Str {
-  false | false => "."
-  true  | false => "#"
-  false | true  => "o"
-  true  | true  => "@"
 }

@@ -1,17 +1,18 @@
-import ./helpers { drawn, random_drawing }
+import ./helpers { drawn, jumbled_drawing, random_drawing }
 
-test "each symbol says whether its cell is shaded, and whether it's circled" {
+test "each symbol says whether its cell is shaded, and which surprise it's in" {
   drawing = drawn(".# o@")
   expect drawing.shaded == [false, true, false, true]
-  expect drawing.circled == [false, false, true, true]
+  expect drawing.stages == [0, 0, 1, 1]
+  expect drawn("bB cC") == Drawing { ..drawing, stages: [2, 2, 3, 3] }
 }
 
 test "a drawing's text reads back the same" (side: Side, seed: Int) {
-  drawing = random_drawing(side, seed)
+  drawing = each(random_drawing(side, seed), jumbled_drawing(side, seed))
   expect Drawing.parse(drawing.to_text()) == drawing
 }
 
-test "text that isn't a square of the four symbols is refused" {
+test "text that isn't a square of the symbols is refused" {
   expect Drawing.parse(each("", "..", ".. .", ".. .x", ".. .. ..")) is none
 }
 
@@ -27,9 +28,14 @@ test "a larger grid adds only blank cells, and going back loses nothing" (
   b: Side,
   seed: Int,
 ) {
-  small = random_drawing(min(a, b), seed)
+  small = each(random_drawing(min(a, b), seed), jumbled_drawing(min(a, b), seed))
   large = small.resized(max(a, b))
   expect large.shaded_count() == small.shaded_count()
   expect large.circled_count() == small.circled_count()
   expect large.resized(min(a, b)) == small
+}
+
+test "an empty surprise is skipped, and none is renumbered" {
+  expect drawn("C. .o").surprises() == [1, 3]
+  expect drawn("C.. .B. ..o").resized(1).surprises() == [2]
 }

@@ -1,55 +1,63 @@
-// How much of the surprise a solve gives away early.
+// How much of the surprises a solve gives away early.
+import ./drawing { Stage, Surprise }
 import ./trace { Trace }
 
-// A circled cell is exposed if it's found while any cell outside the circle is still unknown. Cells
-// that are found in the same round could come in either order, so a tie counts as exposed.
-spec fn is_exposed(circled: [Bool], trace: Trace, cell: Int) -> Bool {
-  circled[cell] and trace.found_in[cell] is some(round) and any other in 0..circled.size {
-    not circled[other] and not trace.is_known_after(round - 1, other)
+// A circled cell is exposed if it's found while any cell of a lower stage is unknown. Cells that
+// are found in the same round could come in either order, so a tie counts as exposed.
+spec fn is_exposed(stages: [Stage], trace: Trace, cell: Int) -> Bool {
+  stages[cell] > 0 and trace.found_in[cell] is some(round) and any other in 0..stages.size {
+    stages[other] < stages[cell] and not trace.is_known_after(round - 1, other)
   }
 }
 
-pub fn exposed_cells(circled: [Bool], trace: Trace) -> List<Int> {
-  require circled.size == trace.marks.size
-  claim result == range_list(0, circled.size).filter(cell => is_exposed(circled, trace, cell))
+pub fn exposed_cells(stages: [Stage], trace: Trace) -> List<Int> {
+  require stages.size == trace.marks.size
+  claim result == range_list(0, stages.size).filter(cell => is_exposed(stages, trace, cell))
 
-  finished = round_that_finishes_rest(circled, trace) else trace.round_count
-  prove every cell in 0..circled.size {
-    is_exposed(circled, trace, cell) == (circled[cell] and trace.is_known_after(finished, cell))
+  finished = [
+    0,
+    round_that_leads_to(1, stages, trace) else trace.round_count,
+    round_that_leads_to(2, stages, trace) else trace.round_count,
+    round_that_leads_to(3, stages, trace) else trace.round_count,
+  ]
+
+  prove every cell in 0..stages.size {
+    is_exposed(stages, trace, cell) == trace.is_known_after(finished[stages[cell]], cell)
   }
 
   var exposed = List<Int>()
-  for cell in 0..circled.size {
-    invariant exposed == range_list(0, cell).filter(done => is_exposed(circled, trace, done))
+  for cell in 0..stages.size {
+    invariant exposed == range_list(0, cell).filter(done => is_exposed(stages, trace, done))
 
-    if circled[cell] and trace.is_known_after(finished, cell) { exposed.push(cell) }
+    if trace.is_known_after(finished[stages[cell]], cell) { exposed.push(cell) }
   }
 
   exposed
 }
 
-// The round by which all that's outside the circle is known, or none if the solver never gets
-// there.
-pub fn round_that_finishes_rest(circled: [Bool], trace: Trace) -> Int? {
-  require circled.size == trace.marks.size
+// The round by which all that should come before the surprise is known, or none if the solver never
+// gets there.
+pub fn round_that_leads_to(surprise: Surprise, stages: [Stage], trace: Trace) -> Int? {
+  require stages.size == trace.marks.size
   claim every round in 0..=trace.round_count {
-    (result is some(last) and last <= round)
-      == every cell in 0..circled.size { circled[cell] or trace.is_known_after(round, cell) }
+    (result is some(last) and last <= round) == every cell in 0..stages.size {
+      stages[cell] >= surprise or trace.is_known_after(round, cell)
+    }
   }
 
   var latest = 0
-  for cell in 0..circled.size {
-    if not circled[cell] { latest = max(latest, try trace.found_in[cell]) }
+  for cell in 0..stages.size {
+    if stages[cell] < surprise { latest = max(latest, try trace.found_in[cell]) }
   }
 
   latest
 }
 
 // The harm: the maker is told that nothing is exposed, and yet some frame of the time-lapse shows a
-// circled cell while there's still a gap in the rest.
-pub proof fn no_unreported_glimpse(circled: [Bool], trace: Trace, round: Int, cell: Int, gap: Int) {
-  require circled.size == trace.marks.size and 0 <= cell < circled.size and 0 <= gap < circled.size
-  require circled[cell] and trace.marks_after(round)[cell] != :unknown
-  require not circled[gap] and trace.marks_after(round)[gap] == :unknown
-  claim exposed_cells(circled, trace).has(cell)
+// surprise's cell while there's still a gap in what should come before it.
+pub proof fn no_unreported_glimpse(stages: [Stage], trace: Trace, round: Int, cell: Int, gap: Int) {
+  require stages.size == trace.marks.size and 0 <= cell < stages.size and 0 <= gap < stages.size
+  require trace.marks_after(round)[cell] != :unknown
+  require stages[gap] < stages[cell] and trace.marks_after(round)[gap] == :unknown
+  claim exposed_cells(stages, trace).has(cell)
 }

@@ -13,7 +13,7 @@ fn solve_in(rounds: [Int]) -> Trace {
   trace
 }
 
-const last_two = [false, false, true, true]
+const last_two: List<Stage> = [0, 0, 1, 1]
 
 test "a surprise that comes after all the rest isn't exposed" {
   expect exposed_cells(last_two, solve_in([2, 1, 3, 4])) == []
@@ -32,5 +32,17 @@ test "while the rest is unfinished, every circled cell that's found is exposed" 
 }
 
 test "nothing is exposed when nothing is circled, or when everything is" {
-  expect exposed_cells([each(true, false); 4], solve_in([1, 2, 3, 4])) == []
+  stage: Stage = each(0, 1, 2, 3)
+  expect exposed_cells([stage; 4], solve_in([1, 2, 3, 4])) == []
+}
+
+test "a later surprise is exposed by a gap in any earlier one, or in the rest" {
+  expect exposed_cells([0, 1, 2, 3], solve_in([1, 2, 3, 4])) == []
+  expect exposed_cells([0, 1, 2, 3], solve_in([1, 4, 2, 3])) == [2, 3]
+  expect exposed_cells([0, 1, 2, 3], solve_in([3, 1, 2, 3])) == [1, 2, 3]
+  expect exposed_cells([0, 1, 3, 3], solve_in([1, 0, 9, 0])) == [2]
+}
+
+test "an earlier surprise is never exposed by a later one" {
+  expect exposed_cells([0, 1, 2, 2], solve_in([1, 2, 0, 5])) == []
 }

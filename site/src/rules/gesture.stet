@@ -1,12 +1,12 @@
 // What a drag or a tap does to a drawing.
-import ./drawing { Drawing }
+import ./drawing { Drawing, Stage, Surprise, uncircled }
 import ./grid { Grid }
 import ./stroke { Offset, Square, is_on_the_way }
 
 // Measured in cells from the grid's top left corner. It may be off the grid.
 pub data Point { x: F64, y: F64 }
 
-pub type Tool = pen | eraser | circle
+pub type Tool = pen | eraser | circle(Surprise)
 
 fn Point.square(self) -> Square? {
   Square {
@@ -61,11 +61,11 @@ pub fn cells_along(grid: Grid, path: [Point]) -> List<Int> {
 }
 
 pub fn apply(drawing: Drawing, tool: Tool, path: [Point]) -> Drawing {
-  // Circling never changes the picture, and drawing never moves the circle.
-  claim if tool == :circle {
+  // Circling never changes the picture, and drawing never moves a surprise.
+  claim if tool is :circle(_) {
     result.shaded == drawing.shaded
   } else {
-    result.circled == drawing.circled
+    result.stages == drawing.stages
   }
 
   // The pen only adds ink and the eraser only takes it away, and neither does so off the path.
@@ -78,13 +78,20 @@ pub fn apply(drawing: Drawing, tool: Tool, path: [Point]) -> Drawing {
 
   // Neither misses a cell that the pointer was seen in.
   claim every point in path {
-    if tool != :circle and point.cell(drawing.grid) is some(cell) {
+    if tool is not :circle(_) and point.cell(drawing.grid) is some(cell) {
       result.shaded[cell] == (tool == :pen)
     }
   }
 
-  if tool == :circle {
-    return Drawing { ..drawing, circled: circled_by(drawing, path) }
+  // The harm: circling one surprise puts a cell in another, or uncircles another's cell.
+  claim every cell in 0..drawing.stages.size {
+    if tool is :circle(surprise) and result.stages[cell] != drawing.stages[cell] {
+      result.stages[cell] == if drawing.stages[cell] == surprise { 0 } else { surprise }
+    }
+  }
+
+  if tool is :circle(surprise) {
+    return Drawing { ..drawing, stages: circled_by(drawing, surprise, path) }
   }
 
   var changed = drawing
@@ -92,20 +99,34 @@ pub fn apply(drawing: Drawing, tool: Tool, path: [Point]) -> Drawing {
   changed
 }
 
-// A tap moves one cell in or out of the circle, and a loop replaces the circle. A scribble that
+// A tap moves one cell in or out of the surprise, and a loop replaces the surprise. A scribble that
 // encloses nothing leaves it alone.
-fn circled_by(drawing: Drawing, path: [Point]) -> List<Bool> {
+fn circled_by(drawing: Drawing, surprise: Surprise, path: [Point]) -> List<Stage> {
   claim if path is [point] and point.cell(drawing.grid) is some(tapped) {
-    result == drawing.circled.with_item_at(tapped, not drawing.circled[tapped])
+    result == drawing.stages.with_item_at(
+      tapped,
+      if drawing.stages[tapped] == surprise { 0 } else { surprise },
+    )
   }
 
   grid = drawing.grid
+  var stages = drawing.stages
   if path.first()?.cell(grid) is some(tapped) and path.all(point => point.cell(grid) == tapped) {
-    return grid.cells().map(cell => drawing.circled[cell] != (cell == tapped))
+    stages[tapped] = if stages[tapped] == surprise { uncircled } else { surprise }
+    return stages
   }
 
   enclosed = grid.cells().map(cell => winding(path, middle_of(grid, cell)) != 0)
-  if enclosed.has(true) { enclosed } else { drawing.circled }
+  if not enclosed.has(true) { return stages }
+  for cell, is_enclosed in enclosed {
+    if is_enclosed {
+      stages[cell] = surprise
+    } else if stages[cell] == surprise {
+      stages[cell] = uncircled
+    }
+  }
+
+  stages
 }
 
 // How often the path, with its ends joined, goes round a point. Counting turns and not crossings

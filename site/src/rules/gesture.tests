@@ -19,16 +19,16 @@ test "a stroke that leaves the grid stops drawing until it's back" {
 test "a loop replaces the circle with the cells whose middles it encloses" {
   square = [(1.0, 1.0), (3.2, 1.0), (3.2, 3.2), (1.0, 3.2)]
   laps = each(path(square), path(square.reversed()), path(square.repeat(2)))
-  expect apply(sketch(), :circle, laps) == drawn(".... .@o. .oo. ....")
+  expect apply(sketch(), :circle(1), laps) == drawn(".... .@o. .oo. ....")
 }
 
 test "a tap moves one cell in or out of the circle" {
-  expect apply(sketch(), :circle, path([(1.2, 1.2), (1.4, 1.3)])) == drawn("o... .@.. .... ....")
-  expect apply(sketch(), :circle, path([(0.5, 0.5)])) == drawn(".... .#.. .... ....")
+  expect apply(sketch(), :circle(1), path([(1.2, 1.2), (1.4, 1.3)])) == drawn("o... .@.. .... ....")
+  expect apply(sketch(), :circle(1), path([(0.5, 0.5)])) == drawn(".... .#.. .... ....")
 }
 
 test "a line that encloses nothing leaves the circle alone" {
-  expect apply(sketch(), :circle, path([(0.2, 2.2), (3.8, 2.2)])) == sketch()
+  expect apply(sketch(), :circle(1), path([(0.2, 2.2), (3.8, 2.2)])) == sketch()
 }
 
 test "a flick off the grid keeps its direction, and doesn't bend toward a corner" {
@@ -60,6 +60,17 @@ test "a three-cornered loop circles the cells that are on the same side of all i
   })
 
   drawing = random_drawing(15, seed)
-  expected = if inside.has(true) { inside } else { drawing.circled }
-  expect apply(drawing, :circle, corners).circled == expected
+  expected = if inside.has(true) { inside.map(it => Stage(Int(it))) } else { drawing.stages }
+  expect apply(drawing, :circle(1), corners).stages == expected
+}
+
+test "a loop replaces its own surprise alone, and takes its cells from the others" {
+  square = path([(1.0, 1.0), (3.2, 1.0), (3.2, 3.2), (1.0, 3.2)])
+  expect apply(drawn("o..B o@.. ..cC b..."), :circle(2), square) == drawn("o..# oBb. .bbC ....")
+}
+
+test "a tap takes a cell from another surprise, and only uncircles one of its own" {
+  tap = path([(0.5, 0.5)])
+  expect apply(drawn("@o bc"), :circle(3), tap) == drawn("Co bc")
+  expect apply(drawn("Co bc"), :circle(3), tap) == drawn("#o bc")
 }

@@ -6,7 +6,7 @@
 import codec
 import crc
 import ./clue { Clue, Kind }
-import ./drawing { Drawing }
+import ./drawing { Drawing, Stage }
 import ./grid { Grid, Side }
 import ./puzzle { Puzzle, max_clues }
 
@@ -56,7 +56,7 @@ fn Gift.body(self) -> List<u8> {
   drawing = @puzzle.drawing
   var bytes: List<u8> = [version, u8(drawing.grid.side)]
   put_bits(edit bytes, drawing.shaded)
-  put_bits(edit bytes, drawing.circled)
+  put_bits(edit bytes, drawing.stages.map(stage => stage > 0))
   put_text(edit bytes, @title)
   put_text(edit bytes, @message)
   spec before = bytes
@@ -208,7 +208,11 @@ fn Reader.drawing(edit self) -> Drawing? {
 
   grid = Grid { side: try Side.of(try @byte()) }
   shaded = try @bits(grid.size())
-  Drawing { grid, shaded, circled: try @bits(grid.size()) }
+  Drawing {
+    grid,
+    shaded,
+    stages: (try @bits(grid.size())).map(is_circled => Stage(Int(is_circled))),
+  }
 }
 
 fn Reader.cell(edit self, grid: Grid) -> Int? {

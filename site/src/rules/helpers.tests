@@ -12,7 +12,7 @@ pub fn random_drawing(side: Side, seed: Int) -> Drawing {
   (center, reach) = (rng.below(side * side), rng.below(side / 2 + 2))
   for cell in drawing.grid.cells() {
     drawing.shaded[cell] = rng.chance(density)
-    drawing.circled[cell] = drawing.grid.distance(center, cell) < reach
+    drawing.stages[cell] = Int(drawing.grid.distance(center, cell) < reach)
   }
 
   drawing
@@ -21,6 +21,13 @@ pub fn random_drawing(side: Side, seed: Int) -> Drawing {
 // Noise with a fifth of its cells circled, one here and one there.
 pub fn speckled_drawing(side: Side, seed: Int) -> Drawing {
   var rng = random.stream(seed, 1), drawing = random_drawing(side, seed)
-  for cell in drawing.grid.cells() { drawing.circled[cell] = rng.chance(0.2) }
+  for cell in drawing.grid.cells() { drawing.stages[cell] = Int(rng.chance(0.2)) }
+  drawing
+}
+
+// Noise in which each cell has any stage.
+pub fn jumbled_drawing(side: Side, seed: Int) -> Drawing {
+  var rng = random.stream(seed, 2), drawing = random_drawing(side, seed)
+  for cell in drawing.grid.cells() { drawing.stages[cell] = rng.below(4) }
   drawing
 }

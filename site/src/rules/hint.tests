@@ -38,8 +38,8 @@ test "each hint follows from its clues and the marks so far, and the circle come
       else Fact.of(drawing.grid, clues[0])
     expect findings.all(finding => fact.findings(marks).has(finding))
     is_rest_done =
-      drawing.grid.cells().all(cell => drawing.circled[cell] or marks[cell] != :unknown)
-    expect is_rest_done or not hint.cells().any(cell => drawing.circled[cell])
+      drawing.grid.cells().all(cell => drawing.stages[cell] > 0 or marks[cell] != :unknown)
+    expect is_rest_done or not hint.cells().any(cell => drawing.stages[cell] > 0)
     marks = hint.followed(marks)
   }
 

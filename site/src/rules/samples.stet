@@ -16,7 +16,7 @@ pub fn Sample.drawing(self) -> Drawing {
     :hat => hat
   }
 
-  Drawing.parse(text) else panic("a sample is a square of the four symbols")
+  Drawing.parse(text) else panic("a sample is a square of symbols")
 }
 
 const cake = """

@@ -100,7 +100,7 @@ test "a full-size puzzle's exposed cells are those that the model finds early" {
   rounds = rounds_by_trial(15, puzzle.clues).map(round => round else panic("it can be solved"))
   expect puzzle.trace.found_in == rounds.map(round => some(round))
   cells = drawing.grid.cells()
-  last = cells.filter(cell => not drawing.circled[cell]).map(cell => rounds[cell]).max() else 0
-  early = cells.filter(cell => drawing.circled[cell] and rounds[cell] <= last)
-  expect exposed_cells(drawing.circled, puzzle.trace) == early
+  last = cells.filter(cell => drawing.stages[cell] == 0).map(cell => rounds[cell]).max() else 0
+  early = cells.filter(cell => drawing.stages[cell] > 0 and rounds[cell] <= last)
+  expect exposed_cells(drawing.stages, puzzle.trace) == early
 }

@@ -6,14 +6,14 @@ pub data Tally { rest: Int, circled: Int }
 
 pub fn found_by(puzzle: Puzzle, round: Int) -> Tally {
   spec frame = puzzle.trace.frame(round)
-  spec is_circled = puzzle.drawing.circled
+  spec stages = puzzle.drawing.stages
   claim result.circled
-    == range_list(0, frame.size).count(cell => frame[cell] != :unknown and is_circled[cell])
+    == range_list(0, frame.size).count(cell => frame[cell] != :unknown and stages[cell] > 0)
   claim result.rest
-    == range_list(0, frame.size).count(cell => frame[cell] != :unknown and not is_circled[cell])
+    == range_list(0, frame.size).count(cell => frame[cell] != :unknown and stages[cell] == 0)
 
   known = puzzle.drawing.grid.cells().filter(cell => puzzle.trace.is_known_after(round, cell))
-  circled = known.count(cell => puzzle.drawing.circled[cell])
+  circled = known.count(cell => puzzle.drawing.stages[cell] > 0)
   Tally { rest: known.size - circled, circled }
 }
 

@@ -17,7 +17,7 @@ pub type Taste {
 }
 
 pub fn Taste.new(drawing: Drawing, level: Level, clues: [Clue], trace: Trace) -> Taste {
-  circled = drawing.grid.cells().filter(cell => drawing.circled[cell])
+  circled = drawing.grid.cells().filter(cell => drawing.stages[cell] > 0)
   Taste {
     drawing,
     level,

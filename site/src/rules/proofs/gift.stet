@@ -33,7 +33,9 @@ proof fn bit_reads_back(bits: [Bool], i: Int) {
 spec fn text_bytes(text: Str) -> [u8] { big_endian_bytes(text.size, 2) + text.bytes }
 
 spec fn drawing_bytes(drawing: Drawing) -> [u8] {
-  [u8(drawing.grid.side)] + bits_bytes(drawing.shaded) + bits_bytes(drawing.circled)
+  [u8(drawing.grid.side)]
+    + bits_bytes(drawing.shaded)
+    + bits_bytes(drawing.stages.map(stage => stage > 0))
 }
 
 spec fn clue_bytes(grid: Grid, clue: Clue) -> [u8] {
