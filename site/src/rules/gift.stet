@@ -1,10 +1,14 @@
 // A puzzle with its words, and the code that carries them in a link.
 //
-// The code is base64 of: a version, the grid's side, the shaded and the circled cells as bits, the
-// title, the message, the clues, and a checksum. A clue is written as just its kind and its place,
-// since what it says can be read off the drawing.
+// The code is base64 of: a version, the grid's side, the shaded cells and their stages as bits, the
+// title, the message, the captions, the clues, and a checksum. A clue is written as just its kind
+// and its place, since what it says can be read off the drawing.
+//
+// A plain code has one bit for a stage, and no captions. It's written whenever it will do, since a
+// player's marks are saved under their link's code, and older links are all plain.
 import codec
 import crc
+import ./captions { Captions, no_captions }
 import ./clue { Clue, Kind }
 import ./drawing { Drawing, Stage }
 import ./grid { Grid, Side }
@@ -13,18 +17,23 @@ import ./puzzle { Puzzle, max_clues }
 part proofs/gift
 
 // The title is shown from the start, and the message only once the puzzle is solved.
-pub data Gift { puzzle: Puzzle, title: Text, message: Text }
+pub data Gift { puzzle: Puzzle, title: Text, message: Text, captions: Captions = no_captions }
 
 pub fn Gift.heading(self) -> Text {
   if @title.is_blank() { "A puzzle for you" } else { @title }
 }
 
-const version: u8 = 1
+const plain_version: u8 = 1
+const full_version: u8 = 2
+
+fn Gift.is_plain(self) -> Bool {
+  @puzzle.drawing.stages.all(stage => stage <= 1) and @captions == no_captions
+}
 
 // The page's fields hold far less than this.
 const max_text_size = 65_535
 
-// A link opens the very gift that it was made from: the same drawing, circle, clues, order of
+// A link opens the very gift that it was made from: the same drawing, surprises, clues, order of
 // discovery and words. Every puzzle comes from `Puzzle.checked`, so this covers them all.
 pub proof fn link_opens_the_same_gift(drawing: Drawing, clues: [Clue], gift: Gift) {
   require Puzzle.checked(drawing, clues) == some(gift.puzzle) and has_short_words(gift)
@@ -34,7 +43,9 @@ pub proof fn link_opens_the_same_gift(drawing: Drawing, clues: [Clue], gift: Gif
 }
 
 spec fn has_short_words(gift: Gift) -> Bool {
-  gift.title.size <= max_text_size and gift.message.size <= max_text_size
+  gift.title.size <= max_text_size
+    and gift.message.size <= max_text_size
+    and are_short(gift.captions)
 }
 
 spec fn sealed(body: [u8]) -> [u8] { body + big_endian_bytes(Int(crc.crc32_of(0, body)), 4) }
@@ -53,12 +64,12 @@ pub fn Gift.code(self) -> Text {
 fn Gift.body(self) -> List<u8> {
   claim if has_short_words(self) { result == body_of(self) }
 
-  drawing = @puzzle.drawing
-  var bytes: List<u8> = [version, u8(drawing.grid.side)]
-  put_bits(edit bytes, drawing.shaded)
-  put_bits(edit bytes, drawing.stages.map(stage => stage > 0))
+  (drawing, is_plain) = (@puzzle.drawing, @is_plain())
+  var bytes: List<u8> = [if is_plain { plain_version } else { full_version }]
+  put_drawing(edit bytes, drawing, is_plain)
   put_text(edit bytes, @title)
   put_text(edit bytes, @message)
+  if not is_plain { put_captions(edit bytes, @captions) }
   spec before = bytes
   for i, clue in @puzzle.clues {
     invariant bytes == before + clues_bytes(drawing.grid, @puzzle.clues[..i])
@@ -67,6 +78,17 @@ fn Gift.body(self) -> List<u8> {
   }
 
   bytes
+}
+
+fn put_drawing(edit bytes: List<u8>, drawing: Drawing, is_plain: Bool) {
+  claim bytes == old bytes + drawing_bytes(drawing, is_plain)
+
+  bytes.push(u8(drawing.grid.side))
+  put_bits(edit bytes, drawing.shaded)
+  put_bits(edit bytes, drawing.stages.map(stage => stage % 2 == 1))
+  if not is_plain {
+    put_bits(edit bytes, drawing.stages.map(stage => stage >= 2))
+  }
 }
 
 fn put_bits(edit bytes: List<u8>, bits: [Bool]) {
@@ -92,6 +114,14 @@ fn put_text(edit bytes: List<u8>, text: Str) {
   kept = text.first_bytes(max_text_size)
   bytes.put_be16(u16(kept.size))
   bytes.extend(kept)
+}
+
+fn put_captions(edit bytes: List<u8>, captions: Captions) {
+  claim if are_short(captions) { bytes == old bytes + captions_bytes(captions) }
+
+  put_text(edit bytes, captions[0])
+  put_text(edit bytes, captions[1])
+  put_text(edit bytes, captions[2])
 }
 
 fn put_clue(edit bytes: List<u8>, grid: Grid, clue: Clue) {
@@ -137,12 +167,15 @@ fn Gift.from_body(body: [u8]) -> Gift? {
   }
 
   var reader = Reader { bytes: body }
-  if reader.byte() != Int(version) { return none }
-  drawing = try reader.drawing()
+  version = try reader.byte()
+  if version != plain_version and version != full_version { return none }
+  is_plain = version == plain_version
+  drawing = try reader.drawing(is_plain)
   title = try reader.text()
   message = try reader.text()
+  captions = if is_plain { no_captions } else { try reader.captions() }
   clues = try reader.clues(drawing)
-  Gift { puzzle: try Puzzle.checked(drawing, clues), title, message }
+  Gift { puzzle: try Puzzle.checked(drawing, clues), title, message, captions }
 }
 
 type Reader { bytes: List<u8>, at: Int = 0 }
@@ -176,6 +209,17 @@ fn Reader.text(edit self) -> Text? {
   (try @next(size)).into_text()
 }
 
+fn Reader.captions(edit self) -> Captions? {
+  spec ahead = (old self).rest()
+  claim every captions: Captions {
+    if are_short(captions) and ahead.starts_with(captions_bytes(captions)) {
+      result == some(captions) and ahead == captions_bytes(captions) + @rest()
+    }
+  }
+
+  [try @text(), try @text(), try @text()]
+}
+
 fn Reader.bits(edit self, count: Size) -> List<Bool>? {
   spec ahead = (old self).rest()
   claim every bits: List<Bool> {
@@ -198,21 +242,34 @@ fn Reader.bits(edit self, count: Size) -> List<Bool>? {
   List.filled_by(count, i => (packed[i / 8] >> (i % 8)) & 1 == 1)
 }
 
-fn Reader.drawing(edit self) -> Drawing? {
+fn Reader.drawing(edit self, is_plain: Bool) -> Drawing? {
   spec ahead = (old self).rest()
   claim every drawing: Drawing {
-    if ahead.starts_with(drawing_bytes(drawing)) {
-      result == some(drawing) and ahead == drawing_bytes(drawing) + @rest()
+    if can_be_written(drawing.stages, is_plain)
+        and ahead.starts_with(drawing_bytes(drawing, is_plain)) {
+      result == some(drawing) and ahead == drawing_bytes(drawing, is_plain) + @rest()
     }
   }
 
   grid = Grid { side: try Side.of(try @byte()) }
   shaded = try @bits(grid.size())
-  Drawing {
-    grid,
-    shaded,
-    stages: (try @bits(grid.size())).map(is_circled => Stage(Int(is_circled))),
+  Drawing { grid, shaded, stages: try @stages(grid.size(), is_plain) }
+}
+
+fn Reader.stages(edit self, count: Size, is_plain: Bool) -> List<Stage>? {
+  spec ahead = (old self).rest()
+  claim if result is some(stages) { stages.size == count }
+  claim every stages: List<Stage> {
+    if stages.size == count
+        and can_be_written(stages, is_plain)
+        and ahead.starts_with(stages_bytes(stages, is_plain)) {
+      result == some(stages) and ahead == stages_bytes(stages, is_plain) + @rest()
+    }
   }
+
+  ones = try @bits(count)
+  twos = if is_plain { List.filled(count, false) } else { try @bits(count) }
+  List.filled_by(count, cell => Stage(Int(ones[cell]) + 2 * Int(twos[cell])))
 }
 
 fn Reader.cell(edit self, grid: Grid) -> Int? {

@@ -1,5 +1,5 @@
 import ./composer
-import ./helpers { drawn, random_drawing }
+import ./helpers { drawn, jumbled_drawing, random_drawing }
 import ./recipe { Recipe }
 
 type SmallSide = Int where 1 <= it <= 5
@@ -25,6 +25,36 @@ test "the format stays as it is, so that links which were sent still open" {
   expect tiny().code() == forged(tiny_body)
 }
 
+fn tiny_in_order() -> Gift {
+  puzzle = Puzzle.checked(drawn("#o bC"), tiny().puzzle.clues) else panic("it can be solved")
+  Gift { ..tiny(), puzzle, captions: ["A", "", "C"] }
+}
+
+const full_body: List<u8> = [
+  2, 2, 0b1001, 0b1010, 0b1100, 0, 2, 'H', 'i', 0, 2, 0xc3, 0xa9, 0, 1, 'A', 0, 0, 0, 1, 'C', 3, 0,
+  2, 0, 3, 0, 1, 1, 3,
+]
+
+test "so does the format with several surprises and their captions" {
+  expect tiny_in_order().code() == forged(full_body)
+  expect Gift.from_code(forged(full_body)) == tiny_in_order()
+}
+
+test "an old link opens with its circle as surprise 1 and no caption, and keeps its code" {
+  code = "AQODAQABAAAAAAEBAQQAAgICBgIHCAMAAAQ9BRM9"
+  gift = Gift.from_code(code) else panic("an old link still opens")
+  expect gift.puzzle.drawing == drawn("##. ... .#@") and gift.captions == ["", "", ""]
+  expect gift.code() == code
+}
+
+test "each cell's surprise and each caption come back" (side: Side, seed: Int, captions: Captions) {
+  drawing = each(jumbled_drawing(side, seed), random_drawing(side, seed))
+  dots = drawing.grid.cells().map(cell => clue.given_in(drawing, cell))
+  puzzle = Puzzle.checked(drawing, dots) else panic("every cell is given")
+  gift = Gift { puzzle, title: "", message: "", captions: each(captions, no_captions) }
+  expect Gift.from_code(gift.code()) == gift
+}
+
 test "a gift comes back from its code unchanged" (
   side: SmallSide,
   recipe: Recipe,
@@ -47,7 +77,7 @@ test "so does one of the largest size, with the most clues" {
 }
 
 test "a code that's cut short, or has a letter changed, is refused" {
-  code = tiny().code()
+  code = each(tiny(), tiny_in_order()).code()
   at = each(0..code.size)
   expect Gift.from_code(code[..at]) is none
   expect Gift.from_code(code[..at] + (if code[at] == 'A' { "B" } else { "A" }) + code[at + 1..])
@@ -55,7 +85,7 @@ test "a code that's cut short, or has a letter changed, is refused" {
 }
 
 test "a made-up code is refused, or else is a real puzzle" (at: u8, byte: u8) {
-  var body = tiny_body
+  var body = each(tiny_body, full_body)
   body[Int(at) % body.size] = byte
   expect Gift.from_code(forged(body))?.puzzle.trace.is_complete() != false
 }

@@ -32,10 +32,25 @@ proof fn bit_reads_back(bits: [Bool], i: Int) {
 
 spec fn text_bytes(text: Str) -> [u8] { big_endian_bytes(text.size, 2) + text.bytes }
 
-spec fn drawing_bytes(drawing: Drawing) -> [u8] {
-  [u8(drawing.grid.side)]
-    + bits_bytes(drawing.shaded)
-    + bits_bytes(drawing.stages.map(stage => stage > 0))
+spec fn are_short(captions: Captions) -> Bool {
+  every caption in captions { caption.size <= max_text_size }
+}
+
+spec fn captions_bytes(captions: Captions) -> [u8] {
+  text_bytes(captions[0]) + text_bytes(captions[1]) + text_bytes(captions[2])
+}
+
+spec fn can_be_written(stages: [Stage], is_plain: Bool) -> Bool {
+  not is_plain or every stage in stages { stage <= 1 }
+}
+
+spec fn stages_bytes(stages: [Stage], is_plain: Bool) -> [u8] {
+  ones = bits_bytes(stages.map(stage => stage % 2 == 1))
+  if is_plain { ones } else { ones + bits_bytes(stages.map(stage => stage >= 2)) }
+}
+
+spec fn drawing_bytes(drawing: Drawing, is_plain: Bool) -> [u8] {
+  [u8(drawing.grid.side)] + bits_bytes(drawing.shaded) + stages_bytes(drawing.stages, is_plain)
 }
 
 spec fn clue_bytes(grid: Grid, clue: Clue) -> [u8] {
@@ -59,10 +74,11 @@ spec fn clues_bytes(grid: Grid, clues: [Clue]) -> [u8] {
 }
 
 spec fn body_of(gift: Gift) -> [u8] {
-  [version]
-    + drawing_bytes(gift.puzzle.drawing)
+  [if gift.is_plain() { plain_version } else { full_version }]
+    + drawing_bytes(gift.puzzle.drawing, gift.is_plain())
     + text_bytes(gift.title)
     + text_bytes(gift.message)
+    + (if gift.is_plain() { [] } else { captions_bytes(gift.captions) })
     + clues_bytes(gift.puzzle.drawing.grid, gift.puzzle.clues)
 }
 
