@@ -1,29 +1,40 @@
 // The clues that the composer may choose from.
 import ./clue { Clue, letters_per_cell, max_lettered_links }
-import ./drawing { Drawing }
+import ./drawing { Drawing, Stage, Surprise, uncircled }
 import ./fact { Fact }
 import ./grid { Grid }
 import ./mark { Mark }
 
-// `comparisons` has what a count would say together with each chosen count that it overlaps. A
-// discreet clue says nothing about the circle, even to someone who knows all the rest.
+// `comparisons` has what a count would say together with each chosen count that it overlaps.
+// `reach` is the last surprise that the clue could give away early, or 0 if there's none.
 pub type Candidate {
   pub readonly clue: Clue,
   pub readonly fact: Fact,
-  pub readonly is_discreet: Bool,
+  reach: Stage,
   comparisons: List<Fact> = [],
 }
 
 pub fn Candidate.new(drawing: Drawing, clue: Clue) -> Candidate {
   fact = Fact.of(drawing.grid, clue)
+  reach = drawing.surprises().last_where(surprise => tells_of(drawing, clue, fact, surprise))
+  Candidate { clue, fact, reach: reach else uncircled }
+}
+
+// Whether the clue says anything of this surprise or a later one, to someone who knows all the
+// rest.
+fn tells_of(drawing: Drawing, clue: Clue, fact: Fact, surprise: Surprise) -> Bool {
+  is_hidden = drawing.stages.map(stage => stage >= surprise)
   rest = drawing.grid.cells().map(cell => {
-    if drawing.stages[cell] > 0 { Mark.unknown } else { Mark.of(drawing.shaded[cell]) }
+    if is_hidden[cell] { Mark.unknown } else { Mark.of(drawing.shaded[cell]) }
   })
 
-  // A count that reaches into the circle could give it away when it's compared with another.
-  peeks = clue.kind() == :count and fact.mentions(drawing.stages.map(stage => stage > 0))
-  Candidate { clue, fact, is_discreet: not peeks and fact.findings(rest).is_empty() }
+  // A count that reaches into a surprise could give it away when it's compared with another.
+  peeks = clue.kind() == :count and fact.mentions(is_hidden)
+  peeks or not fact.findings(rest).is_empty()
 }
+
+// A discreet clue says nothing about the surprises that come after this stage.
+pub fn Candidate.is_discreet_in(self, stage: Stage) -> Bool { @reach <= stage }
 
 // Every count and run clue, and a link for each two cells of one color that are side by side.
 pub fn nearby_clues(drawing: Drawing) -> List<Clue> {

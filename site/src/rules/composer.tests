@@ -2,7 +2,9 @@ import crc
 import random
 import ./fact { Fact }
 import ./gift { Gift }
-import ./helpers { drawn, random_drawing, speckled_drawing }
+import ./helpers {
+  cake_in_order, drawn, jumbled_drawing, random_drawing, speckled_drawing, with_blocks,
+}
 import ./mark { Mark }
 import ./recipe { Level }
 import ./samples { Sample }
@@ -21,7 +23,7 @@ test "any drawing gets a puzzle that keeps to its recipe" (
   recipe: Recipe,
 ) {
   set_time_limit(120s)
-  puzzle = compose(random_drawing(side, seed), recipe)
+  puzzle = compose(each(random_drawing(side, seed), jumbled_drawing(side, seed)), recipe)
   expect puzzle.clues.all(clue => recipe.allows(clue.kind()))
   expect Set.of(puzzle.clues).size == puzzle.clues.size
   expect recipe.level == :tricky or comparisons(puzzle) == 0
@@ -133,4 +135,62 @@ test "so has noise with one surprise or none, with any choice of clues" {
   }
 
   expect Int(crc.crc32(0, codes)) == checksum
+}
+
+test "a lone surprise gets the same clues whatever its number" (
+  side: SmallSide,
+  seed: Int,
+  recipe: Recipe,
+) {
+  set_time_limit(120s)
+  drawing = random_drawing(side, seed)
+  number = each(2, 3)
+  renumbered = Drawing { ..drawing, stages: drawing.stages.map(stage => Stage(stage * number)) }
+  expect compose(renumbered, recipe).clues == compose(drawing, recipe).clues
+}
+
+test "the cake's 4 and 0 come in either order, at each level" {
+  set_time_limit(120s)
+  drawing = each(cake_in_order(1, 2), cake_in_order(2, 1), cake_in_order(3, 1))
+  expect exposed(compose(drawing, Recipe { level: each(Level.all), seed: each(0, 1) })) == 0
+}
+
+test "surprises come in order even when nothing is left uncircled" {
+  drawing = drawn("@oo@o o@@oo bBbbB BBbBb cCCcc")
+  expect exposed(compose(drawing, Recipe { level: each(Level.all) })) == 0
+}
+
+fn blocks(seed: Int) -> Drawing {
+  with_blocks(if seed % 2 == 0 { Sample.letter.drawing() } else { random_drawing(9, seed) }, seed)
+}
+
+// Each surprise has both colors, and at least four cells.
+fn is_ordinary(drawing: Drawing) -> Bool {
+  drawing.surprises().all(surprise => {
+    cells = drawing.grid.cells().filter(cell => drawing.stages[cell] == surprise)
+    cells.size >= 4 and 0 < cells.count(cell => drawing.shaded[cell]) < cells.size
+  })
+}
+
+fn spoiled_among(drawings: [Drawing], level: Level) -> Int {
+  drawings.count(drawing => exposed(compose(drawing, Recipe { level })) > 0)
+}
+
+test "two or three surprises, each in one piece, nearly always come in order" {
+  set_time_limit(4m)
+  drawings = List.filled_by(600, blocks).filter(is_ordinary)[..100].list()
+  expect spoiled_among(drawings, each(Level.all)) <= 3
+}
+
+// Only a count or a run can cross from one color to the other. So there may be no way on from an
+// all-black surprise to an all-white one far off, or across a tiny one that touches the next.
+test "they do nine times in ten even when most drawings have one that's tiny or all one color" {
+  set_time_limit(4m)
+  expect spoiled_among(List.filled_by(100, blocks), each(Level.all)) <= 10
+}
+
+test "a cell of the next surprise's color is left until last, for a link to start from" {
+  set_time_limit(120s)
+  drawing = with_blocks(Sample.hat.drawing(), 59)
+  expect exposed(compose(drawing, Recipe { level: each(Level.all) })) == 0
 }

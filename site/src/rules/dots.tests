@@ -3,7 +3,7 @@ import ./clue { count_in, runs_in }
 import ./composer { compose }
 import ./drawing { Drawing }
 import ./exposure { exposed_cells }
-import ./helpers { drawn, random_drawing, speckled_drawing }
+import ./helpers { drawn, jumbled_drawing, random_drawing, speckled_drawing }
 import ./puzzle { Puzzle }
 import ./recipe { Level, Recipe }
 import ./samples { Sample }
@@ -142,5 +142,18 @@ test "a circle in many pieces leaves no dot that another clue could replace" {
 
   for seed in 0..20 {
     expect needless_dots(compose(speckled_drawing(7, seed), recipe), recipe) == []
+  }
+}
+
+test "with several surprises, a dot goes by the total that's exposed" {
+  set_time_limit(120s)
+  recipe = Recipe {
+    level: each(Level.all),
+    has_counts: each(false, true),
+    has_links: each(false, true),
+  }
+
+  for seed in 0..10 {
+    expect needless_dots(compose(jumbled_drawing(6, seed), recipe), recipe) == []
   }
 }

@@ -2,7 +2,7 @@
 import random
 import ./candidate { Candidate }
 import ./clue { Clue }
-import ./drawing { Drawing }
+import ./drawing { Drawing, uncircled }
 import ./exposure
 import ./recipe { Recipe }
 import ./solver
@@ -89,7 +89,11 @@ fn Draft.leaps(self, edit rng: random.Rng) -> List<Candidate> {
 pub fn Draft.scatter_counts(edit self) {
   empty = @trace.marks_after(0)
   counts = @unused
-    .filter(it => it.is_discreet and it.clue.kind() == :count and it.gains(empty, false).is_empty())
+    .filter(
+      it => it.is_discreet_in(uncircled)
+        and it.clue.kind() == :count
+        and it.gains(empty, false).is_empty()
+    )
     .map(it => it.clue)
   var rng = @dice()
   for count in rng.sample(counts, counts.size / 4) { @add(count) }

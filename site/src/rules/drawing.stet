@@ -28,6 +28,25 @@ pub fn Drawing.surprises(self) -> List<Surprise> {
   all_surprises.filter(surprise => @stages.has(surprise))
 }
 
+// The first cell of each piece of each surprise. A piece's cells are joined by their edges.
+pub fn piece_starts(grid: Grid, stages: [Stage]) -> List<Int> {
+  var starts = List<Int>(), seen = Set<Int>()
+  for start, stage in stages {
+    if stage == uncircled or seen.has(start) { continue }
+    starts.push(start)
+    var waiting: List<Int> = [start]
+    while waiting.pop() is some(cell) {
+      if stages[cell] != stage or seen.has(cell) { continue }
+      seen.add(cell)
+      for (down, across) in [(-1, 0), (1, 0), (0, -1), (0, 1)] {
+        waiting.push(grid.step(cell, down, across))
+      }
+    }
+  }
+
+  starts
+}
+
 // The same picture in the middle of another grid. What doesn't fit is cut off.
 pub fn Drawing.resized(self, side: Side) -> Drawing {
   var resized = Drawing.blank(side)

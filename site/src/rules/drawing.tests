@@ -39,3 +39,8 @@ test "an empty surprise is skipped, and none is renumbered" {
   expect drawn("C. .o").surprises() == [1, 3]
   expect drawn("C.. .B. ..o").resized(1).surprises() == [2]
 }
+
+test "each piece of each surprise starts at its first cell, and a corner doesn't join two" {
+  drawing = drawn("o.oB ooo. .b.o bb.c")
+  expect piece_starts(drawing.grid, drawing.stages) == [0, 3, 9, 11, 15]
+}

@@ -4,7 +4,7 @@ import ./composer { compose }
 import ./drawing { Drawing }
 import ./exposure { exposed_cells }
 import ./grid { Side }
-import ./helpers { random_drawing }
+import ./helpers { random_drawing, with_blocks }
 import ./model { rounds_by_trial }
 import ./recipe { Level, Recipe }
 import ./samples { Sample }
@@ -95,12 +95,15 @@ test "so is each cell of a grid of any size, whatever its clues" {
 
 test "a full-size puzzle's exposed cells are those that the model finds early" {
   set_time_limit(120s)
-  drawing = each(Sample.hat.drawing(), random_drawing(15, 1))
+  drawing = each(Sample.hat.drawing(), random_drawing(15, 1), with_blocks(Sample.hat.drawing(), 0))
   puzzle = compose(drawing, Recipe { level: each(Level.all), has_links: each(true, false) })
   rounds = rounds_by_trial(15, puzzle.clues).map(round => round else panic("it can be solved"))
   expect puzzle.trace.found_in == rounds.map(round => some(round))
   cells = drawing.grid.cells()
-  last = cells.filter(cell => drawing.stages[cell] == 0).map(cell => rounds[cell]).max() else 0
-  early = cells.filter(cell => drawing.stages[cell] > 0 and rounds[cell] <= last)
+  early = cells.filter(cell => {
+    lower = cells.filter(other => drawing.stages[other] < drawing.stages[cell])
+    rounds[cell] <= (lower.map(other => rounds[other]).max() else 0)
+  })
+
   expect exposed_cells(drawing.stages, puzzle.trace) == early
 }
