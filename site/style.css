@@ -97,6 +97,12 @@ h1 em { color: var(--surprise); }
   text-align: center;
 }
 
+/* The surprises have much the same colors here as on a board. */
+.surprise-1 { --part: var(--surprise); }
+.surprise-2 { --part: light-dark(#a142e0, #cf94f7); }
+.surprise-3 { --part: light-dark(#1f9d45, #5fd183); }
+.part-swatch { flex: none; width: 0.7em; height: 0.7em; background: var(--part); }
+
 /* The time-lapse */
 
 .rest { --part: var(--foreground); }

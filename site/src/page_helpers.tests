@@ -36,7 +36,7 @@ pub fn BoardOnPage.color_at(self, x: F64, y: F64) -> TestColor {
 }
 
 // The cells in reading order: "@" is a finished surprise, "#" is ink, "." is white, "?" is
-// undecided, and "o" is a circled white cell. It looks near each cell's bottom right corner, where
+// undecided, and "o" is a circled white cell. Surprises 2 and 3 have "B" and "b", and "C" and "c". It looks near each cell's bottom right corner, where
 // no clue is drawn.
 pub fn BoardOnPage.read(self) -> Text {
   (corner, cell_width) = (@pixel(0.78), @pixel(1.0) - @pixel(0.0))
@@ -59,6 +59,10 @@ fn symbol_of(color: TestColor) -> Text {
     (0xdd, 0xd5, 0xc4) => "?"
     (0xff, 0xe4, 0xdc) => "o"
     (0xe0, 0x4e, 0x39) => "@"
+    (0xee, 0xdc, 0xff) => "b"
+    (0xa1, 0x42, 0xe0) => "B"
+    (0xd6, 0xf5, 0xd6) => "c"
+    (0x1f, 0x9d, 0x45) => "C"
     else => "!"
   }
 }
@@ -133,4 +137,29 @@ pub fn crash(tab: BrowserTab) {
   for key in tab.stored_keys(:local) { tab.store(:local, key, none, is_heard: false) }
   tab.reload()
   wait(1s)
+}
+
+// Circles rows 7 to 11 of these columns, counting from 1, which is where the cake has its age.
+pub fn loop_on_cake(tab: BrowserTab, surprise: Int, first_column: Int, last_column: Int) {
+  tab.click("Circle")
+  tab.click("Surprise {surprise}")
+  (left, right) = (F64(first_column - 1), F64(last_column))
+  editor_in(tab, 13).drag([(left, 6.0), (right, 6.0), (right, 11.0), (left, 11.0)])
+}
+
+// The maker's screen, with the cake's 4 and its 0 as these two surprises.
+pub fn open_cake_in_order(four: Int = 1, zero: Int = 2) -> BrowserTab {
+  tab = open_still("/")
+  loop_on_cake(tab, four, 4, 6)
+  loop_on_cake(tab, zero, 8, 10)
+  wait(1s)
+  tab
+}
+
+pub fn gift_in(address: Str) -> Gift {
+  Gift.from_code(code_in(address)) else panic("the link is damaged")
+}
+
+pub fn code_in(address: Str) -> Text {
+  address.cut_text("#play=").1 else panic("that isn't a puzzle's link")
 }

@@ -1,5 +1,6 @@
 // A canvas that shows a scene, and repaints whenever the scene changes.
 import browser
+import ../rules/drawing { all_surprises }
 import ./colors
 import ./paint_cells
 import ./paint_clues
@@ -48,9 +49,9 @@ fn paint(pen: CanvasRenderingContext2D, scene: Scene, pixels: Int) {
   if scene.is_framed { return }
   paint_clues.spotlights(pen, scene)
   paint_cells.grid_lines(pen, scene)
-  paint_cells.circle(pen, scene)
+  for surprise in all_surprises { paint_cells.outline(pen, scene, surprise) }
   for cell in scene.flagged { paint_cells.frame(pen, scene, cell, colors.warning) }
   if scene.cursor is some(cell) { paint_cells.frame(pen, scene, cell, colors.cursor) }
   paint_clues.clues(pen, scene)
-  paint_cells.lasso(pen, scene.lasso)
+  paint_cells.lasso(pen, scene)
 }

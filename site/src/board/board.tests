@@ -1,6 +1,8 @@
 // A person solves the clues that are drawn, so these read every clue back from each kind of board.
 import test_tabs { wait }
-import ../page_helpers { board_for, open_sharp, open_sharp_player, store_marks }
+import ../page_helpers {
+  board_for, editor_in, gift_in, loop_on_cake, open_sharp, open_sharp_player, store_marks,
+}
 import ../rules/clue { Clue, count_in, given_in, runs_in }
 import ../rules/composer
 import ../rules/drawing { Drawing }
@@ -10,7 +12,7 @@ import ../rules/puzzle { Puzzle, max_clues }
 import ../rules/recipe { Recipe }
 import ../rules/samples { Sample }
 import ./clue_listener { listen_to, to_be_heard }
-import ./clue_reader { dots_on, has_clear_number, misprints }
+import ./clue_reader { badges_on, dots_on, has_clear_number, misprints }
 
 with test_tabs
 
@@ -185,4 +187,26 @@ test "every count is clear of a dot and two letters, whether plain, faded, broke
 
   expect middles().filter(cell => not has_clear_number(board, cell)) == []
   expect misprints(board, puzzle.clues) == ([], [])
+}
+
+test "the maker's boards have each surprise's number on each of its pieces, and it hides no clue" {
+  set_time_limit(4m)
+  tab = open_sharp("/")
+  loop_on_cake(tab, 1, 4, 6)
+  loop_on_cake(tab, 3, 8, 10)
+  editor_in(tab, 13).tap(6 * 13 + 10)
+  editor_in(tab, 13).tap(12)
+  tab.click("Surprise 2")
+  editor_in(tab, 13).tap(13)
+  wait(1s)
+  puzzle = gift_in(tab.value("Link")).puzzle
+
+  // Surprise 2 is one cell, with a letter that leads in and another that leads on.
+  expect puzzle.clues.count(clue => clue.puts_a_letter_in(puzzle.drawing.grid, 13)) == 2
+  time_lapse = board_for(tab, "The time-lapse", puzzle)
+  for board in [editor_in(tab, 13), time_lapse] {
+    expect badges_on(board) == [(12, 3), (13, 2), (81, 1), (85, 3)]
+  }
+
+  expect time_lapse.framed() == [] and misprints(time_lapse, puzzle.clues) == ([], [])
 }

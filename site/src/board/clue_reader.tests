@@ -115,7 +115,7 @@ fn Eye.runs(self, line: Line) -> Clue? {
 fn Eye.dot_in(self, cell: Int) -> Clue? {
   (x, y) = @middle(cell)
   (edge, middle) = (@color(x - 0.183, y + 0.305), @color(x - 0.305, y + 0.305))
-  if not stands_out(edge, @color(x + 0.3, y + 0.3)) or not stands_out(edge, white) { return none }
+  if not stands_out(edge, @paint(cell)) or not stands_out(edge, white) { return none }
   if contrast(edge, @color(x - 0.427, y + 0.305)) >= 10 { return none }
   if contrast(middle, white) == 0 { return Clue.given(cell, false) }
   if contrast(middle, edge) < 10 and contrast(middle, white) > 128 {
@@ -131,11 +131,11 @@ fn Eye.clues_in(self, cell: Int) -> List<Clue> {
   var clues = List<Clue>()
   if @dot_in(cell) is some(dot) { clues.push(dot) }
 
-  // A count is smaller beside a dot or a letter.
-  size = if clues.is_empty() and @letters_in(cell).is_empty() { 0.52 } else { 0.42 }
+  // A count is smaller beside a dot, a letter or a badge.
+  size = if clues.is_empty() and @letters_in(cell).is_empty() and @badge_in(cell) is none { 0.52 } else { 0.42 }
   count = Spot { x, y, size, ground: @color(x + 0.46 * size, y + 0.1 * size) }
   if @glyph(count, digits) is some(total) { clues.push(:count(cell, total)) }
-  paint = @color(x + 0.3, y + 0.3)
+  paint = @paint(cell)
   if stands_out(@color(x + 0.41, y), paint) { clues.push(:link(cell, cell + 1)) }
   if stands_out(@color(x, y + 0.41), paint) { clues.push(:link(cell, cell + @board.side)) }
   clues
@@ -144,12 +144,39 @@ fn Eye.clues_in(self, cell: Int) -> List<Clue> {
 // The letters in a cell's top corners, with A as 0.
 fn Eye.letters_in(self, cell: Int) -> List<Int> {
   (x, y) = @middle(cell)
-  paint = @color(x + 0.3, y + 0.3)
+  paint = @paint(cell)
   [0.335, -0.335].filter_map(shift => {
     ground = @color(x + 0.57 * shift, y - 0.335)
-    if contrast(ground, paint) < 10 { return none }
+    if contrast(ground, paint) < 10 or is_badge(ground) { return none }
     @glyph(Spot { x: x + shift, y: y - 0.335, size: 0.28, ground, is_letter: true }, letters)
   })
+}
+
+fn is_badge(color: TestColor) -> Bool {
+  (color.r, color.g, color.b) is (0xe0, 0x4e, 0x39) | (0xa1, 0x42, 0xe0) | (0x1f, 0x9d, 0x45)
+}
+
+// The cell's own color, from its bottom right corner, or from beside a badge that's there.
+fn Eye.paint(self, cell: Int) -> TestColor {
+  (x, y) = @middle(cell)
+  if is_badge(@color(x + 0.18, y + 0.18)) { @color(x, y + 0.23) } else { @color(x + 0.3, y + 0.3) }
+}
+
+// A surprise's number, on a square in one corner. It's larger on a board that has no clues.
+fn Eye.badge_in(self, cell: Int) -> Int? {
+  (x, y) = @middle(cell)
+  for (inner, shift, size) in [(0.0, -0.26, 0.54), (-0.18, -0.355, 0.37), (0.18, 0.355, 0.37)] {
+    ground = @color(x + inner, y + inner)
+    if is_badge(ground) { return @glyph(Spot { x: x + shift, y: y + shift, size, ground }, digits) }
+  }
+
+  none
+}
+
+// Each cell that has a surprise's number, with that number.
+pub fn badges_on(board: BoardOnPage) -> List<(Int, Int)> {
+  eye = eye_on(board)
+  List.filled_by(board.side * board.side, cell => cell).filter_map(cell => (cell, try eye.badge_in(cell)))
 }
 
 fn Eye.middle(self, cell: Int) -> (F64, F64) {
@@ -170,7 +197,7 @@ pub fn dots_on(board: BoardOnPage) -> List<Clue> {
 pub fn has_clear_number(board: BoardOnPage, cell: Int) -> Bool {
   eye = eye_on(board)
   (x, y) = eye.middle(cell)
-  paint = eye.color(x + 0.3, y + 0.3)
+  paint = eye.paint(cell)
   angles = List.filled_by(120, step => tau * F64(step) / 120.0)
   List.filled_by(45, step => 0.14 + 0.005 * F64(step)).any(radius => {
     angles.all(it => contrast(eye.color(x + radius * it.cos(), y + radius * it.sin()), paint) < 10)

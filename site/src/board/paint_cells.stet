@@ -1,6 +1,7 @@
 // Paints a board's cells, and what's drawn round them. The pen is scaled so that a cell is 1 wide.
 import browser
-import ../rules/gesture { Point }
+import ../rules/drawing { Stage, Surprise, uncircled }
+import ../rules/gesture
 import ./colors
 import ./scene { Scene }
 
@@ -9,7 +10,7 @@ pub fn cells(pen: CanvasRenderingContext2D, scene: Scene) {
   pen.fill_rect(0, 0, F64(scene.grid.side), F64(scene.grid.side))
   for cell, mark in scene.marks {
     if mark == :unknown { continue }
-    pen.fill_style = color_of(mark == :shaded, scene.is_circled(cell), scene.is_framed)
+    pen.fill_style = color_of(mark == :shaded, scene.stage_of(cell), scene.is_framed)
 
     // A full cell overlaps the next a little, so that no seam shows between two of one color.
     width = 1.03 * if scene.arriving.has(cell) { scene.growth } else { 1.0 }
@@ -18,11 +19,11 @@ pub fn cells(pen: CanvasRenderingContext2D, scene: Scene) {
   }
 }
 
-table color_of(is_shaded: Bool, is_circled: Bool, is_framed: Bool) -> Str {
-  true  | true | true  => colors.surprise
-  true  | _    | _     => colors.ink
-  false | true | false => colors.surprise_paper
-  false | _    | _     => colors.paper
+table color_of(is_shaded: Bool, stage: Stage, is_framed: Bool) -> Str {
+  true  | 1..=3 | true  => colors.surprise(stage)
+  true  | _     | _     => colors.ink
+  false | 1..=3 | false => colors.surprise_paper(stage)
+  false | _     | _     => colors.paper
 }
 
 pub fn grid_lines(pen: CanvasRenderingContext2D, scene: Scene) {
@@ -39,30 +40,36 @@ pub fn grid_lines(pen: CanvasRenderingContext2D, scene: Scene) {
   stroke(pen, colors.ink, 0.06)
 }
 
-// Traces each edge that has a circled cell on just one side.
-pub fn circle(pen: CanvasRenderingContext2D, scene: Scene) {
+// Traces each edge that has the surprise on just one side.
+pub fn outline(pen: CanvasRenderingContext2D, scene: Scene, surprise: Surprise) {
   pen.begin_path()
-  for row in 0..=scene.grid.side {
-    for column in 0..=scene.grid.side {
-      (x, y) = (F64(column), F64(row))
-      here = is_circled_at(scene, row, column)
-      if here != is_circled_at(scene, row - 1, column) { segment(pen, x, y, x + 1.0, y) }
-      if here != is_circled_at(scene, row, column - 1) { segment(pen, x, y, x, y + 1.0) }
+  for cell, stage in scene.stages {
+    if stage != surprise { continue }
+    middle = gesture.middle_of(scene.grid, cell)
+    for (down, across) in [(-1, 0), (1, 0), (0, -1), (0, 1)] {
+      beyond = stage_at(scene, scene.grid.row(cell) + down, scene.grid.column(cell) + across)
+      if beyond == surprise { continue }
+
+      // Where two surprises meet, each keeps to its own side, so that both lines show.
+      reach = if beyond == uncircled { 0.5 } else { 0.45 }
+      (x, y) = (middle.x + reach * F64(across), middle.y + reach * F64(down))
+      (half_width, half_height) = (0.5 * F64(down), 0.5 * F64(across))
+      segment(pen, x - half_width, y - half_height, x + half_width, y + half_height)
     }
   }
 
-  stroke(pen, colors.surprise, 0.13)
+  stroke(pen, colors.surprise(surprise), 0.13)
 }
 
-fn is_circled_at(scene: Scene, row: Int, column: Int) -> Bool {
-  scene.grid.cell_at(row, column) is some(cell) and scene.is_circled(cell)
+fn stage_at(scene: Scene, row: Int, column: Int) -> Stage {
+  scene.stage_of(scene.grid.cell_at(row, column) else return uncircled)
 }
 
-pub fn lasso(pen: CanvasRenderingContext2D, path: [Point]) {
+pub fn lasso(pen: CanvasRenderingContext2D, scene: Scene) {
   pen.begin_path()
-  for point in path { pen.line_to(point.x, point.y) }
+  for point in scene.lasso { pen.line_to(point.x, point.y) }
   stroke(pen, colors.paper, 0.26)
-  stroke(pen, colors.surprise, 0.14)
+  stroke(pen, colors.surprise(scene.lasso_for), 0.14)
 }
 
 pub fn frame(pen: CanvasRenderingContext2D, scene: Scene, cell: Int, color: Str) {

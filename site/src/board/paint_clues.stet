@@ -1,7 +1,8 @@
-// Paints a board's clues. The pen is scaled so that a cell is 1 wide.
+// Paints a board's clues, and its surprises' numbers. The pen is scaled so that a cell is 1 wide.
 import browser
 import math { tau }
 import ../rules/clue { letter_of }
+import ../rules/drawing { piece_starts }
 import ../rules/gesture { Point, middle_of }
 import ../rules/grid { Line }
 import ../rules/mark { Mark }
@@ -21,7 +22,9 @@ const two_digits = NumberSize { height: 0.44, radius: 0.32 }
 const crowded_number = NumberSize { height: 0.42, radius: 0.23 }
 
 pub fn clues(pen: CanvasRenderingContext2D, scene: Scene) {
-  crowded = scene.clues
+  badged = piece_starts(scene.grid, scene.stages)
+  for cell in badged { badge(pen, scene, cell) }
+  crowded = badged + scene.clues
     .filter(clue => clue.kind() == :given or clue.is_lettered(scene.grid))
     .flat_map(clue => clue.cells(scene.grid))
   for i in 0..scene.clues.size {
@@ -32,7 +35,7 @@ pub fn clues(pen: CanvasRenderingContext2D, scene: Scene) {
   pen.global_alpha = 1.0
 }
 
-// The crowded cells are those that have a dot or a letter.
+// The crowded cells are those that have a dot, a letter or a badge.
 fn one_clue(pen: CanvasRenderingContext2D, scene: Scene, index: Int, crowded: [Int]) {
   (grid, clue, is_broken) = (scene.grid, scene.clues[index], scene.broken.has(index))
   match clue {
@@ -124,6 +127,19 @@ fn tag(pen: CanvasRenderingContext2D, scene: Scene, index: Int, cell: Int) {
   if scene.marks[cell] == :blank { pen.global_alpha = 1.0 }
   label(pen, "{letter_of(scene.grid, scene.clues, index)}", at, 0.28, colors.paper)
   pen.restore()
+}
+
+// A surprise's number, on a square in the top left corner of its cell. If a letter has that corner
+// it goes in the bottom right, which no clue uses.
+fn badge(pen: CanvasRenderingContext2D, scene: Scene, cell: Int) {
+  is_taken = scene.clues.count(clue => clue.puts_a_letter_in(scene.grid, cell)) > 1
+  width = if scene.clues.is_empty() { 0.6 } else { 0.41 }
+  shift = (0.56 - width / 2.0) * if is_taken { 1.0 } else { -1.0 }
+  middle = middle_of(scene.grid, cell)
+  at = Point { x: middle.x + shift, y: middle.y + shift }
+  pen.fill_style = colors.surprise(scene.stages[cell])
+  pen.fill_rect(at.x - width / 2.0, at.y - width / 2.0, width, width)
+  label(pen, "{scene.stages[cell]}", at, 0.9 * width, colors.paper)
 }
 
 // A swatch of the cell's color, in its bottom left corner. It fades by its color, since it would

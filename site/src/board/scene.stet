@@ -1,6 +1,6 @@
 // All that a board shows, as plain data, and where it goes on the canvas.
 import ../rules/clue { Clue }
-import ../rules/drawing { Stage, uncircled }
+import ../rules/drawing { Stage, Surprise, uncircled }
 import ../rules/gesture { Point }
 import ../rules/grid { Grid }
 import ../rules/mark { Mark }
@@ -16,8 +16,9 @@ pub data Scene {
   arriving: List<Int> = [],  // Cells whose marks are growing in.
   growth: F64 = 1.0,         // How far they've grown, from 0 to 1.
   flagged: List<Int> = [],   // Cells that get a warning frame.
-  is_framed: Bool = false,   // A finished picture has no lines, and its surprise is in color.
+  is_framed: Bool = false,   // A finished picture has no lines, and its surprises are in color.
   lasso: List<Point> = [],
+  lasso_for: Surprise = 1,
   cursor: Int? = none,
 }
 
@@ -41,4 +42,4 @@ pub fn Scene.point_under(self, event: PointerEvent) -> Point {
   Point { x: event.x * scale - @inset(), y: event.y * scale - @inset() }
 }
 
-pub fn Scene.is_circled(self, cell: Int) -> Bool { (@stages.get(cell) else uncircled) != uncircled }
+pub fn Scene.stage_of(self, cell: Int) -> Stage { @stages.get(cell) else uncircled }

@@ -1,4 +1,5 @@
 // A board that can be drawn on, with a pointer or with the keyboard.
+import ../rules/drawing { uncircled }
 import ../rules/gesture { Point }
 import ../rules/speech
 import ./board { Board }
@@ -87,6 +88,7 @@ pub view TouchBoard(scene: Scene, label: Str, edit drag: Drag?, on.finish: Drag)
   <p class="sr-only cell-speech" role="status">
     if @has_focus {
       {speech.of_cell(scene.grid, scene.marks, scene.clues, scene.broken, @cursor_cell)}
+      if scene.stage_of(@cursor_cell) != uncircled { ", in surprise {scene.stage_of(@cursor_cell)}" }
     }
   </p>
 }

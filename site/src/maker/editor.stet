@@ -1,8 +1,8 @@
-// The panel in which the maker draws the picture and circles its surprise.
+// The panel in which the maker draws the picture and circles its surprises.
 import icons { Icon }
 import ../board/scene { Scene }
 import ../board/touch_board { Drag, TouchBoard }
-import ../rules/drawing { Drawing }
+import ../rules/drawing { Drawing, Surprise, all_surprises }
 import ../rules/gesture { Tool }
 import ../rules/grid { Side }
 import ../rules/mark { Mark }
@@ -11,6 +11,9 @@ import ./studio
 const sides: List<Side> = [9, 11, 13, 15]
 
 var tool = Tool.pen
+
+// The one that Circle comes back to after another tool.
+var surprise: Surprise = 1
 
 fn scene_of(drawing: Drawing) -> Scene {
   Scene { grid: drawing.grid, marks: drawing.shaded.map(Mark.of), stages: drawing.stages }
@@ -29,12 +32,12 @@ table advice(tool: Tool) -> Str {
 
 pub view Editor() {
   <section class="panel" aria-labelledby="draw-title">
-    <h2 id="draw-title"><span class="step">"1"</span>"Draw it, and circle the surprise"</h2>
+    <h2 id="draw-title"><span class="step">"1"</span>"Draw it, and circle the surprises"</h2>
     <div class="toolbar">
       <div class="segmented" role="group" aria-label="Tool">
         <ToolButton choice={:pen}><Icon name={icons.pencil}/>"Pen"</ToolButton>
         <ToolButton choice={:eraser}><Icon name={icons.eraser}/>"Eraser"</ToolButton>
-        <ToolButton choice={:circle(1)}><Icon name={icons.lasso}/>"Circle"</ToolButton>
+        <ToolButton choice={:circle(@surprise)}><Icon name={icons.lasso}/>"Circle"</ToolButton>
       </div>
       <button
         class="ghost icon end"
@@ -54,6 +57,7 @@ pub view Editor() {
       </button>
     </div>
     <Easel/>
+    if @tool is :circle(_) { <SurpriseChoice/> }
     <p class="caption">{advice(@tool)}</p>
     <div class="toolbar">
       <select
@@ -72,7 +76,11 @@ view Easel() {
   var drag: Drag? = none
 
   live scene = match @drag {
-    some(held) if @tool is :circle(_) => Scene { ..scene_of(studio.drawing), lasso: held.path }
+    some(held) if @tool is :circle(_) => Scene {
+      ..scene_of(studio.drawing),
+      lasso: held.path,
+      lasso_for: @surprise,
+    }
     some(held) => scene_of(after(held))
     none => scene_of(studio.drawing)
   }
@@ -87,4 +95,21 @@ view Easel() {
 
 view ToolButton(choice: Tool, children: view()) {
   <button aria-pressed={@tool == choice} on.click={@tool = choice}>children()</button>
+}
+
+view SurpriseChoice() {
+  <div class="segmented fill" role="group" aria-label="Surprise to circle">
+    for number in all_surprises {
+      <button
+        class="surprise-{number}"
+        aria-pressed={@surprise == number}
+        on.click={
+          @surprise = number
+          @tool = :circle(number)
+        }
+      >
+        <span class="part-swatch"></span>"Surprise {number}"
+      </button>
+    }
+  </div>
 }

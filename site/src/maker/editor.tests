@@ -1,5 +1,8 @@
-import test_tabs { css, open_blank_tab, open_tab, role }
-import ../page_helpers { BoardOnPage, editor_in, open_still }
+import test_tabs { BrowserTab, css, open_blank_tab, open_tab, role, wait }
+import ../page_helpers {
+  BoardOnPage, editor_in, gift_in, loop_on_cake, open_cake_in_order, open_still,
+}
+import ../rules/helpers { cake_in_order }
 import ../rules/samples { Sample }
 
 with test_tabs
@@ -104,4 +107,60 @@ test "a stroke that's cut off by leaving the screen is forgotten" {
   tab.back()
   board.tap(1)
   expect board.read().starts_with(".#.#")
+}
+
+// The drawing that the page would send.
+fn drawing_in(tab: BrowserTab) -> Drawing {
+  wait(1s)
+  gift_in(tab.value("Link")).puzzle.drawing
+}
+
+fn sizes_in(tab: BrowserTab) -> List<Int> {
+  stages = drawing_in(tab).stages
+  [1, 2, 3].map(number => stages.count(stage => stage == number))
+}
+
+test "Circle starts on surprise 1, and comes back to the one that was chosen" {
+  tab = open_still("/")
+  expect not tab.is_visible("Surprise 1")
+  tab.click("Circle")
+  expect tab.texts(css("[aria-label='Surprise to circle'] [aria-pressed=true]")) == ["Surprise 1"]
+  for button in ["Surprise 3", "Pen", "Circle"] { tab.click(button) }
+  editor_in(tab, 13).tap(0)
+  expect editor_in(tab, 13).read().starts_with("c..#")
+}
+
+test "the 4 and the 0 are looped apart, each in its own color, and the ink is unchanged" {
+  tab = open_cake_in_order()
+  expect drawing_in(tab) == cake_in_order(1, 2) and tab.is_visible("30 circled")
+  expect editor_in(tab, 13).read()
+    == cake_in_order(1, 2).to_text().replace("@", "#").replace("B", "#")
+}
+
+test "a third takes cells from both, and Undo, a reload and resizing keep each cell's surprise" {
+  set_time_limit(120s)
+  tab = open_cake_in_order()
+  loop_on_cake(tab, 3, 6, 8)
+  expect sizes_in(tab) == [10, 10, 15]
+  for sizes in [[9, 10, 16], [9, 10, 15]] {
+    editor_in(tab, 13).tap(6 * 13 + 3)
+    expect sizes_in(tab) == sizes
+  }
+
+  tab.reload()
+  expect sizes_in(tab) == [9, 10, 15]
+  for _ in 0..3 { tab.click("Undo") }
+  expect drawing_in(tab) == cake_in_order(1, 2)
+  tab.type("Grid size", "9")
+  expect drawing_in(tab).stages.map(stage => "{stage}").join("")
+    == "000000000".repeat(4) + "011102220".repeat(5)
+}
+
+test "a screen reader is told a cell's surprise, and can circle by the keyboard" {
+  board = blank_page()
+  board.tab.click("Circle")
+  board.tab.click("Surprise 2")
+  expect board.told_after([]) == "Row 1, column 1: blank"
+  expect board.told_after(["space"]) == "Row 1, column 1: blank, in surprise 2"
+  expect board.told_after(["right"]) == "Row 1, column 2: blank"
 }

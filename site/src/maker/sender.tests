@@ -1,18 +1,10 @@
 import test_tabs { css, wait }
-import ../page_helpers { BoardOnPage, board_for, editor_in, open_still }
+import ../page_helpers { BoardOnPage, board_for, code_in, editor_in, gift_in, open_still }
 import ../rules/composer
 import ../rules/recipe { Recipe }
 import ../rules/samples { Sample }
 
 with test_tabs
-
-fn code_in(address: Str) -> Text {
-  address.cut_text("#play=").1 else panic("that isn't a puzzle's link")
-}
-
-fn gift_in(address: Str) -> Gift {
-  Gift.from_code(code_in(address)) else panic("the link is damaged")
-}
 
 test "a friend who solves the copied link gets the maker's picture and words" {
   maker = open_still("/")
