@@ -66,10 +66,18 @@ h1 em { color: var(--surprise); }
 .toolbar.even > * { flex: 1; }
 .panel textarea { min-height: 3.6rem; resize: none; }
 
+.caption-fields { display: grid; gap: 0.3rem; font-size: 0.875rem; font-weight: 500; }
+.caption-fields label { grid-template-columns: auto auto 1fr; align-items: center; gap: 0 0.4rem; }
+.caption-fields small { grid-column: 3; }
+
 .panel > .toolbar:first-of-type { min-height: 2.5rem; }
 
-/* It has room for four lines, so that the time-lapse doesn't jump whenever clues are chosen. */
+/* It has room for four lines, and for each of several surprises, so that the time-lapse doesn't jump
+   whenever clues are chosen. */
 #report { display: grid; min-height: 4.6rem; }
+#report.for-2 { min-height: 6.7rem; }
+#report.for-3 { min-height: 7.8rem; }
+.share { display: block; }
 
 .verdict {
   display: flex;
@@ -106,10 +114,12 @@ h1 em { color: var(--surprise); }
 /* The time-lapse */
 
 .rest { --part: var(--foreground); }
-.circled { --part: var(--surprise); }
 
-#progress { display: flex; gap: 0.9rem; font-variant-numeric: tabular-nums; }
+#progress { display: flex; gap: 0 0.9rem; font-variant-numeric: tabular-nums; }
 #progress :first-child { margin-inline-end: auto; }
+
+/* Several surprises' figures have fixed places, so that the slider stays put as they grow. */
+#progress:has(.circled + .circled) { display: grid; grid-template-columns: 1fr 1fr; }
 
 #progress :is(.rest, .circled)::before {
   content: "";
@@ -222,6 +232,8 @@ h1 em { color: var(--surprise); }
   text-align: center;
   white-space: pre-line;
 }
+.photo h2 span { display: block; }
+.photo .told { margin-bottom: 0.4rem; font-size: 1.15rem; }
 .confetti { position: fixed; inset: 0; overflow: hidden; pointer-events: none; }
 .confetti i { position: absolute; top: -2rem; width: 0.7rem; height: 0.7rem; }
 
@@ -241,6 +253,7 @@ h1 em { color: var(--surprise); }
 .paper canvas { width: min(100%, 16cm); margin: 0.8rem auto 1rem; }
 .paper .legend { max-width: 16cm; margin: auto; gap: 0.4rem; }
 .paper .legend li { align-items: center; }
+.paper .told { margin-bottom: 0.3rem; font: italic 1.15rem var(--font-heading); }
 .paper .message { font: italic 1.5rem var(--font-heading); white-space: pre-line; }
 
 @media screen {

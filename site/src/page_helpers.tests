@@ -156,6 +156,17 @@ pub fn open_cake_in_order(four: Int = 1, zero: Int = 2) -> BrowserTab {
   tab
 }
 
+pub const setup = "You don't look a day over four."
+pub const punchline = "Oh. There's more."
+
+// The same, with a caption for each of the two, one for the empty third, and a message.
+pub fn open_captioned_cake() -> BrowserTab {
+  tab = open_cake_in_order()
+  for at, caption in [setup, punchline, "Unused"] { tab.type("Caption for surprise {at + 1}", caption) }
+  tab.type("Message", "Happy birthday!")
+  tab
+}
+
 pub fn gift_in(address: Str) -> Gift {
   Gift.from_code(code_in(address)) else panic("the link is damaged")
 }

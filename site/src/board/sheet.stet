@@ -1,6 +1,7 @@
 // A puzzle on paper. While this dialog is open, it's printed in place of the page.
 import icons { Icon }
 import widgets/dialog
+import ../rules/captions
 import ../rules/gift { Gift }
 import ../rules/mark { Mark }
 import ./board { Board }
@@ -48,6 +49,9 @@ pub view SheetDialog(gift: Gift, offers_answer: Bool, on.close) {
           role="img"
           aria-label="The answer on paper"
         />
+        for at, caption in captions.in_order(gift.puzzle.drawing, gift.captions) key at {
+          <p class="told">{caption}</p>
+        }
         <p class="message">{gift.message}</p>
       </article>
     }

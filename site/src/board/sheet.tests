@@ -1,5 +1,8 @@
 import test_tabs { css, wait }
-import ../page_helpers { BoardOnPage, board_for, open_still }
+import ../page_helpers {
+  BoardOnPage, board_for, gift_in, open_captioned_cake, open_still, punchline, setup,
+}
+import ./clue_reader { badges_on }
 import ../rules/composer
 import ../rules/recipe { Recipe }
 import ../rules/samples { Sample }
@@ -71,4 +74,17 @@ test "a verse on the answer page keeps its lines" {
   })
 
   expect (heights[1] / heights[0]).round() == 2.0
+}
+
+test "the puzzle page has no sign of a surprise, and the answer page has the captions in order" {
+  set_time_limit(120s)
+  tab = open_captioned_cake()
+  board = board_for(tab, "The puzzle on paper", gift_in(tab.value("Link")).puzzle)
+  tab.click("Print a sheet")
+  tab.click("Add a page with the answer")
+  tab.set_printing(true)
+  expect board.read() == List.filled(13, ".............").join(" ") and badges_on(board) == []
+  [puzzle_page, answer_page] = tab.texts(css(".paper")) else panic("there are two pages")
+  expect not [setup, punchline, "Unused", "urprise"].any(words => puzzle_page.contains(words))
+  expect answer_page == "The answer {setup} {punchline} Happy birthday!"
 }

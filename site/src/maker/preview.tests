@@ -1,5 +1,11 @@
 import test_tabs { BrowserTab, css, wait }
-import ../page_helpers { editor_in, open_still }
+import ../page_helpers {
+  board_for, editor_in, gift_in, loop_on_cake, open_cake_in_order, open_still,
+}
+import ../rules/composer
+import ../rules/helpers { cake_in_order }
+import ../rules/recipe { Level, Recipe }
+import ../rules/samples { Sample }
 
 with test_tabs
 
@@ -48,4 +54,79 @@ test "a blank page, an empty circle and a circle round everything are each expla
   board.drag([(0.1, 0.1), (12.9, 0.1), (12.9, 12.9), (0.1, 12.9)])
   wait(1s)
   expect report(tab) == "It's all circled, so nothing can come first."
+}
+
+fn last_figures(tab: BrowserTab) -> List<Text> { tab.texts(css("#progress span"))[1..].list() }
+
+test "the 4 and the 0 come in either order, at each level" {
+  set_time_limit(120s)
+  tab = if each(true, false) { open_cake_in_order(1, 2) } else { open_cake_in_order(2, 1) }
+  for level in Level.all {
+    tab.click(level.label)
+    room = tab.bounding_box(css("#report"))
+    wait(1s)
+    expect tab.bounding_box(css("#report")) == room
+    expect report(tab)
+      == "The surprises come in order. 0 of 30 circled cells exposed early. "
+        + "Surprise 1: 0 of 15 exposed early. Surprise 2: 0 of 15 exposed early. {whose_order}"
+    expect last_figures(tab) == ["Outside 139/139", "Surprise 1: 15/15", "Surprise 2: 15/15"]
+  }
+}
+
+test "each surprise's count, and the orange frames, are what the time-lapse shows early" {
+  set_time_limit(4m)
+  tab = open_cake_in_order()
+  for kind in ["Neighborhood counts", "Same-color links"] { tab.click(kind) }
+  wait(1s)
+  puzzle = gift_in(tab.value("Link")).puzzle
+  (board, stages) = (board_for(tab, "The time-lapse", puzzle), cake_in_order(1, 2).stages)
+  cells = puzzle.drawing.grid.cells()
+
+  // This steps to the first frame that has all that comes before a surprise, and looks inside it.
+  var frame = "?".repeat(169), round = 0, seen = List<List<Int>>()
+  for surprise in [1, 2] {
+    while cells.any(cell => stages[cell] < surprise and frame[cell] == '?') {
+      round += 1
+      tab.type("Round", "{round}")
+      frame = board.read().replace(" ", "")
+    }
+
+    seen.push(cells.filter(cell => stages[cell] == surprise and frame[cell] != '?'))
+  }
+
+  (first, second) = (seen[0].size, seen[1].size)
+  expect 0 < first and first != second
+  expect report(tab)
+    == "{first + second} of 30 circled cells exposed early. "
+      + "Surprise 1: {first} of 15 exposed early. Surprise 2: {second} of 15 exposed early. "
+      + "{whose_order} See the orange frames. Allow links, or try other clues."
+  tab.type("Round", "{puzzle.trace.round_count}")
+  expect board.framed() == seen.flat_map(it => it).sorted()
+}
+
+test "a lone surprise 3 has the clues and the report of a plain circle" {
+  set_time_limit(120s)
+  tab = open_still("/")
+  loop_on_cake(tab, 3, 4, 10)
+  for level in Level.all {
+    tab.click(level.label)
+    wait(1s)
+    expect gift_in(tab.value("Link")).puzzle.clues
+      == composer.compose(Sample.cake.drawing(), Recipe { level }).clues
+    expect report(tab)
+      == "The surprise comes last. 0 of 35 circled cells exposed early. {whose_order}"
+    expect last_figures(tab) == ["Outside 134/134", "Circled 35/35"]
+  }
+}
+
+test "two surprises that cover everything still have an order, and keep their numbers" {
+  set_time_limit(120s)
+  tab = open_still("/")
+  tab.click("Circle")
+  editor_in(tab, 13).drag([(0.1, 0.1), (12.9, 0.1), (12.9, 12.9), (0.1, 12.9)])
+  loop_on_cake(tab, 3, 8, 10)
+  wait(1s)
+  expect report(tab)
+    == "The surprises come in order. 0 of 169 circled cells exposed early. "
+      + "Surprise 1: 0 of 154 exposed early. Surprise 3: 0 of 15 exposed early. {whose_order}"
 }

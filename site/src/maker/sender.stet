@@ -4,11 +4,18 @@ import icons { Icon }
 import router
 import widgets/toasts
 import ../board/sheet { SheetDialog }
+import ../rules/captions
+import ../rules/drawing { all_surprises }
 import ../rules/gift { Gift }
 import ./studio
 
 live gift = studio.puzzle.map(puzzle => {
-  Gift { puzzle, title: studio.title.trim(), message: studio.message.trim() }
+  Gift {
+    puzzle,
+    title: studio.title.trim(),
+    message: studio.message.trim(),
+    captions: captions.to_send(puzzle.drawing, studio.captions),
+  }
 })
 
 live link = @gift.map(it => "{@page_address}#play={it.code()}")
@@ -40,6 +47,7 @@ pub view Sender() {
         on.input={studio.set_title(value)}
       />
     </label>
+    <CaptionFields/>
     <label>
       "Message, shown once it's solved"
       <textarea
@@ -68,4 +76,26 @@ pub view Sender() {
   if @is_printing and @gift is some(gift) {
     <SheetDialog gift={gift} offers_answer={true} on.close={@is_printing = false}/>
   }
+}
+
+view CaptionFields() {
+  <div class="caption-fields" role="group" aria-labelledby="captions-title">
+    <span id="captions-title">"Captions, shown as each is found"</span>
+    for surprise in all_surprises {
+      is_empty = not studio.drawing.stages.has(surprise)
+      <label class="surprise-{surprise}">
+        <span class="part-swatch"></span>
+        "{surprise}"
+        <input
+          aria-label="Caption for surprise {surprise}"
+          maxlength="60"
+          value={studio.captions[surprise - 1]}
+          on.input={studio.set_caption(surprise, value)}
+        />
+        if is_empty and not studio.captions[surprise - 1].is_blank() {
+          <small>"Surprise {surprise} is empty, so this isn't sent."</small>
+        }
+      </label>
+    }
+  </div>
 }

@@ -1,5 +1,8 @@
 import test_tabs { css, wait }
-import ../page_helpers { BoardOnPage, board_for, code_in, editor_in, gift_in, open_still }
+import ../page_helpers {
+  BoardOnPage, board_for, code_in, editor_in, gift_in, loop_on_cake, open_captioned_cake,
+  open_still, punchline, setup,
+}
 import ../rules/composer
 import ../rules/recipe { Recipe }
 import ../rules/samples { Sample }
@@ -111,4 +114,26 @@ test "wherever a message is shown, it has the lines that the maker typed" {
   line = heights[1] - heights[0]
   expect line > 20.0
   expect heights.map(height => ((height - heights[0]) / line).round()) == [0.0, 1.0, 2.0, 3.0]
+}
+
+test "captions travel in the link, but an empty surprise's stays with the maker" {
+  set_time_limit(120s)
+  tab = open_captioned_cake()
+  sent = tab.value("Link")
+  expect gift_in(sent).captions == [setup, punchline, ""]
+  expect tab.is_visible("Surprise 3 is empty, so this isn't sent.")
+  tab.type("Caption for surprise 3", "")
+  expect tab.value("Link") == sent
+  tab.type("Caption for surprise 3", "Unused")
+  tab.reload()
+  loop_on_cake(tab, 3, 4, 6)
+  wait(1s)
+  expect gift_in(tab.value("Link")).captions == ["", punchline, "Unused"]
+  tab.click("Blank page")
+  expect tab.value("Caption for surprise 1") == setup
+}
+
+test "a caption has up to 60 characters" {
+  tab = open_still("/")
+  expect tab.attribute("Caption for surprise {each(1, 2, 3)}", "maxlength") == "60"
 }

@@ -3,8 +3,9 @@ import json { Json }
 import storage
 import worker
 import ../board/undo_keys { Direction }
+import ../rules/captions { Captions }
 import ../rules/composer
-import ../rules/drawing { Drawing }
+import ../rules/drawing { Drawing, Surprise }
 import ../rules/history { History }
 import ../rules/puzzle { Puzzle }
 import ../rules/recipe { Recipe }
@@ -16,6 +17,7 @@ data Work {
   recipe: Recipe = Recipe {},
   title: Text = "",
   message: Text? = none,
+  captions: [Text?; 3] = [none, none, none],
 }
 
 Work is Json
@@ -35,6 +37,10 @@ pub live title = @work.value.title
 pub live message = @work.value.message
   else Text(Sample.all.first_where(sample => sample.drawing() == @drawing)?.message else "")
 
+pub live captions: Captions = [caption_at(0), caption_at(1), caption_at(2)]
+
+fn caption_at(at: Int) -> Text { @work.value.captions[at] else "" }
+
 // Every change to the drawing comes through here, or through Undo and Redo.
 pub fn redraw(changed: Drawing) {
   if changed == @drawing { return }
@@ -51,6 +57,10 @@ pub fn travel(direction: Direction) {
 pub fn follow(changed: Recipe) { @work.change(it => it.recipe = changed) }
 pub fn set_title(typed: Str) { @work.change(it => it.title = typed) }
 pub fn set_message(typed: Str) { @work.change(it => it.message = Text(typed)) }
+
+pub fn set_caption(surprise: Surprise, typed: Str) {
+  @work.change(it => it.captions[surprise - 1] = Text(typed))
+}
 
 // The latest puzzle to be composed, which lags a moment behind the drawing and the recipe.
 pub var latest: Puzzle? = none

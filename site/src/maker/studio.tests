@@ -1,5 +1,5 @@
 import test_tabs { BrowserTab, TabStorageArea, wait }
-import ../page_helpers { crash, editor_in, open_still }
+import ../page_helpers { crash, editor_in, gift_in, open_still }
 
 with test_tabs
 
@@ -134,4 +134,23 @@ test "work that an earlier version of the page saved is carried on" {
   editor_in(tab, 9).tap(1)
   crash(tab)
   expect editor_in(tab, 9).read() == "##{stripes[2..]}" and tab.value("Title") == "For Sam"
+}
+
+test "work from before surprises had numbers opens as surprise 1, and so do its steps of Undo" {
+  tab = open_still("/")
+  (earlier, shown, later) = ("o@{stripes[2..]}", "@o{stripes[2..]}", "oo{stripes[2..]}")
+  history = `{"earlier": ["", "` + earlier + `"], "later": ["` + later + `"]}`
+  tab.store(
+    :unsent,
+    "work",
+    `{"message": "Hi", "drawing": "` + shown + `", "history": ` + history + `}`,
+  )
+  tab.reload()
+  expect shown_in(tab) == shown.replace("@", "#") and tab.value("Message") == "Hi"
+  expect tab.value("Caption for surprise 1") == ""
+  for (button, drawing) in [("Redo", later), ("Undo", shown), ("Undo", earlier)] {
+    tab.click(button)
+    wait(1s)
+    expect gift_in(tab.value("Link")).puzzle.drawing.to_text() == drawing
+  }
 }

@@ -2,6 +2,7 @@
 import icons { Icon }
 import ../board/board { Board }
 import ../board/scene { Scene }
+import ../rules/drawing { uncircled }
 import ../rules/exposure
 import ../rules/puzzle { Puzzle }
 import ../rules/tally
@@ -15,6 +16,7 @@ pub view TimeLapse(puzzle: Puzzle) {
   var growth = 1.0
 
   live last_round = puzzle.trace.round_count
+  live surprises = puzzle.drawing.surprises()
   live exposed = exposure.exposed_cells(puzzle.drawing.stages, puzzle.trace)
   live still = frame_of(puzzle, @round, @exposed)
   live found = tally.found_by(puzzle, @round)
@@ -53,8 +55,14 @@ pub view TimeLapse(puzzle: Puzzle) {
   />
   <p class="caption" id="progress">
     <span>"Round {@round} of {@last_round}"</span>
-    <span class="rest">"Outside {@found.rest}/{@total.rest}"</span>
-    <span class="circled">"Circled {@found.circled}/{@total.circled}"</span>
+    <span class="rest">"Outside {@found[uncircled]}/{@total[uncircled]}"</span>
+    for surprise in @surprises {
+      name = if @surprises.size > 1 { "Surprise {surprise}:" } else { "Circled" }
+      <span class="circled surprise-{surprise}">
+        "{name} {@found[surprise]}/{@total[surprise]}"
+      </span>
+    }
+    if @surprises.is_empty() { <span class="circled surprise-1">"Circled 0/0"</span> }
   </p>
   <div class="toolbar">
     <button
@@ -96,14 +104,16 @@ fn frame_of(puzzle: Puzzle, round: Int, exposed: [Int]) -> Scene {
 // round would otherwise flatten all the others.
 view Chart(puzzle: Puzzle, round: Int) {
   live rounds = tally.found_in_each_round(puzzle)
-  live most = @rounds.map(found => found.rest + found.circled).max() else 1
+  live most = @rounds.map(found => found.sum()).max() else 1
 
   <div class="chart" aria-hidden="true">
     for done, found in @rounds key done {
-      height = 100.0 * (F64(found.rest + found.circled) / F64(@most)).sqrt()
+      height = 100.0 * (F64(found.sum()) / F64(@most)).sqrt()
       <div class.ahead={done >= round} style.height="{height.round()}%">
-        <div class="circled" style.flex-grow={found.circled}></div>
-        <div class="rest" style.flex-grow={found.rest}></div>
+        for surprise in puzzle.drawing.surprises().reversed() {
+          <div class="circled surprise-{surprise}" style.flex-grow={found[surprise]}></div>
+        }
+        <div class="rest" style.flex-grow={found[uncircled]}></div>
       </div>
     }
   </div>

@@ -1,5 +1,5 @@
 import test_tabs { BrowserTab, css, open_tab, wait }
-import ../page_helpers { board_for, open_still }
+import ../page_helpers { board_for, gift_in, open_cake_in_order, open_still }
 import ../rules/composer
 import ../rules/recipe { Recipe }
 import ../rules/samples { Sample }
@@ -81,5 +81,23 @@ test "a clue is outlined in the round that uses it, and in no other" {
     tab.type("Round", "{round}")
     color = board.color_at(8.96, 0.7)
     expect (color.b - color.r > 60) == (round == used.round)
+  }
+}
+
+test "the figures and the chart show each surprise apart" {
+  // Neither loop is for surprise 1, so that keeps the column between them.
+  tab = open_cake_in_order(3, 2)
+  puzzle = gift_in(tab.value("Link")).puzzle
+  zero_done = exposure.round_that_leads_to(3, puzzle.drawing.stages, puzzle.trace) else 0
+  tab.type("Round", "0")
+  slider = tab.bounding_box("Round")
+  tab.type("Round", "{zero_done}")
+  expect progress(tab)[1..]
+    == ["Outside 134/134", "Surprise 1: 5/5", "Surprise 2: 15/15", "Surprise 3: 0/15"]
+  expect tab.bounding_box("Round") == slider
+  for (round, shown, hidden) in [(zero_done, 2, 3), (zero_done + 1, 3, 2)] {
+    bar = ".chart > div:nth-of-type({round})"
+    expect tab.attribute(css("{bar} .surprise-{hidden}"), "style")?.contains("flex-grow: 0") == true
+    expect tab.bounding_box(css("{bar} .surprise-{shown}")).height > 0.0
   }
 }

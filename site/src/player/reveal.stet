@@ -1,6 +1,7 @@
-// What a player sees at the end: the picture without its clues, and the maker's message.
+// What a player sees at the end: the picture without its clues, the captions and the message.
 import ../board/board { Board }
 import ../board/scene { Scene }
+import ../rules/captions
 import ../rules/gift { Gift }
 
 const confetti_count = 48
@@ -17,8 +18,13 @@ pub view Reveal(gift: Gift, on.again) {
   <section class="reveal">
     <div class="photo">
       <Board scene={scene} role="img" aria-label="The finished picture"/>
+
+      // The captions are in the heading so that a screen reader is told them, before the message.
       <h2 tabindex="-1" autofocus>
-        if gift.message.is_blank() { "Solved!" } else { {gift.message} }
+        for at, caption in captions.in_order(drawing, gift.captions) key at {
+          <span class="told">{caption}</span>
+        }
+        <span>if gift.message.is_blank() { "Solved!" } else { {gift.message} }</span>
       </h2>
     </div>
     <button on.click={on.again()}>"Solve it again"</button>

@@ -19,3 +19,10 @@ pub fn to_send(drawing: Drawing, written: Captions) -> Captions {
 
   sent
 }
+
+// Those for the finished picture, in order.
+pub fn in_order(drawing: Drawing, captions: Captions) -> List<Text> {
+  drawing.surprises()
+    .map(surprise => captions[surprise - 1])
+    .filter(caption => not caption.is_empty())
+}

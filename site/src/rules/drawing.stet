@@ -25,6 +25,9 @@ pub fn Drawing.circled_count(self) -> Int { @stages.count(stage => stage != unci
 
 // The surprises that aren't empty, in order.
 pub fn Drawing.surprises(self) -> List<Surprise> {
+  claim every surprise: Surprise { result.has(surprise) == @stages.has(surprise) }
+  claim every at in 1..result.size { result[at - 1] < result[at] }
+
   all_surprises.filter(surprise => @stages.has(surprise))
 }
 

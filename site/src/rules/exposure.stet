@@ -1,5 +1,5 @@
 // How much of the surprises a solve gives away early.
-import ./drawing { Stage, Surprise }
+import ./drawing { Drawing, Stage, Surprise }
 import ./trace { Trace }
 
 // A circled cell is exposed if it's found while any cell of a lower stage is unknown. Cells that
@@ -33,6 +33,30 @@ pub fn exposed_cells(stages: [Stage], trace: Trace) -> List<Int> {
   }
 
   exposed
+}
+
+// Of a surprise's cells, so many are exposed.
+pub data Share { surprise: Surprise, exposed: Int, cells: Int }
+
+// One for each surprise that isn't empty, in order.
+pub fn by_surprise(drawing: Drawing, trace: Trace) -> List<Share> {
+  require drawing.stages.size == trace.marks.size
+
+  spec stages = drawing.stages
+  claim result.map(share => share.surprise) == drawing.surprises()
+  claim every share in result {
+    share.cells == stages.count(stage => stage == share.surprise)
+      and share.exposed == range_list(0, stages.size).count(cell => {
+        is_exposed(stages, trace, cell) and stages[cell] == share.surprise
+      })
+  }
+
+  exposed = exposed_cells(drawing.stages, trace)
+  drawing.surprises().map(surprise => Share {
+    surprise,
+    exposed: exposed.count(cell => drawing.stages[cell] == surprise),
+    cells: drawing.stages.count(stage => stage == surprise),
+  })
 }
 
 // The round by which all that should come before the surprise is known, or none if the solver never

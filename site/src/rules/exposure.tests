@@ -1,4 +1,6 @@
 import ./balance { Finding }
+import ./gift { Gift }
+import ./helpers { drawn }
 import ./trace { Move }
 
 // A solve in which each cell is found in the given round, or never if that's 0.
@@ -45,4 +47,24 @@ test "a later surprise is exposed by a gap in any earlier one, or in the rest" {
 
 test "an earlier surprise is never exposed by a later one" {
   expect exposed_cells([0, 1, 2, 2], solve_in([1, 2, 0, 5])) == []
+}
+
+test "each surprise has its own count, and an empty one has none" {
+  trace = Gift.from_code("AQODAQABAAAAAAEBAQQAAgICBgIHCAMAAAQ9BRM9")?.puzzle.trace
+    else panic("an old link still opens")
+  expect trace.found_in == [1, 1, 2, 1, 1, 1, 3, 1, 2]
+
+  // These are each surprise's number, its exposed cells and all of its cells.
+  cases: List<(Str, List<(Int, Int, Int)>)> = [
+    ("##o ... b#@", [(1, 0, 2), (2, 0, 1)]),
+    ("##o ... c#B", [(1, 0, 1), (2, 1, 1), (3, 0, 1)]),
+    ("B#c ... o#C", [(1, 0, 1), (2, 1, 1), (3, 2, 2)]),
+    ("@#c ... .##", [(1, 1, 1), (3, 1, 1)]),
+    ("@@b ooo b@B", [(1, 0, 6), (2, 0, 3)]),
+  ]
+
+  for (text, counts) in cases {
+    expect by_surprise(drawn(text), trace).map(it => (Int(it.surprise), it.exposed, it.cells))
+      == counts
+  }
 }
