@@ -188,6 +188,23 @@ h1 em { color: var(--surprise); }
   gap: 1rem;
 }
 
+/* A caption comes after the board and keeps room for a scroll bar, so that it never moves the board.
+   It sticks to the window's edge if its own place is out of view. */
+html:has(.desk) { scrollbar-gutter: stable; }
+.desk > .side-panels { display: flex; flex-direction: column; align-self: stretch; }
+.earned { position: sticky; inset-block: 0.5rem; z-index: 1; }
+.earned:not(:has(p)) { position: absolute; }
+
+.earned:has(p) {
+  padding: 0.6rem 1.1rem;
+  border-radius: 14px;
+  background: var(--foreground);
+  color: var(--background);
+  font: italic 500 1.2rem/1.25 var(--font-heading);
+}
+
+.earned p { margin: 0.2rem 0; }
+
 .hint { background: light-dark(#ffeec7, #4a3610); }
 .hint button { background: var(--card); }
 .player nav { gap: 1.25rem; }
@@ -279,7 +296,9 @@ h1 em { color: var(--surprise); }
 }
 
 @media screen and (max-width: 48rem) {
-  .panels, .desk { grid-template-columns: minmax(0, 1fr); }
+  .panels { grid-template-columns: minmax(0, 1fr); }
+  .desk { display: flex; flex-direction: column; align-items: stretch; }
+  .desk > .side-panels { display: contents; }
   .maker, .player { padding-inline: 0.5rem; }
   .panel { padding-inline: 0.6rem; }
   main > header { padding-inline: 0.6rem; }

@@ -10,8 +10,14 @@ import ../rules/play
 import ../rules/puzzle { Puzzle }
 import ../rules/speech
 
-// The children are more buttons for the toolbar.
-pub view Desk(puzzle: Puzzle, marks: List<Mark>, on.mark: List<Mark>, children: view()) {
+// The captions are those that the marks have earned. The children are more buttons for the toolbar.
+pub view Desk(
+  puzzle: Puzzle,
+  marks: List<Mark>,
+  captions: List<Text>,
+  on.mark: List<Mark>,
+  children: view(),
+) {
   var brush = Mark.shaded
   var drag: Drag? = none
   var asked_about: Hint? = none
@@ -60,6 +66,10 @@ pub view Desk(puzzle: Puzzle, marks: List<Mark>, on.mark: List<Mark>, children: 
       />
     </section>
     <div class="side-panels">
+      // It's the same for every puzzle while it's empty, and so it gives nothing away.
+      <div class="earned" role="status" aria-atomic="false">
+        for at, caption in captions key at { <p>{caption}</p> }
+      </div>
       <p class="sr-only hint-speech" role="status">
         if @hint is some(hint) { {speech.of_hint(puzzle.drawing.grid, hint)} }
       </p>
@@ -89,7 +99,7 @@ view Instructions(puzzle: Puzzle, marks: [Mark]) {
   </section>
 }
 
-// The circle is left out, since even its outline would give something away.
+// The surprises are left out, since even an outline would give something away.
 fn scene_of(puzzle: Puzzle, marks: [Mark], hint: Hint?) -> Scene {
   positions = List.filled_by(puzzle.clues.size, index => index)
   standings = positions.map(index => play.standing(puzzle, index, marks))

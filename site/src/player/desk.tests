@@ -1,8 +1,11 @@
 import random
-import test_tabs { css }
+import test_tabs { BrowserTab, css }
 import ../board/clue_listener { listen_to, to_be_heard }
 import ../board/clue_reader { red_on }
-import ../page_helpers { BoardOnPage, board_for, open_still, store_marks }
+import ../page_helpers {
+  BoardOnPage, board_for, code_in, gift_in, open_captioned_cake, open_still, punchline, setup,
+  store_marks,
+}
 import ../rules/clue { Clue }
 import ../rules/drawing { Drawing }
 import ../rules/gift { Gift }
@@ -134,4 +137,102 @@ test "for random marks, the clues that are red and called broken are those that 
   }
 
   expect ever_broken.size == parts.size
+}
+
+fn play_captioned_cake() -> (BoardOnPage, Drawing) {
+  sent = open_captioned_cake().value("Link")
+  puzzle = gift_in(sent).puzzle
+  tab = open_still("/#play={code_in(sent)}", browser: "friend")
+  (board_for(tab, "The puzzle", puzzle), puzzle.drawing)
+}
+
+fn right_marks_but(drawing: Drawing, is_left: fn(Int) -> Bool) -> List<Mark> {
+  drawing.grid.cells()
+    .map(cell => if is_left(cell) { Mark.unknown } else { Mark.of(drawing.shaded[cell]) })
+}
+
+// They're in a status, so they're spoken too. None may be anywhere else on the page.
+fn captions_in(tab: BrowserTab) -> List<Text> {
+  told = tab.texts(css(".earned[role=status] p"))
+  expect [setup, punchline, "Unused"]
+      .filter(caption => tab.screen().contains(caption))
+      .map(it => copy it)
+    == told
+  told
+}
+
+test "a caption shows just while its surprise and all before it are rightly marked" {
+  set_time_limit(120s)
+  (board, drawing) = play_captioned_cake()
+  tab = board.tab
+  store_marks(board, right_marks_but(drawing, cell => cell == 0 or drawing.stages[cell] == 2))
+  expect captions_in(tab) == [] and not tab.screen().contains("urprise")
+  expect board.told_after(["down"].repeat(6) + ["right"].repeat(3)).contains("urprise") == false
+  tab.click("Blank")
+  place = tab.bounding_box(board.target)
+  board.tap(0)
+  expect captions_in(tab) == [setup] and tab.bounding_box(board.target) == place
+  tab.reload()
+  expect captions_in(tab) == [setup]
+  tab.click("Blank")
+  board.tap(6 * 13 + 7)
+  expect captions_in(tab) == [setup]
+  tab.click("Shade")
+  board.tap(0)
+  expect captions_in(tab) == []
+  store_marks(board, right_marks_but(drawing, cell => drawing.stages[cell] == 1))
+  expect captions_in(tab) == []
+}
+
+test "a stroke earns no caption until it's finished" {
+  set_time_limit(120s)
+  (board, drawing) = play_captioned_cake()
+  store_marks(board, right_marks_but(drawing, cell => cell == 3 or drawing.stages[cell] == 2))
+  board.point_at(3.5, 0.5)
+  board.tab.pointer_down()
+  expect captions_in(board.tab) == []
+  board.tab.pointer_up()
+  expect captions_in(board.tab) == [setup]
+}
+
+test "shading alone earns no caption until the end, which has them all and then the message" {
+  set_time_limit(120s)
+  (board, drawing) = play_captioned_cake()
+  shaded = drawing.grid.cells().filter(cell => drawing.shaded[cell])
+  for cell in shaded.sorted_by(cell => drawing.stages[cell]) {
+    expect captions_in(board.tab) == []
+    board.tap(cell)
+  }
+
+  expect board.tab.texts(css(".photo h2 span")) == [setup, punchline, "Happy birthday!"]
+  expect board.tab.is_focused(css(".photo h2"))
+}
+
+test "on any screen, however it's scrolled, a caption appears in view and doesn't move the board" {
+  set_time_limit(4m)
+  (board, drawing) = play_captioned_cake()
+  tab = board.tab
+  store_marks(board, right_marks_but(drawing, cell => cell == 0 or drawing.stages[cell] == 2))
+  tab.focus(board.target)
+  for (width, height) in [(1280, 800), (390, 800), (360, 480), (700, 360), (844, 390)] {
+    tab.resize(width, height)
+    for scroll in [-2000.0, 150.0] {
+      tab.scroll_by(css("main"), 0.0, scroll)
+      place = tab.bounding_box(board.target)
+      tab.press("shift+space")
+      caption = tab.bounding_box(css(".earned p"))
+      expect 0.0 <= caption.y and caption.y + caption.height <= F64(height)
+      expect tab.bounding_box(board.target) == place
+      tab.press("shift+space")
+    }
+  }
+}
+
+test "an old link keeps the marks that the older page saved for it, and ends with no caption" {
+  board = open_every_kind()
+  board.tab.store(:unsent, "marks-4120861645", `"##?...?#?"`)
+  board.tab.reload()
+  expect board.read() == "##? ... ?#?"
+  board.tap(8)
+  expect board.tab.texts(css(".photo h2")) == ["Solved!"]
 }

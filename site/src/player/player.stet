@@ -6,6 +6,7 @@ import extra/undo
 import widgets/dialog
 import ../board/sheet { SheetDialog }
 import ../board/undo_keys { Direction }
+import ../rules/captions
 import ../rules/gift { Gift }
 import ../rules/mark { Mark }
 import ../rules/play
@@ -79,7 +80,7 @@ pub view Player(gift: Gift) {
     if play.is_solved(gift.puzzle, @marks) {
       <Reveal gift={gift} on.again={change(unmarked(gift))}/>
     } else {
-      <Desk puzzle={gift.puzzle} marks={@marks} on.mark={change(value)}>
+      <Desk puzzle={gift.puzzle} marks={@marks} captions={captions.earned(gift.puzzle.drawing, gift.captions, @marks)} on.mark={change(value)}>
         <button
           class="ghost icon"
           aria-label="Undo"
