@@ -68,7 +68,7 @@ h1 em { color: var(--surprise); }
 
 .caption-fields { display: grid; gap: 0.3rem; font-size: 0.875rem; font-weight: 500; }
 .caption-fields label { grid-template-columns: auto auto 1fr; align-items: center; gap: 0 0.4rem; }
-.caption-fields small { grid-column: 3; }
+.caption-fields :is(input, small) { grid-column: 3; }
 
 .panel > .toolbar:first-of-type { min-height: 2.5rem; }
 

@@ -1,4 +1,4 @@
-import test_tabs { css, wait }
+import test_tabs { BrowserTab, css, wait }
 import ../page_helpers {
   BoardOnPage, board_for, code_in, editor_in, gift_in, loop_on_cake, open_captioned_cake,
   open_still, punchline, setup,
@@ -136,4 +136,23 @@ test "captions travel in the link, but an empty surprise's stays with the maker"
 test "a caption has up to 60 characters" {
   tab = open_still("/")
   expect tab.attribute("Caption for surprise {each(1, 2, 3)}", "maxlength") == "60"
+}
+
+fn caption_fields(tab: BrowserTab) -> List<Text> {
+  [1, 2, 3].map(number => tab.value("Caption for surprise {number}"))
+}
+
+test "a sample brings its own captions, which go when it changes, and never replace the maker's" {
+  set_time_limit(120s)
+  tab = open_still("/")
+  tab.click("Nest")
+  wait(1s)
+  expect caption_fields(tab) == ["Someone new is on the way.", "Make that two.", ""]
+  expect gift_in(tab.value("Link")).captions == Sample.nest.captions()
+  expect tab.has_text(css("#report"), "The surprises come in order.")
+  tab.type("Caption for surprise 2", "Mine")
+  editor_in(tab, 15).tap(0)
+  expect caption_fields(tab) == ["", "Mine", ""] and tab.value("Message") == ""
+  tab.click("Undo")
+  expect caption_fields(tab) == ["Someone new is on the way.", "Mine", ""]
 }

@@ -3,7 +3,7 @@ import json { Json }
 import storage
 import worker
 import ../board/undo_keys { Direction }
-import ../rules/captions { Captions }
+import ../rules/captions { Captions, no_captions }
 import ../rules/composer
 import ../rules/drawing { Drawing, Surprise }
 import ../rules/history { History }
@@ -33,13 +33,14 @@ pub live can_redo = @work.value.history.can_redo()
 pub live recipe = @work.value.recipe
 pub live title = @work.value.title
 
-// A sample's message only goes with its own picture, and never replaces one that the maker wrote.
-pub live message = @work.value.message
-  else Text(Sample.all.first_where(sample => sample.drawing() == @drawing)?.message else "")
-
+// A sample's words only go with its own picture, and never replace those that the maker wrote.
+live sample = Sample.all.first_where(it => it.drawing() == @drawing)
+pub live message = @work.value.message else Text(@sample?.message else "")
 pub live captions: Captions = [caption_at(0), caption_at(1), caption_at(2)]
 
-fn caption_at(at: Int) -> Text { @work.value.captions[at] else "" }
+fn caption_at(at: Int) -> Text {
+  @work.value.captions[at] else (@sample?.captions() else no_captions)[at]
+}
 
 // Every change to the drawing comes through here, or through Undo and Redo.
 pub fn redraw(changed: Drawing) {

@@ -27,7 +27,7 @@ test "a mistake is pointed out before anything else" {
   expect hint_at("???.") == ("The framed cell is wrong.", "????")
 }
 
-test "each hint follows from its clues and the marks so far, and the circle comes last" {
+test "each hint follows from its clues and the marks so far, and the surprises come in order" {
   set_time_limit(120s)
   drawing = each(Sample.all).drawing()
   puzzle = composer.compose(drawing, Recipe { level: each(Level.all) })
@@ -37,9 +37,9 @@ test "each hint follows from its clues and the marks so far, and the circle come
     fact = Fact.comparing(drawing.grid, clues[0], clues[clues.size - 1])
       else Fact.of(drawing.grid, clues[0])
     expect findings.all(finding => fact.findings(marks).has(finding))
-    is_rest_done =
-      drawing.grid.cells().all(cell => drawing.stages[cell] > 0 or marks[cell] != :unknown)
-    expect is_rest_done or not hint.cells().any(cell => drawing.stages[cell] > 0)
+    unmarked = drawing.grid.cells().filter(cell => marks[cell] == :unknown)
+    earliest = unmarked.map(cell => drawing.stages[cell]).min()
+    expect hint.cells().all(cell => drawing.stages[cell] == earliest)
     marks = hint.followed(marks)
   }
 

@@ -1,4 +1,5 @@
 // Drawings to start from.
+import ./captions { Captions, no_captions }
 import ./drawing { Drawing }
 
 pub table Sample | label: Str | message: Str {
@@ -6,6 +7,7 @@ pub table Sample | label: Str | message: Str {
   letter         | "Letter"   | "You worked that out. I knew you would."
   parcel         | "Parcel"   | "Her name is Biscuit, and she arrives on Saturday."
   hat            | "Top hat"  | "Two tickets to the magic show. You're taking me."
+  nest | "Nest" | "Twins, due in June. Start knitting."
 }
 
 pub fn Sample.drawing(self) -> Drawing {
@@ -14,9 +16,14 @@ pub fn Sample.drawing(self) -> Drawing {
     :letter => letter
     :parcel => parcel
     :hat => hat
+    :nest => nest
   }
 
   Drawing.parse(text) else panic("a sample is a square of symbols")
+}
+
+pub fn Sample.captions(self) -> Captions {
+  if self == :nest { ["Someone new is on the way.", "Make that two.", ""] } else { no_captions }
 }
 
 const cake = """
@@ -81,4 +88,22 @@ const hat = """
   ...#########...
   ...#########...
   ...#########...
+  """
+
+const nest = """
+  ......#.#......
+  ......###......
+  .......#.......
+  .o@@@oo.bbBBBb.
+  .o@o@@@.BBBbBb.
+  .o@@@oo.bbBBBb.
+  .@@@@oo.bbBBBB.
+  .@@@@@o.bBBBBB.
+  ###############
+  ###.###.###.###
+  .####.###.####.
+  ..###########..
+  ....#######...#
+  .......##....#.
+  #############..
   """
