@@ -28,6 +28,7 @@ pub view SheetDialog(gift: Gift, offers_answer: Bool, on.close) {
     <article class="paper light">
       <h1>{gift.heading()}</h1>
       <p>"Shade cells to find the hidden picture. You never have to guess."</p>
+      <p>"Shade lightly, so that you can still read the numbers."</p>
       <Board
         scene={Scene {
           grid,

@@ -86,5 +86,6 @@ test "the puzzle page has no sign of a surprise, and the answer page has the cap
   expect board.read() == List.filled(13, ".............").join(" ") and badges_on(board) == []
   [puzzle_page, answer_page] = tab.texts(css(".paper")) else panic("there are two pages")
   expect not [setup, punchline, "Unused", "urprise"].any(words => puzzle_page.contains(words))
+  expect puzzle_page.contains("Shade lightly, so that you can still read the numbers.")
   expect answer_page == "The answer {setup} {punchline} Happy birthday!"
 }

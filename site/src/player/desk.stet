@@ -93,7 +93,8 @@ view Instructions(puzzle: Puzzle, marks: [Mark]) {
     <Legend puzzle={puzzle}/>
     <p class="caption">
       "Tap or drag to mark cells, and again to clear them. Right-click or Shift uses the other "
-      "brush. A clue turns red if your marks break it."
+      "brush. The arrow keys move about, and Space marks a cell. A clue turns red if your marks "
+      "break it."
     </p>
     <p class="caption">"{marks.count(mark => mark != :unknown)} of {marks.size} cells marked"</p>
   </section>

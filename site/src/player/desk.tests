@@ -72,6 +72,11 @@ test "a screen reader is told the clues at the cursor, and no others" {
     == "Row 3, column 3: unmarked. Clue: the same color as row 3, column 2."
 }
 
+test "the instructions mention the keys" {
+  expect open_every_kind().tab
+    .has_text(css(".desk"), "The arrow keys move about, and Space marks a cell.")
+}
+
 test "it's told when a cell has no clue" {
   tab = open_still("/")
   tab.click("Play it")
