@@ -14,6 +14,7 @@
 
 canvas { display: block; width: 100%; aspect-ratio: 1; border-radius: 4px; }
 canvas.touchable { cursor: crosshair; touch-action: none; user-select: none; }
+canvas.touchable.scrolls { touch-action: manipulation; }
 
 .panel {
   display: flex;
@@ -188,9 +189,24 @@ h1 em { color: var(--surprise); }
   gap: 1rem;
 }
 
+.zoom-frame > div { position: relative; }
+.zoom-frame.zoomed { aspect-ratio: 1; overflow: auto; overscroll-behavior-x: contain; }
+
+/* Zoom enlarges a board even if its cells were big enough already. */
+.zoom-frame.zoomed > div { width: 125%; }
+#sought { position: absolute; scroll-margin: 0.5rem; pointer-events: none; }
+.zoom-switch label { flex: none; }
+
+/* The switch is for small screens, but it stays for as long as it's on. */
+.zoom-switch:not(:has(:checked)) { display: none; }
+
+@media (max-width: 48rem), (max-height: 32rem) {
+  .zoom-switch:not(:has(:checked)) { display: flex; }
+}
+
 /* A caption comes after the board and keeps room for a scroll bar, so that it never moves the board.
    It sticks to the window's edge if its own place is out of view. */
-html:has(.desk) { scrollbar-gutter: stable; }
+@media (pointer: fine) { html:has(.desk) { scrollbar-gutter: stable; } }
 .desk > .side-panels { display: flex; flex-direction: column; align-self: stretch; }
 .earned { position: sticky; inset-block: 0.5rem; z-index: 1; }
 .earned:not(:has(p)) { position: absolute; }
@@ -299,6 +315,7 @@ html:has(.desk) { scrollbar-gutter: stable; }
   .panels { grid-template-columns: minmax(0, 1fr); }
   .desk { display: flex; flex-direction: column; align-items: stretch; }
   .desk > .side-panels { display: contents; }
+  html:has(.earned p) { scroll-padding-bottom: 7rem; }
   .maker, .player { padding-inline: 0.5rem; }
   .panel { padding-inline: 0.6rem; }
   main > header { padding-inline: 0.6rem; }

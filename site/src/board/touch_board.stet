@@ -15,8 +15,10 @@ const right_button = 2
 fn can_draw(button: Int) -> Bool { button == main_button or button == right_button }
 
 // `drag` holds the drag that's under way, for the caller to preview. It only counts once it's sent
-// to `on.finish`, so one that's interrupted changes nothing.
-pub view TouchBoard(scene: Scene, label: Str, edit drag: Drag?, on.finish: Drag) {
+// to `on.finish`, so one that's interrupted changes nothing. On a board that `scrolls`, a finger
+// only marks by tapping. `on.key_at` is told the cursor's cell after each key.
+pub view TouchBoard(scene: Scene, label: Str, edit drag: Drag?, on.finish: Drag, scrolls: Bool = false, on.key_at: Int) {
+  var touched: Point? = none
   var pointer_id = 0
   var cursor = 0
   var shows_cursor = false
@@ -29,10 +31,19 @@ pub view TouchBoard(scene: Scene, label: Str, edit drag: Drag?, on.finish: Drag)
     is_second_finger = @drag is not none and event.id != @pointer_id
     if is_second_finger or not can_draw(event.button) { return }
     point = scene.point_under(event)
+    @shows_cursor = false
+    @touched = if scrolls and (event.touch or event.pen) { point } else { none }
+    if @touched is not none { return }
     @drag = Drag { path: [point], is_reversed: event.button == right_button or event.shift }
     @pointer_id = event.id
     @cursor = point.cell(scene.grid) else @cursor
-    @shows_cursor = false
+  }
+
+  // Only the browser can tell a tap from a touch that scrolls, or that stops a scroll.
+  fn tap(event: PointerEvent) {
+    point = @touched.take() else return
+    @cursor = point.cell(scene.grid) else @cursor
+    on.finish(Drag { path: [point], is_reversed: event.shift })
   }
 
   fn extend(event: PointerEvent) {
@@ -62,19 +73,25 @@ pub view TouchBoard(scene: Scene, label: Str, edit drag: Drag?, on.finish: Drag)
     }
 
     @shows_cursor = event.key != "Escape"
+    if @shows_cursor { on.key_at(@cursor_cell) }
     event.prevent_default()
   }
 
   <Board
     scene={Scene { ..scene, cursor: if @shows_cursor { @cursor_cell } else { none } }}
     class="touchable"
+    class.scrolls={scrolls}
     role="application"
     tabindex="0"
     aria-label={label}
     on.pointerdown={begin(event)}
     on.pointermove={extend(event)}
     on.pointerup={finish(event)}
-    on.pointercancel={if event.id == @pointer_id { @drag = none }}
+    on.pointercancel={
+      @touched = none
+      if event.id == @pointer_id { @drag = none }
+    }
+    on.click={tap(event)}
     on.contextmenu={event.prevent_default()}
     on.keydown={press(event)}
     on.focus={@has_focus = true}

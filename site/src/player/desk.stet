@@ -9,6 +9,7 @@ import ../rules/mark { Mark }
 import ../rules/play
 import ../rules/puzzle { Puzzle }
 import ../rules/speech
+import ./zoom_frame { ZoomFrame }
 
 // The captions are those that the marks have earned. The children are more buttons for the toolbar.
 pub view Desk(
@@ -21,6 +22,10 @@ pub view Desk(
   var brush = Mark.shaded
   var drag: Drag? = none
   var asked_about: Hint? = none
+  var is_zoomed = false
+
+  // The cell that the player was last at, or was last shown.
+  var sought = 0
 
   // A hint stays up while the player fills its cells in, and goes once the next one is another.
   live hint = match (@asked_about, next_hint(puzzle, marks)) {
@@ -33,6 +38,20 @@ pub view Desk(
   fn after(held: Drag) -> List<Mark> {
     used = Mark.of((@brush == :shaded) != held.is_reversed)
     play.brushed(marks, used, gesture.cells_along(puzzle.drawing.grid, held.path))
+  }
+
+  action seek(cell: Int) {
+    restart if running
+
+    @sought = cell
+    if @is_zoomed { await zoom_frame.bring_into_view() }
+  }
+
+  fn seek_hint() { seek(@hint?.cells().min() else @sought) }
+
+  fn finish(held: Drag) {
+    @sought = held.path.last()?.cell(puzzle.drawing.grid) else @sought
+    on.mark(after(held))
   }
 
   // Without this, a hint that was asked for once would come back whenever it applied again.
@@ -53,17 +72,44 @@ pub view Desk(
             <span class="swatch"></span>"Blank"
           </button>
         </div>
-        <button class="ghost end" on.click={@asked_about = next_hint(puzzle, marks)}>
+        <button
+          class="ghost end"
+          on.click={
+            @asked_about = next_hint(puzzle, marks)
+            seek_hint()
+          }
+        >
           <Icon name={icons.lightbulb}/>"Hint"
         </button>
         children()
       </div>
-      <TouchBoard
-        scene={@scene}
-        label="The puzzle"
-        drag={edit @drag}
-        on.finish={on.mark(after(value))}
-      />
+      <ZoomFrame scene={@scene} is_zoomed={@is_zoomed} sought={@sought}>
+        <TouchBoard
+          scene={@scene}
+          label="The puzzle"
+          drag={edit @drag}
+          scrolls={@is_zoomed}
+          on.finish={finish(value)}
+          on.key_at={seek(value)}
+        />
+      </ZoomFrame>
+      <div class="toolbar zoom-switch">
+        <label>
+          <input
+            type="checkbox"
+            role="switch"
+            checked={@is_zoomed}
+            on.change={
+              @is_zoomed = checked
+              seek_hint()
+            }
+          />
+          "Zoom"
+        </label>
+        if @is_zoomed {
+          <span class="caption end">"Swipe to move about, and tap to mark."</span>
+        }
+      </div>
     </section>
     <div class="side-panels">
       // It's the same for every puzzle while it's empty, and so it gives nothing away.

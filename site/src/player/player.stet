@@ -80,7 +80,12 @@ pub view Player(gift: Gift) {
     if play.is_solved(gift.puzzle, @marks) {
       <Reveal gift={gift} on.again={change(unmarked(gift))}/>
     } else {
-      <Desk puzzle={gift.puzzle} marks={@marks} captions={captions.earned(gift.puzzle.drawing, gift.captions, @marks)} on.mark={change(value)}>
+      <Desk
+        puzzle={gift.puzzle}
+        marks={@marks}
+        captions={captions.earned(gift.puzzle.drawing, gift.captions, @marks)}
+        on.mark={change(value)}
+      >
         <button
           class="ghost icon"
           aria-label="Undo"
