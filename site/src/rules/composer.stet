@@ -37,6 +37,8 @@ pub fn compose(drawing: Drawing, recipe: Recipe) -> Puzzle {
 }
 
 fn attempt(drawing: Drawing, recipe: Recipe, number: Int) -> Draft {
+  claim result.drawing == drawing and result.recipe == recipe
+
   var draft = Draft(drawing, recipe, number)
 
   // A count that's chosen on its own is used up at once, so there would be none left to compare.
