@@ -36,8 +36,8 @@ pub fn BoardOnPage.color_at(self, x: F64, y: F64) -> TestColor {
 }
 
 // The cells in reading order: "@" is a finished surprise, "#" is ink, "." is white, "?" is
-// undecided, and "o" is a circled white cell. Surprises 2 and 3 have "B" and "b", and "C" and "c". It looks near each cell's bottom right corner, where
-// no clue is drawn.
+// undecided, and "o" is a circled white cell. Surprises 2 and 3 have "B" and "b", and "C" and "c".
+// It looks near each cell's bottom right corner, where no clue is drawn.
 pub fn BoardOnPage.read(self) -> Text {
   (corner, cell_width) = (@pixel(0.78), @pixel(1.0) - @pixel(0.0))
   var rows = List<Text>()
@@ -162,7 +162,10 @@ pub const punchline = "Oh. There's more."
 // The same, with a caption for each of the two, one for the empty third, and a message.
 pub fn open_captioned_cake() -> BrowserTab {
   tab = open_cake_in_order()
-  for at, caption in [setup, punchline, "Unused"] { tab.type("Caption for surprise {at + 1}", caption) }
+  for at, caption in [setup, punchline, "Unused"] {
+    tab.type("Caption for surprise {at + 1}", caption)
+  }
+
   tab.type("Message", "Happy birthday!")
   tab
 }

@@ -132,7 +132,12 @@ fn Eye.clues_in(self, cell: Int) -> List<Clue> {
   if @dot_in(cell) is some(dot) { clues.push(dot) }
 
   // A count is smaller beside a dot, a letter or a badge.
-  size = if clues.is_empty() and @letters_in(cell).is_empty() and @badge_in(cell) is none { 0.52 } else { 0.42 }
+  size = if clues.is_empty() and @letters_in(cell).is_empty() and @badge_in(cell) is none {
+    0.52
+  } else {
+    0.42
+  }
+
   count = Spot { x, y, size, ground: @color(x + 0.46 * size, y + 0.1 * size) }
   if @glyph(count, digits) is some(total) { clues.push(:count(cell, total)) }
   paint = @paint(cell)
@@ -167,7 +172,9 @@ fn Eye.badge_in(self, cell: Int) -> Int? {
   (x, y) = @middle(cell)
   for (inner, shift, size) in [(0.0, -0.26, 0.54), (-0.18, -0.355, 0.37), (0.18, 0.355, 0.37)] {
     ground = @color(x + inner, y + inner)
-    if is_badge(ground) { return @glyph(Spot { x: x + shift, y: y + shift, size, ground }, digits) }
+    if is_badge(ground) {
+      return @glyph(Spot { x: x + shift, y: y + shift, size, ground }, digits)
+    }
   }
 
   none
@@ -176,7 +183,9 @@ fn Eye.badge_in(self, cell: Int) -> Int? {
 // Each cell that has a surprise's number, with that number.
 pub fn badges_on(board: BoardOnPage) -> List<(Int, Int)> {
   eye = eye_on(board)
-  List.filled_by(board.side * board.side, cell => cell).filter_map(cell => (cell, try eye.badge_in(cell)))
+  List
+    .filled_by(board.side * board.side, cell => cell)
+    .filter_map(cell => (cell, try eye.badge_in(cell)))
 }
 
 fn Eye.middle(self, cell: Int) -> (F64, F64) {

@@ -24,9 +24,10 @@ const crowded_number = NumberSize { height: 0.42, radius: 0.23 }
 pub fn clues(pen: CanvasRenderingContext2D, scene: Scene) {
   badged = piece_starts(scene.grid, scene.stages)
   for cell in badged { badge(pen, scene, cell) }
-  crowded = badged + scene.clues
-    .filter(clue => clue.kind() == :given or clue.is_lettered(scene.grid))
-    .flat_map(clue => clue.cells(scene.grid))
+  crowded = badged
+    + scene.clues
+      .filter(clue => clue.kind() == :given or clue.is_lettered(scene.grid))
+      .flat_map(clue => clue.cells(scene.grid))
   for i in 0..scene.clues.size {
     pen.global_alpha = if scene.faded.has(i) { 0.35 } else { 1.0 }
     one_clue(pen, scene, i, crowded)

@@ -17,7 +17,14 @@ fn can_draw(button: Int) -> Bool { button == main_button or button == right_butt
 // `drag` holds the drag that's under way, for the caller to preview. It only counts once it's sent
 // to `on.finish`, so one that's interrupted changes nothing. On a board that `scrolls`, a finger
 // only marks by tapping. `on.key_at` is told the cursor's cell after each key.
-pub view TouchBoard(scene: Scene, label: Str, edit drag: Drag?, on.finish: Drag, scrolls: Bool = false, on.key_at: Int) {
+pub view TouchBoard(
+  scene: Scene,
+  label: Str,
+  edit drag: Drag?,
+  on.finish: Drag,
+  scrolls: Bool = false,
+  on.key_at: Int,
+) {
   var touched: Point? = none
   var pointer_id = 0
   var cursor = 0
@@ -77,35 +84,39 @@ pub view TouchBoard(scene: Scene, label: Str, edit drag: Drag?, on.finish: Drag,
     event.prevent_default()
   }
 
-  <Board
-    scene={Scene { ..scene, cursor: if @shows_cursor { @cursor_cell } else { none } }}
-    class="touchable"
-    class.scrolls={scrolls}
-    role="application"
-    tabindex="0"
-    aria-label={label}
-    on.pointerdown={begin(event)}
-    on.pointermove={extend(event)}
-    on.pointerup={finish(event)}
-    on.pointercancel={
-      @touched = none
-      if event.id == @pointer_id { @drag = none }
-    }
-    on.click={tap(event)}
-    on.contextmenu={event.prevent_default()}
-    on.keydown={press(event)}
-    on.focus={@has_focus = true}
-    on.blur={
-      @has_focus = false
-      @shows_cursor = false
-    }
-  />
+  // The keyboard has its own way to mark a cell, so this only has to hear a finger.
+  <div role="presentation" on.click={tap(event)}>
+    <Board
+      scene={Scene { ..scene, cursor: if @shows_cursor { @cursor_cell } else { none } }}
+      class="touchable"
+      class.scrolls={scrolls}
+      role="application"
+      tabindex="0"
+      aria-label={label}
+      on.pointerdown={begin(event)}
+      on.pointermove={extend(event)}
+      on.pointerup={finish(event)}
+      on.pointercancel={
+        @touched = none
+        if event.id == @pointer_id { @drag = none }
+      }
+      on.contextmenu={event.prevent_default()}
+      on.keydown={press(event)}
+      on.focus={@has_focus = true}
+      on.blur={
+        @has_focus = false
+        @shows_cursor = false
+      }
+    />
+  </div>
 
   // This is always there, since a screen reader may miss a status that arrives with its text.
   <p class="sr-only cell-speech" role="status">
     if @has_focus {
       {speech.of_cell(scene.grid, scene.marks, scene.clues, scene.broken, @cursor_cell)}
-      if scene.stage_of(@cursor_cell) != uncircled { ", in surprise {scene.stage_of(@cursor_cell)}" }
+      if scene.stage_of(@cursor_cell) != uncircled {
+        ", in surprise {scene.stage_of(@cursor_cell)}"
+      }
     }
   </p>
 }

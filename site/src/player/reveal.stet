@@ -24,7 +24,9 @@ pub view Reveal(gift: Gift, on.again) {
         for at, caption in captions.in_order(drawing, gift.captions) key at {
           <span class="told">{caption}</span>
         }
-        <span>if gift.message.is_blank() { "Solved!" } else { {gift.message} }</span>
+        <span>
+          if gift.message.is_blank() { "Solved!" } else { {gift.message} }
+        </span>
       </h2>
     </div>
     <button on.click={on.again()}>"Solve it again"</button>

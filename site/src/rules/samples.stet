@@ -7,7 +7,7 @@ pub table Sample | label: Str | message: Str {
   letter         | "Letter"   | "You worked that out. I knew you would."
   parcel         | "Parcel"   | "Her name is Biscuit, and she arrives on Saturday."
   hat            | "Top hat"  | "Two tickets to the magic show. You're taking me."
-  nest | "Nest" | "Twins, due in June. Start knitting."
+  nest           | "Nest"     | "Twins, due in June. Start knitting."
 }
 
 pub fn Sample.drawing(self) -> Drawing {
