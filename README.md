@@ -46,13 +46,13 @@ Those that you wrote stay.
 | A stitch, or a letter | The two cells are the same color |
 | A dot | The cell's own color. It's only used when no other allowed clue will do |
 
-The composer first leads the solver through the rest, with clues that say nothing about the circle.
+The composer first leads the solver through the rest, with clues that say nothing about any surprise.
 Then it takes each surprise in turn, and looks for a way in that needs the last cell before it, with
 clues that say nothing about the later ones. Last, it goes back over its dots. One stays only if,
-without it, the level's solver would get stuck or expose more cells in
-all, and no other allowed clue will do. That means no one clue in that dot's place, by the level's
-solver, with no more exposed. A puzzle has at most twelve lettered links, and two letters in a cell.
-No letters are held back for the circle, so the rest may use them all.
+without it, the level's solver would get stuck or expose more cells in all, and no other allowed clue
+will do. That means no one clue in that dot's place, by the level's solver, with no more exposed. A
+puzzle has at most twelve lettered links, and two letters in a cell. No letters are held back for the
+surprises, so the rest may use them all.
 
 On every board and on paper, a white dot is a ring round pure white and a dark one is solid, whatever
 the cell's mark. On a shaded cell a dark dot is gray, so that it shows. No dot or letter overlaps a
@@ -73,7 +73,8 @@ number, since a count that shares its cell with one is set smaller.
   needs only the shading.
 - **On a phone there's a Zoom switch,** for cells of at least 36 pixels. While it's on, a finger's
   drag moves the board and marks nothing, and a tap marks one cell. The keyboard's cursor stays in
-  view, and a hint brings a framed cell into view.
+  view, and a hint brings a framed cell into view. The switch is there in any window that's at most
+  768 pixels wide or 512 high, and is off again after a reload.
 - **Start over asks first,** and clears nothing until the player agrees. Escape keeps the marks, and
   Undo takes a clearing back. With no marks it asks nothing, and nor does "Solve it again".
 
@@ -86,7 +87,7 @@ cell is **exposed** if it's found before, or in the same round as, the last cell
 in any lower-numbered surprise.
 
 That's an expected order. Someone who guesses, or follows one thread and neglects the others, can
-get into the circle sooner. The report says so wherever it gives a count, and gives no second figure.
+get into a surprise sooner. The report says so wherever it gives a count, and gives no second figure.
 
 ## The rules, and how they're checked
 
@@ -100,21 +101,25 @@ get into the circle sooner. The report says so wherever it gives a count, and gi
 - **The solver misses nothing, and never guesses.** A round finds a cell exactly when all the
   pictures that fit one clue and the marks so far agree on it. If there's no such cell, it does the
   same for each two counts (`deduction.stet`, `solver.stet`, `puzzle.stet`).
-- **The count of exposed cells is exact** for those rounds. A circled cell that's known in any frame
-  while the rest has a gap is always counted, and the figures under a frame count that frame's cells
-  (`exposure.stet`, `tally.stet`).
-- **The drawing is never altered.** The composer's puzzle has the very drawing and circle that it
-  was given. Circling never changes the ink, and the pen never moves the circle (`composer.stet`,
-  `gesture.stet`).
+- **The count of exposed cells is exact** for those rounds, in all and for each surprise. A circled
+  cell that's known in any frame while the rest or an earlier surprise has a gap is always counted,
+  and the figures under a frame count that frame's cells (`exposure.stet`, `tally.stet`).
+- **The drawing is never altered.** The composer's puzzle has the very drawing and surprises that it
+  was given. Circling never changes the ink, and the pen never moves a surprise. Circling one
+  surprise only moves cells into it, or uncircles its own (`composer.stet`, `gesture.stet`).
+- **A caption has to be earned.** Those that are picked for a player's marks are exactly the captions
+  of the surprises that have cells and are rightly marked, along with all that comes before them.
+  Those that are picked for a link leave out an empty surprise's (`captions.stet`). That the page
+  shows and sends just those is only tested.
 - **No dot could simply go.** Without any one of a composed puzzle's dots, the level's solver gets
   stuck or exposes more (`composer.stet`, `dots.stet`).
 - **A stroke changes only the cells on its path.** Those are within half a cell of the line from the
   middle of one cell in which the pointer was seen to the middle of the next. The pen and the eraser
   miss no cell in which it was seen, and a player's brush changes no cell but those it's given
   (`stroke.stet`, `gesture.stet`, `play.stet`).
-- **A link opens what the maker saw.** A puzzle's code reads back as the same drawing, circle, clues,
-  rounds, title and message. That's for words of up to 65,535 bytes, far more than the fields hold
-  (`gift.stet`).
+- **A link opens what the maker saw.** A puzzle's code reads back as the same drawing, surprises,
+  clues, rounds, title, captions and message. That's for words of up to 65,535 bytes, far more than
+  the fields hold (`gift.stet`).
 - **A player is judged fairly.** A puzzle counts as solved exactly when its shading matches the
   drawing. A clue is judged broken exactly when no way of filling in the unmarked cells could meet
   it, and so never while the marks are all right (`play.stet`). Painting it red is only tested.
@@ -146,6 +151,14 @@ such puzzles of up to 450 clues.
 - That the surprise does come last. It does for each sample at each level, and nearly always for a
   circle in one piece. It usually doesn't for scattered cells or with links turned off, and often
   doesn't with another kind of clue off. The report then says so.
+- That several surprises come in order. With every kind of clue and each in one piece, they do in at
+  least 97 of 100 random drawings at each level, if each has both colors and four cells or more. Where
+  most drawings have one that's tiny or all one color, it's at least 90.
+- That a lone surprise has the clues and the link that it had before there could be several, against
+  checksums from that page. That older links, marks and saved work still open.
+- That a caption appears in view and doesn't move the board, in five sizes of window. The captions of
+  the finished picture and the answer page, and the sample's.
+- Zoom, with Chromium's simulated fingers. No real phone has been tried.
 - That Gentle and Steady never need counts to be compared.
 - That each kind of clue is red, and is spoken of as broken, just when it's judged so. For random
   marks on a 3 × 3 puzzle, that's compared with trying every picture.
@@ -171,11 +184,18 @@ say the wrong thing.
 
 ## Limits
 
-- A link holds the drawing and the message. They aren't readable at a glance, but aren't encrypted.
+- A link holds the drawing, the captions and the message. They aren't readable at a glance, but
+  aren't encrypted.
+- Some orders can't be had. A link never changes color, so an all-black surprise may have no way on
+  to an all-white one that's far off. The report then counts what's exposed.
+- As with the title, the browser counts an emoji as two or more of a caption's 60 characters.
+- While Zoom is on, the run lengths scroll with the board, so they may be out of view.
 - With links alone, the three levels may give the same puzzle.
 - The page ships no font, so its boards use the system's.
 - Composing usually takes under a second, in a worker. The slowest that's been found takes 25
-  seconds: Tricky on a 15 × 15 checkerboard with scattered circled cells. That's accepted.
+  seconds: Tricky on a 15 × 15 checkerboard with scattered circled cells. That's accepted. Several
+  surprises get more attempts, so where they can't be put in order, as with links off, a large Tricky
+  puzzle can take several seconds.
 - The sheet fits upright A4 or Letter paper. On A5, or sideways, it runs onto a second page.
 
 ## The code
@@ -185,5 +205,7 @@ paints a canvas and takes strokes, and maker and player are the two screens.
 
 It uses Stet's look, icons, dialog, toasts, shortcuts and, for the player, extra/undo. The maker has
 a history of its own, since that one can't be saved. It leaves extra/gestures and extra/zoomable,
-since a drag here draws and mustn't pan, and widgets/tabs, since the tools and levels are toggles
-with no panels of their own.
+since a drag here usually draws. Zoom scrolls as any box does, where extra/zoomable would take the
+arrow keys and double taps from the board. It also leaves widgets/toasts for captions, since those
+last as long as the marks do, and widgets/tabs, since the tools and levels are toggles with no
+panels of their own.
