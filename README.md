@@ -195,7 +195,8 @@ say the wrong thing.
 - Composing usually takes under a second, in a worker. The slowest that's been found takes 25
   seconds: Tricky on a 15 × 15 checkerboard with scattered circled cells. That's accepted. Several
   surprises get more attempts, so where they can't be put in order, as with links off, a large Tricky
-  puzzle can take several seconds.
+  puzzle can take several seconds. One such checkerboard took twice as long with three surprises as
+  with the same cells in one.
 - The sheet fits upright A4 or Letter paper. On A5, or sideways, it runs onto a second page.
 
 ## The code
