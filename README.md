@@ -6,7 +6,7 @@ tried in Chromium.
 
 1. **Draw** on a grid of up to 15 × 15, and **circle** up to three surprises, in the order of the joke.
 2. **Watch** a time-lapse of it being solved, under a report of how many circled cells come early.
-3. **Set the difficulty,** choose which kinds of clue to use, or try another set of clues.
+3. **Set the difficulty** and any head start, choose the kinds of clue, or try another set of clues.
 4. **Give it away** as a link, which has hints, your captions and your message, or as a printed sheet.
 
 The boards also take the arrow keys, Space and Shift+Space. Your drawing and a player's marks are
@@ -36,6 +36,21 @@ Those that you wrote stay.
   captions in order, and then the message. The sheet's puzzle page has none.
 - **Older links and saved work,** with their steps of Undo, open with their circle as surprise 1.
   Their players keep their marks.
+
+## A head start
+
+- **The maker chooses None, Half or Three quarters.** It's None at first and for older saved work.
+  It's saved, and stays when the drawing changes. With any but None, the maker is told how many cells
+  the player starts with.
+- **The link opens with the time-lapse's first rounds marked,** both shaded and blank. It gives as
+  many whole rounds as fit in that share of the grid's cells, which may be none.
+- **It never solves the puzzle.** Solving needs only the shading, so a head start stops before the
+  round that finds the last shaded cell, even if that round would fit. Otherwise a sparse drawing's
+  link would open on the finished picture, and "Solve it again" would lead straight back there.
+- **Its marks are ordinary ones,** which the player may change or clear. They aren't a step of Undo.
+  They can reach into a surprise, as Three quarters does on Letter, and they count toward a caption.
+- **It changes neither the clues nor the sheet.** Each choice has its own link, and so its own
+  player's marks. With None, the link is the one from before there were head starts.
 
 ## The clues
 
@@ -76,7 +91,8 @@ number, since a count that shares its cell with one is set smaller.
   view, and a hint brings a framed cell into view. The switch is there in any window that's at most
   768 pixels wide or 512 high, and is off again after a reload.
 - **Start over asks first,** and clears nothing until the player agrees. Escape keeps the marks, and
-  Undo takes a clearing back. With no marks it asks nothing, and nor does "Solve it again".
+  Undo takes a clearing back. It goes back to the head start, or to no marks if there's none, and
+  asks nothing if the marks are just those. "Solve it again" goes back there too, and never asks.
 
 ## What "early" means
 
