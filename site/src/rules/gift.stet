@@ -1,23 +1,31 @@
-// A puzzle with its words, and the code that carries them in a link.
+// A puzzle with its words and its head start, and the code that carries them in a link.
 //
 // The code is base64 of: a version, the grid's side, the shaded cells and their stages as bits, the
 // title, the message, the captions, the clues, and a checksum. A clue is written as just its kind
 // and its place, since what it says can be read off the drawing.
 //
 // A plain code has one bit for a stage, and no captions. It's written whenever it will do, since a
-// player's marks are saved under their link's code, and older links are all plain.
+// player's marks are saved under their link's code, and older links are all plain. For the same
+// reason the head start is in the top half of the version's byte, which stays 0 if there's none.
 import codec
 import crc
 import ./captions { Captions, no_captions }
 import ./clue { Clue, Kind }
 import ./drawing { Drawing, Stage }
 import ./grid { Grid, Side }
+import ./head_start { HeadStart }
 import ./puzzle { Puzzle, max_clues }
 
 part proofs/gift
 
 // The title is shown from the start, and the message only once the puzzle is solved.
-pub data Gift { puzzle: Puzzle, title: Text, message: Text, captions: Captions = no_captions }
+pub data Gift {
+  puzzle: Puzzle,
+  title: Text,
+  message: Text,
+  captions: Captions = no_captions,
+  head_start: HeadStart = :off,
+}
 
 pub fn Gift.heading(self) -> Text {
   if @title.is_blank() { "A puzzle for you" } else { @title }
@@ -34,7 +42,8 @@ fn Gift.is_plain(self) -> Bool {
 const max_text_size = 65_535
 
 // A link opens the very gift that it was made from: the same drawing, surprises, clues, order of
-// discovery and words. Every puzzle comes from `Puzzle.checked`, so this covers them all.
+// discovery, words and head start. Every puzzle comes from `Puzzle.checked`, so this covers them
+// all.
 pub proof fn link_opens_the_same_gift(drawing: Drawing, clues: [Clue], gift: Gift) {
   require Puzzle.checked(drawing, clues) == some(gift.puzzle) and has_short_words(gift)
   claim if Gift.from_code(gift.code()) returns received { received == some(gift) }
@@ -65,7 +74,8 @@ fn Gift.body(self) -> List<u8> {
   claim if has_short_words(self) { result == body_of(self) }
 
   (drawing, is_plain) = (@puzzle.drawing, @is_plain())
-  var bytes: List<u8> = [if is_plain { plain_version } else { full_version }]
+  version = if is_plain { plain_version } else { full_version }
+  var bytes: List<u8> = [u8(16 * Int(@head_start) + version)]
   put_drawing(edit bytes, drawing, is_plain)
   put_text(edit bytes, @title)
   put_text(edit bytes, @message)
@@ -167,7 +177,8 @@ fn Gift.from_body(body: [u8]) -> Gift? {
   }
 
   var reader = Reader { bytes: body }
-  version = try reader.byte()
+  first = try reader.byte()
+  (head_start, version) = (try HeadStart.all.get(first / 16), first % 16)
   if version != plain_version and version != full_version { return none }
   is_plain = version == plain_version
   drawing = try reader.drawing(is_plain)
@@ -175,7 +186,7 @@ fn Gift.from_body(body: [u8]) -> Gift? {
   message = try reader.text()
   captions = if is_plain { no_captions } else { try reader.captions() }
   clues = try reader.clues(drawing)
-  Gift { puzzle: try Puzzle.checked(drawing, clues), title, message, captions }
+  Gift { puzzle: try Puzzle.checked(drawing, clues), title, message, captions, head_start }
 }
 
 type Reader { bytes: List<u8>, at: Int = 0 }

@@ -40,11 +40,23 @@ test "so does the format with several surprises and their captions" {
   expect Gift.from_code(forged(full_body)) == tiny_in_order()
 }
 
+test "a head start changes only the first byte, in either format" {
+  (gift, body) = each((tiny(), tiny_body), (tiny_in_order(), full_body))
+  (head_start, added) = each((HeadStart.half, u8(0x10)), (HeadStart.three_quarters, u8(0x20)))
+  code = forged([body[0] + added] + body[1..])
+  expect Gift { ..gift, head_start }.code() == code
+  expect Gift.from_code(code) == Gift { ..gift, head_start }
+}
+
+test "a code with an unknown head start or version is refused" {
+  expect Gift.from_code(forged([u8(each(0x31, 0xf1, 0x10, 0x13))] + tiny_body[1..])) is none
+}
+
 test "an old link opens with its circle as surprise 1 and no caption, and keeps its code" {
   code = "AQODAQABAAAAAAEBAQQAAgICBgIHCAMAAAQ9BRM9"
   gift = Gift.from_code(code) else panic("an old link still opens")
   expect gift.puzzle.drawing == drawn("##. ... .#@") and gift.captions == ["", "", ""]
-  expect gift.code() == code
+  expect gift.head_start == :off and gift.code() == code
 }
 
 test "each cell's surprise and each caption come back" (side: Side, seed: Int, captions: Captions) {
@@ -60,11 +72,13 @@ test "a gift comes back from its code unchanged" (
   recipe: Recipe,
   title: Text,
   message: Text,
+  head_start: HeadStart,
 ) {
   gift = Gift {
     puzzle: composer.compose(random_drawing(side, recipe.seed), recipe),
     title,
     message,
+    head_start,
   }
 
   expect Gift.from_code(gift.code()) == gift

@@ -74,7 +74,8 @@ spec fn clues_bytes(grid: Grid, clues: [Clue]) -> [u8] {
 }
 
 spec fn body_of(gift: Gift) -> [u8] {
-  [if gift.is_plain() { plain_version } else { full_version }]
+  version = if gift.is_plain() { plain_version } else { full_version }
+  [u8(16 * Int(gift.head_start) + version)]
     + drawing_bytes(gift.puzzle.drawing, gift.is_plain())
     + text_bytes(gift.title)
     + text_bytes(gift.message)
