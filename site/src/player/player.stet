@@ -16,11 +16,11 @@ import ./reveal { Reveal }
 // Each link has its own marks.
 fn storage_key(gift: Gift) -> Text { "marks-{crc.crc32(0, gift.code())}" }
 
-fn unmarked(gift: Gift) -> List<Mark> { gift.puzzle.trace.marks_after(0) }
-
 pub view Player(gift: Gift) {
   var history = undo.History<List<Mark>>.new()
   var is_printing = false
+
+  live first_marks = gift.head_start.marks(gift.puzzle)
 
   // As with the maker's work, :unsent outlasts a crash, and earlier versions saved in :local.
   live older = storage.slot(storage_key(gift), "")
@@ -33,7 +33,7 @@ pub view Player(gift: Gift) {
   live marks = if @saved.value.size == gift.puzzle.drawing.grid.size() {
     mark.marks_from(@saved.value)
   } else {
-    unmarked(gift)
+    @first_marks
   }
 
   fn change(changed: List<Mark>) {
@@ -53,12 +53,12 @@ pub view Player(gift: Gift) {
   }
 
   // A claim in app.stet says when this may be called.
-  fn clear_marks() { change(unmarked(gift)) }
+  fn clear_marks() { change(@first_marks) }
 
   action start_over() {
     skip if running
 
-    if @marks.all(mark => mark == :unknown) { return }
+    if @marks == @first_marks { return }
     agrees = await dialog.confirm(
       "Clear all your marks?",
       accept: "Clear them",
@@ -78,7 +78,7 @@ pub view Player(gift: Gift) {
       </nav>
     </header>
     if play.is_solved(gift.puzzle, @marks) {
-      <Reveal gift={gift} on.again={change(unmarked(gift))}/>
+      <Reveal gift={gift} on.again={change(@first_marks)}/>
     } else {
       <Desk
         puzzle={gift.puzzle}

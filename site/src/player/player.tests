@@ -1,8 +1,12 @@
 import test_tabs { css, wait }
 import ../page_helpers { BoardOnPage, board_for, open_still }
 import ../rules/clue { Clue }
+import ../rules/composer
 import ../rules/drawing { Drawing }
+import ../rules/head_start { HeadStart }
 import ../rules/puzzle { Puzzle }
+import ../rules/recipe { Recipe }
+import ../rules/samples { Sample }
 import ./desk { open_every_kind }
 
 with test_tabs
@@ -202,4 +206,76 @@ test "the question goes when another link is opened, and clears neither puzzle" 
   expect not is_asking(board) and board.read() == "#?? ??? ???"
   board.tab.forward()
   expect board.tab.is_visible("1 of 9 cells marked")
+}
+
+fn cake() -> Puzzle { composer.compose(Sample.cake.drawing(), Recipe {}) }
+
+fn open_begun(puzzle: Puzzle, head_start: HeadStart) -> BoardOnPage {
+  gift = Gift { puzzle, title: "", message: "", head_start }
+  board_for(open_still("/#play={gift.code()}"), "The puzzle", puzzle)
+}
+
+test "Start over and Solve it again go back to the head start" {
+  set_time_limit(120s)
+  puzzle = cake()
+  board = open_begun(puzzle, :half)
+  (tab, begun) = (board.tab, board.read())
+  expect begun.replace(" ", "") == mark.text_of(puzzle.trace.marks_after(1))
+  tab.click("Start over")
+  expect not is_asking(board) and tab.is_disabled("Undo")
+  for cell in [3, 6, 12 * 13] { board.tap(cell) }
+  changed = board.read()
+  expect tab.is_visible("53 of 169 cells marked")
+  tab.reload()
+  expect tab.is_visible("53 of 169 cells marked")
+  tab.click("Start over")
+  expect is_asking(board)
+  tab.click("Clear them")
+  expect board.read() == begun and tab.is_visible("52 of 169 cells marked")
+  tab.click("Undo")
+  expect board.read() == changed and tab.is_visible("53 of 169 cells marked")
+  for cell, shown in mark.marks_from(changed.replace(" ", "")) {
+    if puzzle.drawing.shaded[cell] and shown != :shaded { board.tap(cell) }
+  }
+
+  tab.click("Solve it again")
+  expect board.read() == begun and tab.is_visible("52 of 169 cells marked")
+}
+
+test "a head start can't be undone, but once it's cleared it stays cleared until Start over" {
+  board = open_begun(small_gift().puzzle, :half)
+  board.tab.press_in(board.target, "ctrl+z")
+  expect board.read() == "??? ... ???"
+  board.tab.click("Blank")
+  board.drag([(0.5, 1.5), (2.5, 1.5)])
+  board.tab.reload()
+  expect board.read() == "??? ??? ???"
+  board.tab.click("Start over")
+  board.tab.click("Clear them")
+  expect board.read() == "??? ... ???"
+}
+
+test "Start over asks nothing once the marks are the head start's again" {
+  board = open_begun(small_gift().puzzle, :half)
+  for _ in 0..2 { board.tap(0) }
+  board.tab.click("Start over")
+  expect not is_asking(board) and board.read() == "??? ... ???"
+}
+
+test "the first hint goes on from the head start" {
+  set_time_limit(120s)
+  puzzle = cake()
+  board = open_begun(puzzle, :three_quarters)
+  expect board.read().replace(" ", "") == mark.text_of(puzzle.trace.marks_after(6))
+  board.tab.click("Hint")
+  framed = board.framed()
+  expect framed.size > 0 and framed.all(cell => puzzle.trace.found_in[cell] == 7)
+}
+
+test "a head start's marks count toward a caption" {
+  drawing = Drawing.parse("#@ BB") else panic("it's a drawing")
+  puzzle = Puzzle.checked(drawing, [:given(0, true), :link(0, 1), :link(1, 3), :link(2, 3)])
+    else panic("it can be solved")
+  gift = Gift { ..small_gift(), puzzle, captions: ["One", "Two", ""], head_start: :half }
+  expect open_still("/#play={gift.code()}").texts(css(".earned p")) == ["One"]
 }
