@@ -143,6 +143,11 @@ h1 em { color: var(--surprise); }
 .side-panels { display: grid; gap: 1rem; }
 .segmented.fill { display: flex; width: 100%; }
 .segmented.fill > * { flex: 1; }
+.head-start { display: grid; gap: 0.3rem; }
+#head-start-title { font-size: 0.875rem; font-weight: 500; }
+
+/* It keeps its room while clues are chosen, so that the controls below it stay put. */
+.head-start .chosen { min-height: 2lh; }
 .kinds { display: grid; gap: 0.35rem; }
 .kinds label {
   display: flex;

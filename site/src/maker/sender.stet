@@ -15,6 +15,7 @@ live gift = studio.puzzle.map(puzzle => {
     title: studio.title.trim(),
     message: studio.message.trim(),
     captions: captions.to_send(puzzle.drawing, studio.captions),
+    head_start: studio.head_start,
   }
 })
 

@@ -6,6 +6,7 @@ import ../board/undo_keys { Direction }
 import ../rules/captions { Captions, no_captions }
 import ../rules/composer
 import ../rules/drawing { Drawing, Surprise }
+import ../rules/head_start { HeadStart }
 import ../rules/history { History }
 import ../rules/puzzle { Puzzle }
 import ../rules/recipe { Recipe }
@@ -18,6 +19,7 @@ data Work {
   title: Text = "",
   message: Text? = none,
   captions: [Text?; 3] = [none, none, none],
+  head_start: HeadStart = :off,
 }
 
 Work is Json
@@ -31,6 +33,7 @@ pub live drawing = Drawing.parse(@work.value.drawing) else Sample.cake.drawing()
 pub live can_undo = @work.value.history.can_undo()
 pub live can_redo = @work.value.history.can_redo()
 pub live recipe = @work.value.recipe
+pub live head_start = @work.value.head_start
 pub live title = @work.value.title
 
 // A sample's words only go with its own picture, and never replace those that the maker wrote.
@@ -56,6 +59,7 @@ pub fn travel(direction: Direction) {
 }
 
 pub fn follow(changed: Recipe) { @work.change(it => it.recipe = changed) }
+pub fn set_head_start(chosen: HeadStart) { @work.change(it => it.head_start = chosen) }
 pub fn set_title(typed: Str) { @work.change(it => it.title = typed) }
 pub fn set_message(typed: Str) { @work.change(it => it.message = Text(typed)) }
 

@@ -1,7 +1,8 @@
-// The panel in which the maker sets the difficulty, and which kinds of clue to use.
+// The panel in which the maker sets the difficulty, the head start, and which kinds of clue to use.
 import icons { Icon }
 import ../board/glyph { Glyph }
 import ../rules/clue { Kind }
+import ../rules/head_start { HeadStart }
 import ../rules/recipe { Level, Recipe }
 import ./studio
 
@@ -29,6 +30,7 @@ pub view Tuner() {
       }
     </div>
     <p class="caption">{description(studio.recipe.level)}</p>
+    <HeadStartChoice/>
     <div class="kinds">
       <KindChoice kind={:count} label="Neighborhood counts"/>
       <KindChoice kind={:runs} label="Run lengths"/>
@@ -44,6 +46,25 @@ pub view Tuner() {
       "Try other clues"
     </button>
   </section>
+}
+
+view HeadStartChoice() {
+  <div class="head-start" role="group" aria-labelledby="head-start-title">
+    <span id="head-start-title">"Head start"</span>
+    <div class="segmented fill">
+      for choice in HeadStart.all {
+        <button aria-pressed={studio.head_start == choice} on.click={studio.set_head_start(choice)}>
+          {choice.label}
+        </button>
+      }
+    </div>
+    <p class="caption" class.chosen={studio.head_start != :off} role="status">
+      if studio.head_start != :off and studio.puzzle is some(puzzle) {
+        marks = studio.head_start.marks(puzzle)
+        "The player starts with {marks.count(mark => mark != :unknown)} of {marks.size} cells marked."
+      }
+    </p>
+  </div>
 }
 
 view KindChoice(kind: Kind, label: Str) {
