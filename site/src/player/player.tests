@@ -279,3 +279,14 @@ test "a head start's marks count toward a caption" {
   gift = Gift { ..small_gift(), puzzle, captions: ["One", "Two", ""], head_start: :half }
   expect open_still("/#play={gift.code()}").texts(css(".earned p")) == ["One"]
 }
+
+test "the largest grid, with a round for every cell, opens with just its share" {
+  set_time_limit(120s)
+  drawing = Drawing { ..Drawing.blank(15), shaded: List.filled(225, true) }
+  path = List.filled_by(225, at => if at / 15 % 2 == 0 { at } else { at + 14 - 2 * (at % 15) })
+  stitches = List.filled_by(224, at => Clue.link(path[at], path[at + 1]))
+  puzzle = Puzzle.checked(drawing, stitches + [Clue.given(0, true)]) else panic("it can be solved")
+  (head_start, marked) = each((HeadStart.half, 112), (HeadStart.three_quarters, 168))
+  expect puzzle.trace.round_count == 225
+  expect open_begun(puzzle, head_start).tab.is_visible("{marked} of 225 cells marked")
+}
