@@ -134,8 +134,12 @@ get into a surprise sooner. The report says so wherever it gives a count, and gi
   miss no cell in which it was seen, and a player's brush changes no cell but those it's given
   (`stroke.stet`, `gesture.stet`, `play.stet`).
 - **A link opens what the maker saw.** A puzzle's code reads back as the same drawing, surprises,
-  clues, rounds, title, captions and message. That's for words of up to 65,535 bytes, far more than
-  the fields hold (`gift.stet`).
+  clues, rounds, title, captions, message and head start. That's for words of up to 65,535 bytes,
+  far more than the fields hold (`gift.stet`).
+- **Every mark of a head start is right,** and the marks never solve a drawing that has any shading.
+  They're a frame of the time-lapse: the last that's within the share and leaves a shaded cell to
+  find, or else the empty one. None marks nothing (`head_start.stet`). They depend only on the puzzle
+  and the choice, which a link keeps. That the page counts and shows those marks is only tested.
 - **A player is judged fairly.** A puzzle counts as solved exactly when its shading matches the
   drawing. A clue is judged broken exactly when no way of filling in the unmarked cells could meet
   it, and so never while the marks are all right (`play.stet`). Painting it red is only tested.
@@ -172,6 +176,9 @@ such puzzles of up to 450 clues.
   most drawings have one that's tiny or all one color, it's at least 90.
 - That a lone surprise has the clues and the link that it had before there could be several, against
   checksums from that page. That older links, marks and saved work still open.
+- That a link opens with as many cells marked as its maker was told, and that Start over and "Solve it
+  again" go back to them. That a head start is saved, isn't printed or undone, and with None leaves
+  the link as it was.
 - That a caption appears in view and doesn't move the board, in five sizes of window. The captions of
   the finished picture and the answer page, and the sample's.
 - Zoom, with Chromium's simulated fingers. No real phone has been tried.
@@ -195,8 +202,8 @@ such puzzles of up to 450 clues.
   cells and the orange frames back from the canvas, and compare the report with the time-lapse's own
   frames.
 
-The solver's rounds are also tested against a slow model on grids of every size, in case its claims
-say the wrong thing.
+The solver's rounds are also tested against a slow model on grids of every size, and head starts on
+small ones, in case their claims say the wrong thing.
 
 ## Limits
 
@@ -224,5 +231,5 @@ It uses Stet's look, icons, dialog, toasts, shortcuts and, for the player, extra
 a history of its own, since that one can't be saved. It leaves extra/gestures and extra/zoomable,
 since a drag here usually draws. Zoom scrolls as any box does, where extra/zoomable would take the
 arrow keys and double taps from the board. It also leaves widgets/toasts for captions, since those
-last as long as the marks do, and widgets/tabs, since the tools and levels are toggles with no
-panels of their own.
+last as long as the marks do, and widgets/tabs, since the tools, levels and head starts are toggles
+with no panels of their own.
