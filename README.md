@@ -107,7 +107,9 @@ get into a surprise sooner. The report says so wherever it gives a count, and gi
 
 ## The rules, and how they're checked
 
-**Proved,** for calls that return. The files are in site/src/rules.
+**Proved.** The files are in site/src/rules. These proofs are about the answers that the rules give.
+It's only tested that an answer always comes, and that the page gives each rule the right input and
+then shows, speaks, sends or saves its answer.
 
 - **The solution is the drawing.** Every puzzle has exactly one picture that fits its clues, and
   that's its drawing, cell for cell. This holds for a puzzle that's opened from a link too
@@ -117,50 +119,48 @@ get into a surprise sooner. The report says so wherever it gives a count, and gi
 - **The solver misses nothing, and never guesses.** A round finds a cell exactly when all the
   pictures that fit one clue and the marks so far agree on it. If there's no such cell, it does the
   same for each two counts (`deduction.stet`, `solver.stet`, `puzzle.stet`).
-- **The count of exposed cells is exact** for those rounds, in all and for each surprise. A circled
-  cell that's known in any frame while the rest or an earlier surprise has a gap is always counted,
-  and the figures under a frame count that frame's cells (`exposure.stet`, `tally.stet`).
+- **The count of exposed cells is exact** for those rounds, in all and for each surprise. It includes
+  every circled cell that the time-lapse shows while the rest or an earlier surprise is unfinished.
+  The figures under each frame are exact too (`exposure.stet`, `tally.stet`). The count takes no
+  account of a head start, which can give circled cells away even when none is exposed.
 - **The drawing is never altered.** The composer's puzzle has the very drawing and surprises that it
   was given. Circling never changes the ink, and the pen never moves a surprise. Circling one
   surprise only moves cells into it, or uncircles its own (`composer.stet`, `gesture.stet`).
-- **A caption has to be earned.** Those that are picked for a player's marks are exactly the captions
-  of the surprises that have cells and are rightly marked, along with all that comes before them.
-  Those that are picked for a link leave out an empty surprise's (`captions.stet`). That the page
-  shows and sends just those is only tested.
+- **A caption waits for its surprise.** Until the puzzle is solved, it shows exactly while that
+  surprise and all that comes before it are rightly marked, whether by the player or by a head start.
+  An empty surprise's caption isn't shown or put in a link (`captions.stet`).
 - **No dot could simply go.** Without any one of a composed puzzle's dots, the level's solver gets
   stuck or exposes more (`composer.stet`, `dots.stet`).
-- **A stroke changes only the cells on its path.** Those are within half a cell of the line from the
-  middle of one cell in which the pointer was seen to the middle of the next. The pen and the eraser
-  miss no cell in which it was seen, and a player's brush changes no cell but those it's given
-  (`stroke.stet`, `gesture.stet`, `play.stet`).
+- **The pen, the eraser and a player's brush change only the cells on their path.** The path joins
+  the middles of the cells in which the pointer was seen, and reaches half a cell to each side. The
+  pen and the eraser miss no cell in which it was seen (`stroke.stet`, `gesture.stet`, `play.stet`).
 - **A link opens what the maker saw.** A puzzle's code reads back as the same drawing, surprises,
   clues, rounds, title, captions, message and head start. That's for words of up to 65,535 bytes,
   far more than the fields hold (`gift.stet`).
-- **Every mark of a head start is right,** and the marks never solve a drawing that has any shading.
-  They're a frame of the time-lapse: the last that's within the share and leaves a shaded cell to
-  find, or else the empty one. None marks nothing (`head_start.stet`). They depend only on the puzzle
-  and the choice, which a link keeps. That the page counts and shows those marks is only tested.
+- **Every mark of a head start is right.** It gives as many of the time-lapse's first rounds as fit
+  in the chosen share and still leave a shaded cell to find, so it never solves the puzzle. None marks
+  nothing (`head_start.stet`).
 - **A player is judged fairly.** A puzzle counts as solved exactly when its shading matches the
   drawing. A clue is judged broken exactly when no way of filling in the unmarked cells could meet
-  it, and so never while the marks are all right (`play.stet`). Painting it red is only tested.
-- **A screen reader's clues are the cell's own.** Those that are picked for a cell are exactly the
-  board's clues that belong in it, or beside its row or column (`speech.stet`). Their words are only
-  tested.
-- **The code that clears the marks for Start over only runs after a yes** (site/src/app.stet). That
-  rests on Stet's experimental model of a page. That the button uses that code, and what the
-  question says, are only tested.
+  it, and so never while the marks are all right (`play.stet`).
+- **A screen reader gets a cell's own clues:** all that are in it or beside its row or column, and no
+  others (`speech.stet`). Their wording is only tested.
+- **Start over clears the marks only after a yes.** That's proved of the code that does its clearing,
+  by Stet's experimental model of a page (site/src/app.stet). That the button clears them in no other
+  way is only tested. "Solve it again" clears them without asking.
 - **A hint is right.** If any mark is wrong, it names a wrong one. Otherwise it gives unmarked cells
   their colors in the drawing. Those follow from the one or two clues that it names and the player's
   own marks, and no cell of an earlier round is still unmarked. There's a hint until every cell is
   marked rightly (`hint.stet`).
 - **No two links have the same letter** (`puzzle.stet`).
 - **The maker's Undo and Redo lose no drawing.** A change leaves the old drawing one step back. It
-  only drops what could have been redone, and steps beyond the last 1,000 (`history.stet`).
+  only drops what could have been redone, and steps beyond the last 1,000 (`history.stet`). Undo
+  doesn't cover the title, captions, message or settings.
 
 **Checked on every call:** that the composer's clues are true, can be solved and have room for their
 letters. It would stop with an error before it showed a bad puzzle, and the same check refuses a
-made-up link. So a proof about "every puzzle" is about those that passed. It's proved to pass all
-such puzzles of up to 450 clues.
+made-up link. So a proof about "every puzzle" is about those that passed. The check is proved to
+accept any set of up to 450 clues that meets those three conditions.
 
 **Only tested:**
 
@@ -179,8 +179,9 @@ such puzzles of up to 450 clues.
 - That a link opens with as many cells marked as its maker was told, and that Start over and "Solve it
   again" go back to them. That a head start is saved, isn't printed or undone, and with None leaves
   the link as it was.
-- That a caption appears in view and doesn't move the board, in five sizes of window. The captions of
-  the finished picture and the answer page, and the sample's.
+- That a caption appears in view and doesn't move the board, in five sizes of window with no touch
+  screen. On a narrow phone it may not (REVIEWS.md). The captions of the finished picture and the
+  answer page, and the sample's.
 - Zoom, with Chromium's simulated fingers. No real phone has been tried.
 - That Gentle and Steady never need counts to be compared.
 - That each kind of clue is red, and is spoken of as broken, just when it's judged so. For random
