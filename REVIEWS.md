@@ -72,3 +72,75 @@ All of it was on the built site in Chromium, served from a subfolder, and nothin
 - Hints from a mistake to the end, Start over twice, "Solve it again" and Undo, a stroke that leaves
   the canvas, and links that are cut short or have something added.
 - Emoji, markup and an input method in the title, and printing a long title in dark mode.
+
+## 2027-01-09, a second look (51d487f)
+
+Three more bugs, all in what's shown. No wrong answer, panic or lost work was found. The first
+review's bugs weren't tried again, since no code has changed. Phones were emulated, as before.
+
+### Bugs, worst first
+
+**1. On a small phone held sideways, most of the board is off the screen, and a swipe to reach it
+marks cells.**
+
+- Input: open Cake's link at Steady on a 667 × 375 or 740 × 360 phone, and swipe up from the bottom of
+  the screen. Or, on a fresh link, take three hints with "Mark it for me", and tap Hint again.
+- Right: the player can see the grid or easily get to the rest of it, and Hint shows something.
+  style.css means the board to be "as large as it can be while all of it stays in the window", and at
+  844 × 390 it's 317 pixels high.
+- Seen: at 667 × 375 the board is 632 high, and under four of its 13 rows show. The swipe scrolls
+  nothing, and shades four cells. Past the toolbar, only a strip of 18 pixels at each side scrolls the
+  page. The Zoom switch, which would free the finger, is under the board, 788 pixels down. The fourth
+  hint seems to do nothing, since its frames start 728 pixels down and its words 843. The maker's
+  board is as large, and the same swipe draws on it.
+
+**2. The board goes blank when the browser restarts its graphics process.**
+
+- Input: open Cake's link in Chromium with an accelerated canvas, and send `Browser.crashGpuProcess`
+  by the DevTools protocol. This stands for a driver's reset, or a phone that takes its memory back.
+  With no GPU, start Chromium with `--use-angle=swiftshader --enable-unsafe-swiftshader
+  --ignore-gpu-blocklist --enable-gpu-rasterization`.
+- Right: the puzzle is shown again, as the rest of the page is. The canvas did get `contextrestored`.
+- Seen: six seconds later there's an empty white panel, with no grid or clue. A click on it brings the
+  board back.
+
+**3. Words in a right-to-left script have their last punctuation at the wrong end.**
+
+- Input: on Cake, type `מזל טוב!` as the message, and add the answer page to the sheet. Or solve the
+  link with the message `מזל טוב! את בת 40.`
+- Right: the "!" or "." comes at the left, where a Hebrew sentence ends.
+- Seen: it's at the right, before the first word. A title that goes on in English, such as
+  `יום הולדת שמח, Sam!`, has its two parts in the wrong order too.
+
+### For the owner to decide
+
+- **On a short upright phone, a hint's words are off the screen.** At 375 × 553 and 360 × 560, Hint
+  frames its cells, but its reason and "Mark it for me" are below the fold, and nothing points there.
+- **With Zoom off, a pinch marks cells.** At 390 × 664, spreading two fingers on the board enlarged
+  nothing and shaded four cells. With Zoom on, it enlarges the page and marks none.
+- **A surprise with no ink can be skipped.** On Cake at Steady, loop rows 1 to 4 of columns 1 to 3. The
+  report says "The surprise comes last", but a player who follows the hints gets the finished picture
+  with none of those 12 cells marked, since solving needs only the shading.
+- **The notice for "Copy link" covers "Print a sheet",** at 1400 × 900, 1920 × 950 and 390 × 664. A
+  click meant for the button lands on the notice, which can then stay for as long as the pointer does.
+- **The arrow keys and Space do nothing on a link that's just been opened,** until the board is clicked
+  or tabbed to. The instructions don't say so.
+- **In forced colors (Windows' high contrast), the time-lapse's chart is invisible,** and so are the
+  swatches beside its figures and the captions. The boards are fine.
+
+### What else was tried
+
+All of it was on the built site in Chromium, and nothing else went wrong.
+
+- Undo's keys after the focused button has gone, and behind the sheet's dialog. 260 steps of a
+  player's Undo. Shrinking the grid twice by the keyboard, growing it, and undoing all that.
+- The worker's file missing, going offline after loading, an address with a query, and odd percent
+  signs in a link. Opened from a file, the page says that it needs a server.
+- Nine plain shapes at each level with Three quarters, such as a heart that's circled exactly, a lone
+  cell, a frame, and all but one cell. None had a cell exposed. A time-lapse of 209 rounds.
+- All 60 of Cake's hints with Zoom on, upright and sideways, each of which came into view. A long
+  press, and "Play it" from the bottom of a phone's page.
+- Typing in the middle of the title with 1,000 steps of Undo saved, and a stroke of 600 points on a
+  15 × 15 Tricky puzzle, both with the processor slowed six times.
+- Printing with all four kinds of clue and a long title in capitals, from a scrolled dialog, with a
+  notice up, and from a phone. With the default margins, each took one page.
