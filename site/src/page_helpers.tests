@@ -139,12 +139,20 @@ pub fn crash(tab: BrowserTab) {
   wait(1s)
 }
 
-// Circles rows 7 to 11 of these columns, counting from 1, which is where the cake has its age.
-pub fn loop_on_cake(tab: BrowserTab, surprise: Int, first_column: Int, last_column: Int) {
+// Circles these columns, counting from 1. Rows 7 to 11 are where the cake has its age.
+pub fn loop_on_cake(
+  tab: BrowserTab,
+  surprise: Int,
+  first_column: Int,
+  last_column: Int,
+  first_row: Int = 7,
+  last_row: Int = 11,
+) {
   tab.click("Circle")
   tab.click("Surprise {surprise}")
   (left, right) = (F64(first_column - 1), F64(last_column))
-  editor_in(tab, 13).drag([(left, 6.0), (right, 6.0), (right, 11.0), (left, 11.0)])
+  (top, bottom) = (F64(first_row - 1), F64(last_row))
+  editor_in(tab, 13).drag([(left, top), (right, top), (right, bottom), (left, bottom)])
 }
 
 // The maker's screen, with the cake's 4 and its 0 as these two surprises.

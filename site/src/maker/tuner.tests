@@ -1,6 +1,8 @@
 import test_tabs { BrowserTab, css, wait }
 import ../board/clue_reader { misprints }
-import ../page_helpers { board_for, code_in, editor_in, gift_in, open_sharp, open_still }
+import ../page_helpers {
+  board_for, code_in, editor_in, gift_in, loop_on_cake, open_sharp, open_still,
+}
 import ../rules/composer
 import ../rules/puzzle { Puzzle }
 import ../rules/samples { Sample }
@@ -203,4 +205,94 @@ test "a sparse drawing's link doesn't open on the finished picture" {
   counts = frames.map(marks => marks.count(mark => mark != :unknown))
   expect counts[solved] <= 126
   expect_head_start(tab, "Three quarters", counts[solved - 1], 169)
+}
+
+// The rows of the board that the link opens with, which has no caption.
+fn rows_sent(tab: BrowserTab) -> List<Text> {
+  link = tab.value("Link")
+  friend = open_still("/#play={code_in(link)}", browser: "friend")
+  expect friend.count(css(".earned p")) == 0
+  board_for(friend, "The puzzle", gift_in(link).puzzle).read().words().list().map(row => Text(row))
+}
+
+test "Three quarters stops short of the letter's heart, at each level" {
+  set_time_limit(120s)
+  tab = open_still("/")
+  for control in ["Letter", each("Gentle", "Steady", "Tricky")] { tab.click(control) }
+  expect_head_start(tab, "Three quarters", 85, 121)
+  rows = rows_sent(tab)
+  for (row, column) in [(3, 6), (3, 7), (4, 6), (4, 7), (5, 6)] {
+    expect rows[row - 1][column - 1] == '?'
+  }
+}
+
+test "the letter's Half is untouched, and the nest's Three quarters stops short of its birds" {
+  set_time_limit(120s)
+  tab = open_still("/")
+  tab.click("Letter")
+  expect_head_start(tab, "Half", 59, 121)
+  tab.click("Nest")
+  expect_head_start(tab, "Three quarters", 165, 225)
+}
+
+test "a head start leaves a large surprise unmarked, and earns no caption" {
+  set_time_limit(120s)
+  tab = open_still("/")
+  loop_on_cake(tab, 1, 1, 13, first_row: 5, last_row: 13)
+  for choice in ["Half", "Three quarters"] { expect_head_start(tab, choice, 52, 169) }
+  expect tab.has_text(css("#report"), "comes last. 0 of 117 circled cells exposed early.")
+  expect rows_sent(tab)[4..] == List.filled(9, "?".repeat(13))
+  loop_on_cake(tab, 1, 1, 13, first_row: 1, last_row: 4)
+  loop_on_cake(tab, 2, 3, 11, first_row: 6, last_row: 12)
+  tab.type("Caption for surprise 1", "Make a wish.")
+  for choice in ["Half", "Three quarters"] {
+    expect_head_start(tab, choice, 54, 169)
+    expect rows_sent(tab)[..4] == List.filled(4, "?".repeat(13))
+  }
+}
+
+test "it stops before a circled cell that's exposed too, even if that leaves nothing marked" {
+  set_time_limit(120s)
+  tab = open_still("/")
+  tab.click("Same-color links")
+  expect_head_start(tab, "Three quarters", 96, 169)
+  expect tab.texts(css("#report strong")) == ["10 of 35 circled cells exposed early."]
+  tab.click("Neighborhood counts")
+  for choice in ["Half", "Three quarters"] { expect_head_start(tab, choice, 0, 169) }
+}
+
+test "with the whole grid circled it marks nothing, and with nothing circled it has its share" {
+  set_time_limit(120s)
+  tab = open_still("/")
+  loop_on_cake(tab, 1, 1, 13, first_row: 1, last_row: 13)
+  for choice in ["Half", "Three quarters"] { expect_head_start(tab, choice, 0, 169) }
+  loop_on_cake(tab, 1, 1, 1, first_row: 1, last_row: 1)
+  editor_in(tab, 13).tap(0)
+  expect tab.is_visible("0 circled")
+  expect_head_start(tab, "Half", 81, 169)
+  expect_head_start(tab, "Three quarters", 126, 169)
+}
+
+// The page gave this for the letter with Three quarters, when that marked five circled cells.
+const old_letter_code = "IQvY4A9_8BHHERc0kXEM4P8B_OEPf_iDDzgAAAAAAAAAAAAAACZZb3Ugd29ya2VkIHRoYXQg"
+  + "b3V0LiBJIGtuZXcgeW91IHdvdWxkLgEKAGUAYwJNWABZAkNOAE4CN0IAawEFAQwANwAhAgALABUAcwEVAGgAUgBhAgBL"
+  + "AEsAQAIqNQBaAGACKi4ASgBEAQQCJjECJicCHCcCGxwCGhsCDxoCBA8BAAANAAYAFAAfABcCKS8APgA6AC8AKE8LE_A"
+
+test "a link that was already sent keeps its player's marks, and starts over from fewer" {
+  set_time_limit(120s)
+  tab = open_still("/")
+  saved = "..?#?????.. ..???????.. ..???##??.. ..???##??.. #..??#??..# ##..???..## #.#.....#.# "
+    + "#..#...#..# #...###...# #.........# ###########"
+  tab.store(:unsent, "marks-4138237017", "\"{saved.replace(" ", "")}\"")
+  for control in ["Letter", "Three quarters"] { tab.click(control) }
+  wait(1s)
+  expect code_in(tab.value("Link")) == old_letter_code
+  tab.click("Play it")
+  board = board_for(tab, "The puzzle", gift_in(tab.address()).puzzle)
+  expect board.read() == saved and tab.is_visible("91 of 121 cells marked")
+  tab.click("Start over")
+  tab.click("Clear them")
+  expect tab.is_visible("85 of 121 cells marked")
+  tab.click("Undo")
+  expect board.read() == saved and tab.is_visible("91 of 121 cells marked")
 }
