@@ -1,4 +1,6 @@
 // The marks that a player is given to begin with, which are a frame of the time-lapse.
+import ./captions { Captions }
+import ./drawing { uncircled }
 import ./mark { Mark, agree }
 import ./play
 import ./puzzle { Puzzle }
@@ -15,9 +17,12 @@ pub fn HeadStart.marks(self, puzzle: Puzzle) -> List<Mark> {
     every mark in result { mark == :unknown }
   }
 
-  // The harms: the player is given a wrong mark, or a puzzle with nothing left to shade.
+  // The harms: the player is given a wrong mark, a puzzle with nothing left to shade, a piece of a
+  // surprise, or a caption.
   claim agree(result, puzzle.drawing.shaded)
   claim if puzzle.drawing.shaded.has(true) { not play.is_solved(puzzle, result) }
+  claim every cell, mark in result { mark == :unknown or puzzle.drawing.stages[cell] == uncircled }
+  claim every written: Captions { captions.earned(puzzle.drawing, written, result).is_empty() }
 
   puzzle.trace.marks_after(@rounds(puzzle))
 }
