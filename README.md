@@ -47,8 +47,11 @@ Those that you wrote stay.
 - **It never solves the puzzle.** Solving needs only the shading, so a head start stops before the
   round that finds the last shaded cell, even if that round would fit. Otherwise a sparse drawing's
   link would open on the finished picture, and "Solve it again" would lead straight back there.
+- **It never marks a circled cell,** and so never earns a caption. It stops before the first round
+  that finds one, exposed or not. That may leave nothing marked, or only the surprises unmarked. A
+  link that was sent before this rule follows it too, but keeps any marks that its player has saved.
 - **Its marks are ordinary ones,** which the player may change or clear. They aren't a step of Undo.
-  They can reach into a surprise, as Three quarters does on Letter, and they count toward a caption.
+  They count toward a caption, along with the player's own.
 - **It changes neither the clues nor the sheet.** Each choice has its own link, and so its own
   player's marks. With None, the link is the one from before there were head starts.
 
@@ -121,14 +124,13 @@ then shows, speaks, sends or saves its answer.
   same for each two counts (`deduction.stet`, `solver.stet`, `puzzle.stet`).
 - **The count of exposed cells is exact** for those rounds, in all and for each surprise. It includes
   every circled cell that the time-lapse shows while the rest or an earlier surprise is unfinished.
-  The figures under each frame are exact too (`exposure.stet`, `tally.stet`). The count takes no
-  account of a head start, which can give circled cells away even when none is exposed.
+  The figures under each frame are exact too (`exposure.stet`, `tally.stet`).
 - **The drawing is never altered.** The composer's puzzle has the very drawing and surprises that it
   was given. Circling never changes the ink, and the pen never moves a surprise. Circling one
   surprise only moves cells into it, or uncircles its own (`composer.stet`, `gesture.stet`).
 - **A caption waits for its surprise.** Until the puzzle is solved, it shows exactly while that
-  surprise and all that comes before it are rightly marked, whether by the player or by a head start.
-  An empty surprise's caption isn't shown or put in a link (`captions.stet`).
+  surprise and all that comes before it are rightly marked. An empty surprise's caption isn't shown
+  or put in a link (`captions.stet`).
 - **No dot could simply go.** Without any one of a composed puzzle's dots, the level's solver gets
   stuck or exposes more (`composer.stet`, `dots.stet`).
 - **The pen, the eraser and a player's brush change only the cells on their path.** The path joins
@@ -137,9 +139,10 @@ then shows, speaks, sends or saves its answer.
 - **A link opens what the maker saw.** A puzzle's code reads back as the same drawing, surprises,
   clues, rounds, title, captions, message and head start. That's for words of up to 65,535 bytes,
   far more than the fields hold (`gift.stet`).
-- **Every mark of a head start is right.** It gives as many of the time-lapse's first rounds as fit
-  in the chosen share and still leave a shaded cell to find, so it never solves the puzzle. None marks
-  nothing (`head_start.stet`).
+- **A head start never marks a circled cell or earns a caption,** and every one of its marks is right.
+  It gives as many of the time-lapse's first rounds as fit in the chosen share, find no circled cell
+  and still leave a shaded cell to find, so it never solves the puzzle. None marks nothing
+  (`head_start.stet`).
 - **A player is judged fairly.** A puzzle counts as solved exactly when its shading matches the
   drawing. A clue is judged broken exactly when no way of filling in the unmarked cells could meet
   it, and so never while the marks are all right (`play.stet`).

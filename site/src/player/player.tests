@@ -272,12 +272,15 @@ test "the first hint goes on from the head start" {
   expect framed.size > 0 and framed.all(cell => puzzle.trace.found_in[cell] == 7)
 }
 
-test "a head start's marks count toward a caption" {
+test "a head start earns no caption, but its marks count toward one" {
   drawing = Drawing.parse("#@ BB") else panic("it's a drawing")
   puzzle = Puzzle.checked(drawing, [:given(0, true), :link(0, 1), :link(1, 3), :link(2, 3)])
     else panic("it can be solved")
   gift = Gift { ..small_gift(), puzzle, captions: ["One", "Two", ""], head_start: :half }
-  expect open_still("/#play={gift.code()}").texts(css(".earned p")) == ["One"]
+  board = board_for(open_still("/#play={gift.code()}"), "The puzzle", puzzle)
+  expect board.read() == "#? ??" and board.tab.texts(css(".earned p")) == []
+  board.tap(1)
+  expect board.tab.texts(css(".earned p")) == ["One"]
 }
 
 test "the largest grid, with a round for every cell, opens with just its share" {

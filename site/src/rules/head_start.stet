@@ -36,15 +36,18 @@ fn HeadStart.rounds(self, puzzle: Puzzle) -> Int {
   for round in reverse 1..=puzzle.trace.round_count {
     marks = puzzle.trace.marks_after(round)
     is_in_share = 4 * marks.count(mark => mark != :unknown) <= @quarters * marks.size
+    keeps_surprises = puzzle.drawing.grid.cells()
+      .all(cell => marks[cell] == :unknown or puzzle.drawing.stages[cell] == uncircled)
 
     // Only the shading has to be right, so even a small share can solve a sparse drawing.
-    if is_in_share and not play.is_solved(puzzle, marks) { return round }
+    if is_in_share and keeps_surprises and not play.is_solved(puzzle, marks) { return round }
   }
 
   0
 }
 
-// So many rounds stay within the share of the grid, and leave a shaded cell to be found.
+// So many rounds stay within the share of the grid, find no circled cell, and leave a shaded cell
+// to be found.
 spec fn may_give(head_start: HeadStart, puzzle: Puzzle, rounds: Int) -> Bool {
   (frame, shaded) = (puzzle.trace.frame(rounds), puzzle.drawing.shaded)
   marked = frame.count(mark => mark != :unknown)
@@ -54,5 +57,7 @@ spec fn may_give(head_start: HeadStart, puzzle: Puzzle, rounds: Int) -> Bool {
     :three_quarters => 4 * marked <= 3 * shaded.size
   }
 
-  is_in_share and any cell in 0..shaded.size { shaded[cell] and frame[cell] == :unknown }
+  is_in_share
+    and (every cell, stage in puzzle.drawing.stages { stage == 0 or frame[cell] == :unknown })
+    and any cell in 0..shaded.size { shaded[cell] and frame[cell] == :unknown }
 }

@@ -1,6 +1,6 @@
 import ./clue { Clue }
 import ./composer
-import ./helpers { drawn, random_drawing }
+import ./helpers { drawn, jumbled_drawing, random_drawing }
 import ./mark { text_of }
 import ./recipe { Level, Recipe }
 import ./samples { Sample }
@@ -44,6 +44,15 @@ test "the round that would solve the puzzle is held back, though it fits" {
   expect starts_for("#. ..", [:given(0, true), :count(3, 1)]) == ["????", "????", "????"]
 }
 
+test "the first round that finds a circled cell is held back, with all that follow it" {
+  chain: List<Clue> = [:given(0, true), :link(0, 1), :link(1, 2), :link(2, 3)]
+  expect starts_for("## @#", chain) == ["????", "##??", "##??"]
+  expect starts_for("#C ##", chain) == ["????", "#???", "#???"]
+  expect starts_for("B# ##", chain) == ["????", "????", "????"]
+  expect starts_for("o. ##", [:given(0, false), :link(0, 1), :count(0, 2)])
+    == ["????", "????", "????"]
+}
+
 // This adds one round at a time, and stops at the first that would be too much.
 fn model(puzzle: Puzzle, share: F64) -> List<Mark> {
   (cells, shaded) = (puzzle.drawing.grid.cells(), puzzle.drawing.shaded)
@@ -52,6 +61,7 @@ fn model(puzzle: Puzzle, share: F64) -> List<Mark> {
     found = cells.filter(cell => puzzle.trace.found_in[cell] == round)
     left = cells.filter(cell => marks[cell] == :unknown and not found.has(cell))
     if F64(cells.size - left.size) > share * F64(cells.size) { break }
+    if found.any(cell => puzzle.drawing.stages[cell] > 0) { break }
     if not left.any(cell => shaded[cell]) { break }
     for cell in found { marks[cell] = Mark.of(shaded[cell]) }
   }
@@ -60,7 +70,8 @@ fn model(puzzle: Puzzle, share: F64) -> List<Mark> {
 }
 
 test "any puzzle's head starts match a plain model" (side: SmallSide, recipe: Recipe) {
-  puzzle = composer.compose(random_drawing(side, recipe.seed), recipe)
+  drawing = each(random_drawing(side, recipe.seed), jumbled_drawing(side, recipe.seed))
+  puzzle = composer.compose(drawing, recipe)
   expect HeadStart.all.map(choice => choice.marks(puzzle))
     == [0.0, 0.5, 0.75].map(share => model(puzzle, share))
 }
