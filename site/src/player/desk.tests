@@ -151,7 +151,7 @@ fn play_captioned_cake() -> (BoardOnPage, Drawing) {
   (board_for(tab, "The puzzle", puzzle), puzzle.drawing)
 }
 
-fn right_marks_but(drawing: Drawing, is_left: fn(Int) -> Bool) -> List<Mark> {
+pub fn right_marks_but(drawing: Drawing, is_left: fn(Int) -> Bool) -> List<Mark> {
   drawing.grid.cells()
     .map(cell => if is_left(cell) { Mark.unknown } else { Mark.of(drawing.shaded[cell]) })
 }
