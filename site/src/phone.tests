@@ -1,6 +1,6 @@
 // What can be seen and reached on a phone, which has larger buttons than a window of its size.
 import test_tabs { BoundingBox, BrowserTab, css, open_blank_tab, wait }
-import ./page_helpers { BoardOnPage, board_for, gift_in, store_marks }
+import ./page_helpers { BoardOnPage, board_for, gift_in, loop_on_cake, store_marks }
 import ./player/desk { right_marks_but }
 import ./rules/drawing { Drawing }
 
@@ -71,4 +71,93 @@ test "the nest's first caption appears in view on a narrow phone, and doesn't mo
 
   // A real phone also lengthens a page that's too wide, which puts a caption below its screen.
   expect not tab.overflows_horizontally(css("html"))
+}
+
+// From the smallest up, and on each side of where the layout changes.
+const sizes: List<(Int, Int)> = [
+  (320, 320), (320, 568), (360, 560), (375, 553), (390, 664), (410, 780), (414, 720), (440, 830),
+  (480, 500),
+]
+
+fn Phone.on_every_size(self, check: fn(Phone)) {
+  for (width, height) in sizes {
+    @tab.resize(width, height)
+    check(Phone { tab: @tab, width, height })
+  }
+}
+
+// The maker's screen for the cake, with three surprises and the widest words that the fields hold.
+fn open_wordy_cake() -> Phone {
+  phone = open_phone((412, 780))
+  tab = phone.tab
+  loop_on_cake(tab, 1, 1, 13, first_row: 1, last_row: 4)
+  loop_on_cake(tab, 2, 4, 6)
+  loop_on_cake(tab, 3, 8, 10)
+  for surprise in 1..=3 {
+    tab.type("Caption for surprise {surprise}", "WWWWWWWWW ".repeat(6))
+  }
+
+  tab.type("Title", "W".repeat(60))
+  tab.type("Message", "W".repeat(160))
+  wait(1s)
+  phone
+}
+
+// Each control is within the window's width, clear of the others, and large enough for its words.
+fn Phone.expect_fit(self, within: Str = "main") {
+  expect not @tab.overflows_horizontally(css("html, .panel, .toolbar, .segmented, button, dialog"))
+  controls = @tab.bounding_boxes(css("{within} :is(a, button, input, select, textarea)"))
+  for at, control in controls {
+    expect holds_across(@window(), control)
+    expect not controls[..at].any(other => other.overlaps(control))
+  }
+}
+
+test "on every phone, all of the maker's controls are whole" {
+  set_time_limit(4m)
+  phone = open_wordy_cake()
+  phone.tab.tap("Three quarters")
+  phone.on_every_size(it => it.expect_fit())
+  for control in ["Print a sheet", "Add a page with the answer"] { phone.tab.tap(control) }
+  phone.on_every_size(it => it.expect_fit(within: "dialog"))
+}
+
+test "so are all of the player's, from the first mark to the finished picture" {
+  set_time_limit(4m)
+  phone = open_wordy_cake()
+  tab = phone.tab
+  tab.tap("Play it")
+  (board, drawing) = phone.player()
+  store_marks(board, right_marks_but(drawing, cell => drawing.stages[cell] == 3))
+  phone.on_every_size(it => it.expect_fit())
+  tab.press_in("Zoom", "space")
+  phone.on_every_size(it => it.expect_fit())
+  tab.tap("Start over")
+  phone.on_every_size(it => it.expect_fit(within: "dialog"))
+  tab.tap("Keep them")
+  store_marks(board, right_marks_but(drawing, _ => false))
+  expect tab.is_visible("Solve it again")
+  phone.on_every_size(it => it.expect_fit())
+}
+
+test "on every phone, the longest captions appear wholly in view, and don't move the board" {
+  set_time_limit(4m)
+  phone = open_wordy_cake()
+  tab = phone.tab
+  tab.tap("Play it")
+  (board, drawing) = phone.player()
+  store_marks(board, right_marks_but(drawing, cell => cell == 0 or drawing.stages[cell] == 3))
+  tab.focus(board.target)
+  phone.on_every_size(it => {
+    // The player is at the grid's first row, which has only just come into view, or at its last.
+    for row in [1.0, 13.0] {
+      bottom = tab.bounding_box(board.target).y + board.pixel(row)
+      tab.scroll_by(css("main"), 0.0, bottom - F64(it.height))
+      place = tab.bounding_box(board.target)
+      tab.press("shift+space")
+      expect tab.count(css(".earned p")) == 2 and it.shows(css(".earned"))
+      expect tab.bounding_box(board.target) == place
+      tab.press("shift+space")
+    }
+  })
 }
