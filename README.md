@@ -97,6 +97,14 @@ number, since a count that shares its cell with one is set smaller.
   Undo takes a clearing back. It goes back to the head start, or to no marks if there's none, and
   asks nothing if the marks are just those. "Solve it again" goes back there too, and never asks.
 
+## On a phone
+
+A phone here has a touch screen, is at least 320 pixels each way, and is small enough to have the
+Zoom switch.
+
+- **Neither screen is wider than the window,** and every control is whole. Where a board's tools
+  wouldn't fit in a row, each has its icon above its name.
+
 ## What "early" means
 
 The brief leaves this open, so here is what the page does. Its solver works in rounds, and never

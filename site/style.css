@@ -325,3 +325,39 @@ h1 em { color: var(--surprise); }
   .panel { padding-inline: 0.6rem; }
   main > header { padding-inline: 0.6rem; }
 }
+
+/* Phones, which have a touch screen and so larger buttons */
+
+@media screen and (pointer: coarse) {
+  /* Where a board's tools wouldn't fit in a row, each has its icon above its name. */
+  .tools { container-type: inline-size; flex-wrap: wrap; gap: 0.15rem; }
+
+  @container (max-width: 23.5rem) {
+    .tools button:not(.icon) {
+      flex-direction: column;
+      gap: 0.1rem;
+      min-width: 2.75rem;
+      padding: 0 0.4rem;
+      font-size: 0.75rem;
+      line-height: 1;
+    }
+  }
+
+  @media (max-width: 26rem) {
+    .segmented.fill > * { gap: 0.25rem; padding-inline: 0.2rem; font-size: 0.875rem; }
+  }
+
+  @media (max-width: 48rem) {
+    /* A caption can only stick within its parent, so that's the whole screen. */
+    .player:has(.desk) { display: flex; flex-direction: column; gap: 1rem; }
+    .player:has(.desk) > header { margin-bottom: -0.2rem; }
+    .desk, .desk > .side-panels { display: contents; }
+
+    /* The finished picture is tilted, and arrives larger than it ends. */
+    .player:has(.reveal) { overflow-x: clip; }
+  }
+
+  @media (max-height: 32rem) {
+    .earned:has(p) { padding-inline: 0.6rem; font-size: 1rem; }
+  }
+}

@@ -75,7 +75,7 @@ test "the nest's first caption appears in view on a narrow phone, and doesn't mo
 
 // From the smallest up, and on each side of where the layout changes.
 const sizes: List<(Int, Int)> = [
-  (320, 320), (320, 568), (360, 560), (375, 553), (390, 664), (410, 780), (414, 720), (440, 830),
+  (320, 320), (320, 568), (360, 560), (375, 553), (390, 664), (410, 780), (417, 720), (440, 830),
   (480, 500),
 ]
 

@@ -33,7 +33,7 @@ table advice(tool: Tool) -> Str {
 pub view Editor() {
   <section class="panel" aria-labelledby="draw-title">
     <h2 id="draw-title"><span class="step">"1"</span>"Draw it, and circle the surprises"</h2>
-    <div class="toolbar">
+    <div class="toolbar tools">
       <div class="segmented" role="group" aria-label="Tool">
         <ToolButton choice={:pen}><Icon name={icons.pencil}/>"Pen"</ToolButton>
         <ToolButton choice={:eraser}><Icon name={icons.eraser}/>"Eraser"</ToolButton>

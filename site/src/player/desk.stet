@@ -63,7 +63,7 @@ pub view Desk(
 
   <div class="desk">
     <section class="panel" aria-label="The grid">
-      <div class="toolbar">
+      <div class="toolbar tools">
         <div class="segmented" role="group" aria-label="Brush">
           <button aria-pressed={@brush == :shaded} on.click={@brush = :shaded}>
             <span class="swatch dark-swatch"></span>"Shade"
