@@ -161,3 +161,34 @@ test "on every phone, the longest captions appear wholly in view, and don't move
     }
   })
 }
+
+// Each is no taller than the window, and at least three quarters as tall if the phone is sideways.
+fn Phone.expect_boards_fit(self, boards: Str = "canvas") {
+  for board in @tab.bounding_boxes(css(boards)) {
+    expect board.height <= F64(@height) and holds_across(@window(), board)
+    expect @width <= @height or board.height >= 0.75 * F64(@height)
+  }
+}
+
+// The finger lands halfway from the board's right edge to the window's.
+fn Phone.expect_swipe_beside_to_scroll(self, board: Str) {
+  @tab.scroll_by(css("main"), 0.0, @tab.bounding_box(board).y - 150.0)
+  (place, main) = (@tab.bounding_box(board), @tab.bounding_box(css("main")))
+  x = (place.x + place.width + F64(@width)) / 2.0 - main.x
+  y = place.y + 100.0 - main.y
+  @tab.finger_down(css("main"), x, y)
+  @tab.finger_move(css("main"), x, y - 100.0)
+  @tab.finger_up()
+  expect @tab.bounding_box(board).y <= place.y - 50.0
+}
+
+test "on a small phone held sideways the boards fit, and a swipe beside one marks nothing" {
+  set_time_limit(120s)
+  phone = open_phone(each((568, 320), (667, 375), (740, 360)))
+  expect phone.tab.count(css("canvas")) == 2
+  phone.expect_boards_fit()
+  phone.tab.tap("Play it")
+  phone.expect_boards_fit()
+  phone.expect_swipe_beside_to_scroll(css("canvas"))
+  expect phone.tab.is_visible("0 of 169 cells marked")
+}
