@@ -73,10 +73,11 @@ test "the nest's first caption appears in view on a narrow phone, and doesn't mo
   expect not tab.overflows_horizontally(css("html"))
 }
 
-// From the smallest up, and on each side of where the layout changes.
+// Upright and then sideways, from the smallest up, and on each side of where the layout changes.
 const sizes: List<(Int, Int)> = [
   (320, 320), (320, 568), (360, 560), (375, 553), (390, 664), (410, 780), (417, 720), (440, 830),
-  (480, 500),
+  (480, 500), (360, 320), (559, 320), (560, 320), (560, 350), (600, 480), (667, 375), (768, 480),
+  (769, 427), (769, 512), (844, 320), (844, 390), (932, 430), (1096, 411),
 ]
 
 fn Phone.on_every_size(self, check: fn(Phone)) {
@@ -170,12 +171,11 @@ fn Phone.expect_boards_fit(self, boards: Str = "canvas") {
   }
 }
 
-// The finger lands halfway from the board's right edge to the window's.
+// The finger lands 14 pixels to the right, since the browser gives the board any touch within 10.
 fn Phone.expect_swipe_beside_to_scroll(self, board: Str) {
   @tab.scroll_by(css("main"), 0.0, @tab.bounding_box(board).y - 150.0)
   (place, main) = (@tab.bounding_box(board), @tab.bounding_box(css("main")))
-  x = (place.x + place.width + F64(@width)) / 2.0 - main.x
-  y = place.y + 100.0 - main.y
+  (x, y) = (place.x + place.width + 14.0 - main.x, place.y + 100.0 - main.y)
   @tab.finger_down(css("main"), x, y)
   @tab.finger_move(css("main"), x, y - 100.0)
   @tab.finger_up()
@@ -191,4 +191,36 @@ test "on a small phone held sideways the boards fit, and a swipe beside one mark
   phone.expect_boards_fit()
   phone.expect_swipe_beside_to_scroll(css("canvas"))
   expect phone.tab.is_visible("0 of 169 cells marked")
+}
+
+test "on every phone, each of the maker's boards fits, and a swipe beside it scrolls the page" {
+  set_time_limit(4m)
+  phone = open_wordy_cake()
+  tab = phone.tab
+  link = tab.value("Link")
+  phone.on_every_size(it => {
+    it.expect_boards_fit()
+    it.expect_swipe_beside_to_scroll(css(".touchable"))
+  })
+
+  expect tab.value("Link") == link
+  for control in ["Print a sheet", "Add a page with the answer"] { tab.tap(control) }
+  phone.on_every_size(it => it.expect_boards_fit(boards: "dialog canvas"))
+}
+
+test "so does the player's, and the finished picture fits too" {
+  set_time_limit(4m)
+  phone = open_phone((412, 780))
+  tab = phone.tab
+  tab.tap("Play it")
+  phone.on_every_size(it => {
+    it.expect_boards_fit()
+    it.expect_swipe_beside_to_scroll(css("canvas"))
+  })
+
+  expect tab.is_visible("0 of 169 cells marked")
+  (board, drawing) = phone.player()
+  store_marks(board, right_marks_but(drawing, _ => false))
+  expect tab.is_visible("Solve it again")
+  phone.on_every_size(it => it.expect_boards_fit())
 }
