@@ -104,6 +104,11 @@ Zoom switch.
 
 - **Neither screen is wider than the window,** and every control is whole. Where a board's tools
   wouldn't fit in a row, each has its icon above its name.
+- **With Zoom off, no board is taller than the window,** run lengths included. Sideways, each has at
+  least three quarters of its height. That goes for the finished picture and the sheet's preview too.
+  A swipe beside a board scrolls the page.
+- **Sideways, where there's room,** the player's board is at the left, and the title, captions, hint
+  and instructions are beside it. So are the finished picture's words.
 
 ## What "early" means
 

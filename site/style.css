@@ -343,11 +343,16 @@ h1 em { color: var(--surprise); }
     }
   }
 
-  @media (max-width: 26rem) {
-    .segmented.fill > * { gap: 0.25rem; padding-inline: 0.2rem; font-size: 0.875rem; }
-  }
+  @media (max-width: 48rem), (max-height: 32rem) {
+    /* A board leaves just room for its tools in the window. */
+    main { --board: calc(100dvh - 4rem); }
+    .zoom-frame, .panels .panel :is(canvas, .placeholder) {
+      width: min(100%, var(--board));
+      margin-inline: auto;
+    }
 
-  @media (max-width: 48rem) {
+    .segmented.fill > * { gap: 0.25rem; padding-inline: 0.2rem; font-size: 0.875rem; }
+
     /* A caption can only stick within its parent, so that's the whole screen. */
     .player:has(.desk) { display: flex; flex-direction: column; gap: 1rem; }
     .player:has(.desk) > header { margin-bottom: -0.2rem; }
@@ -355,6 +360,37 @@ h1 em { color: var(--surprise); }
 
     /* The finished picture is tilted, and arrives larger than it ends. */
     .player:has(.reveal) { overflow-x: clip; }
+
+    /* Two of the maker's boards side by side would be too small. */
+    @media (max-aspect-ratio: 9/5) {
+      .panels { grid-template-columns: minmax(0, 1fr); }
+    }
+
+    @media (orientation: landscape) {
+      .photo { width: min(100%, 76dvh + 3rem); }
+      .paper canvas { max-width: 76dvh; }
+    }
+
+    /* With room beside the player's board, it has the window's height and all else goes there. */
+    @media (min-width: 35rem) and (min-aspect-ratio: 8/5) {
+      .player:has(.desk) {
+        position: relative;
+        min-height: calc(var(--board) + 8rem);
+        padding-inline: calc(var(--board) + 3.2rem) 0.5rem;
+      }
+
+      .desk > .panel {
+        position: absolute;
+        inset: 0.25rem auto auto 0.5rem;
+        gap: 0.4rem;
+        width: calc(var(--board) + 2.2rem);
+        padding: 0.3rem 1.1rem 0.6rem;
+      }
+
+      .photo { display: flex; align-items: center; gap: 1.5rem; width: auto; }
+      .photo canvas { flex: none; width: 76dvh; }
+      .photo h2 { margin: 0; }
+    }
   }
 
   @media (max-height: 32rem) {

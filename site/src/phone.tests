@@ -150,8 +150,8 @@ test "on every phone, the longest captions appear wholly in view, and don't move
   store_marks(board, right_marks_but(drawing, cell => cell == 0 or drawing.stages[cell] == 3))
   tab.focus(board.target)
   phone.on_every_size(it => {
-    // The player is at the grid's first row, which has only just come into view, or at its last.
-    for row in [1.0, 13.0] {
+    // The window ends under the grid's first row, under its last, or well past it.
+    for row in [1.0, 13.0, 21.0] {
       bottom = tab.bounding_box(board.target).y + board.pixel(row)
       tab.scroll_by(css("main"), 0.0, bottom - F64(it.height))
       place = tab.bounding_box(board.target)
