@@ -1,6 +1,8 @@
 // What can be seen and reached on a phone, which has larger buttons than a window of its size.
 import test_tabs { BoundingBox, BrowserTab, css, open_blank_tab, wait }
-import ./page_helpers { BoardOnPage, board_for, gift_in, loop_on_cake, store_marks }
+import ./page_helpers {
+  BoardOnPage, board_for, code_in, gift_in, loop_on_cake, open_still, store_marks,
+}
 import ./player/desk { right_marks_but }
 import ./rules/drawing { Drawing }
 
@@ -223,4 +225,61 @@ test "so does the player's, and the finished picture fits too" {
   store_marks(board, right_marks_but(drawing, _ => false))
   expect tab.is_visible("Solve it again")
   phone.on_every_size(it => it.expect_boards_fit())
+}
+
+// The hint's words and button are in view with nothing over them, and so is one of these cells.
+fn Phone.expect_hint_in_view(self, board: BoardOnPage, framed: [Int]) {
+  (hint, captions) = (@tab.bounding_box(css(".hint")), @tab.count(css(".earned p")))
+  covers = if captions > 0 { @tab.bounding_boxes(css(".earned")) } else { [] }
+  expect holds(@window(), hint) and not covers.any(cover => cover.overlaps(hint))
+  (canvas, frame) = (@tab.bounding_box(board.target), @tab.bounding_box(css(".zoom-frame")))
+  (corner, width) = (board.pixel(0.0), board.pixel(1.0) - board.pixel(0.0))
+  expect framed.any(cell => {
+    x = canvas.x + corner + width * F64(cell % board.side)
+    y = canvas.y + corner + width * F64(cell / board.side)
+    box = BoundingBox { x, y, width, height: width }
+    holds(@window(), box)
+      and holds(frame, box)
+      and not (covers + [hint]).any(cover => cover.overlaps(box))
+  })
+}
+
+test "on a small phone held sideways, each of the cake's first four hints can be seen" {
+  set_time_limit(120s)
+  phone = open_phone(each((568, 320), (667, 375), (740, 360)))
+  phone.tab.tap("Play it")
+  board = phone.player().0
+  for _ in 0..4 {
+    phone.tab.tap("Hint")
+    phone.expect_hint_in_view(board, board.framed())
+    phone.tab.tap("Mark it for me")
+  }
+}
+
+test "on a short phone, two long captions don't hide a hint, and come back after it" {
+  set_time_limit(120s)
+  maker = open_still("/")
+  loop_on_cake(maker, 1, 1, 13, first_row: 1, last_row: 4)
+  loop_on_cake(maker, 2, 4, 6)
+  loop_on_cake(maker, 3, 8, 10)
+  captions: List<Text> = [
+    "ONLY THREE CANDLES? WE RAN OUT OF ROOM FOR ALL THE OTHERS.",
+    "YOU DON'T LOOK A DAY OVER FOUR, WHATEVER YOUR KNEES MAY SAY",
+  ]
+
+  for at, caption in captions { maker.type("Caption for surprise {at + 1}", caption) }
+  wait(1s)
+  phone = open_phone(each((360, 560), (375, 553)), "/#play={code_in(maker.value("Link"))}")
+  tab = phone.tab
+  (board, drawing) = phone.player()
+  store_marks(board, right_marks_but(drawing, cell => drawing.stages[cell] == 3))
+  expect tab.is_visible("154 of 169 cells marked")
+  for is_zoomed in [false, true] {
+    if is_zoomed { tab.press_in("Zoom", "space") }
+    tab.scroll_by(css("main"), 0.0, -2000.0)
+    tab.tap("Hint")
+    phone.expect_hint_in_view(board, board.framed())
+    tab.tap("Mark it for me")
+    expect tab.texts(css(".earned p")) == captions and phone.shows(css(".earned"))
+  }
 }
