@@ -1,10 +1,18 @@
 // What can be seen and reached on a phone, which has larger buttons than a window of its size.
 import test_tabs { BoundingBox, BrowserTab, css, open_blank_tab, wait }
+import ./board/board { fullest }
 import ./page_helpers {
   BoardOnPage, board_for, code_in, gift_in, loop_on_cake, open_still, store_marks,
 }
 import ./player/desk { right_marks_but }
+import ./rules/composer
 import ./rules/drawing { Drawing }
+import ./rules/gift { Gift }
+import ./rules/hint { next_hint }
+import ./rules/mark { Mark }
+import ./rules/puzzle { Puzzle }
+import ./rules/recipe { Recipe }
+import ./rules/samples { Sample }
 
 with test_tabs
 
@@ -227,21 +235,23 @@ test "so does the player's, and the finished picture fits too" {
   phone.on_every_size(it => it.expect_boards_fit())
 }
 
-// The hint's words and button are in view with nothing over them, and so is one of these cells.
-fn Phone.expect_hint_in_view(self, board: BoardOnPage, framed: [Int]) {
-  (hint, captions) = (@tab.bounding_box(css(".hint")), @tab.count(css(".earned p")))
-  covers = if captions > 0 { @tab.bounding_boxes(css(".earned")) } else { [] }
-  expect holds(@window(), hint) and not covers.any(cover => cover.overlaps(hint))
+// Whether all of one of these cells is in view, with neither a caption nor a hint over it.
+fn Phone.shows_any(self, board: BoardOnPage, cells: [Int]) -> Bool {
   (canvas, frame) = (@tab.bounding_box(board.target), @tab.bounding_box(css(".zoom-frame")))
+  covers = @tab.bounding_boxes(css(".earned:has(p), .hint"))
   (corner, width) = (board.pixel(0.0), board.pixel(1.0) - board.pixel(0.0))
-  expect framed.any(cell => {
+  cells.any(cell => {
     x = canvas.x + corner + width * F64(cell % board.side)
     y = canvas.y + corner + width * F64(cell / board.side)
     box = BoundingBox { x, y, width, height: width }
-    holds(@window(), box)
-      and holds(frame, box)
-      and not (covers + [hint]).any(cover => cover.overlaps(box))
+    holds(@window(), box) and holds(frame, box) and not covers.any(cover => cover.overlaps(box))
   })
+}
+
+fn Phone.expect_hint_in_view(self, board: BoardOnPage, framed: [Int]) {
+  hint = @tab.bounding_box(css(".hint"))
+  expect holds(@window(), hint) and @shows_any(board, framed)
+  expect @tab.count(css(".earned p")) == 0 or not @tab.bounding_box(css(".earned")).overlaps(hint)
 }
 
 test "on a small phone held sideways, each of the cake's first four hints can be seen" {
@@ -281,5 +291,71 @@ test "on a short phone, two long captions don't hide a hint, and come back after
     phone.expect_hint_in_view(board, board.framed())
     tab.tap("Mark it for me")
     expect tab.texts(css(".earned p")) == captions and phone.shows(css(".earned"))
+  }
+}
+
+// Hint is pressed with the page at its top and at its end, with Zoom off and then on.
+fn Phone.expect_hint_on_every_size(self, board: BoardOnPage, marks: [Mark]) {
+  store_marks(board, marks)
+  framed = next_hint(gift_in(@tab.address()).puzzle, marks)?.cells() else []
+  for is_zoomed in [false, true] {
+    if is_zoomed { @tab.press_in("Zoom", "space") }
+    @on_every_size(it => {
+      for scroll in [-3000.0, 3000.0] {
+        @tab.scroll_by(css("main"), 0.0, scroll)
+        @tab.fire_event("Hint", "click")
+        it.expect_hint_in_view(board, framed)
+      }
+    })
+  }
+}
+
+test "on every phone a hint can be seen, under the longest title and captions" {
+  set_time_limit(4m)
+  phone = open_wordy_cake()
+  phone.tab.tap("Play it")
+  (board, drawing) = phone.player()
+  marks = right_marks_but(drawing, cell => drawing.stages[cell] == 3)
+  phone.expect_hint_on_every_size(board, marks)
+  expect phone.tab.count(css(".earned p")) == 2
+}
+
+fn open_on_phone(puzzle: Puzzle) -> Phone {
+  open_phone((412, 780), "/#play={Gift { puzzle, title: "", message: "" }.code()}")
+}
+
+test "so can one with the longest words" {
+  set_time_limit(4m)
+  puzzle = composer.compose(Sample.hat.drawing(), Recipe { level: :tricky })
+  compared = puzzle.trace.moves.first_where(move => move.clues.size == 2) else panic("it's tricky")
+  phone = open_on_phone(puzzle)
+  phone.expect_hint_on_every_size(phone.player().0, puzzle.trace.marks_after(compared.round - 1))
+  expect phone.tab.has_text(css(".hint"), "Compare the")
+}
+
+test "so can one in a corner of the largest board, with the most run lengths" {
+  set_time_limit(4m)
+  (puzzle, corner) = (fullest(), each(0, 224))
+  var marks = List.filled(225, Mark.unknown)
+  marks[corner] = Mark.of(not puzzle.drawing.shaded[corner])
+  phone = open_on_phone(puzzle)
+  phone.expect_hint_on_every_size(phone.player().0, marks)
+}
+
+test "with Zoom on, neither the captions nor a hint hide the keyboard's cursor" {
+  set_time_limit(4m)
+  phone = open_wordy_cake()
+  tab = phone.tab
+  tab.tap("Play it")
+  (board, drawing) = phone.player()
+  store_marks(board, right_marks_but(drawing, cell => drawing.stages[cell] == 3))
+  tab.tap("Zoom")
+  if each(false, true) { tab.tap("Hint") }
+  tab.resize(360, 480)
+  tab.focus(board.target)
+  tab.scroll_by(css("main"), 0.0, -3000.0)
+  for row in 1..13 {
+    tab.press("down")
+    expect Phone { tab, width: 360, height: 480 }.shows_any(board, [13 * row])
   }
 }

@@ -35,7 +35,7 @@ const staircase = """
   """
 
 // It has as many clues as a puzzle can, with every count, every length of run and every letter.
-fn fullest() -> Puzzle {
+pub fn fullest() -> Puzzle {
   drawing = Drawing.parse(staircase) else panic("it's a drawing")
   cells = drawing.grid.cells()
   var clues = drawing.grid.lines().map(line => runs_in(drawing, line))
