@@ -109,6 +109,9 @@ Zoom switch.
   A swipe beside a board scrolls the page.
 - **Sideways, where there's room,** the player's board is at the left, and the title, captions, hint
   and instructions are beside it. So are the finished picture's words.
+- **After each tap on Hint,** with Zoom on or off, a framed cell, the hint's words and its button are
+  all in view and uncovered. The page scrolls for that, and to show as much of the board as it can.
+  The captions give up their place until the hint has gone. This goes for a larger touch screen too.
 
 ## What "early" means
 

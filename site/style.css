@@ -320,7 +320,7 @@ h1 em { color: var(--surprise); }
   .panels { grid-template-columns: minmax(0, 1fr); }
   .desk { display: flex; flex-direction: column; align-items: stretch; }
   .desk > .side-panels { display: contents; }
-  html:has(.earned p) { scroll-padding-bottom: 7rem; }
+  html:has(.earned p):not(:has(.hint)) { scroll-padding-bottom: 7rem; }
   .maker, .player { padding-inline: 0.5rem; }
   .panel { padding-inline: 0.6rem; }
   main > header { padding-inline: 0.6rem; }
@@ -343,6 +343,11 @@ h1 em { color: var(--surprise); }
     }
   }
 
+  /* A hint takes the captions' place, and sticks as they did. */
+  .hint { position: sticky; inset-block: 0.5rem; z-index: 1; }
+  .desk:has(.hint) .earned:has(p) { position: static; order: 1; z-index: auto; }
+  .hint ~ .panel { order: 1; }
+
   @media (max-width: 48rem), (max-height: 32rem) {
     /* A board leaves just room for its tools in the window. */
     main { --board: calc(100dvh - 4rem); }
@@ -353,7 +358,7 @@ h1 em { color: var(--surprise); }
 
     .segmented.fill > * { gap: 0.25rem; padding-inline: 0.2rem; font-size: 0.875rem; }
 
-    /* A caption can only stick within its parent, so that's the whole screen. */
+    /* A caption or a hint can only stick within its parent, so that's the whole screen. */
     .player:has(.desk) { display: flex; flex-direction: column; gap: 1rem; }
     .player:has(.desk) > header { margin-bottom: -0.2rem; }
     .desk, .desk > .side-panels { display: contents; }

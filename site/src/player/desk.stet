@@ -40,14 +40,18 @@ pub view Desk(
     play.brushed(marks, used, gesture.cells_along(puzzle.drawing.grid, held.path))
   }
 
-  action seek(cell: Int) {
+  action seek(cell: Int, with_board: Bool = false) {
     restart if running
 
     @sought = cell
-    if @is_zoomed { await zoom_frame.bring_into_view() }
+    if @is_zoomed or with_board { await zoom_frame.bring_into_view(with_board) }
   }
 
-  fn seek_hint() { seek(@hint?.cells().min() else @sought) }
+  // On a touch screen a hint sticks to the window's edge, where it could cover its own clues.
+  fn seek_hint() {
+    is_stuck = @hint is not none and Window.matches_media("(pointer: coarse)")
+    seek(@hint?.cells().min() else @sought, with_board: is_stuck)
+  }
 
   fn finish(held: Drag) {
     @sought = held.path.last()?.cell(puzzle.drawing.grid) else @sought
