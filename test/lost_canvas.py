@@ -72,7 +72,7 @@ class Tab:
 
     def click(self, label):
         control = f"""[...document.querySelectorAll('button:enabled, label')]
-            .find(it => it.textContent.trim() == {json.dumps(label)})"""
+            .find(it => (it.ariaLabel ?? it.textContent.trim()) == {json.dumps(label)})"""
         assert becomes_true(lambda: self.run(f"!!{control}")), f"there's no {label}"
         self.run(f"{control}.click()")
 
@@ -133,4 +133,25 @@ with open_maker() as tab:
     for key in ["ArrowRight"] * 3 + [" "]:
         tab.press(key)
     assert becomes_true(lambda: tab.shows("1 of 169 cells marked"))
+    tab.expect_boards_back(1)
+
+    # It has to work more than once.
+    tab.click("Solve it on paper")
+    tab.expect_boards_back(2)
+
+# The drawing, a time-lapse that's paused partway, and both pages of the sheet.
+with open_maker() as tab:
+    tab.click("Play")
+    assert becomes_true(lambda: not tab.shows("Circled 35/35"))
+    for control in ["Pause", "Print a sheet", "Add a page with the answer"]:
+        tab.click(control)
+    tab.expect_boards_back(4)
+
+# The finished picture.
+with open_maker() as tab:
+    for control in ["Three quarters", "Play it"]:
+        tab.click(control)
+    while not tab.shows("Solve it again"):
+        for control in ["Hint", "Mark it for me"]:
+            tab.click(control)
     tab.expect_boards_back(1)
