@@ -76,6 +76,8 @@ On every board and on paper, a white dot is a ring round pure white and a dark o
 the cell's mark. On a shaded cell a dark dot is gray, so that it shows. No dot or letter overlaps a
 number, since a count that shares its cell with one is set smaller.
 
+If the browser restarts its graphics, every board comes back by itself, as it was.
+
 ## Playing
 
 - **A clue is red** exactly when no way of filling in the unmarked cells could meet it.
@@ -202,6 +204,8 @@ accept any set of up to 450 clues that meets those three conditions.
   screen. On a narrow phone it may not (REVIEWS.md). The captions of the finished picture and the
   answer page, and the sample's.
 - Zoom, with Chromium's simulated fingers. No real phone has been tried.
+- That each kind of board comes back, pixel for pixel, after Chromium's graphics process is crashed.
+  That's test/lost_canvas.py, which `stet test --scripts` runs, and which needs Python.
 - That Gentle and Steady never need counts to be compared.
 - That each kind of clue is red, and is spoken of as broken, just when it's judged so. For random
   marks on a 3 × 3 puzzle, that's compared with trying every picture.

@@ -154,4 +154,5 @@ with open_maker() as tab:
     while not tab.shows("Solve it again"):
         for control in ["Hint", "Mark it for me"]:
             tab.click(control)
+        assert becomes_true(lambda: not tab.shows("Mark it for me"))
     tab.expect_boards_back(1)

@@ -1,4 +1,4 @@
-// A canvas that shows a scene, and repaints whenever the scene changes.
+// A canvas that shows a scene, and repaints whenever the scene changes or the browser has wiped it.
 import browser
 import ../rules/drawing { all_surprises }
 import ./colors
@@ -13,6 +13,9 @@ pub view Board(scene: Scene, is_for_paper: Bool = false, ...canvas) {
   var pen: CanvasRenderingContext2D? = none
   var pixels = 0
 
+  // A browser that restarts its graphics gives each canvas back blank.
+  var restarts = 0
+
   fn fit(element: HTMLCanvasElement) {
     on_screen = (F64(element.client_width) * window.device_pixel_ratio).to_int_clamped(1, 4096)
     @pixels = if is_for_paper { pixels_on_paper } else { on_screen }
@@ -22,10 +25,11 @@ pub view Board(scene: Scene, is_for_paper: Bool = false, ...canvas) {
     @pen = element.get_context("2d")
     fit(element)
     ResizeObserver(_ => fit(element)).observe(element)
+    element.on_contextrestored(_ => @restarts += 1)
   }
 
   task repaint {
-    restart on scene, @pixels
+    restart on scene, @pixels, @restarts
 
     if @pen is some(pen) { paint(pen, scene, @pixels) }
   }
