@@ -9,11 +9,11 @@ tried in Chromium.
 3. **Set the difficulty** and any head start, choose the kinds of clue, or try another set of clues.
 4. **Give it away** as a link, which has hints, your captions and your message, or as a printed sheet.
 
-The boards also take the arrow keys, Space and Shift+Space. Your drawing and a player's marks are
-kept in the browser, even if it crashes. So are your last 1,000 steps of Undo, which every tab
-shares, and which lead back to a drawing that a sample or a smaller grid has replaced. A
-sample's message and captions go when its picture changes, since "Forty" would be wrong on a 30.
-Those that you wrote stay.
+A board that has the focus also takes the arrow keys, Space and Shift+Space. Your drawing and a
+player's marks are kept in the browser, even if it crashes. So are your last 1,000 steps of Undo, which
+every tab shares, and which lead back to a drawing that a sample or a smaller grid has replaced. A
+sample's message and captions go when its ink or its circles change, since "Forty" would be wrong on
+a 30. Those that you wrote stay.
 
     stet run --watch    # serves it at http://127.0.0.1:8080 (needs Node 22.15 or later)
     stet test           # runs the tests, most of the page's in Chromium
@@ -88,9 +88,9 @@ If the browser restarts its graphics, every board comes back by itself, as it wa
   see.
 - **A caption shows** exactly while the player has rightly marked every uncircled cell, and every
   cell of its surprise and the lower-numbered ones. Blank cells have to be marked too, and other
-  marks don't matter. It appears in view without moving the board, and a screen reader is told it.
-  Until the puzzle is solved, nothing else shows where the surprises are, or how many. Solving still
-  needs only the shading.
+  marks don't matter. It appears wholly in view without moving the board, unless a hint has its
+  place on a touch screen, and a screen reader is told it. Until the puzzle is solved, nothing else
+  shows where the surprises are, or how many. Solving still needs only the shading.
 - **On a phone there's a Zoom switch,** for cells of at least 36 pixels. While it's on, a finger's
   drag moves the board and marks nothing, and a tap marks one cell. The keyboard's cursor stays in
   view, and a hint brings a framed cell into view. The switch is there in any window that's at most
@@ -201,9 +201,10 @@ accept any set of up to 450 clues that meets those three conditions.
   again" go back to them. That a head start is saved, isn't printed or undone, and with None leaves
   the link as it was.
 - That a caption appears in view and doesn't move the board, in five sizes of window with no touch
-  screen. On a narrow phone it may not (REVIEWS.md). The captions of the finished picture and the
-  answer page, and the sample's.
-- Zoom, with Chromium's simulated fingers. No real phone has been tried.
+  screen. The captions of the finished picture and the answer page, and the sample's.
+- All that's said of phones: the screens' width, the boards' height, a swipe beside one, and that a
+  caption or a hint is in view. Tests measure those in 22 sizes from 320 × 320 up, with the longest
+  words. They and Zoom's use Chromium's simulated touch screen, and no real phone has been tried.
 - That each kind of board comes back, pixel for pixel, after Chromium's graphics process is crashed.
   That's test/lost_canvas.py, which `stet test --scripts` runs, and which needs Python.
 - That Gentle and Steady never need counts to be compared.
@@ -239,12 +240,23 @@ small ones, in case their claims say the wrong thing.
 - While Zoom is on, the run lengths scroll with the board, so they may be out of view.
 - With links alone, the three levels may give the same puzzle.
 - The page ships no font, so its boards use the system's.
-- Composing usually takes under a second, in a worker. The slowest that's been found takes 25
-  seconds: Tricky on a 15 × 15 checkerboard with scattered circled cells. That's accepted. Several
-  surprises get more attempts, so where they can't be put in order, as with links off, a large Tricky
-  puzzle can take several seconds. One such checkerboard took twice as long with three surprises as
+- Composing usually takes under a second, in a worker. The slowest that's been found takes about
+  33 seconds: Tricky with links off, on 15 × 15 of noise with scattered circled cells. That's accepted.
+  Several surprises get more attempts, so where they can't be put in order, as with links off, a large
+  Tricky puzzle can take several seconds. A checkerboard took twice as long with three surprises as
   with the same cells in one.
-- The sheet fits upright A4 or Letter paper. On A5, or sideways, it runs onto a second page.
+- The sheet's puzzle fits upright A4 or Letter paper. On A5, or sideways, it runs onto a second page.
+- A message of many lines can run the answer onto another page.
+- Words are laid out left to right, whatever their script.
+- A sample's words also go when only its circles change.
+- Solving needs only the shading, so a player may finish without marking a surprise that has no ink.
+- With Zoom off, a pinch on the board marks cells.
+- A board takes keys only once it has the focus.
+- The notice for "Copy link" can cover "Print a sheet".
+- Forced colors hide the chart and the swatches.
+- A double click on the last cell can land on "Solve it again". Undo takes that back.
+- Chromium gives a board any touch within about 10 pixels of it. So on an upright phone, only the
+  outer half of the narrow strip beside a board scrolls the page.
 
 ## The code
 
