@@ -111,7 +111,7 @@ def open_maker():
         with subprocess.Popen(
             [*command, f"--user-data-dir={profile}"], stdin=subprocess.PIPE, stdout=subprocess.PIPE
         ) as browser:
-            tab = Tab(browser, os.environ["URL"])
+            tab = Tab(browser, f"http://127.0.0.1:{server.server_port}/")
             assert becomes_true(lambda: tab.shows("The surprise comes last."))
             yield tab
 
@@ -123,7 +123,7 @@ class QuietFiles(http.server.SimpleHTTPRequestHandler):
 
 signal.alarm(240)
 files = functools.partial(QuietFiles, directory=os.environ["SITE"])
-server = http.server.ThreadingHTTPServer(("127.0.0.1", int(os.environ["PORT"])), files)
+server = http.server.ThreadingHTTPServer(("127.0.0.1", 0), files)
 threading.Thread(target=server.serve_forever, daemon=True).start()
 
 # The cake's link, with (1,4) shaded.
