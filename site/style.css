@@ -348,6 +348,9 @@ h1 em { color: var(--surprise); }
   .desk:has(.hint) .earned:has(p) { position: static; order: 1; z-index: auto; }
   .hint ~ .panel { order: 1; }
 
+  /* Scrolling back to the board brings its tools too, and so the hint's own place beside them. */
+  .zoom-frame { scroll-margin-top: 4.5rem; }
+
   @media (max-width: 48rem), (max-height: 32rem) {
     /* A board leaves just room for its tools in the window. */
     main { --board: calc(100dvh - 4rem); }

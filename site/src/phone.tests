@@ -90,8 +90,11 @@ const sizes: List<(Int, Int)> = [
   (769, 427), (769, 512), (844, 320), (844, 390), (932, 430), (1096, 411),
 ]
 
-fn Phone.on_every_size(self, check: fn(Phone)) {
-  for (width, height) in sizes {
+// These are too large to count as phones, but a hint has to be seen on them too.
+const tablets: List<(Int, Int)> = [(769, 513), (1024, 600), (820, 1100)]
+
+fn Phone.on_every_size(self, check: fn(Phone), also: [(Int, Int)] = []) {
+  for (width, height) in also + sizes {
     @tab.resize(width, height)
     check(Phone { tab: @tab, width, height })
   }
@@ -306,7 +309,7 @@ fn Phone.expect_hint_on_every_size(self, board: BoardOnPage, marks: [Mark]) {
         @tab.fire_event("Hint", "click")
         it.expect_hint_in_view(board, framed)
       }
-    })
+    }, also: tablets)
   }
 }
 
