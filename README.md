@@ -205,8 +205,8 @@ accept any set of up to 450 clues that meets those three conditions.
 - All that's said of phones: the screens' width, the boards' height, a swipe beside one, and that a
   caption or a hint is in view. Tests measure those in 22 sizes from 320 × 320 up, with the longest
   words. They and Zoom's use Chromium's simulated touch screen, and no real phone has been tried.
-- That each kind of board comes back, pixel for pixel, after Chromium's graphics process is crashed.
-  That's test/lost_canvas.py, which `stet test --scripts` runs, and which needs Python.
+- That each kind of board comes back after Chromium's graphics process is crashed, by comparing every
+  pixel. That's test/lost_canvas.py, which `stet test --scripts` runs, and which needs Python.
 - That Gentle and Steady never need counts to be compared.
 - That each kind of clue is red, and is spoken of as broken, just when it's judged so. For random
   marks on a 3 × 3 puzzle, that's compared with trying every picture.

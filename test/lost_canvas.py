@@ -21,7 +21,18 @@ FLAGS = """--headless --remote-debugging-pipe --force-prefers-reduced-motion --w
     --use-angle=swiftshader --enable-unsafe-swiftshader --ignore-gpu-blocklist
     --enable-gpu-rasterization""".split()
 
-PICTURES = "[...document.querySelectorAll('canvas')].map(canvas => canvas.toDataURL())"
+# These read a copy of each canvas, since one that's often read stops being accelerated.
+PICTURES = """[...document.querySelectorAll('canvas')].map(canvas => {
+    const pen = new OffscreenCanvas(canvas.width, canvas.height)
+      .getContext('2d', { willReadFrequently: true })
+    pen.drawImage(canvas, 0, 0)
+    return pen.getImageData(0, 0, canvas.width, canvas.height).data
+})"""
+
+# Chromium doesn't always smooth a stitch's edge alike, and has been seen to differ by 5 in 255. A blank
+# cell differs from an unmarked one by 59.
+CHANGED = PICTURES + """.filter((now, board) => now.length != before[board].length
+    || now.some((level, at) => Math.abs(level - before[board][at]) > 12)).length"""
 
 
 def skip(reason):
@@ -72,28 +83,28 @@ class Tab:
 
     def click(self, label):
         control = f"""[...document.querySelectorAll('button:enabled, label')]
-            .find(it => (it.ariaLabel ?? it.textContent.trim()) == {json.dumps(label)})"""
+            .find(it => it.textContent.trim() == {json.dumps(label)})"""
         assert becomes_true(lambda: self.run(f"!!{control}")), f"there's no {label}"
         self.run(f"{control}.click()")
 
-    def press(self, key):
-        self.run("document.querySelector('.touchable').focus()")
+    def press(self, key, within=".touchable"):
+        self.run(f"document.querySelector('{within}').focus()")
         for kind in ["keyDown", "keyUp"]:
             self.call("Input.dispatchKeyEvent", type=kind, key=key)
 
     def expect_boards_back(self, count):
         time.sleep(1)
-        before = self.run(PICTURES)
-        assert len(before) == count, f"there are {len(before)} boards, and not {count}"
+        boards = self.run(f"(window.before = {PICTURES}).length")
+        assert boards == count, f"there are {boards} boards, and not {count}"
         self.run("""window.restored = 0
             for (const canvas of document.querySelectorAll('canvas'))
               canvas.addEventListener('contextrestored', () => restored++, { once: true })""")
         self.call("Browser.crashGpuProcess")
         if not becomes_true(lambda: self.run("restored") == count):
             skip("this Chromium doesn't lose and restore every canvas")
-        becomes_true(lambda: self.run(PICTURES) == before)
-        changed = sum(old != new for old, new in zip(before, self.run(PICTURES)))
-        assert changed == 0, f"{changed} of {count} boards didn't come back as they were"
+        assert becomes_true(lambda: self.run(CHANGED) == 0), (
+            f"{self.run(CHANGED)} of {count} boards didn't come back as they were"
+        )
 
 
 # Each has a browser of its own, since one whose graphics keep crashing stops using them.
@@ -141,9 +152,10 @@ with open_maker() as tab:
 
 # The drawing, a time-lapse that's paused partway, and both pages of the sheet.
 with open_maker() as tab:
-    tab.click("Play")
-    assert becomes_true(lambda: not tab.shows("Circled 35/35"))
-    for control in ["Pause", "Print a sheet", "Add a page with the answer"]:
+    for _ in range(10):
+        tab.press("ArrowLeft", within="[aria-label=Round]")
+    assert becomes_true(lambda: tab.shows("Round 23 of 33"))
+    for control in ["Print a sheet", "Add a page with the answer"]:
         tab.click(control)
     tab.expect_boards_back(4)
 
