@@ -1,6 +1,7 @@
 // Lets a page test use a board as a person does: by pointing at it, and by looking at its pixels.
 import test_tabs { BrowserTab, TestColor, css, open_blank_tab, wait }
 import ./rules/gift { Gift }
+import ./rules/helpers { every_kind, small_gift, wordless }
 import ./rules/mark { Mark }
 import ./rules/puzzle { Puzzle }
 
@@ -89,6 +90,13 @@ pub fn open_still(address: Str, browser: Str = "tab") -> BrowserTab {
   tab
 }
 
+pub fn open_player(gift: Gift) -> BoardOnPage {
+  board_for(open_still(address_of(gift)), "The puzzle", gift.puzzle)
+}
+
+pub fn open_small() -> BoardOnPage { open_player(small_gift()) }
+pub fn open_every_kind() -> BoardOnPage { open_player(every_kind()) }
+
 // The screen is a sharp one, so that the smallest letters have enough pixels to read.
 pub fn open_sharp(address: Str) -> BrowserTab {
   tab = open_still(address)
@@ -99,8 +107,7 @@ pub fn open_sharp(address: Str) -> BrowserTab {
 }
 
 pub fn open_sharp_player(puzzle: Puzzle) -> BoardOnPage {
-  tab = open_sharp("/#play={Gift { puzzle, title: "", message: "" }.code()}")
-  board_for(tab, "The puzzle", puzzle)
+  board_for(open_sharp(address_of(wordless(puzzle))), "The puzzle", puzzle)
 }
 
 // Sets all of a player's marks at once, as another tab would. The tap has the page choose their
@@ -177,6 +184,8 @@ pub fn open_captioned_cake() -> BrowserTab {
   tab.type("Message", "Happy birthday!")
   tab
 }
+
+pub fn address_of(gift: Gift) -> Text { "/#play={gift.code()}" }
 
 pub fn gift_in(address: Str) -> Gift {
   Gift.from_code(code_in(address)) else panic("the link is damaged")

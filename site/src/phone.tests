@@ -1,13 +1,12 @@
 // What can be seen and reached on a phone, which has larger buttons than a window of its size.
 import test_tabs { BoundingBox, BrowserTab, css, open_blank_tab, wait }
-import ./board/board { fullest }
 import ./page_helpers {
-  BoardOnPage, board_for, code_in, gift_in, loop_on_cake, open_still, store_marks,
+  BoardOnPage, address_of, board_for, code_in, gift_in, loop_on_cake, open_still, store_marks,
 }
-import ./player/desk { right_marks_but }
 import ./rules/composer
 import ./rules/drawing { Drawing }
 import ./rules/gift { Gift }
+import ./rules/helpers { fullest, hat, right_marks_but, wordless }
 import ./rules/hint { next_hint }
 import ./rules/mark { Mark }
 import ./rules/puzzle { Puzzle }
@@ -323,13 +322,11 @@ test "on every phone a hint can be seen, under the longest title and captions" {
   expect phone.tab.count(css(".earned p")) == 2
 }
 
-fn open_on_phone(puzzle: Puzzle) -> Phone {
-  open_phone((412, 780), "/#play={Gift { puzzle, title: "", message: "" }.code()}")
-}
+fn open_on_phone(puzzle: Puzzle) -> Phone { open_phone((412, 780), address_of(wordless(puzzle))) }
 
 test "so can one with the longest words" {
   set_time_limit(4m)
-  puzzle = composer.compose(Sample.hat.drawing(), Recipe { level: :tricky })
+  puzzle = hat(Recipe { level: :tricky })
   compared = puzzle.trace.moves.first_where(move => move.clues.size == 2) else panic("it's tricky")
   phone = open_on_phone(puzzle)
   phone.expect_hint_on_every_size(phone.player().0, puzzle.trace.marks_after(compared.round - 1))

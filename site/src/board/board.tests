@@ -4,63 +4,16 @@ import ../page_helpers {
   board_for, editor_in, gift_in, loop_on_cake, open_sharp, open_sharp_player, store_marks,
 }
 import ../rules/clue { Clue, count_in, given_in, runs_in }
-import ../rules/composer
 import ../rules/drawing { Drawing }
+import ../rules/helpers { cake, drawn, fullest }
 import ../rules/mark { Mark }
 import ../rules/play
 import ../rules/puzzle { Puzzle, max_clues }
 import ../rules/recipe { Recipe }
-import ../rules/samples { Sample }
 import ./clue_listener { listen_to, to_be_heard }
 import ./clue_reader { badges_on, dots_on, has_clear_number, misprints }
 
 with test_tabs
-
-const staircase = """
-  ###############
-  .##############
-  #.#############
-  ##.############
-  ###.###########
-  ####.##########
-  #####.#########
-  ######.########
-  #######.#######
-  ...............
-  #.#.#.#.#.#.#.#
-  ...............
-  ....#.#.#.#.#.#
-  ...............
-  .#..##..#.#.#.#
-  """
-
-// It has as many clues as a puzzle can, with every count, every length of run and every letter.
-pub fn fullest() -> Puzzle {
-  drawing = Drawing.parse(staircase) else panic("it's a drawing")
-  cells = drawing.grid.cells()
-  var clues = drawing.grid.lines().map(line => runs_in(drawing, line))
-  for total in 0..=9 {
-    clues.extend(
-      cells
-        .map(it => count_in(drawing, it))
-        .filter(it => it is :count(_, n) and n == total)
-        .first_items(3)
-    )
-  }
-
-  // These are in a ring, so that each of their cells has two letters.
-  ring = [0, 14, 6, 44, 60, 119, 150, 224, 186, 211, 128, 71]
-  for i, cell in ring { clues.push(:link(cell, ring[(i + 1) % 12])) }
-  for cell in cells {
-    for next in [drawing.grid.step(cell, 0, 1), drawing.grid.step(cell, 1, 0)] {
-      if next == cell or drawing.shaded[next] != drawing.shaded[cell] { continue }
-      clues.push(if cell % 2 == 0 { :link(cell, next) } else { :link(next, cell) })
-    }
-  }
-
-  clues.extend(cells.reversed().map(cell => given_in(drawing, cell)))
-  Puzzle.checked(drawing, clues[..max_clues]) else panic("it can be solved")
-}
 
 test "the fullest puzzle has every number and every letter" {
   clues = fullest().clues
@@ -101,14 +54,14 @@ test "a screen reader is told those same clues, each in its own cells, and no ot
 test "the maker's time-lapse and sheet show the composed clues" {
   set_time_limit(4m)
   tab = open_sharp("/")
-  puzzle = composer.compose(Sample.cake.drawing(), Recipe {})
+  puzzle = cake()
   label = each("The time-lapse", "The puzzle on paper")
   if label == "The puzzle on paper" { tab.click("Print a sheet") }
   expect misprints(board_for(tab, label, puzzle), puzzle.clues) == ([], [])
 }
 
 test "a clue that the marks break still says the same" {
-  drawing = Drawing.parse("#.# #.. ..#") else panic("it's a drawing")
+  drawing = drawn("#.# #.. ..#")
   clues: List<Clue> = [
     :runs(:row(0), [1, 1]),
     :runs(:column(1), []),
@@ -131,7 +84,7 @@ test "a clue that the marks break still says the same" {
 }
 
 test "each color of dot looks like itself on each mark, whether it's plain, faded or broken" {
-  drawing = Drawing.parse("### ... ...") else panic("it's a drawing")
+  drawing = drawn("### ... ...")
   dots = drawing.grid.cells().map(cell => given_in(drawing, cell))
   board = open_sharp_player(Puzzle.checked(drawing, dots) else panic("it can be solved"))
   for cell in [1, 4] { board.tap(cell) }
@@ -145,7 +98,7 @@ test "so it does in the time-lapse, where nothing fades" {
   tab = open_sharp("/")
   for kind in ["Run lengths", "Same-color links"] { tab.click(kind) }
   wait(1s)
-  puzzle = composer.compose(Sample.cake.drawing(), Recipe { has_runs: false, has_links: false })
+  puzzle = cake(Recipe { has_runs: false, has_links: false })
   dots = puzzle.drawing.grid.cells().map(cell => given_in(puzzle.drawing, cell))
   tab.type("Round", "{each(0, puzzle.trace.round_count)}")
   expect dots_on(board_for(tab, "The time-lapse", puzzle))

@@ -1,19 +1,16 @@
 import test_tabs { TestColor }
-import ../page_helpers { BoardOnPage, board_for, open_sharp_player, open_still }
+import ../page_helpers { BoardOnPage, address_of, board_for, open_sharp_player, open_still }
 import ../rules/clue { Clue }
-import ../rules/composer
-import ../rules/drawing { Drawing }
-import ../rules/gift { Gift }
+import ../rules/helpers { cake, drawn, hat, wordless }
 import ../rules/puzzle { Puzzle }
 import ../rules/recipe { Recipe }
-import ../rules/samples { Sample }
 import ./clue_reader { has_clear_number }
 
 with test_tabs
 
 // The sheet is used because all of its cells are white.
 fn sheet() -> BoardOnPage {
-  drawing = Drawing.parse("#.## #... .... #...") else panic("it's a drawing")
+  drawing = drawn("#.## #... .... #...")
   clues: List<Clue> = [
     :runs(:row(0), [1, 2]),
     :runs(:column(0), [2, 1]),
@@ -28,7 +25,7 @@ fn sheet() -> BoardOnPage {
   ]
 
   puzzle = Puzzle.checked(drawing, clues) else panic("it can be solved")
-  tab = open_still("/#play={Gift { puzzle, title: "", message: "" }.code()}")
+  tab = open_still(address_of(wordless(puzzle)))
   tab.click("Solve it on paper")
   tab.set_printing(true)
   board_for(tab, "The puzzle on paper", puzzle)
@@ -75,7 +72,7 @@ test "a given's dot has its cell's color" {
 
 // The cake with only counts. Row 8, column 1 is marked blank, and row 7, column 12 is shaded.
 fn cake_with_two_marks() -> BoardOnPage {
-  puzzle = composer.compose(Sample.cake.drawing(), Recipe { has_runs: false, has_links: false })
+  puzzle = cake(Recipe { has_runs: false, has_links: false })
   clues: List<Clue> = [:given(91, false), :count(91, 3), :given(89, true), :count(89, 3)]
   expect clues.all(clue => puzzle.clues.has(clue))
   board = open_sharp_player(puzzle)
@@ -96,7 +93,7 @@ test "those two dots are clear of their 3s" {
 }
 
 test "the top hat's letter at row 3, column 6 is clear of its 7, on the screen and on the sheet" {
-  puzzle = composer.compose(Sample.hat.drawing(), Recipe {})
+  puzzle = hat()
   expect puzzle.clues.has(:count(35, 7))
   expect puzzle.clues.any(clue => clue.puts_a_letter_in(puzzle.drawing.grid, 35))
   tab = open_sharp_player(puzzle).tab

@@ -2,9 +2,8 @@ import test_tabs { css, wait }
 import ../page_helpers {
   BoardOnPage, board_for, gift_in, open_captioned_cake, open_still, punchline, setup,
 }
+import ../rules/helpers { cake }
 import ./clue_reader { badges_on }
-import ../rules/composer
-import ../rules/recipe { Recipe }
 import ../rules/samples { Sample }
 
 with test_tabs
@@ -14,7 +13,7 @@ test "the sheet is printed alone, with an empty grid, no circle and no message" 
   tab.type("Title", "For Maya")
   tab.click("Print a sheet")
   tab.set_printing(true)
-  board = board_for(tab, "The puzzle on paper", composer.compose(Sample.cake.drawing(), Recipe {}))
+  board = board_for(tab, "The puzzle on paper", cake())
   expect board.read() == List.filled(13, ".............").join(" ")
   expect tab.texts(css("h1")) == ["For Maya"] and tab.count(css(".paper .legend li")) == 3
   expect not tab.is_visible("Print") and not tab.is_visible(css(".touchable"))

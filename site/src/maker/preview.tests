@@ -2,10 +2,8 @@ import test_tabs { BrowserTab, css, wait }
 import ../page_helpers {
   board_for, editor_in, gift_in, loop_on_cake, open_cake_in_order, open_still,
 }
-import ../rules/composer
-import ../rules/helpers { cake_in_order }
+import ../rules/helpers { cake, cake_in_order }
 import ../rules/recipe { Level, Recipe }
-import ../rules/samples { Sample }
 
 with test_tabs
 
@@ -111,8 +109,7 @@ test "a lone surprise 3 has the clues and the report of a plain circle" {
   for level in Level.all {
     tab.click(level.label)
     wait(1s)
-    expect gift_in(tab.value("Link")).puzzle.clues
-      == composer.compose(Sample.cake.drawing(), Recipe { level }).clues
+    expect gift_in(tab.value("Link")).puzzle.clues == cake(Recipe { level }).clues
     expect report(tab)
       == "The surprise comes last. 0 of 35 circled cells exposed early. {whose_order}"
     expect last_figures(tab) == ["Outside 134/134", "Circled 35/35"]

@@ -3,7 +3,7 @@ import ../page_helpers {
   BoardOnPage, board_for, code_in, editor_in, gift_in, loop_on_cake, open_captioned_cake,
   open_still, punchline, setup,
 }
-import ../rules/composer
+import ../rules/helpers { hat }
 import ../rules/recipe { Recipe }
 import ../rules/samples { Sample }
 
@@ -45,7 +45,7 @@ test "the link has the clues that the maker chose last, and there's none while t
   }
 
   recipe = Recipe { level: :gentle, has_runs: false, seed: 1 }
-  expect gift_in(tab.value("Link")).puzzle == composer.compose(Sample.hat.drawing(), recipe)
+  expect gift_in(tab.value("Link")).puzzle == hat(recipe)
 }
 
 test "there's no link while the clues are behind the drawing, or the page is blank" {

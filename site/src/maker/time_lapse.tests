@@ -1,12 +1,8 @@
 import test_tabs { BrowserTab, css, open_tab, wait }
 import ../page_helpers { board_for, gift_in, open_cake_in_order, open_still }
-import ../rules/composer
-import ../rules/recipe { Recipe }
-import ../rules/samples { Sample }
+import ../rules/helpers { cake }
 
 with test_tabs
-
-fn cake() -> Puzzle { composer.compose(Sample.cake.drawing(), Recipe {}) }
 
 fn progress(tab: BrowserTab) -> List<Text> { tab.texts(css("#progress span")) }
 

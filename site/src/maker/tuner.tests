@@ -3,13 +3,10 @@ import ../board/clue_reader { misprints }
 import ../page_helpers {
   board_for, code_in, editor_in, gift_in, loop_on_cake, open_sharp, open_still,
 }
-import ../rules/composer
+import ../rules/helpers { cake }
 import ../rules/puzzle { Puzzle }
-import ../rules/samples { Sample }
 
 with test_tabs
-
-fn cake(recipe: Recipe) -> Puzzle { composer.compose(Sample.cake.drawing(), recipe) }
 
 fn expect_clues_of(tab: BrowserTab, puzzle: Puzzle) {
   wait(1s)
@@ -19,7 +16,7 @@ fn expect_clues_of(tab: BrowserTab, puzzle: Puzzle) {
 
 test "each level, and each new try, has its own clues for the same drawing" {
   tab = open_still("/")
-  expect_clues_of(tab, cake(Recipe {}))
+  expect_clues_of(tab, cake())
   tab.click("Gentle")
   expect_clues_of(tab, cake(Recipe { level: :gentle }))
   tab.click("Tricky")
@@ -84,7 +81,7 @@ fn expect_head_start(tab: BrowserTab, choice: Str, marked: Int, cells: Int) {
 
 test "Half opens the cake's link with the time-lapse's first round, and keeps its clues" {
   set_time_limit(120s)
-  (tab, puzzle) = (open_still("/"), cake(Recipe {}))
+  (tab, puzzle) = (open_still("/"), cake())
   expect chosen_in(tab) == ["None"] and told_in(tab) == ""
   tab.type("Round", "1")
   tab.click("Half")
@@ -101,7 +98,7 @@ test "Half opens the cake's link with the time-lapse's first round, and keeps it
 
 test "a head start isn't printed, from either screen" {
   set_time_limit(120s)
-  (tab, puzzle) = (open_sharp("/"), cake(Recipe {}))
+  (tab, puzzle) = (open_sharp("/"), cake())
   tab.click("Print a sheet")
   words = tab.texts(css(".paper"))
   tab.click("Close")
@@ -166,7 +163,7 @@ test "with None the link is the old one, and its marks are apart from a head sta
   tab.click("None")
   expect code_in(tab.value("Link")) == old_cake_code and told_in(tab) == ""
   tab.click("Play it")
-  board = board_for(tab, "The puzzle", cake(Recipe {}))
+  board = board_for(tab, "The puzzle", cake())
   board.tap(3)
   tab.visit("/#play={begun_code}")
   expect tab.is_visible("52 of 169 cells marked") and board.read()[3] == '?'

@@ -3,27 +3,14 @@ import test_tabs { BrowserTab, css }
 import ../board/clue_listener { listen_to, to_be_heard }
 import ../board/clue_reader { red_on }
 import ../page_helpers {
-  BoardOnPage, board_for, code_in, gift_in, open_captioned_cake, open_still, punchline, setup,
-  store_marks,
+  BoardOnPage, board_for, code_in, gift_in, open_captioned_cake, open_every_kind, open_still,
+  punchline, setup, store_marks,
 }
 import ../rules/clue { Clue }
 import ../rules/drawing { Drawing }
-import ../rules/gift { Gift }
+import ../rules/helpers { right_marks_but }
 
 with test_tabs
-
-// Its answer is "##. ... .#@". Row 2 has the runs 0, and column 2 has 1 1. There's a count of 1 at
-// (1,3), and of 4 at (2,2). A letter links (1,3) and (3,1), a stitch joins (3,2) and (3,3), and
-// (1,1) has a dark dot.
-const code = "AQODAQABAAAAAAEBAQQAAgICBgIHCAMAAAQ9BRM9"
-
-fn every_kind() -> Puzzle {
-  Gift.from_code(code)?.puzzle else panic("an old link still opens")
-}
-
-pub fn open_every_kind() -> BoardOnPage {
-  board_for(open_still("/#play={code}"), "The puzzle", every_kind())
-}
 
 // Taps each cell that has a mark in the text, with that mark's brush. Twice clears them again.
 fn tap_marks(board: BoardOnPage, text: Str) {
@@ -149,11 +136,6 @@ fn play_captioned_cake() -> (BoardOnPage, Drawing) {
   puzzle = gift_in(sent).puzzle
   tab = open_still("/#play={code_in(sent)}", browser: "friend")
   (board_for(tab, "The puzzle", puzzle), puzzle.drawing)
-}
-
-pub fn right_marks_but(drawing: Drawing, is_left: fn(Int) -> Bool) -> List<Mark> {
-  drawing.grid.cells()
-    .map(cell => if is_left(cell) { Mark.unknown } else { Mark.of(drawing.shaded[cell]) })
 }
 
 // They're in a status, so they're spoken too. None may be anywhere else on the page.

@@ -1,34 +1,14 @@
 import test_tabs { css, wait }
-import ../page_helpers { BoardOnPage, board_for, open_still }
+import ../page_helpers {
+  BoardOnPage, address_of, board_for, open_every_kind, open_player, open_small, open_still,
+}
 import ../rules/clue { Clue }
-import ../rules/composer
 import ../rules/drawing { Drawing }
 import ../rules/head_start { HeadStart }
+import ../rules/helpers { cake, drawn, small_gift, wordless }
 import ../rules/puzzle { Puzzle }
-import ../rules/recipe { Recipe }
-import ../rules/samples { Sample }
-import ./desk { open_every_kind }
 
 with test_tabs
-
-// The answer is "##. ... .#@", and the last cell can only be reached through its link.
-pub fn small_gift() -> Gift {
-  drawing = Drawing.parse("##. ... .#@") else panic("it's a drawing")
-  clues: List<Clue> = [
-    :runs(:row(1), []),
-    :count(0, 2),
-    :count(2, 1),
-    :link(2, 6),
-    :count(6, 1),
-    :link(7, 8),
-  ]
-  puzzle = Puzzle.checked(drawing, clues) else panic("it can be solved")
-  Gift { puzzle, title: "For <Maya>", message: "Surprise!" }
-}
-
-pub fn open_small() -> BoardOnPage {
-  board_for(open_still("/#play={small_gift().code()}"), "The puzzle", small_gift().puzzle)
-}
 
 test "a link opens an empty grid, which shows neither the circle nor the message" {
   board = open_small()
@@ -127,7 +107,7 @@ test "marks outlast a reload, and belong to their own link" {
   board.tap(0)
   board.tab.reload()
   expect board.read() == "#?? ??? ???"
-  board.tab.visit("/#play={Gift { ..small_gift(), title: "Another" }.code()}")
+  board.tab.visit(address_of(Gift { ..small_gift(), title: "Another" }))
   expect board.read() == "??? ??? ???"
 }
 
@@ -198,7 +178,7 @@ test "Undo also brings back what another tab marked while the question was open"
 test "the question goes when another link is opened, and clears neither puzzle" {
   board = open_every_kind()
   board.tap(0)
-  board.tab.visit("/#play={small_gift().code()}")
+  board.tab.visit(address_of(small_gift()))
   board_for(board.tab, "The puzzle", small_gift().puzzle).tap(1)
   board.tab.click("Start over")
   board.tab.back()
@@ -208,11 +188,8 @@ test "the question goes when another link is opened, and clears neither puzzle" 
   expect board.tab.is_visible("1 of 9 cells marked")
 }
 
-fn cake() -> Puzzle { composer.compose(Sample.cake.drawing(), Recipe {}) }
-
 fn open_begun(puzzle: Puzzle, head_start: HeadStart) -> BoardOnPage {
-  gift = Gift { puzzle, title: "", message: "", head_start }
-  board_for(open_still("/#play={gift.code()}"), "The puzzle", puzzle)
+  open_player(Gift { ..wordless(puzzle), head_start })
 }
 
 test "Start over and Solve it again go back to the head start" {
@@ -273,11 +250,11 @@ test "the first hint goes on from the head start" {
 }
 
 test "a head start earns no caption, but its marks count toward one" {
-  drawing = Drawing.parse("#@ BB") else panic("it's a drawing")
+  drawing = drawn("#@ BB")
   puzzle = Puzzle.checked(drawing, [:given(0, true), :link(0, 1), :link(1, 3), :link(2, 3)])
     else panic("it can be solved")
   gift = Gift { ..small_gift(), puzzle, captions: ["One", "Two", ""], head_start: :half }
-  board = board_for(open_still("/#play={gift.code()}"), "The puzzle", puzzle)
+  board = open_player(gift)
   expect board.read() == "#? ??" and board.tab.texts(css(".earned p")) == []
   board.tap(1)
   expect board.tab.texts(css(".earned p")) == ["One"]

@@ -1,23 +1,17 @@
 import test_tabs { css, open_blank_tab, wait }
-import ../page_helpers { BoardOnPage, board_for }
-import ../rules/composer
-import ../rules/gift { Gift }
+import ../page_helpers { BoardOnPage, address_of, board_for }
+import ../rules/helpers { hat, wordless }
 import ../rules/hint
-import ../rules/puzzle { Puzzle }
-import ../rules/recipe { Recipe }
-import ../rules/samples { Sample }
 
 with test_tabs
 
 const frame = css(".zoom-frame")
 
-fn hat() -> Puzzle { composer.compose(Sample.hat.drawing(), Recipe {}) }
-
 fn open_on_phone(width: Int = 390, height: Int = 800) -> BoardOnPage {
   (tab, puzzle) = (open_blank_tab(), hat())
   tab.add_touch_screen()
   tab.resize(width, height)
-  tab.visit("/#play={Gift { puzzle, title: "", message: "" }.code()}")
+  tab.visit(address_of(wordless(puzzle)))
   wait(1s)
   board_for(tab, "The puzzle", puzzle)
 }

@@ -1,9 +1,8 @@
 import crc
 import random
 import ./fact { Fact }
-import ./gift { Gift }
 import ./helpers {
-  cake_in_order, drawn, jumbled_drawing, random_drawing, speckled_drawing, with_blocks,
+  cake_in_order, drawn, jumbled_drawing, random_drawing, speckled_drawing, with_blocks, wordless,
 }
 import ./mark { Mark }
 import ./recipe { Level }
@@ -96,9 +95,7 @@ test "someone who takes the clues in any order still does nine tenths of the res
   expect 10 * average >= 9 * rest
 }
 
-fn code_for(drawing: Drawing, recipe: Recipe) -> Text {
-  Gift { puzzle: compose(drawing, recipe), title: "", message: "" }.code()
-}
+fn code_for(drawing: Drawing, recipe: Recipe) -> Text { wordless(compose(drawing, recipe)).code() }
 
 // The checksums in these two tests are from the page as it was when a drawing had just one circle.
 test "a sample with one surprise has the clues and the link that it has always had" {

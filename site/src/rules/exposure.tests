@@ -1,6 +1,5 @@
 import ./balance { Finding }
-import ./gift { Gift }
-import ./helpers { drawn }
+import ./helpers { drawn, every_kind }
 import ./trace { Move }
 
 // A solve in which each cell is found in the given round, or never if that's 0.
@@ -50,8 +49,7 @@ test "an earlier surprise is never exposed by a later one" {
 }
 
 test "each surprise has its own count, and an empty one has none" {
-  trace = Gift.from_code("AQODAQABAAAAAAEBAQQAAgICBgIHCAMAAAQ9BRM9")?.puzzle.trace
-    else panic("an old link still opens")
+  trace = every_kind().puzzle.trace
   expect trace.found_in == [1, 1, 2, 1, 1, 1, 3, 1, 2]
 
   // These are each surprise's number, its exposed cells and all of its cells.

@@ -1,14 +1,12 @@
+import ./mark { marks_from, text_of }
+
 const three = Grid { side: 3 }
 
 // What a fact adds to some marks. Both are written with "?" for a cell that's unknown.
 fn after(fact: Fact, text: Str) -> Text {
-  var symbols = text.replace(" ", "").into_bytes()
-  marks = symbols.map(symbol => if symbol == '?' { Mark.unknown } else { Mark.of(symbol == '#') })
-  for finding in fact.findings(marks) {
-    symbols[finding.cell] = if finding.is_shaded { '#' } else { '.' }
-  }
-
-  symbols.chunks(3).list().map(row => row.utf8_lossy()).join(" ")
+  var marks = marks_from(text.replace(" ", ""))
+  for finding in fact.findings(marks) { marks[finding.cell] = Mark.of(finding.is_shaded) }
+  marks.chunks(3).list().map(row => text_of(row)).join(" ")
 }
 
 test "a count fills its neighborhood once it has all its shaded cells, or all its blank ones" {

@@ -1,5 +1,5 @@
 import ./composer
-import ./helpers { drawn, jumbled_drawing, random_drawing }
+import ./helpers { drawn, every_kind, every_kind_code, jumbled_drawing, random_drawing, wordless }
 import ./recipe { Recipe }
 
 type SmallSide = Int where 1 <= it <= 5
@@ -53,17 +53,16 @@ test "a code with an unknown head start or version is refused" {
 }
 
 test "an old link opens with its circle as surprise 1 and no caption, and keeps its code" {
-  code = "AQODAQABAAAAAAEBAQQAAgICBgIHCAMAAAQ9BRM9"
-  gift = Gift.from_code(code) else panic("an old link still opens")
+  gift = every_kind()
   expect gift.puzzle.drawing == drawn("##. ... .#@") and gift.captions == ["", "", ""]
-  expect gift.head_start == :off and gift.code() == code
+  expect gift.head_start == :off and gift.code() == every_kind_code
 }
 
 test "each cell's surprise and each caption come back" (side: Side, seed: Int, captions: Captions) {
   drawing = each(jumbled_drawing(side, seed), random_drawing(side, seed))
   dots = drawing.grid.cells().map(cell => clue.given_in(drawing, cell))
   puzzle = Puzzle.checked(drawing, dots) else panic("every cell is given")
-  gift = Gift { puzzle, title: "", message: "", captions: each(captions, no_captions) }
+  gift = Gift { ..wordless(puzzle), captions: each(captions, no_captions) }
   expect Gift.from_code(gift.code()) == gift
 }
 

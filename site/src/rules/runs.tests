@@ -1,22 +1,20 @@
-fn line_of(text: Str) -> List<Bool> { text.bytes.map(symbol => symbol == '#') }
+import ./mark { marks_from }
 
-fn marks_of(text: Str) -> List<Mark> {
-  text.bytes.map(symbol => if symbol == '?' { Mark.unknown } else { Mark.of(symbol == '#') })
-}
+fn line_of(text: Str) -> List<Bool> { text.bytes.map(symbol => symbol == '#') }
 
 expect lengths_of(line_of("##..#.###")) == [2, 1, 3]
 expect lengths_of(line_of("..#.")) == [1]
 expect lengths_of(line_of("....")) == []
 
 test "a long run covers the middle of its line, wherever it starts" {
-  forced = List.filled_by(5, at => forced_color([4], marks_of("?????"), at))
+  forced = List.filled_by(5, at => forced_color([4], marks_from("?????"), at))
   expect forced == [none, true, true, true, none]
 }
 
 test "runs need a gap between them" {
-  expect can_fit([2, 2], marks_of("?????"))
-  expect not can_fit([2, 2], marks_of("????"))
-  expect not can_fit([2, 2], marks_of("??#??"))
+  expect can_fit([2, 2], marks_from("?????"))
+  expect not can_fit([2, 2], marks_from("????"))
+  expect not can_fit([2, 2], marks_from("??#??"))
 }
 
 fn every_line(size: Int) -> List<List<Bool>> {
