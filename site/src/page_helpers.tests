@@ -16,6 +16,8 @@ pub fn BoardOnPage.pixel(self, cells: F64) -> F64 {
   (@inset + cells) * @tab.bounding_box(@target).width / (@inset + F64(@side) + 0.15)
 }
 
+pub fn BoardOnPage.cell_width(self) -> F64 { @pixel(1.0) - @pixel(0.0) }
+
 // These take cells from the grid's corner, across and then down.
 pub fn BoardOnPage.point_at(self, x: F64, y: F64) { @tab.point_at(@target, @pixel(x), @pixel(y)) }
 
@@ -40,7 +42,7 @@ pub fn BoardOnPage.color_at(self, x: F64, y: F64) -> TestColor {
 // undecided, and "o" is a circled white cell. Surprises 2 and 3 have "B" and "b", and "C" and "c".
 // It looks near each cell's bottom right corner, where no clue is drawn.
 pub fn BoardOnPage.read(self) -> Text {
-  (corner, cell_width) = (@pixel(0.78), @pixel(1.0) - @pixel(0.0))
+  (corner, cell_width) = (@pixel(0.78), @cell_width())
   var rows = List<Text>()
   for row in 0..@side {
     colors = List.filled_by(@side, column => {
@@ -129,7 +131,7 @@ pub fn BoardOnPage.told_after(self, keys: [Str]) -> Text {
 
 // The cells that have an orange frame.
 pub fn BoardOnPage.framed(self) -> List<Int> {
-  (corner, cell_width) = (@pixel(0.0), @pixel(1.0) - @pixel(0.0))
+  (corner, cell_width) = (@pixel(0.0), @cell_width())
   List.filled_by(@side * @side, cell => cell).filter(cell => {
     (x, y) = (F64(cell % @side) + 0.93, F64(cell / @side) + 0.8)
     color = @tab.color_at(@target, corner + x * cell_width, corner + y * cell_width)

@@ -1,8 +1,9 @@
-// What can be seen and reached on a phone, which has larger buttons than a window of its size.
+// What can be seen and reached on a phone.
 import test_tabs { BoundingBox, BrowserTab, css, open_blank_tab, wait }
 import ./page_helpers {
   BoardOnPage, address_of, board_for, code_in, gift_in, loop_on_cake, open_still, store_marks,
 }
+import ./phone_helpers { Phone, holds_across, open_on_phone, open_phone, open_wordy_cake }
 import ./rules/composer
 import ./rules/drawing { Drawing }
 import ./rules/gift { Gift }
@@ -14,42 +15,6 @@ import ./rules/recipe { Recipe }
 import ./rules/samples { Sample }
 
 with test_tabs
-
-data Phone { tab: BrowserTab, width: Int, height: Int }
-
-fn open_phone(size: (Int, Int), address: Str = "/") -> Phone {
-  tab = open_blank_tab(browser: "phone")
-  tab.add_touch_screen()
-  tab.set_reduced_motion(true)
-  tab.resize(size.0, size.1)
-  tab.visit(address)
-  wait(1s)
-  Phone { tab, width: size.0, height: size.1 }
-}
-
-fn Phone.window(self) -> BoundingBox {
-  BoundingBox { x: 0.0, y: 0.0, width: F64(@width), height: F64(@height) }
-}
-
-// A page scrolls by whole pixels, so an edge may be half of one out.
-fn holds(outer: BoundingBox, inner: BoundingBox) -> Bool {
-  holds_across(outer, inner)
-    and outer.y - 0.5 <= inner.y
-    and inner.y + inner.height <= outer.y + outer.height + 0.5
-}
-
-fn holds_across(outer: BoundingBox, inner: BoundingBox) -> Bool {
-  outer.x - 0.5 <= inner.x and inner.x + inner.width <= outer.x + outer.width + 0.5
-}
-
-fn Phone.shows(self, target: Str) -> Bool {
-  @tab.bounding_boxes(target).all(box => holds(@window(), box))
-}
-
-fn Phone.player(self) -> (BoardOnPage, Drawing) {
-  puzzle = gift_in(@tab.address()).puzzle
-  (board_for(@tab, "The puzzle", puzzle), puzzle.drawing)
-}
 
 test "neither screen is wider than a narrow phone, and the last buttons are whole" {
   phone = open_phone(each((320, 568), (360, 640), (375, 553)))
@@ -82,39 +47,8 @@ test "the nest's first caption appears in view on a narrow phone, and doesn't mo
   expect not tab.overflows_horizontally(css("html"))
 }
 
-// Upright and then sideways, from the smallest up, and on each side of where the layout changes.
-const sizes: List<(Int, Int)> = [
-  (320, 320), (320, 568), (360, 560), (375, 553), (390, 664), (410, 780), (417, 720), (440, 830),
-  (480, 500), (360, 320), (559, 320), (560, 320), (560, 350), (600, 480), (667, 375), (768, 480),
-  (769, 427), (769, 512), (844, 320), (844, 390), (932, 430), (1096, 411),
-]
-
 // These are too large to count as phones, but a hint has to be seen on them too.
 const tablets: List<(Int, Int)> = [(769, 513), (1024, 600), (820, 1100)]
-
-fn Phone.on_every_size(self, check: fn(Phone), also: [(Int, Int)] = []) {
-  for (width, height) in also + sizes {
-    @tab.resize(width, height)
-    check(Phone { tab: @tab, width, height })
-  }
-}
-
-// The maker's screen for the cake, with three surprises and the widest words that the fields hold.
-fn open_wordy_cake() -> Phone {
-  phone = open_phone((412, 780))
-  tab = phone.tab
-  loop_on_cake(tab, 1, 1, 13, first_row: 1, last_row: 4)
-  loop_on_cake(tab, 2, 4, 6)
-  loop_on_cake(tab, 3, 8, 10)
-  for surprise in 1..=3 {
-    tab.type("Caption for surprise {surprise}", "WWWWWWWWW ".repeat(6))
-  }
-
-  tab.type("Title", "W".repeat(60))
-  tab.type("Message", "W".repeat(160))
-  wait(1s)
-  phone
-}
 
 // Each control is within the window's width, clear of the others, and large enough for its words.
 fn Phone.expect_fit(self, within: Str = "main") {
@@ -237,22 +171,9 @@ test "so does the player's, and the finished picture fits too" {
   phone.on_every_size(it => it.expect_boards_fit())
 }
 
-// Whether all of one of these cells is in view, with neither a caption nor a hint over it.
-fn Phone.shows_any(self, board: BoardOnPage, cells: [Int]) -> Bool {
-  (canvas, frame) = (@tab.bounding_box(board.target), @tab.bounding_box(css(".zoom-frame")))
-  covers = @tab.bounding_boxes(css(".earned:has(p), .hint"))
-  (corner, width) = (board.pixel(0.0), board.pixel(1.0) - board.pixel(0.0))
-  cells.any(cell => {
-    x = canvas.x + corner + width * F64(cell % board.side)
-    y = canvas.y + corner + width * F64(cell / board.side)
-    box = BoundingBox { x, y, width, height: width }
-    holds(@window(), box) and holds(frame, box) and not covers.any(cover => cover.overlaps(box))
-  })
-}
-
 fn Phone.expect_hint_in_view(self, board: BoardOnPage, framed: [Int]) {
   hint = @tab.bounding_box(css(".hint"))
-  expect holds(@window(), hint) and @shows_any(board, framed)
+  expect @shows(css(".hint")) and @shows_any(board, framed)
   expect @tab.count(css(".earned p")) == 0 or not @tab.bounding_box(css(".earned")).overlaps(hint)
 }
 
@@ -322,8 +243,6 @@ test "on every phone a hint can be seen, under the longest title and captions" {
   expect phone.tab.count(css(".earned p")) == 2
 }
 
-fn open_on_phone(puzzle: Puzzle) -> Phone { open_phone((412, 780), address_of(wordless(puzzle))) }
-
 test "so can one with the longest words" {
   set_time_limit(4m)
   puzzle = hat(Recipe { level: :tricky })
@@ -351,6 +270,7 @@ test "with Zoom on, neither the captions nor a hint hide the keyboard's cursor" 
   store_marks(board, right_marks_but(drawing, cell => drawing.stages[cell] == 3))
   tab.tap("Zoom")
   if each(false, true) { tab.tap("Hint") }
+  expect tab.count(css(".earned p")) == 2
   tab.resize(360, 480)
   tab.focus(board.target)
   tab.scroll_by(css("main"), 0.0, -3000.0)

@@ -1,5 +1,6 @@
 import test_tabs { css, open_blank_tab, wait }
 import ../page_helpers { BoardOnPage, address_of, board_for }
+import ../phone_helpers { Phone, open_on_phone }
 import ../rules/helpers { hat, wordless }
 import ../rules/hint
 
@@ -7,23 +8,12 @@ with test_tabs
 
 const frame = css(".zoom-frame")
 
-fn open_on_phone(width: Int = 390, height: Int = 800) -> BoardOnPage {
-  (tab, puzzle) = (open_blank_tab(), hat())
-  tab.add_touch_screen()
-  tab.resize(width, height)
-  tab.visit(address_of(wordless(puzzle)))
-  wait(1s)
-  board_for(tab, "The puzzle", puzzle)
-}
-
-fn cell_width(board: BoardOnPage) -> F64 { board.pixel(1.0) - board.pixel(0.0) }
-
-// Whether all of the cell is inside the frame.
-fn is_in_view(board: BoardOnPage, cell: Int) -> Bool {
-  (canvas, shown) = (board.tab.bounding_box(board.target), board.tab.bounding_box(frame))
-  x = canvas.x + board.pixel(F64(cell % 15)) - shown.x
-  y = canvas.y + board.pixel(F64(cell / 15)) - shown.y
-  0.0 <= min(x, y) and max(x, y) + cell_width(board) <= shown.width
+// All of the frame is in this window, so only the frame can hide a cell.
+fn open_hat() -> (Phone, BoardOnPage) {
+  phone = open_on_phone(hat(), size: (390, 800))
+  phone.tab.set_reduced_motion(false)
+  expect phone.shows(frame)
+  (phone, phone.player().0)
 }
 
 fn swipe(board: BoardOnPage, from: F64, to: F64) {
@@ -41,52 +31,52 @@ fn touch(board: BoardOnPage, x: F64, y: F64) {
 
 test "zoomed in, a swipe moves about and marks nothing, and a tap marks one cell" {
   set_time_limit(120s)
-  board = open_on_phone()
+  (phone, board) = open_hat()
   tab = board.tab
   whole = tab.bounding_box(board.target)
   tab.tap("Zoom")
-  expect cell_width(board) >= 36.0 and tab.bounding_box(frame) == whole
-  expect is_in_view(board, 0) and not is_in_view(board, 224)
+  expect board.cell_width() >= 36.0 and tab.bounding_box(frame) == whole
+  expect phone.shows_any(board, [0]) and not phone.shows_any(board, [224])
   expect not tab.overflows_horizontally(css("html"))
   for _ in 0..2 { swipe(board, 300.0, 60.0) }
-  expect is_in_view(board, 224) and tab.is_visible("0 of 225 cells marked")
+  expect phone.shows_any(board, [224]) and tab.is_visible("0 of 225 cells marked")
   touch(board, 14.5, 14.5)
   expect board.read().replace(" ", "") == "?".repeat(224) + "#"
   touch(board, 14.5, 14.5)
   expect tab.is_visible("0 of 225 cells marked")
   swipe(board, 60.0, 300.0)
   tab.tap("Zoom")
-  expect is_in_view(board, 0) and is_in_view(board, 224)
+  expect phone.shows_any(board, [0]) and phone.shows_any(board, [224])
   expect tab.bounding_box(board.target).width == whole.width
 }
 
 test "a hint brings a framed cell into view, each time that it's asked for" {
   set_time_limit(120s)
-  board = open_on_phone()
+  (phone, board) = open_hat()
   board.tab.tap("Zoom")
   var was_ever_hidden = false
   for (from, to) in [(300.0, 60.0), (60.0, 300.0), (300.0, 60.0)] {
     for _ in 0..2 { swipe(board, from, to) }
     hinted = hint.next_hint(hat(), hat().trace.marks_after(0))?.cells() else []
-    was_ever_hidden = was_ever_hidden or not hinted.any(cell => is_in_view(board, cell))
+    was_ever_hidden = was_ever_hidden or not phone.shows_any(board, hinted)
     board.tab.tap("Hint")
-    expect board.framed().any(cell => is_in_view(board, cell))
+    expect phone.shows_any(board, board.framed())
   }
 
   expect was_ever_hidden
 }
 
 test "so does switching Zoom on while a hint is up" {
-  board = open_on_phone()
+  (phone, board) = open_hat()
   touch(board, 14.5, 14.5)
   touch(board, 5.5, 0.5)
   for control in ["Hint", "Zoom"] { board.tab.tap(control) }
-  expect board.framed() == [224] and is_in_view(board, 224)
+  expect board.framed() == [224] and phone.shows_any(board, [224])
 }
 
 test "the cursor stays in view, and brings the run lengths back with it" {
   set_time_limit(120s)
-  board = open_on_phone()
+  (phone, board) = open_hat()
   board.tab.tap("Zoom")
   start = board.tab.bounding_box(board.target)
   board.tab.focus(board.target)
@@ -95,7 +85,7 @@ test "the cursor stays in view, and brings the run lengths back with it" {
     for _ in 0..14 {
       board.tab.press(key)
       cell += step
-      expect is_in_view(board, cell)
+      expect phone.shows_any(board, [cell])
     }
   }
 
@@ -103,7 +93,7 @@ test "the cursor stays in view, and brings the run lengths back with it" {
 }
 
 test "a finger that wobbles over an edge marks only the cell that it landed on" {
-  board = open_on_phone()
+  board = open_hat().1
   board.tab.tap("Zoom")
   board.tab.finger_down(board.target, board.pixel(0.95), board.pixel(0.5))
   expect board.read().starts_with("??")
@@ -113,7 +103,7 @@ test "a finger that wobbles over an edge marks only the cell that it landed on" 
 }
 
 test "with Zoom off a finger still drags to mark, and so does a mouse with it on" {
-  board = open_on_phone()
+  board = open_hat().1
   board.tab.finger_down(board.target, board.pixel(0.5), board.pixel(0.5))
   board.tab.finger_move(board.target, board.pixel(2.5), board.pixel(0.5))
   board.tab.finger_up()
@@ -124,7 +114,7 @@ test "with Zoom off a finger still drags to mark, and so does a mouse with it on
 }
 
 test "a phone has the switch either way up, and a large window only while it's on" {
-  tab = open_on_phone(844, 390).tab
+  tab = open_on_phone(hat(), size: (844, 390)).tab
   tab.tap("Zoom")
   tab.resize(1280, 800)
   tab.click("Zoom")
