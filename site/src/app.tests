@@ -1,5 +1,6 @@
 import test_tabs { css, wait }
 import ./page_helpers { crash, editor_in, open_still }
+import ./rules/helpers { small_gift }
 
 with test_tabs
 
@@ -22,6 +23,13 @@ test "a player can solve by keyboard, and undo by it too" {
   expect tab.is_visible("2 of 169 cells marked")
   tab.press("ctrl+z")
   expect tab.is_visible("1 of 169 cells marked")
+}
+
+test "a link that was cut short says so, and leads to the maker's screen" {
+  tab = open_still("/#play={small_gift().code()[..30]}")
+  expect tab.texts(css("h1")) == ["This link is damaged"]
+  tab.click("Make a puzzle of your own")
+  expect tab.is_visible("Pen")
 }
 
 test "random clicks, keys and reloads break neither screen" {

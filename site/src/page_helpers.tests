@@ -122,6 +122,11 @@ pub fn store_marks(board: BoardOnPage, marks: [Mark]) {
   wait(1s)
 }
 
+// Whether Start over's question is up.
+pub fn is_asking(board: BoardOnPage) -> Bool {
+  board.tab.count(css("dialog"), showing: "Clear all your marks?") == 1
+}
+
 // What a screen reader is told of the cell under the cursor, after these keys.
 pub fn BoardOnPage.told_after(self, keys: [Str]) -> Text {
   @tab.focus(@target)
@@ -171,6 +176,15 @@ pub fn open_cake_in_order(four: Int = 1, zero: Int = 2) -> BrowserTab {
   loop_on_cake(tab, zero, 8, 10)
   wait(1s)
   tab
+}
+
+// What the maker is told of the head start, and which choice is pressed.
+pub fn head_start_told(tab: BrowserTab) -> Text {
+  tab.texts(css(".head-start [role=status]")).join("")
+}
+
+pub fn head_start_chosen(tab: BrowserTab) -> List<Text> {
+  tab.texts(css(".head-start [aria-pressed=true]"))
 }
 
 pub const setup = "You don't look a day over four."

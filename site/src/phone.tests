@@ -1,18 +1,16 @@
 // What can be seen and reached on a phone.
-import test_tabs { BoundingBox, BrowserTab, css, open_blank_tab, wait }
-import ./page_helpers {
-  BoardOnPage, address_of, board_for, code_in, gift_in, loop_on_cake, open_still, store_marks,
-}
+import test_tabs { css, wait }
+import ./page_helpers { BoardOnPage, code_in, gift_in, loop_on_cake, open_still, store_marks }
 import ./phone_helpers { Phone, holds_across, open_on_phone, open_phone, open_wordy_cake }
 import ./rules/composer
-import ./rules/drawing { Drawing }
-import ./rules/gift { Gift }
-import ./rules/helpers { fullest, hat, right_marks_but, wordless }
+import ./rules/drawing
+import ./rules/gift
+import ./rules/helpers { fullest, hat, right_marks_but }
 import ./rules/hint { next_hint }
 import ./rules/mark { Mark }
-import ./rules/puzzle { Puzzle }
+import ./rules/puzzle
 import ./rules/recipe { Recipe }
-import ./rules/samples { Sample }
+import ./rules/samples
 
 with test_tabs
 

@@ -3,12 +3,12 @@ import test_tabs { wait }
 import ../page_helpers {
   board_for, editor_in, gift_in, loop_on_cake, open_sharp, open_sharp_player, store_marks,
 }
-import ../rules/clue { Clue, count_in, given_in, runs_in }
+import ../rules/clue { Clue, given_in }
 import ../rules/drawing { Drawing }
 import ../rules/helpers { cake, drawn, fullest }
 import ../rules/mark { Mark }
 import ../rules/play
-import ../rules/puzzle { Puzzle, max_clues }
+import ../rules/puzzle { Puzzle }
 import ../rules/recipe { Recipe }
 import ./clue_listener { listen_to, to_be_heard }
 import ./clue_reader { badges_on, dots_on, has_clear_number, misprints }

@@ -1,9 +1,9 @@
 import test_tabs { css, wait }
 import ../page_helpers {
-  BoardOnPage, board_for, gift_in, open_captioned_cake, open_still, punchline, setup,
+  BoardOnPage, board_for, gift_in, open_captioned_cake, open_sharp, open_still, punchline, setup,
 }
 import ../rules/helpers { cake }
-import ./clue_reader { badges_on }
+import ./clue_reader { badges_on, misprints }
 import ../rules/samples { Sample }
 
 with test_tabs
@@ -87,4 +87,22 @@ test "the puzzle page has no sign of a surprise, and the answer page has the cap
   expect not [setup, punchline, "Unused", "urprise"].any(words => puzzle_page.contains(words))
   expect puzzle_page.contains("Shade lightly, so that you can still read the numbers.")
   expect answer_page == "The answer {setup} {punchline} Happy birthday!"
+}
+
+test "a head start isn't printed, from either screen" {
+  set_time_limit(120s)
+  (tab, puzzle) = (open_sharp("/"), cake())
+  tab.click("Print a sheet")
+  words = tab.texts(css(".paper"))
+  tab.click("Close")
+  tab.click("Half")
+  for control in each(["Print a sheet"].list(), ["Play it", "Solve it on paper"].list()) {
+    tab.click(control)
+  }
+
+  expect tab.texts(css(".paper")) == words
+  tab.set_printing(true)
+  board = board_for(tab, "The puzzle on paper", puzzle)
+  expect board.read() == List.filled(13, ".............").join(" ")
+  expect misprints(board, puzzle.clues) == ([], [])
 }

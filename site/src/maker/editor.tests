@@ -1,4 +1,4 @@
-import test_tabs { BrowserTab, css, open_blank_tab, open_tab, role, wait }
+import test_tabs { BrowserTab, css, open_blank_tab, open_tab, wait }
 import ../page_helpers {
   BoardOnPage, editor_in, gift_in, loop_on_cake, open_cake_in_order, open_still,
 }

@@ -27,6 +27,31 @@ test "with only run lengths it comes early, and that count too is for the order 
       + "See the orange frames. Allow links, or try other clues."
 }
 
+test "the exposed cells that are reported and framed are those that the time-lapse shows early" {
+  set_time_limit(120s)
+  tab = open_still("/")
+  tab.click("Same-color links")
+  wait(1s)
+  puzzle = cake(Recipe { has_links: false })
+  board = board_for(tab, "The time-lapse", puzzle)
+  circled = puzzle.drawing.stages.map(stage => stage > 0)
+  cells = puzzle.drawing.grid.cells()
+
+  // This steps to the first frame that has all of the rest, and looks at what's in the circle.
+  var frame = "?".repeat(169), round = 0
+  while cells.any(cell => not circled[cell] and frame[cell] == '?') {
+    round += 1
+    tab.type("Round", "{round}")
+    frame = board.read().replace(" ", "")
+  }
+
+  seen = cells.filter(cell => circled[cell] and frame[cell] != '?')
+  expect 0 < seen.size < 35
+  expect tab.texts(css("#report strong")) == ["{seen.size} of 35 circled cells exposed early."]
+  tab.type("Round", "{puzzle.trace.round_count}")
+  expect board.framed() == seen
+}
+
 test "the report never describes a drawing that has since changed" {
   tab = open_still("/")
   tab.click("Circle")

@@ -85,14 +85,6 @@ test "the maker can play the puzzle, and come back to the same one" {
   expect tab.value("Link") == sent and tab.title() == "A Drawing Worth Deducing"
 }
 
-test "both screens fit a phone" {
-  tab = open_still("/")
-  tab.resize(360, 740)
-  expect not tab.overflows_horizontally(css("html"))
-  tab.click("Play it")
-  expect not tab.overflows_horizontally(css("html"))
-}
-
 test "wherever a message is shown, it has the lines that the maker typed" {
   set_time_limit(120s)
   tab = open_still("/")

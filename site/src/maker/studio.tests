@@ -1,5 +1,5 @@
 import test_tabs { BrowserTab, TabStorageArea, wait }
-import ../page_helpers { crash, editor_in, gift_in, open_still }
+import ../page_helpers { crash, editor_in, gift_in, head_start_chosen, head_start_told, open_still }
 
 with test_tabs
 
@@ -153,4 +153,14 @@ test "work from before surprises had numbers opens as surprise 1, and so do its 
     wait(1s)
     expect gift_in(tab.value("Link")).puzzle.drawing.to_text() == drawing
   }
+}
+
+test "older saved work has no head start" {
+  tab = open_still("/")
+  tab.store(:unsent, "work", `{"title": "For Sam", "recipe": {"level": "gentle"}}`)
+  tab.reload()
+  wait(1s)
+  expect tab.value("Title") == "For Sam"
+    and head_start_chosen(tab) == ["None"]
+    and head_start_told(tab) == ""
 }

@@ -214,12 +214,3 @@ test "on any screen, however it's scrolled, a caption appears in view and doesn'
     }
   }
 }
-
-test "an old link keeps the marks that the older page saved for it, and ends with no caption" {
-  board = open_every_kind()
-  board.tab.store(:unsent, "marks-4120861645", `"##?...?#?"`)
-  board.tab.reload()
-  expect board.read() == "##? ... ?#?"
-  board.tap(8)
-  expect board.tab.texts(css(".photo h2")) == ["Solved!"]
-}

@@ -1,7 +1,7 @@
-import test_tabs { css, open_blank_tab, wait }
-import ../page_helpers { BoardOnPage, address_of, board_for }
+import test_tabs { css, wait }
+import ../page_helpers { BoardOnPage }
 import ../phone_helpers { Phone, open_on_phone }
-import ../rules/helpers { hat, wordless }
+import ../rules/helpers { hat }
 import ../rules/hint
 
 with test_tabs
