@@ -86,7 +86,7 @@ test "the head start outlasts a reload and a new drawing, and no old count is to
 
 // Where it stops
 
-test "the largest grid, with a round for every cell, opens with just its share" {
+test "a head start keeps to its share on the largest grid, with a round for every cell" {
   set_time_limit(120s)
   drawing = Drawing { ..Drawing.blank(15), shaded: List.filled(225, true) }
   path = List.filled_by(225, at => if at / 15 % 2 == 0 { at } else { at + 14 - 2 * (at % 15) })
@@ -97,7 +97,7 @@ test "the largest grid, with a round for every cell, opens with just its share" 
   expect open_begun(puzzle, head_start).tab.is_visible("{marked} of 225 cells marked")
 }
 
-test "if the first round is too much, the link opens with no marks, even if None's has some" {
+test "a head start marks nothing if the first round is too much, whatever None's link has saved" {
   set_time_limit(120s)
   tab = open_still("/")
   tab.type("Grid size", "9")
@@ -114,7 +114,7 @@ test "if the first round is too much, the link opens with no marks, even if None
   for choice in ["Half", "Three quarters"] { expect_head_start(tab, choice, 0, 81) }
 }
 
-test "a sparse drawing's link doesn't open on the finished picture" {
+test "a head start doesn't open a sparse drawing's link on the finished picture" {
   set_time_limit(120s)
   tab = open_still("/")
   tab.click("Blank page")
@@ -171,7 +171,7 @@ test "a head start leaves a large surprise unmarked, and earns no caption" {
   }
 }
 
-test "it stops before a circled cell that's exposed too, even if that leaves nothing marked" {
+test "a head start stops before an exposed cell, even if that leaves nothing marked" {
   set_time_limit(120s)
   tab = open_still("/")
   tab.click("Same-color links")
@@ -181,7 +181,7 @@ test "it stops before a circled cell that's exposed too, even if that leaves not
   for choice in ["Half", "Three quarters"] { expect_head_start(tab, choice, 0, 169) }
 }
 
-test "with the whole grid circled it marks nothing, and with nothing circled it has its share" {
+test "a head start marks nothing if every cell is circled, and has its share if none is" {
   set_time_limit(120s)
   tab = open_still("/")
   loop_on_cake(tab, 1, 1, 13, first_row: 1, last_row: 13)

@@ -21,7 +21,7 @@ const old_cake_code = "AQ1IAgAgCSTh_wSQ6lJVukpUiS4B9P8BAAAAAAAAAAAAAP7AH_gDf-APA
   + "HywALAA5AQwBDQEZAQQCR0gBDgBaAkhJACsAgQA3AklKARcAogCDAFwAmgCgAKUASQBIAEcCU2AAUwBRAl5rAHcChYYA"
   + "kwCUAJYCfIkAiQCIAIYAeAJsbQBtAG4AYgBwAn6LJbp73w"
 
-test "with None the link is the old one, and its marks are apart from a head start's" {
+test "with no head start the cake has its old link, whose marks are apart from a head start's" {
   set_time_limit(120s)
   tab = open_still("/")
   tab.click("Half")
@@ -42,7 +42,7 @@ const old_letter_code = "IQvY4A9_8BHHERc0kXEM4P8B_OEPf_iDDzgAAAAAAAAAAAAAACZZb3U
   + "b3V0LiBJIGtuZXcgeW91IHdvdWxkLgEKAGUAYwJNWABZAkNOAE4CN0IAawEFAQwANwAhAgALABUAcwEVAGgAUgBhAgBL"
   + "AEsAQAIqNQBaAGACKi4ASgBEAQQCJjECJicCHCcCGxwCGhsCDxoCBA8BAAANAAYAFAAfABcCKS8APgA6AC8AKE8LE_A"
 
-test "a link that was already sent keeps its player's marks, and starts over from fewer" {
+test "an old link keeps its player's marks on circled cells, but starts over without them" {
   set_time_limit(120s)
   tab = open_still("/")
   saved = "..?#?????.. ..???????.. ..???##??.. ..???##??.. #..??#??..# ##..???..## #.#.....#.# "

@@ -67,7 +67,7 @@ test "on every phone, all of the maker's controls are whole" {
   phone.on_every_size(it => it.expect_fit(within: "dialog"))
 }
 
-test "so are all of the player's, from the first mark to the finished picture" {
+test "on every phone, all of the player's controls are whole, up to the finished picture" {
   set_time_limit(4m)
   phone = open_wordy_cake()
   tab = phone.tab
@@ -152,7 +152,7 @@ test "on every phone, each of the maker's boards fits, and a swipe beside it scr
   phone.on_every_size(it => it.expect_boards_fit(boards: "dialog canvas"))
 }
 
-test "so does the player's, and the finished picture fits too" {
+test "on every phone, the player's board and picture fit, and a swipe beside the board scrolls" {
   set_time_limit(4m)
   phone = open_phone((412, 780))
   tab = phone.tab
@@ -241,7 +241,7 @@ test "on every phone a hint can be seen, under the longest title and captions" {
   expect phone.tab.count(css(".earned p")) == 2
 }
 
-test "so can one with the longest words" {
+test "on every phone, the hint with the longest words can be seen" {
   set_time_limit(4m)
   puzzle = hat(Recipe { level: :tricky })
   compared = puzzle.trace.moves.first_where(move => move.clues.size == 2) else panic("it's tricky")
@@ -250,7 +250,7 @@ test "so can one with the longest words" {
   expect phone.tab.has_text(css(".hint"), "Compare the")
 }
 
-test "so can one in a corner of the largest board, with the most run lengths" {
+test "on every phone, a hint in a corner of the board with the most run lengths can be seen" {
   set_time_limit(4m)
   (puzzle, corner) = (fullest(), each(0, 224))
   var marks = List.filled(225, Mark.unknown)

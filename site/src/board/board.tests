@@ -32,7 +32,7 @@ test "a printed sheet shows the puzzle's clues, and no others" {
   expect misprints(board_for(tab, "The puzzle on paper", fullest()), fullest().clues) == ([], [])
 }
 
-test "so does a player's board, when it's empty and when most of its clues have faded" {
+test "a player's board shows the puzzle's clues and no others, even when most have faded" {
   set_time_limit(4m)
   puzzle = fullest()
   board = open_sharp_player(puzzle)
@@ -46,7 +46,7 @@ test "so does a player's board, when it's empty and when most of its clues have 
   expect misprints(board, puzzle.clues) == ([], [])
 }
 
-test "a screen reader is told those same clues, each in its own cells, and no others" {
+test "a screen reader is told the puzzle's clues, each in its own cells, and no others" {
   set_time_limit(4m)
   expect listen_to(open_sharp_player(fullest())) == to_be_heard(15, fullest().clues, [])
 }
@@ -94,7 +94,7 @@ test "each color of dot looks like itself on each mark, whether it's plain, fade
   expect dots_on(board) == dots
 }
 
-test "so it does in the time-lapse, where nothing fades" {
+test "each color of dot looks like itself in the time-lapse, where nothing fades" {
   tab = open_sharp("/")
   for kind in ["Run lengths", "Same-color links"] { tab.click(kind) }
   wait(1s)

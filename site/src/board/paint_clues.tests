@@ -88,7 +88,7 @@ test "once their cells are marked, a white dot keeps its white middle and a dark
   expect rgb(board.color_at(11.215, 6.785)) != rgb(board.color_at(11.785, 6.785))
 }
 
-test "those two dots are clear of their 3s" {
+test "a dot is clear of the count that shares its marked cell" {
   expect has_clear_number(cake_with_two_marks(), each(89, 91))
 }
 

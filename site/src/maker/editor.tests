@@ -137,7 +137,7 @@ test "the 4 and the 0 are looped apart, each in its own color, and the ink is un
     == cake_in_order(1, 2).to_text().replace("@", "#").replace("B", "#")
 }
 
-test "a third takes cells from both, and Undo, a reload and resizing keep each cell's surprise" {
+test "a loop takes cells from other surprises, and Undo, a reload and resizing keep each cell's" {
   set_time_limit(120s)
   tab = open_cake_in_order()
   loop_on_cake(tab, 3, 6, 8)

@@ -18,7 +18,7 @@ test "the cake's surprise comes last" {
     == "The surprise comes last. 0 of 35 circled cells exposed early. {whose_order}"
 }
 
-test "with only run lengths it comes early, and that count too is for the order shown" {
+test "with only run lengths the cake's surprise is reported as early, in the order shown" {
   tab = open_still("/")
   for kind in ["Neighborhood counts", "Same-color links"] { tab.click(kind) }
   wait(1s)

@@ -136,7 +136,7 @@ test "work that an earlier version of the page saved is carried on" {
   expect editor_in(tab, 9).read() == "##{stripes[2..]}" and tab.value("Title") == "For Sam"
 }
 
-test "work from before surprises had numbers opens as surprise 1, and so do its steps of Undo" {
+test "older saved work opens with its circle as surprise 1, in each of its steps of Undo too" {
   tab = open_still("/")
   (earlier, shown, later) = ("o@{stripes[2..]}", "@o{stripes[2..]}", "oo{stripes[2..]}")
   history = `{"earlier": ["", "` + earlier + `"], "later": ["` + later + `"]}`

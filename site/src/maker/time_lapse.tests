@@ -6,7 +6,7 @@ with test_tabs
 
 fn progress(tab: BrowserTab) -> List<Text> { tab.texts(css("#progress span")) }
 
-test "it goes from an empty grid to the drawing, cell for cell" {
+test "the time-lapse goes from an empty grid to the drawing, cell for cell" {
   (tab, puzzle) = (open_still("/"), cake())
   board = board_for(tab, "The time-lapse", puzzle)
   rounds = puzzle.trace.round_count
@@ -28,7 +28,7 @@ test "the circle is still untouched in the frame that finishes the rest" {
   expect tab.count(css(".chart > div:not(.ahead)")) == round
 }
 
-test "it plays by itself, pauses, stops at the end and plays again from the start" {
+test "the time-lapse plays by itself, pauses, stops at the end and plays again from the start" {
   tab = open_tab("/")
   tab.set_frame_rate(4)
   wait(2s)

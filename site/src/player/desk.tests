@@ -64,7 +64,7 @@ test "the instructions mention the keys" {
     .has_text(css(".desk"), "The arrow keys move about, and Space marks a cell.")
 }
 
-test "it's told when a cell has no clue" {
+test "a screen reader is told when a cell has no clue" {
   tab = open_still("/")
   tab.click("Play it")
   board = BoardOnPage { tab, target: css(".touchable"), side: 13 }
@@ -72,7 +72,7 @@ test "it's told when a cell has no clue" {
     == "Row 3, column 3: unmarked. No clue here."
 }
 
-test "it's told the new mark, and which clue that breaks" {
+test "a screen reader is told a new mark, and which clue that breaks" {
   board = open_every_kind()
   expect board.told_after(["down", "space"])
     == "Row 2, column 1: shaded. Clue: no shaded cell in the row (broken)."
@@ -85,7 +85,7 @@ fn hint_told(board: BoardOnPage) -> List<Text> {
   board.tab.texts(css(".hint-speech[role=status]"))
 }
 
-test "a hint tells it where its clue and its framed cells are, or which mark is wrong" {
+test "a screen reader is told where a hint's clue and framed cells are, or which mark is wrong" {
   board = open_every_kind()
   expect hint_told(board) == [
     "Nothing in this line is shaded. This uses the run lengths of row 2. "
@@ -195,7 +195,7 @@ test "shading alone earns no caption until the end, which has them all and then 
   expect board.tab.is_focused(css(".photo h2"))
 }
 
-test "on any screen, however it's scrolled, a caption appears in view and doesn't move the board" {
+test "in any window, however it's scrolled, a caption appears in view and doesn't move the board" {
   set_time_limit(4m)
   (board, drawing) = play_captioned_cake()
   tab = board.tab

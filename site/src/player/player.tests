@@ -136,7 +136,7 @@ test "Start over keeps the marks unless the player agrees" {
   expect not is_asking(board) and board.read() == "#?? ??? ???"
 }
 
-test "once they agree nothing is marked, and Undo takes that back" {
+test "Start over leaves nothing marked once the player agrees, and Undo takes that back" {
   board = open_every_kind()
   board.tap(0)
   board.tab.click("Start over")
@@ -147,7 +147,7 @@ test "once they agree nothing is marked, and Undo takes that back" {
   expect board.read() == "#?? ??? ???"
 }
 
-test "Undo also brings back what another tab marked while the question was open" {
+test "Undo brings back what another tab marked while Start over was asking" {
   (board, other) = (open_every_kind(), open_every_kind())
   board.tap(0)
   board.tab.click("Start over")
@@ -160,7 +160,7 @@ test "Undo also brings back what another tab marked while the question was open"
   expect board.read() == "##? ??? ???"
 }
 
-test "the question goes when another link is opened, and clears neither puzzle" {
+test "Start over's question goes when another link is opened, and clears neither puzzle" {
   board = open_every_kind()
   board.tap(0)
   board.tab.visit(address_of(small_gift()))

@@ -50,7 +50,7 @@ test "zoomed in, a swipe moves about and marks nothing, and a tap marks one cell
   expect tab.bounding_box(board.target).width == whole.width
 }
 
-test "a hint brings a framed cell into view, each time that it's asked for" {
+test "with Zoom on, a hint brings a framed cell into view, each time that it's asked for" {
   set_time_limit(120s)
   (phone, board) = open_hat()
   board.tab.tap("Zoom")
@@ -66,7 +66,7 @@ test "a hint brings a framed cell into view, each time that it's asked for" {
   expect was_ever_hidden
 }
 
-test "so does switching Zoom on while a hint is up" {
+test "switching Zoom on while a hint is up brings a framed cell into view" {
   (phone, board) = open_hat()
   touch(board, 14.5, 14.5)
   touch(board, 5.5, 0.5)
@@ -74,7 +74,7 @@ test "so does switching Zoom on while a hint is up" {
   expect board.framed() == [224] and phone.shows_any(board, [224])
 }
 
-test "the cursor stays in view, and brings the run lengths back with it" {
+test "with Zoom on, the cursor stays in view, and brings the run lengths back with it" {
   set_time_limit(120s)
   (phone, board) = open_hat()
   board.tab.tap("Zoom")
@@ -92,7 +92,7 @@ test "the cursor stays in view, and brings the run lengths back with it" {
   expect board.tab.bounding_box(board.target) == start
 }
 
-test "a finger that wobbles over an edge marks only the cell that it landed on" {
+test "with Zoom on, a finger that wobbles over an edge marks only the cell that it landed on" {
   board = open_hat().1
   board.tab.tap("Zoom")
   board.tab.finger_down(board.target, board.pixel(0.95), board.pixel(0.5))
@@ -113,7 +113,7 @@ test "with Zoom off a finger still drags to mark, and so does a mouse with it on
   expect board.read().starts_with("###?#?????????? ##???")
 }
 
-test "a phone has the switch either way up, and a large window only while it's on" {
+test "a phone has the Zoom switch either way up, and a large window only while it's on" {
   tab = open_on_phone(hat(), size: (844, 390)).tab
   tab.tap("Zoom")
   tab.resize(1280, 800)

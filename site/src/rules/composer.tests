@@ -35,7 +35,7 @@ test "every sample keeps its surprise for last, with all three kinds of clue and
   expect Set.of(puzzle.clues.map(clue => clue.kind())) == Set.of([:count, :runs, :link])
 }
 
-test "full-size noise keeps its surprise for last too" {
+test "full-size noise keeps its surprise for last" {
   set_time_limit(120s)
   expect exposed(compose(random_drawing(15, each(0..6)), Recipe {})) == 0
 }
@@ -98,7 +98,7 @@ test "someone who takes the clues in any order still does nine tenths of the res
 fn code_for(drawing: Drawing, recipe: Recipe) -> Text { wordless(compose(drawing, recipe)).code() }
 
 // The checksums in these two tests are from the page as it was when a drawing had just one circle.
-test "a sample with one surprise has the clues and the link that it has always had" {
+test "a sample with one surprise keeps the clues and the link that its makers already have" {
   set_time_limit(120s)
   (sample, checksums) = each(
     (Sample.cake, [3173199485, 3496290923, 2489296161]),
@@ -111,7 +111,7 @@ test "a sample with one surprise has the clues and the link that it has always h
     == checksums
 }
 
-test "so has noise with one surprise or none, with any choice of clues" {
+test "noise with one surprise or none keeps its clues and its link, with any choice of clues" {
   set_time_limit(120s)
   (level, checksum) =
     each((Level.gentle, 3621252208), (Level.steady, 1254676540), (Level.tricky, 3549915021))
@@ -181,7 +181,7 @@ test "two or three surprises, each in one piece, nearly always come in order" {
 
 // Only a count or a run can cross from one color to the other. So there may be no way on from an
 // all-black surprise to an all-white one far off, or across a tiny one that touches the next.
-test "they do nine times in ten even when most drawings have one that's tiny or all one color" {
+test "surprises come in order nine times in ten, even if one is often tiny or all one color" {
   set_time_limit(4m)
   expect spoiled_among(List.filled_by(100, blocks), each(Level.all)) <= 10
 }

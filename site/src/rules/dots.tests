@@ -70,7 +70,7 @@ test "no dot could go, or give way to another allowed clue" (
   expect needless_dots(puzzle, recipe) == [] and has_room_for_letters(puzzle.drawing, puzzle.clues)
 }
 
-test "nor could one with any choice of clues, at any level" {
+test "no dot is needless with any choice of clues, at any level" {
   set_time_limit(120s)
   kinds = each(1..8)
   recipe = Recipe {
@@ -85,7 +85,7 @@ test "nor could one with any choice of clues, at any level" {
   }
 }
 
-test "nor could one on the largest grid" {
+test "no dot is needless on the largest grid" {
   set_time_limit(120s)
   recipe = Recipe { level: :gentle, has_counts: false, has_links: false }
   expect needless_dots(compose(each(Sample.hat.drawing(), random_drawing(15, 1)), recipe), recipe)
@@ -125,7 +125,7 @@ test "dots that no link can replace don't hold the composer up" {
   expect puzzle.clues.any(clue => clue.kind() == :given)
 }
 
-test "nor do they on other drawings whose circle is in many pieces" {
+test "dots don't hold the composer up on drawings whose circle is in many pieces" {
   set_time_limit(120s)
   recipe = Recipe { level: each(Level.all), has_counts: false }
   drawing = speckled_drawing(15, each(0..4))

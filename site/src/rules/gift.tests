@@ -35,7 +35,7 @@ const full_body: List<u8> = [
   2, 0, 3, 0, 1, 1, 3,
 ]
 
-test "so does the format with several surprises and their captions" {
+test "the format with several surprises and their captions stays as it is" {
   expect tiny_in_order().code() == forged(full_body)
   expect Gift.from_code(forged(full_body)) == tiny_in_order()
 }
@@ -83,7 +83,7 @@ test "a gift comes back from its code unchanged" (
   expect Gift.from_code(gift.code()) == gift
 }
 
-test "so does one of the largest size, with the most clues" {
+test "a gift of the largest size, with the most clues, comes back from its code unchanged" {
   recipe = Recipe { level: :gentle, has_counts: each(true, false), has_runs: false }
   gift = Gift { puzzle: composer.compose(random_drawing(15, 3), recipe), title: "", message: "🎂" }
   expect Gift.from_code(gift.code()) == gift

@@ -72,7 +72,7 @@ test "each cell is found in the very round that trying every picture says" {
   expect solve(three, clues).found_in == model_rounds(pictures, clues)
 }
 
-test "so is each cell of a grid of any size, whatever its clues" {
+test "on a grid of any size, with any clues, each cell is found in the round that the model says" {
   set_time_limit(120s)
   side = Side.of(each(1..=15)) else panic("that's a side")
   seed = 10 * side + each(0..3)
