@@ -1,5 +1,5 @@
 // Lets a page test use a board as a person does: by pointing at it, and by looking at its pixels.
-import test_tabs { BrowserTab, TestColor, css, open_blank_tab, wait }
+import test_tabs { BoundingBox, BrowserTab, TestColor, css, open_blank_tab, wait }
 import ./rules/gift { Gift }
 import ./rules/helpers { every_kind, small_gift, wordless }
 import ./rules/mark { Mark }
@@ -209,4 +209,31 @@ pub fn gift_in(address: Str) -> Gift {
 
 pub fn code_in(address: Str) -> Text {
   address.cut_text("#play=").1 else panic("that isn't a puzzle's link")
+}
+
+// The boxes by which a test tells one layout from another.
+pub data MakerLayout { drawing: BoundingBox, time_lapse: BoundingBox, difficulty: BoundingBox }
+pub data PlayerLayout { title: BoundingBox, board: BoundingBox, instructions: BoundingBox }
+
+pub fn maker_layout(tab: BrowserTab) -> MakerLayout {
+  MakerLayout {
+    drawing: tab.bounding_box(css(`canvas[aria-label="Your drawing"]`)),
+    time_lapse: tab.bounding_box(css(`canvas[aria-label="The time-lapse"]`)),
+    difficulty: tab.bounding_box(css("[aria-labelledby=tune-title]")),
+  }
+}
+
+pub fn player_layout(tab: BrowserTab) -> PlayerLayout {
+  PlayerLayout {
+    title: tab.bounding_box(css("h1")),
+    board: tab.bounding_box(css("canvas")),
+    instructions: tab.bounding_box(css(".panel:has(.legend)")),
+  }
+}
+
+pub fn is_left_of(a: BoundingBox, b: BoundingBox) -> Bool { a.x + a.width <= b.x }
+pub fn is_above(a: BoundingBox, b: BoundingBox) -> Bool { a.y + a.height <= b.y }
+
+pub fn are_side_by_side(left: BoundingBox, right: BoundingBox) -> Bool {
+  is_left_of(left, right) and not is_above(left, right) and not is_above(right, left)
 }

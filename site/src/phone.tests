@@ -1,6 +1,9 @@
 // What can be seen and reached on a phone.
 import test_tabs { css, wait }
-import ./page_helpers { BoardOnPage, code_in, gift_in, loop_on_cake, open_still, store_marks }
+import ./page_helpers {
+  BoardOnPage, code_in, gift_in, is_above, is_left_of, loop_on_cake, maker_layout, open_still,
+  player_layout, store_marks,
+}
 import ./phone_helpers { Phone, holds_across, open_on_phone, open_phone, open_wordy_cake }
 import ./rules/composer
 import ./rules/drawing
@@ -135,6 +138,27 @@ test "on a small phone held sideways the boards fit, and a swipe beside one mark
   phone.expect_boards_fit()
   phone.expect_swipe_beside_to_scroll(css("canvas"))
   expect phone.tab.is_visible("0 of 169 cells marked")
+}
+
+test "on a small phone held sideways, the maker's time-lapse is below the drawing" {
+  layout = maker_layout(open_phone(each((667, 375), (600, 480))).tab)
+  expect is_above(layout.drawing, layout.time_lapse)
+}
+
+test "a sideways phone with room for them has the title and the instructions beside the board" {
+  tab = open_phone((667, 375)).tab
+  tab.tap("Play it")
+  layout = player_layout(tab)
+  expect layout.board.height == 311.0
+  expect is_left_of(layout.board, layout.title) and is_left_of(layout.board, layout.instructions)
+}
+
+test "a squarer phone has the title above the board, and the instructions below it" {
+  tab = open_phone((600, 480)).tab
+  tab.tap("Play it")
+  layout = player_layout(tab)
+  expect layout.board.height == 416.0
+  expect is_above(layout.title, layout.board) and is_above(layout.board, layout.instructions)
 }
 
 test "on every phone, each of the maker's boards fits, and a swipe beside it scrolls the page" {

@@ -27,6 +27,14 @@ test "with only run lengths the cake's surprise is reported as early, in the ord
       + "See the orange frames. Allow links, or try other clues."
 }
 
+test "with links on, the report advises other clues and doesn't suggest allowing links" {
+  tab = open_still("/")
+  for kind in ["Neighborhood counts", "Run lengths"] { tab.click(kind) }
+  wait(1s)
+  expect report(tab)
+    == "28 of 35 circled cells exposed early. {whose_order} See the orange frames. Try other clues."
+}
+
 test "the exposed cells that are reported and framed are those that the time-lapse shows early" {
   set_time_limit(120s)
   tab = open_still("/")
@@ -81,6 +89,18 @@ test "a blank page, an empty circle and a circle round everything are each expla
 
 fn last_figures(tab: BrowserTab) -> List<Text> { tab.texts(css("#progress span"))[1..].list() }
 
+test "a drawing with no circle has figures for none, and one circled cell is singular" {
+  tab = open_still("/")
+  tab.click("Blank page")
+  editor_in(tab, 13).tap(0)
+  wait(1s)
+  expect last_figures(tab) == ["Outside 169/169", "Circled 0/0"]
+  tab.click("Circle")
+  editor_in(tab, 13).tap(0)
+  wait(1s)
+  expect report(tab) == "The surprise comes last. 0 of 1 circled cell exposed early. {whose_order}"
+}
+
 test "the 4 and the 0 come in either order, at each level" {
   set_time_limit(120s)
   tab = if each(true, false) { open_cake_in_order(1, 2) } else { open_cake_in_order(2, 1) }
@@ -94,6 +114,17 @@ test "the 4 and the 0 come in either order, at each level" {
         + "Surprise 1: 0 of 15 exposed early. Surprise 2: 0 of 15 exposed early. {whose_order}"
     expect last_figures(tab) == ["Outside 139/139", "Surprise 1: 15/15", "Surprise 2: 15/15"]
   }
+}
+
+test "a surprise that's kept is reported beside one that's exposed" {
+  set_time_limit(120s)
+  tab = open_still("/")
+  for control in ["Nest", "Same-color links"] { tab.click(control) }
+  wait(1s)
+  expect report(tab)
+    == "18 of 60 circled cells exposed early. "
+      + "Surprise 1: 0 of 30 exposed early. Surprise 2: 18 of 30 exposed early. "
+      + "{whose_order} See the orange frames. Allow links, or try other clues."
 }
 
 test "each surprise's count, and the orange frames, are what the time-lapse shows early" {

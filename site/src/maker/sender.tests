@@ -1,9 +1,9 @@
 import test_tabs { BrowserTab, css, wait }
 import ../page_helpers {
   BoardOnPage, board_for, code_in, editor_in, gift_in, loop_on_cake, open_captioned_cake,
-  open_still, punchline, setup,
+  open_still, punchline, setup, store_marks,
 }
-import ../rules/helpers { hat }
+import ../rules/helpers { hat, right_marks_but }
 import ../rules/recipe { Recipe }
 import ../rules/samples { Sample }
 
@@ -85,6 +85,21 @@ test "the maker can play the puzzle, and come back to the same one" {
   expect tab.value("Link") == sent and tab.title() == "A Drawing Worth Deducing"
 }
 
+test "a title and a message are sent without their outer spaces, and blank ones have stand-ins" {
+  set_time_limit(120s)
+  maker = open_still("/")
+  for field in ["Title", "Message"] { maker.type(field, "   ") }
+  sent = gift_in(maker.value("Link"))
+  expect sent.title == "" and sent.message == ""
+  friend = open_still("/#play={code_in(maker.value("Link"))}", browser: "friend")
+  expect friend.texts(css("h1")) == ["A puzzle for you"]
+  board = board_for(friend, "The puzzle", sent.puzzle)
+  store_marks(board, right_marks_but(sent.puzzle.drawing, _ => false))
+  expect friend.texts(css(".photo h2")) == ["Solved!"]
+  maker.type("Message", "  Hi  ")
+  expect gift_in(maker.value("Link")).message == "Hi"
+}
+
 test "wherever a message is shown, it has the lines that the maker typed" {
   set_time_limit(120s)
   tab = open_still("/")
@@ -147,4 +162,17 @@ test "a sample brings its own captions, which go when it changes, and never repl
   expect caption_fields(tab) == ["", "Mine", ""] and tab.value("Message") == ""
   tab.click("Undo")
   expect caption_fields(tab) == ["Someone new is on the way.", "Mine", ""]
+}
+
+test "a sample's words go when only its circles change, and Undo brings them back" {
+  set_time_limit(120s)
+  tab = open_still("/")
+  for control in ["Nest", "Circle"] { tab.click(control) }
+  editor_in(tab, 15).tap(3 * 15)
+  wait(1s)
+  expect gift_in(tab.value("Link")).puzzle.drawing.shaded == Sample.nest.drawing().shaded
+  expect caption_fields(tab) == ["", "", ""] and tab.value("Message") == ""
+  tab.click("Undo")
+  expect caption_fields(tab) == ["Someone new is on the way.", "Make that two.", ""]
+  expect tab.value("Message") == "Twins, due in June. Start knitting."
 }

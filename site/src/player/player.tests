@@ -1,6 +1,7 @@
 import test_tabs { css, wait }
 import ../page_helpers {
-  BoardOnPage, address_of, board_for, is_asking, open_every_kind, open_small,
+  BoardOnPage, address_of, board_for, gift_in, is_asking, open_every_kind, open_player, open_small,
+  open_still,
 }
 import ../rules/helpers { small_gift }
 
@@ -98,6 +99,24 @@ test "marks outlast a reload, and belong to their own link" {
   expect board.read() == "#?? ??? ???"
   board.tab.visit(address_of(Gift { ..small_gift(), title: "Another" }))
   expect board.read() == "??? ??? ???"
+}
+
+test "the keys undo and redo marks, until another tab's mark ends this tab's steps of Undo" {
+  set_time_limit(120s)
+  tab = open_still("/")
+  tab.click("Play it")
+  gift = gift_in(tab.address())
+  for cell in [3, 6] { board_for(tab, "The puzzle", gift.puzzle).tap(cell) }
+  for (key, marked) in [("ctrl+z", 1), ("ctrl+z", 0), ("ctrl+shift+z", 1), ("ctrl+y", 2)] {
+    tab.press(key)
+    expect tab.is_visible("{marked} of 169 cells marked")
+  }
+
+  other = open_player(gift)
+  other.tap(9)
+  wait(1s)
+  expect [tab, other.tab].all(it => it.is_visible("3 of 169 cells marked"))
+  expect tab.is_disabled("Undo") and other.tab.is_enabled("Undo")
 }
 
 test "marks that an earlier version of the page saved are carried on, until they're cleared" {

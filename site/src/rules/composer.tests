@@ -97,7 +97,8 @@ test "someone who takes the clues in any order still does nine tenths of the res
 
 fn code_for(drawing: Drawing, recipe: Recipe) -> Text { wordless(compose(drawing, recipe)).code() }
 
-// The checksums in these two tests are from the page as it was when a drawing had just one circle.
+// Saved work is composed again at each visit, so a checksum that changes in these three tests means
+// that makers get other links than they had. taste.stet says what that costs them.
 test "a sample with one surprise keeps the clues and the link that its makers already have" {
   set_time_limit(120s)
   (sample, checksums) = each(
@@ -131,6 +132,15 @@ test "noise with one surprise or none keeps its clues and its link, with any cho
     }
   }
 
+  expect Int(crc.crc32(0, codes)) == checksum
+}
+
+test "drawings with several surprises keep their clues and their links" {
+  set_time_limit(120s)
+  (level, checksum) =
+    each((Level.gentle, 2273051121), (Level.steady, 3137622045), (Level.tricky, 3679175416))
+  drawings = List.filled_by(12, blocks) + [Sample.nest.drawing()]
+  codes = drawings.map(drawing => code_for(drawing, Recipe { level })).join("")
   expect Int(crc.crc32(0, codes)) == checksum
 }
 
