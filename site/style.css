@@ -45,7 +45,7 @@ canvas.touchable.scrolls { touch-action: manipulation; }
 .toolbar { display: flex; align-items: center; gap: 0.4rem; }
 .toolbar .end { margin-inline-start: auto; }
 .toolbar select { width: auto; }
-.caption { color: var(--muted-foreground); font-size: 0.85rem; }
+.small-print { color: var(--muted-foreground); font-size: 0.85rem; }
 
 /* The maker's screen */
 
@@ -213,10 +213,10 @@ h1 em { color: var(--surprise); }
    It sticks to the window's edge if its own place is out of view. */
 @media (pointer: fine) { html:has(.desk) { scrollbar-gutter: stable; } }
 .desk > .side-panels { display: flex; flex-direction: column; align-self: stretch; }
-.earned { position: sticky; inset-block: 0.5rem; z-index: 1; }
-.earned:not(:has(p)) { position: absolute; }
+.earned-captions { position: sticky; inset-block: 0.5rem; z-index: 1; }
+.earned-captions:not(:has(p)) { position: absolute; }
 
-.earned:has(p) {
+.earned-captions:has(p) {
   padding: 0.6rem 1.1rem;
   border-radius: 14px;
   background: var(--foreground);
@@ -224,7 +224,7 @@ h1 em { color: var(--surprise); }
   font: italic 500 1.2rem/1.25 var(--font-heading);
 }
 
-.earned p { margin: 0.2rem 0; }
+.earned-captions p { margin: 0.2rem 0; }
 
 .hint { background: light-dark(#ffeec7, #4a3610); }
 .hint button { background: var(--card); }
@@ -271,7 +271,7 @@ h1 em { color: var(--surprise); }
   white-space: pre-line;
 }
 .photo h2 span { display: block; }
-.photo .told { margin-bottom: 0.4rem; font-size: 1.15rem; }
+.photo .caption { margin-bottom: 0.4rem; font-size: 1.15rem; }
 .confetti { position: fixed; inset: 0; overflow: hidden; pointer-events: none; }
 .confetti i { position: absolute; top: -2rem; width: 0.7rem; height: 0.7rem; }
 
@@ -291,7 +291,7 @@ h1 em { color: var(--surprise); }
 .paper canvas { width: min(100%, 16cm); margin: 0.8rem auto 1rem; }
 .paper .legend { max-width: 16cm; margin: auto; gap: 0.4rem; }
 .paper .legend li { align-items: center; }
-.paper .told { margin-bottom: 0.3rem; font: italic 1.15rem var(--font-heading); }
+.paper .caption { margin-bottom: 0.3rem; font: italic 1.15rem var(--font-heading); }
 .paper .message { font: italic 1.5rem var(--font-heading); white-space: pre-line; }
 
 @media screen {
@@ -320,7 +320,7 @@ h1 em { color: var(--surprise); }
   .panels { grid-template-columns: minmax(0, 1fr); }
   .desk { display: flex; flex-direction: column; align-items: stretch; }
   .desk > .side-panels { display: contents; }
-  html:has(.earned p):not(:has(.hint)) { scroll-padding-bottom: 7rem; }
+  html:has(.earned-captions p):not(:has(.hint)) { scroll-padding-bottom: 7rem; }
   .maker, .player { padding-inline: 0.5rem; }
   .panel { padding-inline: 0.6rem; }
   main > header { padding-inline: 0.6rem; }
@@ -345,7 +345,7 @@ h1 em { color: var(--surprise); }
 
   /* A hint takes the captions' place, and sticks as they did. */
   .hint { position: sticky; inset-block: 0.5rem; z-index: 1; }
-  .desk:has(.hint) .earned:has(p) { position: static; order: 1; z-index: auto; }
+  .desk:has(.hint) .earned-captions:has(p) { position: static; order: 1; z-index: auto; }
   .hint ~ .panel { order: 1; }
 
   /* Scrolling back to the board brings its tools too, and so the hint's own place beside them. */
@@ -402,6 +402,6 @@ h1 em { color: var(--surprise); }
   }
 
   @media (max-height: 32rem) {
-    .earned:has(p) { padding-inline: 0.6rem; font-size: 1rem; }
+    .earned-captions:has(p) { padding-inline: 0.6rem; font-size: 1rem; }
   }
 }

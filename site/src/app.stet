@@ -10,7 +10,7 @@ import ./rules/gift { Gift }
 const config = site.Config { base: "./" }
 
 // Start over clears nothing until the player agrees.
-claim before Player.clear_marks() { dialog.confirm returned true }
+claim before Player.start_over() { dialog.confirm returned true }
 
 live code = router.fragment().strip_prefix("play=").map(rest => Text(rest))
 live opened = Gift.from_code(@code else "")

@@ -30,7 +30,7 @@ fn expect_head_start(tab: BrowserTab, choice: Str, marked: Int, cells: Int) {
 fn rows_sent(tab: BrowserTab) -> List<Text> {
   link = tab.value("Link")
   friend = open_still("/#play={code_in(link)}", browser: "friend")
-  expect friend.count(css(".earned p")) == 0
+  expect friend.count(css(".earned-captions p")) == 0
   board_for(friend, "The puzzle", gift_in(link).puzzle).read().words().list().map(row => Text(row))
 }
 
@@ -258,7 +258,7 @@ test "a head start earns no caption, but its marks count toward one" {
     else panic("it can be solved")
   gift = Gift { ..small_gift(), puzzle, captions: ["One", "Two", ""], head_start: :half }
   board = open_player(gift)
-  expect board.read() == "#? ??" and board.tab.texts(css(".earned p")) == []
+  expect board.read() == "#? ??" and board.tab.texts(css(".earned-captions p")) == []
   board.tap(1)
-  expect board.tab.texts(css(".earned p")) == ["One"]
+  expect board.tab.texts(css(".earned-captions p")) == ["One"]
 }

@@ -41,8 +41,8 @@ test "the nest's first caption appears in view on a narrow phone, and doesn't mo
   place = tab.bounding_box(board.target)
   tab.finger_down(board.target, board.pixel(1.5), board.pixel(7.5))
   tab.finger_up()
-  expect tab.texts(css(".earned p")) == ["Someone new is on the way."]
-  expect phone.shows(css(".earned")) and tab.bounding_box(board.target) == place
+  expect tab.texts(css(".earned-captions p")) == ["Someone new is on the way."]
+  expect phone.shows(css(".earned-captions")) and tab.bounding_box(board.target) == place
 
   // A real phone also lengthens a page that's too wide, which puts a caption below its screen.
   expect not tab.overflows_horizontally(css("html"))
@@ -103,7 +103,7 @@ test "on every phone, the longest captions appear wholly in view, and don't move
       tab.scroll_by(css("main"), 0.0, bottom - F64(it.height))
       place = tab.bounding_box(board.target)
       tab.press("shift+space")
-      expect tab.count(css(".earned p")) == 2 and it.shows(css(".earned"))
+      expect tab.count(css(".earned-captions p")) == 2 and it.shows(css(".earned-captions"))
       expect tab.bounding_box(board.target) == place
       tab.press("shift+space")
     }
@@ -196,7 +196,8 @@ test "on every phone, the player's board and picture fit, and a swipe beside the
 fn Phone.expect_hint_in_view(self, board: BoardOnPage, framed: [Int]) {
   hint = @tab.bounding_box(css(".hint"))
   expect @shows(css(".hint")) and @shows_any(board, framed)
-  expect @tab.count(css(".earned p")) == 0 or not @tab.bounding_box(css(".earned")).overlaps(hint)
+  expect @tab.count(css(".earned-captions p")) == 0
+    or not @tab.bounding_box(css(".earned-captions")).overlaps(hint)
 }
 
 test "on a small phone held sideways, each of the cake's first four hints can be seen" {
@@ -235,7 +236,7 @@ test "on a short phone, two long captions don't hide a hint, and come back after
     tab.tap("Hint")
     phone.expect_hint_in_view(board, board.framed())
     tab.tap("Mark it for me")
-    expect tab.texts(css(".earned p")) == captions and phone.shows(css(".earned"))
+    expect tab.texts(css(".earned-captions p")) == captions and phone.shows(css(".earned-captions"))
   }
 }
 
@@ -262,7 +263,7 @@ test "on every phone a hint can be seen, under the longest title and captions" {
   (board, drawing) = phone.player()
   marks = right_marks_but(drawing, cell => drawing.stages[cell] == 3)
   phone.expect_hint_on_every_size(board, marks)
-  expect phone.tab.count(css(".earned p")) == 2
+  expect phone.tab.count(css(".earned-captions p")) == 2
 }
 
 test "on every phone, the hint with the longest words can be seen" {
@@ -292,7 +293,7 @@ test "with Zoom on, neither the captions nor a hint hide the keyboard's cursor" 
   store_marks(board, right_marks_but(drawing, cell => drawing.stages[cell] == 3))
   tab.tap("Zoom")
   if each(false, true) { tab.tap("Hint") }
-  expect tab.count(css(".earned p")) == 2
+  expect tab.count(css(".earned-captions p")) == 2
   tab.resize(360, 480)
   tab.focus(board.target)
   tab.scroll_by(css("main"), 0.0, -3000.0)

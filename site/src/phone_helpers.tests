@@ -81,7 +81,7 @@ pub fn Phone.shows(self, target: Str) -> Bool {
 // nor a hint over it.
 pub fn Phone.shows_any(self, board: BoardOnPage, cells: [Int]) -> Bool {
   (canvas, frame) = (@tab.bounding_box(board.target), @tab.bounding_box(css(".zoom-frame")))
-  notes = css(".earned:has(p), .hint")
+  notes = css(".earned-captions:has(p), .hint")
   covers = if @tab.count(notes) == 0 { [] } else { @tab.bounding_boxes(notes) }
   (corner, width) = (board.pixel(0.0), board.cell_width())
   cells.any(cell => {

@@ -50,11 +50,11 @@ fn paint(pen: CanvasRenderingContext2D, scene: Scene, pixels: Int) {
   pen.line_join = :round
 
   paint_cells.cells(pen, scene)
-  if scene.is_framed { return }
+  if scene.is_finished_picture { return }
   paint_clues.spotlights(pen, scene)
   paint_cells.grid_lines(pen, scene)
   for surprise in all_surprises { paint_cells.outline(pen, scene, surprise) }
-  for cell in scene.flagged { paint_cells.frame(pen, scene, cell, colors.warning) }
+  for cell in scene.framed { paint_cells.frame(pen, scene, cell, colors.warning) }
   if scene.cursor is some(cell) { paint_cells.frame(pen, scene, cell, colors.cursor) }
   paint_clues.clues(pen, scene)
   paint_cells.lasso(pen, scene)

@@ -6,11 +6,11 @@ import ./colors
 import ./scene { Scene }
 
 pub fn cells(pen: CanvasRenderingContext2D, scene: Scene) {
-  pen.fill_style = if scene.is_framed { colors.paper } else { colors.undecided }
+  pen.fill_style = if scene.is_finished_picture { colors.paper } else { colors.undecided }
   pen.fill_rect(0, 0, F64(scene.grid.side), F64(scene.grid.side))
   for cell, mark in scene.marks {
     if mark == :unknown { continue }
-    pen.fill_style = color_of(mark == :shaded, scene.stage_of(cell), scene.is_framed)
+    pen.fill_style = color_of(mark == :shaded, scene.stage_of(cell), scene.is_finished_picture)
 
     // A full cell overlaps the next a little, so that no seam shows between two of one color.
     width = 1.03 * if scene.arriving.has(cell) { scene.growth } else { 1.0 }
@@ -19,7 +19,7 @@ pub fn cells(pen: CanvasRenderingContext2D, scene: Scene) {
   }
 }
 
-table color_of(is_shaded: Bool, stage: Stage, is_framed: Bool) -> Str {
+table color_of(is_shaded: Bool, stage: Stage, is_finished_picture: Bool) -> Str {
   true  | 1..=3 | true  => colors.surprise(stage)
   true  | _     | _     => colors.ink
   false | 1..=3 | false => colors.surprise_paper(stage)

@@ -51,7 +51,7 @@ pub view SheetDialog(gift: Gift, offers_answer: Bool, on.close) {
           aria-label="The answer on paper"
         />
         for at, caption in captions.in_order(gift.puzzle.drawing, gift.captions) key at {
-          <p class="told">{caption}</p>
+          <p class="caption">{caption}</p>
         }
         <p class="message">{gift.message}</p>
       </article>

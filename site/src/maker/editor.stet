@@ -58,7 +58,7 @@ pub view Editor() {
     </div>
     <Easel/>
     if @tool is :circle(_) { <SurpriseChoice/> }
-    <p class="caption">{advice(@tool)}</p>
+    <p class="small-print">{advice(@tool)}</p>
     <div class="toolbar">
       <select
         aria-label="Grid size"

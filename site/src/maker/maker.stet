@@ -24,7 +24,7 @@ pub view Maker() {
         <p>"Turn a small drawing into a shading puzzle that saves its surprise for last."</p>
       </hgroup>
       <div class="toolbar" role="group" aria-label="Start from">
-        <span class="caption">"Start from"</span>
+        <span class="small-print">"Start from"</span>
         <button class="small" on.click={studio.redraw(Drawing.blank(studio.drawing.grid.side))}>
           "Blank page"
         </button>

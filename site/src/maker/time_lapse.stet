@@ -53,7 +53,7 @@ pub view TimeLapse(puzzle: Puzzle) {
     role="img"
     aria-label="The time-lapse"
   />
-  <p class="caption" id="progress">
+  <p class="small-print" id="progress">
     <span>"Round {@round} of {@last_round}"</span>
     <span class="rest">"Outside {@found[uncircled]}/{@total[uncircled]}"</span>
     for surprise in @surprises {
@@ -96,7 +96,7 @@ fn frame_of(puzzle: Puzzle, round: Int, exposed: [Int]) -> Scene {
     clues: puzzle.clues,
     lit: if round < trace.round_count { used.map(index => puzzle.clues[index]) } else { [] },
     arriving: puzzle.drawing.grid.cells().filter(cell => trace.found_in[cell] == round),
-    flagged: exposed.filter(cell => trace.is_known_after(round, cell)),
+    framed: exposed.filter(cell => trace.is_known_after(round, cell)),
   }
 }
 

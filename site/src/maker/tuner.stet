@@ -29,7 +29,7 @@ pub view Tuner() {
         </button>
       }
     </div>
-    <p class="caption">{description(studio.recipe.level)}</p>
+    <p class="small-print">{description(studio.recipe.level)}</p>
     <HeadStartChoice/>
     <div class="kinds">
       <KindChoice kind={:count} label="Neighborhood counts"/>
@@ -37,7 +37,7 @@ pub view Tuner() {
       <KindChoice kind={:link} label="Same-color links"/>
     </div>
     if count_of(:given) is some(givens) and givens > 0 {
-      <p class="caption" id="givens">
+      <p class="small-print" id="givens">
         "{givens.with_noun("cell is", "cells are")} simply given, where no clue would do."
       </p>
     }
@@ -58,7 +58,7 @@ view HeadStartChoice() {
         </button>
       }
     </div>
-    <p class="caption" class.chosen={studio.head_start != :off} role="status">
+    <p class="small-print" class.chosen={studio.head_start != :off} role="status">
       if studio.head_start != :off and studio.puzzle is some(puzzle) {
         marks = studio.head_start.marks(puzzle)
         "The player starts with {marks.count(mark => mark != :unknown)} of {marks.size} cells marked."

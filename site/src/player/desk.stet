@@ -111,14 +111,14 @@ pub view Desk(
           "Zoom"
         </label>
         if @is_zoomed {
-          <span class="caption end">"Swipe to move about, and tap to mark."</span>
+          <span class="small-print end">"Swipe to move about, and tap to mark."</span>
         }
       </div>
     </section>
     <div class="side-panels">
       // It's the same for every puzzle while it's empty, and so it gives nothing away.
-      <div class="earned" role="status" aria-atomic="false">
-        for at, caption in captions key at { <p>{caption}</p> }
+      <div class="earned-captions" role="status" aria-atomic="false">
+        for at, caption in captions key at { <p class="caption">{caption}</p> }
       </div>
       <p class="sr-only hint-speech" role="status">
         if @hint is some(hint) { {speech.of_hint(puzzle.drawing.grid, hint)} }
@@ -141,12 +141,14 @@ view Instructions(puzzle: Puzzle, marks: [Mark]) {
     <h2>"There's a picture hidden here"</h2>
     <p>"Work out which cells are shaded. You never have to guess."</p>
     <Legend puzzle={puzzle}/>
-    <p class="caption">
+    <p class="small-print">
       "Tap or drag to mark cells, and again to clear them. Right-click or Shift uses the other "
       "brush. The arrow keys move about, and Space marks a cell. A clue turns red if your marks "
       "break it."
     </p>
-    <p class="caption">"{marks.count(mark => mark != :unknown)} of {marks.size} cells marked"</p>
+    <p class="small-print">
+      "{marks.count(mark => mark != :unknown)} of {marks.size} cells marked"
+    </p>
   </section>
 }
 
@@ -161,6 +163,6 @@ fn scene_of(puzzle: Puzzle, marks: [Mark], hint: Hint?) -> Scene {
     faded: positions.filter(index => standings[index] == :used_up),
     broken: positions.filter(index => standings[index] == :broken),
     lit: if hint is some(:deduction(clues, _)) { clues } else { [] },
-    flagged: hint?.cells() else [],
+    framed: hint?.cells() else [],
   }
 }

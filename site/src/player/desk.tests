@@ -140,7 +140,7 @@ fn play_captioned_cake() -> (BoardOnPage, Drawing) {
 
 // They're in a status, so they're spoken too. None may be anywhere else on the page.
 fn captions_in(tab: BrowserTab) -> List<Text> {
-  told = tab.texts(css(".earned[role=status] p"))
+  told = tab.texts(css(".earned-captions[role=status] p"))
   expect [setup, punchline, "Unused"]
       .filter(caption => tab.screen().contains(caption))
       .map(it => copy it)
@@ -207,7 +207,7 @@ test "in any window, however it's scrolled, a caption appears in view and doesn'
       tab.scroll_by(css("main"), 0.0, scroll)
       place = tab.bounding_box(board.target)
       tab.press("shift+space")
-      caption = tab.bounding_box(css(".earned p"))
+      caption = tab.bounding_box(css(".earned-captions p"))
       expect 0.0 <= caption.y and caption.y + caption.height <= F64(height)
       expect tab.bounding_box(board.target) == place
       tab.press("shift+space")

@@ -52,10 +52,13 @@ pub view Player(gift: Gift) {
     @saved.set(mark.text_of(shown))
   }
 
-  // A claim in app.stet says when this may be called.
-  fn clear_marks() { change(@first_marks) }
+  fn go_back_to_head_start() { change(@first_marks) }
 
-  action start_over() {
+  // Unlike "Solve it again", this loses unfinished work. It's a function of its own so that a claim
+  // in app.stet can require the player's yes before it.
+  fn start_over() { go_back_to_head_start() }
+
+  action ask_to_start_over() {
     skip if running
 
     if @marks == @first_marks { return }
@@ -65,7 +68,7 @@ pub view Player(gift: Gift) {
       decline: "Keep them",
       is_destructive: true,
     )
-    if agrees { clear_marks() }
+    if agrees { start_over() }
   }
 
   <main class="player" on.keydown={travel(undo_keys.direction_of(event) else return)}>
@@ -78,7 +81,7 @@ pub view Player(gift: Gift) {
       </nav>
     </header>
     if play.is_solved(gift.puzzle, @marks) {
-      <Reveal gift={gift} on.again={change(@first_marks)}/>
+      <Reveal gift={gift} on.again={go_back_to_head_start()}/>
     } else {
       <Desk
         puzzle={gift.puzzle}
@@ -94,7 +97,7 @@ pub view Player(gift: Gift) {
         >
           <Icon name={icons.undo_2}/>
         </button>
-        <button class="ghost icon" aria-label="Start over" on.click={start_over()}>
+        <button class="ghost icon" aria-label="Start over" on.click={ask_to_start_over()}>
           <Icon name={icons.trash_2}/>
         </button>
       </Desk>

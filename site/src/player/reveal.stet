@@ -12,7 +12,7 @@ pub view Reveal(gift: Gift, on.again) {
     grid: drawing.grid,
     marks: gift.puzzle.trace.marks,
     stages: drawing.stages,
-    is_framed: true,
+    is_finished_picture: true,
   }
 
   <section class="reveal">
@@ -22,7 +22,7 @@ pub view Reveal(gift: Gift, on.again) {
       // The captions are in the heading so that a screen reader is told them, before the message.
       <h2 tabindex="-1" autofocus>
         for at, caption in captions.in_order(drawing, gift.captions) key at {
-          <span class="told">{caption}</span>
+          <span class="caption">{caption}</span>
         }
         <span>
           if gift.message.is_blank() { "Solved!" } else { {gift.message} }

@@ -24,7 +24,7 @@ fn uncover(selector: Str) {
   // Unlike Window's, this has scrolled by the time that it returns.
   element.scroll_into_view(block: :nearest)
   wanted = element.get_bounding_client_rect()
-  for note in document.query_selector_all(".earned:has(p), .hint") {
+  for note in document.query_selector_all(".earned-captions:has(p), .hint") {
     cover = note.get_bounding_client_rect()
     overlap = wanted.bottom + clearance_pixels - cover.top
     if cover.left < wanted.right and overlap > 0.0 { window.scroll_by(top: overlap) }
