@@ -91,7 +91,7 @@ test "a head start keeps to its share on the largest grid, with a round for ever
   drawing = Drawing { ..Drawing.blank(15), shaded: List.filled(225, true) }
   path = List.filled_by(225, at => if at / 15 % 2 == 0 { at } else { at + 14 - 2 * (at % 15) })
   stitches = List.filled_by(224, at => Clue.link(path[at], path[at + 1]))
-  puzzle = Puzzle.checked(drawing, stitches + [Clue.given(0, true)]) else panic("it can be solved")
+  puzzle = Puzzle.checked(drawing, stitches + [Clue.dot(0, true)]) else panic("it can be solved")
   (head_start, marked) = each((HeadStart.half, 112), (HeadStart.three_quarters, 168))
   expect puzzle.trace.round_count == 225
   expect open_begun(puzzle, head_start).tab.is_visible("{marked} of 225 cells marked")
@@ -254,7 +254,7 @@ test "the first hint goes on from the head start" {
 
 test "a head start earns no caption, but its marks count toward one" {
   drawing = drawn("#@ BB")
-  puzzle = Puzzle.checked(drawing, [:given(0, true), :link(0, 1), :link(1, 3), :link(2, 3)])
+  puzzle = Puzzle.checked(drawing, [:dot(0, true), :link(0, 1), :link(1, 3), :link(2, 3)])
     else panic("it can be solved")
   gift = Gift { ..small_gift(), puzzle, captions: ["One", "Two", ""], head_start: :half }
   board = open_player(gift)

@@ -3,7 +3,7 @@ import test_tabs { wait }
 import ../page_helpers {
   board_for, editor_in, gift_in, loop_on_cake, open_sharp, open_sharp_player, store_marks,
 }
-import ../rules/clue { Clue, given_in }
+import ../rules/clue { Clue, dot_in }
 import ../rules/drawing { Drawing }
 import ../rules/helpers { cake, drawn, fullest }
 import ../rules/mark { Mark }
@@ -69,8 +69,8 @@ test "a clue that the marks break still says the same" {
     :link(0, 8),
     :link(0, 3),
     :link(5, 4),
-    :given(6, false),
-    :given(2, true),
+    :dot(6, false),
+    :dot(2, true),
   ]
 
   puzzle = Puzzle.checked(drawing, clues) else panic("it can be solved")
@@ -85,7 +85,7 @@ test "a clue that the marks break still says the same" {
 
 test "each color of dot looks like itself on each mark, whether it's plain, faded or broken" {
   drawing = drawn("### ... ...")
-  dots = drawing.grid.cells().map(cell => given_in(drawing, cell))
+  dots = drawing.grid.cells().map(cell => dot_in(drawing, cell))
   board = open_sharp_player(Puzzle.checked(drawing, dots) else panic("it can be solved"))
   for cell in [1, 4] { board.tap(cell) }
   board.tab.click("Blank")
@@ -99,7 +99,7 @@ test "each color of dot looks like itself in the time-lapse, where nothing fades
   for kind in ["Run lengths", "Same-color links"] { tab.click(kind) }
   wait(1s)
   puzzle = cake(Recipe { has_runs: false, has_links: false })
-  dots = puzzle.drawing.grid.cells().map(cell => given_in(puzzle.drawing, cell))
+  dots = puzzle.drawing.grid.cells().map(cell => dot_in(puzzle.drawing, cell))
   tab.type("Round", "{each(0, puzzle.trace.round_count)}")
   expect dots_on(board_for(tab, "The time-lapse", puzzle))
     == dots.filter(dot => puzzle.clues.has(dot))
@@ -119,7 +119,7 @@ fn most_crowded() -> Puzzle {
     clues.push(:link(middle, middles()[total / 5 * 5 + (total + 1) % 5]))
   }
 
-  dots = drawing.grid.cells().map(cell => given_in(drawing, cell))
+  dots = drawing.grid.cells().map(cell => dot_in(drawing, cell))
   Puzzle.checked(drawing, clues + dots) else panic("it can be solved")
 }
 

@@ -41,8 +41,8 @@ fn clue_of(phrase: Str, side: Int, row: Int, column: Int) -> Clue {
   if phrase.ends_with(" in the row") { return :runs(:row(row), numbers) }
   if phrase.ends_with(" in the column") { return :runs(:column(column), numbers) }
   match numbers {
-    [] if phrase == "a dark dot, for shaded" => :given(cell, true)
-    [] if phrase == "a white dot, for blank" => :given(cell, false)
+    [] if phrase == "a dark dot, for shaded" => :dot(cell, true)
+    [] if phrase == "a white dot, for blank" => :dot(cell, false)
     [total] if phrase == "a count of {total}" => :count(cell, total)
     [down, across] if phrase == "the same color as row {down}, column {across}" => {
       other = (down - 1) * side + across - 1
@@ -57,7 +57,7 @@ pub fn to_be_heard(side: Int, clues: [Clue], broken: [Clue]) -> Set<Heard> {
   var heard = Set<Heard>()
   for clue in clues {
     cells: List<Int> = match clue {
-      :count(cell, _) | :given(cell, _) => [cell]
+      :count(cell, _) | :dot(cell, _) => [cell]
       :runs(:row(row), _) => List.filled_by(side, column => row * side + column)
       :runs(:column(column), _) => List.filled_by(side, row => row * side + column)
       :link(first, second) => [first, second]

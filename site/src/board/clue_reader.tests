@@ -117,9 +117,9 @@ fn Eye.dot_in(self, cell: Int) -> Clue? {
   (edge, middle) = (@color(x - 0.183, y + 0.305), @color(x - 0.305, y + 0.305))
   if not stands_out(edge, @paint(cell)) or not stands_out(edge, white) { return none }
   if contrast(edge, @color(x - 0.427, y + 0.305)) >= 10 { return none }
-  if contrast(middle, white) == 0 { return Clue.given(cell, false) }
+  if contrast(middle, white) == 0 { return Clue.dot(cell, false) }
   if contrast(middle, edge) < 10 and contrast(middle, white) > 128 {
-    Clue.given(cell, true)
+    Clue.dot(cell, true)
   } else {
     none
   }

@@ -22,7 +22,7 @@ pub view Glyph(kind: Kind) {
         <path d="M1 8h28v14h-28zM15 8v14" opacity="0.5"/>
         <path d="M11 15h8" stroke={colors.link} stroke-width="4" stroke-linecap="round"/>
       }
-      :given => {
+      :dot => {
         <path d="M1 8h28v14h-28zM15 8v14" opacity="0.5"/>
         <circle cx="6" cy="17" r="2.5" fill={colors.ink}/>
         <circle cx="20" cy="17" r="2.5" fill={colors.paper}/>

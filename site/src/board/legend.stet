@@ -7,7 +7,7 @@ table explanation(kind: Kind) -> Str {
   :count => "A number in a cell counts the shaded cells in the 3 × 3 block around it, including its own."
   :runs  => "Numbers beside a row or column are the lengths of its shaded runs, in order. A line with no numbers could hold anything."
   :link  => "Two cells that are joined by a stitch, or have the same letter, are the same color."
-  :given => "A dark dot means that its cell is shaded, and a white dot that it's blank."
+  :dot   => "A dark dot means that its cell is shaded, and a white dot that it's blank."
 }
 
 pub view Legend(puzzle: Puzzle) {

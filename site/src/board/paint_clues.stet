@@ -26,7 +26,7 @@ pub fn clues(pen: CanvasRenderingContext2D, scene: Scene) {
   for cell in badged { badge(pen, scene, cell) }
   crowded = badged
     + scene.clues
-      .filter(clue => clue.kind() == :given or clue.is_lettered(scene.grid))
+      .filter(clue => clue.kind() == :dot or clue.is_lettered(scene.grid))
       .flat_map(clue => clue.cells(scene.grid))
   for i in 0..scene.clues.size {
     pen.global_alpha = if scene.faded.has(i) { 0.35 } else { 1.0 }
@@ -51,7 +51,7 @@ fn one_clue(pen: CanvasRenderingContext2D, scene: Scene, index: Int, crowded: [I
       tag(pen, scene, index, second)
     }
     :link(first, second) => stitch(pen, middle_of(grid, first), middle_of(grid, second), is_broken)
-    :given(cell, is_shaded) => given(pen, scene, index, cell, is_shaded)
+    :dot(cell, is_shaded) => dot(pen, scene, index, cell, is_shaded)
   }
 }
 
@@ -145,7 +145,7 @@ fn badge(pen: CanvasRenderingContext2D, scene: Scene, cell: Int) {
 
 // A swatch of the cell's color, in its bottom left corner. It fades by its color, since it would
 // pass for the other kind if anything showed through it. For the same reason it has no white rim.
-fn given(pen: CanvasRenderingContext2D, scene: Scene, index: Int, cell: Int, is_shaded: Bool) {
+fn dot(pen: CanvasRenderingContext2D, scene: Scene, index: Int, cell: Int, is_shaded: Bool) {
   middle = middle_of(scene.grid, cell)
   at = Point { x: middle.x - 0.305, y: middle.y + 0.305 }
   color = dot_color(scene.broken.has(index), scene.faded.has(index), scene.marks[cell])

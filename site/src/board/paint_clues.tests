@@ -20,8 +20,8 @@ fn sheet() -> BoardOnPage {
     :link(5, 6),
     :link(2, 12),
     :link(12, 4),
-    :given(3, true),
-    :given(8, false),
+    :dot(3, true),
+    :dot(8, false),
   ]
 
   puzzle = Puzzle.checked(drawing, clues) else panic("it can be solved")
@@ -63,7 +63,7 @@ test "a stitch joins its own two cells, and both ends of a lettered link look al
   expect [(0.97, 1.165), (0.3, 3.165)].all(((x, y)) => rgb(board.color_at(x, y)) == 0x1767c9)
 }
 
-test "a given's dot has its cell's color" {
+test "a dot has its cell's color" {
   board = sheet()
   expect rgb(board.color_at(3.195, 0.805)) == 0x23253d
   expect rgb(board.color_at(0.195, 2.805)) == 0xffffff
@@ -73,7 +73,7 @@ test "a given's dot has its cell's color" {
 // The cake with only counts. Row 8, column 1 is marked blank, and row 7, column 12 is shaded.
 fn cake_with_two_marks() -> BoardOnPage {
   puzzle = cake(Recipe { has_runs: false, has_links: false })
-  clues: List<Clue> = [:given(91, false), :count(91, 3), :given(89, true), :count(89, 3)]
+  clues: List<Clue> = [:dot(91, false), :count(91, 3), :dot(89, true), :count(89, 3)]
   expect clues.all(clue => puzzle.clues.has(clue))
   board = open_sharp_player(puzzle)
   board.tap(89)

@@ -10,12 +10,12 @@ pub data Scene {
   marks: List<Mark>,
   stages: List<Stage> = [],  // It's empty where the surprises are kept secret.
   clues: List<Clue> = [],
-  faded: List<Int> = [],      // The positions of clues that have nothing more to say.
-  broken: List<Int> = [],     // The positions of clues that the marks contradict.
-  lit: List<Clue> = [],       // The clues that are being used.
-  arriving: List<Int> = [],   // Cells whose marks are growing in.
-  growth: F64 = 1.0,          // How far they've grown, from 0 to 1.
-  framed: List<Int> = [],     // Cells that get an orange frame.
+  faded: List<Int> = [],              // The positions of clues that have nothing more to say.
+  broken: List<Int> = [],             // The positions of clues that the marks contradict.
+  lit: List<Clue> = [],               // The clues that are being used.
+  arriving: List<Int> = [],           // Cells whose marks are growing in.
+  growth: F64 = 1.0,                  // How far they've grown, from 0 to 1.
+  framed: List<Int> = [],             // Cells that get an orange frame.
   is_finished_picture: Bool = false,  // It has no lines, and its surprises are in color.
   lasso: List<Point> = [],
   lasso_for: Surprise = 1,

@@ -36,9 +36,9 @@ pub view Tuner() {
       <KindChoice kind={:runs} label="Run lengths"/>
       <KindChoice kind={:link} label="Same-color links"/>
     </div>
-    if count_of(:given) is some(givens) and givens > 0 {
-      <p class="small-print" id="givens">
-        "{givens.with_noun("cell is", "cells are")} simply given, where no clue would do."
+    if count_of(:dot) is some(dots) and dots > 0 {
+      <p class="small-print" id="dots">
+        "{dots.with_noun("cell is", "cells are")} simply given, where no clue would do."
       </p>
     }
     <button on.click={studio.follow(Recipe { ..studio.recipe, seed: studio.recipe.seed + 1 })}>

@@ -25,14 +25,14 @@ test "each level, and each new try, has its own clues for the same drawing" {
   expect tab.is_disabled("Undo")
 }
 
-test "the last kind of clue can't be turned off, and givens are owned up to" {
+test "the last kind of clue can't be turned off, and the maker is told of any dots" {
   tab = open_still("/")
-  expect tab.count(css("#givens")) == 0
+  expect tab.count(css("#dots")) == 0
   tab.click("Neighborhood counts")
   tab.click("Run lengths")
   expect tab.is_disabled("Same-color links") and tab.is_enabled("Run lengths")
   puzzle = cake(Recipe { has_counts: false, has_runs: false })
   expect_clues_of(tab, puzzle)
-  givens = puzzle.clues.count(clue => clue.kind() == :given)
-  expect tab.texts(css("#givens")) == ["{givens} cells are simply given, where no clue would do."]
+  dots = puzzle.clues.count(clue => clue.kind() == :dot)
+  expect tab.texts(css("#dots")) == ["{dots} cells are simply given, where no clue would do."]
 }

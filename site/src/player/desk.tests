@@ -114,7 +114,7 @@ test "for random marks, the clues that are red and called broken are those that 
     (:count(4, 4), ["count (2,2)"]),
     (:link(2, 6), ["letter (1,3)", "letter (3,1)"]),
     (:link(7, 8), ["stitch right of (3,2)"]),
-    (:given(0, true), ["dot (1,1)"]),
+    (:dot(0, true), ["dot (1,1)"]),
   ]
 
   board = open_every_kind()

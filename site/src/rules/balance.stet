@@ -1,4 +1,4 @@
-// Counts, links, givens and comparisons of two counts are all one kind of sum, which is solved
+// Counts, links, dots and comparisons of two counts are all one kind of sum, which is solved
 // here.
 import ./grid { are_distinct }
 import ./mark { Mark, agree, mark_at, shades, shading_of }

@@ -4,21 +4,22 @@ import ./grid { Grid, Line }
 import ./mark { shades }
 import ./runs
 
-// A given is a cell whose color is simply shown. It's for drawings that offer no other way in.
+// A dot simply shows its cell's color. It's for drawings that offer no other way in, and dots.stet
+// keeps them to a minimum.
 pub type Clue =
   | count(center: Int, total: Int)
   | runs(line: Line, lengths: List<Int>)
   | link(first: Int, second: Int)
-  | given(cell: Int, is_shaded: Bool)
+  | dot(cell: Int, is_shaded: Bool)
 
-pub type Kind = count | runs | link | given
+pub type Kind = count | runs | link | dot
 
 pub fn Clue.kind(self) -> Kind {
   match self {
     :count(_, _) => :count
     :runs(_, _) => :runs
     :link(_, _) => :link
-    :given(_, _) => :given
+    :dot(_, _) => :dot
   }
 }
 
@@ -30,7 +31,7 @@ pub fn runs_in(drawing: Drawing, line: Line) -> Clue {
   :runs(line, runs.lengths_of(drawing.grid.cells_of(line).map(cell => drawing.shaded[cell])))
 }
 
-pub fn given_in(drawing: Drawing, cell: Int) -> Clue { :given(cell, drawing.shaded[cell]) }
+pub fn dot_in(drawing: Drawing, cell: Int) -> Clue { :dot(cell, drawing.shaded[cell]) }
 
 // The cells that a clue says something about.
 pub fn Clue.cells(self, grid: Grid) -> List<Int> {
@@ -38,7 +39,7 @@ pub fn Clue.cells(self, grid: Grid) -> List<Int> {
     :count(center, _) => grid.neighborhood(center)
     :runs(line, _) => grid.cells_of(line)
     :link(first, second) => [first, second]
-    :given(cell, _) => [cell]
+    :dot(cell, _) => [cell]
   }
 }
 
@@ -69,7 +70,7 @@ pub fn letters_fit(grid: Grid, clues: [Clue]) -> Bool {
 
 pub fn Clue.fits(self, grid: Grid) -> Bool {
   match self {
-    :count(cell, _) | :given(cell, _) => grid.has(cell)
+    :count(cell, _) | :dot(cell, _) => grid.has(cell)
     :runs(line, _) => grid.lines().has(line)
     :link(first, second) => grid.has(first) and grid.has(second) and first != second
   }
@@ -82,7 +83,7 @@ pub spec fn Clue.describes(self, grid: Grid, picture: [Bool]) -> Bool {
     :runs(line, lengths) =>
       runs.runs_in(grid.along(line).map(cell => shades(picture, cell))) == lengths
     :link(first, second) => shades(picture, first) == shades(picture, second)
-    :given(cell, is_shaded) => shades(picture, cell) == is_shaded
+    :dot(cell, is_shaded) => shades(picture, cell) == is_shaded
   }
 }
 
@@ -93,6 +94,6 @@ pub fn Clue.is_true_of(self, drawing: Drawing) -> Bool {
     :count(center, _) => self == count_in(drawing, center)
     :runs(line, _) => self == runs_in(drawing, line)
     :link(first, second) => drawing.shaded[first] == drawing.shaded[second]
-    :given(cell, _) => self == given_in(drawing, cell)
+    :dot(cell, _) => self == dot_in(drawing, cell)
   }
 }

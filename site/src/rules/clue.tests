@@ -19,7 +19,7 @@ test "a clue that misdescribes the drawing isn't true of it" {
   expect not Clue.link(1, 2).is_true_of(flag())
   expect not Clue.count(5, 4).is_true_of(flag())
   expect not Clue.runs(:row(0), [1, 2]).is_true_of(flag())
-  expect not Clue.given(2, true).is_true_of(flag())
+  expect not Clue.dot(2, true).is_true_of(flag())
 }
 
 test "only the links that aren't between neighbors use up a letter" {

@@ -19,7 +19,7 @@ const max_trials = 8
 pub fn compose(drawing: Drawing, recipe: Recipe) -> Puzzle {
   claim result.drawing == drawing
   claim every dot in result.clues {
-    if dot.kind() == :given {
+    if dot.kind() == :dot {
       not dots.is_needless(drawing, recipe.level, result.clues, dot)
     }
   }
@@ -56,7 +56,7 @@ fn attempt(drawing: Drawing, recipe: Recipe, number: Int) -> Draft {
 fn lead_through_rest(edit draft: Draft) {
   while first_unknown(draft, uncircled) is some(cell) {
     ranked = draft.ranked(candidate => candidate.is_discreet_in(uncircled))
-    draft.add(ranked.first() else clue.given_in(draft.drawing, cell))
+    draft.add(ranked.first() else clue.dot_in(draft.drawing, cell))
   }
 }
 
@@ -64,7 +64,7 @@ fn open(edit draft: Draft, surprise: Surprise) {
   while first_unknown(draft, surprise) is some(cell) {
     choice = least_revealing(draft, patient_clues(draft, surprise))
       else least_revealing(draft, draft.ranked(candidate => candidate.is_discreet_in(surprise)))
-      else clue.given_in(draft.drawing, cell)
+      else clue.dot_in(draft.drawing, cell)
     draft.add(choice)
   }
 }

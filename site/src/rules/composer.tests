@@ -28,7 +28,7 @@ test "any drawing gets a puzzle that keeps to its recipe" (
   expect recipe.level == :tricky or comparisons(puzzle) == 0
 }
 
-test "every sample keeps its surprise for last, with all three kinds of clue and no givens" {
+test "every sample keeps its surprise for last, with all three kinds of clue and no dots" {
   set_time_limit(120s)
   puzzle = compose(each(Sample.all).drawing(), Recipe { level: each(Level.all), seed: each(0, 1) })
   expect exposed(puzzle) == 0

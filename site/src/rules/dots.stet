@@ -13,7 +13,7 @@ import ./trace { Trace }
 // The draft's clues, with each dot taken out or replaced if that loses nothing.
 pub fn kept_to_a_minimum(draft: Draft) -> List<Clue> {
   claim every dot in result {
-    if dot.kind() == :given {
+    if dot.kind() == :dot {
       not is_needless(draft.drawing, draft.recipe.level, result, dot)
     }
   }
@@ -26,12 +26,12 @@ pub fn kept_to_a_minimum(draft: Draft) -> List<Clue> {
     for at, dot in before {
       invariant has_changed
         or clues == before and every kept in before[..at] {
-          if kept.kind() == :given {
+          if kept.kind() == :dot {
             not is_needless(draft.drawing, draft.recipe.level, before, kept)
           }
         }
 
-      if dot.kind() == :given and doing_without(draft, clues, dot) is some(better) {
+      if dot.kind() == :dot and doing_without(draft, clues, dot) is some(better) {
         clues = better
         has_changed = true
       }

@@ -35,7 +35,7 @@ fn needless_dots(puzzle: Puzzle, recipe: Recipe) -> List<Clue> {
   drawing = puzzle.drawing
   exposed = exposed_cells(drawing.stages, puzzle.trace).size
   allowed = true_clues(drawing).filter(clue => recipe.allows(clue.kind()))
-  puzzle.clues.filter(dot => dot.kind() == :given).filter(dot => {
+  puzzle.clues.filter(dot => dot.kind() == :dot).filter(dot => {
     others = puzzle.clues.filter(clue => clue != dot)
     var trials =
       allowed.map(clue => copy others + [clue]).filter(it => has_room_for_letters(drawing, it))
@@ -57,7 +57,7 @@ test "a gentle puzzle's spare counts leave no needless dot behind" {
   expect needless_dots(puzzle, recipe) == []
 
   // It once had 28.
-  expect 0 < puzzle.clues.count(clue => clue.kind() == :given) < 28
+  expect 0 < puzzle.clues.count(clue => clue.kind() == :dot) < 28
 }
 
 test "no dot could go, or give way to another allowed clue" (
@@ -122,7 +122,7 @@ fn composed_promptly(drawing: Drawing, recipe: Recipe) -> Puzzle {
 test "dots that no link can replace don't hold the composer up" {
   set_time_limit(120s)
   puzzle = composed_promptly(drawn(speckled), Recipe { level: :tricky, has_counts: false })
-  expect puzzle.clues.any(clue => clue.kind() == :given)
+  expect puzzle.clues.any(clue => clue.kind() == :dot)
 }
 
 test "dots don't hold the composer up on drawings whose circle is in many pieces" {

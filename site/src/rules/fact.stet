@@ -57,7 +57,7 @@ pub fn Fact.of(grid: Grid, clue: Clue) -> Fact {
     :count(center, total) => :balance(Balance { plus: grid.neighborhood(center), total })
     :runs(line, lengths) => :runs(grid.cells_of(line), lengths)
     :link(first, second) => :balance(Balance { plus: [first], minus: [second], total: 0 })
-    :given(cell, is_shaded) => :balance(Balance { plus: [cell], total: Int(is_shaded) })
+    :dot(cell, is_shaded) => :balance(Balance { plus: [cell], total: Int(is_shaded) })
   }
 }
 

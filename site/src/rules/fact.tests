@@ -23,9 +23,9 @@ test "a link carries either color either way, and says nothing by itself" {
   expect after(link, "??? ??? ???") == "??? ??? ???"
 }
 
-test "runs and givens settle their own cells" {
+test "runs and dots settle their own cells" {
   expect after(Fact.of(three, :runs(:column(1), [2])), "??? ??? ???") == "??? ?#? ???"
-  expect after(Fact.of(three, :given(2, false)), "??? ??? ???") == "??. ??? ???"
+  expect after(Fact.of(three, :dot(2, false)), "??? ??? ???") == "??. ??? ???"
 }
 
 test "two counts that overlap can settle what neither does alone" {

@@ -139,7 +139,7 @@ fn put_clue(edit bytes: List<u8>, grid: Grid, clue: Clue) {
 
   bytes.push(u8(Int(clue.kind())))
   match clue {
-    :count(cell, _) | :given(cell, _) => bytes.push(u8(cell))
+    :count(cell, _) | :dot(cell, _) => bytes.push(u8(cell))
     :runs(:row(row), _) => bytes.push(u8(row))
     :runs(:column(column), _) => bytes.push(u8(grid.side + column))
     :link(first, second) => bytes.extend([u8(first), u8(second)])
@@ -301,7 +301,7 @@ fn Reader.clue(edit self, drawing: Drawing) -> Clue? {
     :count => clue.count_in(drawing, try @cell(grid))
     :runs => clue.runs_in(drawing, try grid.lines().get(try @byte()))
     :link => Clue.link(try @cell(grid), try @cell(grid))
-    :given => clue.given_in(drawing, try @cell(grid))
+    :dot => clue.dot_in(drawing, try @cell(grid))
   }
 }
 

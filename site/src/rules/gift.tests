@@ -5,7 +5,7 @@ import ./recipe { Recipe }
 type SmallSide = Int where 1 <= it <= 5
 
 fn tiny() -> Gift {
-  clues: List<Clue> = [:given(0, true), :link(0, 3), :count(1, 2), :runs(:column(1), [1])]
+  clues: List<Clue> = [:dot(0, true), :link(0, 3), :count(1, 2), :runs(:column(1), [1])]
   puzzle = Puzzle.checked(drawn("#. o@"), clues) else panic("it can be solved")
   Gift { puzzle, title: "Hi", message: "é" }
 }
@@ -60,7 +60,7 @@ test "an old link opens with its circle as surprise 1 and no caption, and keeps 
 
 test "each cell's surprise and each caption come back" (side: Side, seed: Int, captions: Captions) {
   drawing = each(jumbled_drawing(side, seed), random_drawing(side, seed))
-  dots = drawing.grid.cells().map(cell => clue.given_in(drawing, cell))
+  dots = drawing.grid.cells().map(cell => clue.dot_in(drawing, cell))
   puzzle = Puzzle.checked(drawing, dots) else panic("every cell is given")
   gift = Gift { ..wordless(puzzle), captions: each(captions, no_captions) }
   expect Gift.from_code(gift.code()) == gift
@@ -111,8 +111,8 @@ test "a code with too few clues, or far too many, is refused" {
 test "a puzzle with as many clues as any can have still opens, and so do the longest words" {
   drawing = random_drawing(15, 3)
   cells = drawing.grid.cells()
-  clues = cells.map(cell => clue.given_in(drawing, cell))
-    + cells.map(cell => clue.count_in(drawing, cell))
+  clues =
+    cells.map(cell => clue.dot_in(drawing, cell)) + cells.map(cell => clue.count_in(drawing, cell))
   puzzle = Puzzle.checked(drawing, clues) else panic("every cell is given")
   gift = Gift { puzzle, title: "t".repeat(65_535), message: "é".repeat(32_767) }
   expect Gift.from_code(gift.code()) == gift

@@ -34,22 +34,21 @@ fn starts_for(picture: Str, clues: [Clue]) -> List<Text> {
 }
 
 test "a round that comes to just the share is given" {
-  expect starts_for("## ##", [:given(0, true), :link(0, 1), :link(1, 2), :link(2, 3)])
+  expect starts_for("## ##", [:dot(0, true), :link(0, 1), :link(1, 2), :link(2, 3)])
     == ["????", "##??", "###?"]
 }
 
 test "the round that would solve the puzzle is held back, though it fits" {
-  expect starts_for("## ..", [:given(0, true), :link(0, 1), :count(3, 2)])
-    == ["????", "#???", "#???"]
-  expect starts_for("#. ..", [:given(0, true), :count(3, 1)]) == ["????", "????", "????"]
+  expect starts_for("## ..", [:dot(0, true), :link(0, 1), :count(3, 2)]) == ["????", "#???", "#???"]
+  expect starts_for("#. ..", [:dot(0, true), :count(3, 1)]) == ["????", "????", "????"]
 }
 
 test "the first round that finds a circled cell is held back, with all that follow it" {
-  chain: List<Clue> = [:given(0, true), :link(0, 1), :link(1, 2), :link(2, 3)]
+  chain: List<Clue> = [:dot(0, true), :link(0, 1), :link(1, 2), :link(2, 3)]
   expect starts_for("## @#", chain) == ["????", "##??", "##??"]
   expect starts_for("#C ##", chain) == ["????", "#???", "#???"]
   expect starts_for("B# ##", chain) == ["????", "????", "????"]
-  expect starts_for("o. ##", [:given(0, false), :link(0, 1), :count(0, 2)])
+  expect starts_for("o. ##", [:dot(0, false), :link(0, 1), :count(0, 2)])
     == ["????", "????", "????"]
 }
 

@@ -1,6 +1,6 @@
 // Drawings, puzzles and marks that several files of tests share.
 import random
-import ./clue { Clue, count_in, given_in, runs_in }
+import ./clue { Clue, count_in, dot_in, runs_in }
 import ./composer
 import ./drawing { Drawing, Surprise, all_surprises, piece_starts, uncircled }
 import ./gift { Gift }
@@ -148,7 +148,7 @@ pub fn fullest() -> Puzzle {
     }
   }
 
-  clues.extend(cells.reversed().map(cell => given_in(drawing, cell)))
+  clues.extend(cells.reversed().map(cell => dot_in(drawing, cell)))
   Puzzle.checked(drawing, clues[..max_clues]) else panic("it can be solved")
 }
 

@@ -6,7 +6,7 @@ import ./recipe { Level, Recipe }
 import ./samples { Sample }
 
 fn diagonal() -> Puzzle {
-  clues: List<Clue> = [:given(0, true), :link(0, 3), :count(1, 2)]
+  clues: List<Clue> = [:dot(0, true), :link(0, 3), :count(1, 2)]
   Puzzle.checked(drawn("#. .@"), clues) else panic("it can be solved")
 }
 
@@ -50,7 +50,7 @@ test "each hint follows from its clues and the marks so far, and the surprises c
 fn words_for(picture: Str, text: Str, clues: [Clue]) -> Text {
   (drawing, marks) = (drawn(picture), marks_from(text))
   marked = drawing.grid.cells().filter(cell => marks[cell] != :unknown)
-  dots = marked.map(cell => clue.given_in(drawing, cell))
+  dots = marked.map(cell => clue.dot_in(drawing, cell))
   puzzle = Puzzle.checked(drawing, dots + clues) else panic("it can be solved")
   next_hint(puzzle, marks)?.explanation() else ""
 }
@@ -64,7 +64,7 @@ test "each kind of deduction is put in its own words" {
     == "Every way of fitting this line's runs agrees about the framed cell."
   expect words_for(".. ##", ".?##", [:link(0, 1)])
     == "These two cells are linked, so the framed one is blank too."
-  expect words_for(".. ##", ".?##", [:given(1, false)]) == "The dot shows that this cell is blank."
+  expect words_for(".. ##", ".?##", [:dot(1, false)]) == "The dot shows that this cell is blank."
   expect words_for("#.# ... ...", "?.??.....", [:count(0, 1), :count(1, 2), :link(2, 0)])
     == "Compare the 1 and the 2. Any difference between them comes from the cells that they don't share, and that settles the framed cell."
 }

@@ -13,7 +13,7 @@ fn cells_of(side: Int, clue: Clue) -> List<Int> {
       :runs(:row(row), _) => y == row
       :runs(:column(column), _) => x == column
       :link(first, second) => cell == first or cell == second
-      :given(given, _) => cell == given
+      :dot(dotted, _) => cell == dotted
     }
   })
 }
@@ -43,7 +43,7 @@ fn ways_for(side: Int, clue: Clue) -> Ways {
       :count(_, total) => runs.sum() == total
       :runs(_, lengths) => runs == lengths
       :link(_, _) => runs.sum() != 1
-      :given(_, is_shaded) => (bits == 1) == is_shaded
+      :dot(_, is_shaded) => (bits == 1) == is_shaded
     }
 
     if not is_true { continue }

@@ -3,7 +3,7 @@ import ./helpers { drawn }
 import ./mark { marks_from, text_of }
 
 fn diagonal() -> Puzzle {
-  clues: List<Clue> = [:given(0, true), :link(0, 3), :count(1, 2), :runs(:column(1), [1])]
+  clues: List<Clue> = [:dot(0, true), :link(0, 3), :count(1, 2), :runs(:column(1), [1])]
   Puzzle.checked(drawn("#. .@"), clues) else panic("it can be solved")
 }
 

@@ -24,7 +24,7 @@ pub fn Recipe.allows(self, kind: Kind) -> Bool {
     :count => @has_counts
     :runs => @has_runs
     :link => @has_links
-    :given => true
+    :dot => true
   }
 }
 

@@ -1,5 +1,5 @@
 import random
-import ./clue { count_in, given_in, runs_in }
+import ./clue { count_in, dot_in, runs_in }
 import ./composer { compose }
 import ./drawing { Drawing }
 import ./exposure { exposed_cells }
@@ -12,7 +12,7 @@ import ./samples { Sample }
 const three = Grid { side: 3 }
 
 test "a deduction waits for the round after the one that it depends on" {
-  clues: List<Clue> = [:link(1, 2), :link(0, 1), :given(0, true), :runs(:column(2), [1])]
+  clues: List<Clue> = [:link(1, 2), :link(0, 1), :dot(0, true), :runs(:column(2), [1])]
   trace = solve(three, clues)
   expect trace.found_in == [1, 2, 3, none, none, 4, none, none, 4]
   expect trace.moves.map(move => move.clues) == [[2], [1], [0], [3]]
@@ -21,7 +21,7 @@ test "a deduction waits for the round after the one that it depends on" {
 }
 
 test "counts are compared only when no single clue helps, and only if that's allowed" {
-  clues: List<Clue> = [:count(0, 1), :count(1, 3), :given(6, false), :link(6, 7)]
+  clues: List<Clue> = [:count(0, 1), :count(1, 3), :dot(6, false), :link(6, 7)]
   expect solve(three, clues).found_in == [none, none, 3, none, none, 3, 1, 2, none]
   expect solve(three, clues, may_compare: false).round_count == 2
 }
@@ -58,7 +58,7 @@ fn some_clues(drawing: Drawing, seed: Int) -> List<Clue> {
   var clues = rng.sample(three.cells(), 4).map(cell => count_in(drawing, cell))
   clues.append(rng.sample(three.lines(), rng.below(3)).map(line => runs_in(drawing, line)))
   clues.push(:link(rng.below(4), 4 + rng.below(5)))
-  if rng.chance(0.3) { clues.push(given_in(drawing, rng.below(9))) }
+  if rng.chance(0.3) { clues.push(dot_in(drawing, rng.below(9))) }
   clues.filter(clue => clue.is_true_of(drawing))
 }
 
@@ -82,7 +82,7 @@ test "on a grid of any size, with any clues, each cell is found in the round tha
   for cell in drawing.grid.cells() {
     clues.push(count_in(drawing, cell))
     clues.push(
-      if rng.chance(0.1) { given_in(drawing, cell) } else { :link(cell, rng.below(side * side)) }
+      if rng.chance(0.1) { dot_in(drawing, cell) } else { :link(cell, rng.below(side * side)) }
     )
   }
 

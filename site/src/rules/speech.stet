@@ -40,7 +40,7 @@ spec fn is_drawn_at(grid: Grid, clue: Clue, cell: Int) -> Bool {
     :count(center, _) => center == cell
     :runs(line, _) => grid.along(line).has(cell)
     :link(first, second) => first == cell or second == cell
-    :given(dotted, _) => dotted == cell
+    :dot(dotted, _) => dotted == cell
   }
 }
 
@@ -55,7 +55,7 @@ fn rank_of(clue: Clue, cell: Int) -> (Int, Int) {
     :runs(:row(_), _) => (1, 0)
     :runs(:column(_), _) => (2, 0)
     :link(first, second) => (3, if first == cell { second } else { first })
-    :given(_, _) => (4, 0)
+    :dot(_, _) => (4, 0)
   }
 }
 
@@ -66,8 +66,8 @@ fn phrase_for(grid: Grid, clue: Clue, cell: Int) -> Text {
     :runs(:column(_), lengths) => "{runs_phrase(lengths)} in the column"
     :link(first, second) =>
       "the same color as {place_of(grid, if first == cell { second } else { first })}"
-    :given(_, true) => "a dark dot, for shaded"
-    :given(_, false) => "a white dot, for blank"
+    :dot(_, true) => "a dark dot, for shaded"
+    :dot(_, false) => "a white dot, for blank"
   }
 }
 
@@ -93,7 +93,7 @@ fn whereabouts(grid: Grid, clue: Clue) -> Text {
     :runs(:row(row), _) => "the run lengths of row {row + 1}"
     :runs(:column(column), _) => "the run lengths of column {column + 1}"
     :link(a, b) => "the link between {place_of(grid, min(a, b))} and {place_of(grid, max(a, b))}"
-    :given(cell, _) => "the dot at {place_of(grid, cell)}"
+    :dot(cell, _) => "the dot at {place_of(grid, cell)}"
   }
 }
 

@@ -9,7 +9,7 @@ const three = Grid { side: 3 }
 
 test "every clue of a crowded cell is told, in a fixed order, and only the broken ones as broken" {
   clues: List<Clue> = [
-    :given(5, false),
+    :dot(5, false),
     :link(8, 5),
     :link(5, 0),
     :runs(:column(2), [1]),
@@ -53,7 +53,7 @@ test "a hint places each kind of clue" {
   expect places_told([:link(6, 1)], [(6, true)])
     == "This uses the link between row 1, column 2 and row 3, column 1. "
       + "The framed cell is at row 3, column 1."
-  expect places_told([:given(1, true)], [(1, true)])
+  expect places_told([:dot(1, true)], [(1, true)])
     == "This uses the dot at row 1, column 2. The framed cell is at row 1, column 2."
 }
 

@@ -61,7 +61,7 @@ spec fn clue_bytes(grid: Grid, clue: Clue) -> [u8] {
     :runs(:row(row), _) => [1, byte_of(row)]
     :runs(:column(column), _) => [1, byte_of(grid.side + column)]
     :link(first, second) => [2, byte_of(first), byte_of(second)]
-    :given(cell, _) => [3, byte_of(cell)]
+    :dot(cell, _) => [3, byte_of(cell)]
   }
 }
 
