@@ -199,7 +199,7 @@ h1 em { color: var(--surprise); }
 
 /* Zoom enlarges a board even if its cells were big enough already. */
 .zoom-frame.zoomed > div { width: 125%; }
-#sought { position: absolute; scroll-margin: 0.5rem; pointer-events: none; }
+#sought-cell { position: absolute; scroll-margin: 0.5rem; pointer-events: none; }
 .zoom-switch label { flex: none; }
 
 /* The switch is for small screens, but it stays for as long as it's on. */
@@ -349,7 +349,7 @@ h1 em { color: var(--surprise); }
   .hint ~ .panel { order: 1; }
 
   /* Scrolling back to the board brings its tools too, and so the hint's own place beside them. */
-  .zoom-frame { scroll-margin-top: 4.5rem; }
+  #whole-board { scroll-margin-top: 4.5rem; }
 
   @media (max-width: 48rem), (max-height: 32rem) {
     /* A board leaves just room for its tools in the window. */

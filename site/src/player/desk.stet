@@ -2,14 +2,14 @@
 import icons { Icon }
 import ../board/legend { Legend }
 import ../board/scene { Scene }
-import ../board/touch_board { Drag, TouchBoard }
+import ../board/touch_board { Drag }
 import ../rules/gesture
 import ../rules/hint { Hint, next_hint }
 import ../rules/mark { Mark }
 import ../rules/play
 import ../rules/puzzle { Puzzle }
 import ../rules/speech
-import ./zoom_frame { ZoomFrame }
+import ./in_view { BoardInView }
 
 // The captions are those that the marks have earned. The children are more buttons for the toolbar.
 pub view Desk(
@@ -22,10 +22,7 @@ pub view Desk(
   var brush = Mark.shaded
   var drag: Drag? = none
   var asked_about: Hint? = none
-  var is_zoomed = false
-
-  // The cell that the player was last at, or was last shown.
-  var sought = 0
+  var hints_asked = 0
 
   // A hint stays up while the player fills its cells in, and goes once the next one is another.
   live hint = match (@asked_about, next_hint(puzzle, marks)) {
@@ -40,22 +37,9 @@ pub view Desk(
     play.brushed(marks, used, gesture.cells_along(puzzle.drawing.grid, held.path))
   }
 
-  action seek(cell: Int, with_board: Bool = false) {
-    restart if running
-
-    @sought = cell
-    if @is_zoomed or with_board { await zoom_frame.bring_into_view(with_board) }
-  }
-
-  // On a touch screen a hint sticks to the window's edge, where it could cover its own clues.
-  fn seek_hint() {
-    is_stuck = @hint is not none and Window.matches_media("(pointer: coarse)")
-    seek(@hint?.cells().min() else @sought, with_board: is_stuck)
-  }
-
-  fn finish(held: Drag) {
-    @sought = held.path.last()?.cell(puzzle.drawing.grid) else @sought
-    on.mark(after(held))
+  fn ask_for_hint() {
+    @asked_about = next_hint(puzzle, marks)
+    @hints_asked += 1
   }
 
   // Without this, a hint that was asked for once would come back whenever it applied again.
@@ -76,55 +60,33 @@ pub view Desk(
             <span class="swatch"></span>"Blank"
           </button>
         </div>
-        <button
-          class="ghost end"
-          on.click={
-            @asked_about = next_hint(puzzle, marks)
-            seek_hint()
-          }
-        >
+        <button class="ghost end" on.click={ask_for_hint()}>
           <Icon name={icons.lightbulb}/>"Hint"
         </button>
         children()
       </div>
-      <ZoomFrame scene={@scene} is_zoomed={@is_zoomed} sought={@sought}>
-        <TouchBoard
-          scene={@scene}
-          label="The puzzle"
-          drag={edit @drag}
-          scrolls={@is_zoomed}
-          on.finish={finish(value)}
-          on.key_at={seek(value)}
-        />
-      </ZoomFrame>
-      <div class="toolbar zoom-switch">
-        <label>
-          <input
-            type="checkbox"
-            role="switch"
-            checked={@is_zoomed}
-            on.change={
-              @is_zoomed = checked
-              seek_hint()
-            }
-          />
-          "Zoom"
-        </label>
-        if @is_zoomed {
-          <span class="small-print end">"Swipe to move about, and tap to mark."</span>
-        }
-      </div>
+      <BoardInView
+        scene={@scene}
+        hints_asked={@hints_asked}
+        drag={edit @drag}
+        on.finish={on.mark(after(value))}
+      />
     </section>
     <div class="side-panels">
       // It's the same for every puzzle while it's empty, and so it gives nothing away.
-      <div class="earned-captions" role="status" aria-atomic="false">
+      <div
+        class="earned-captions"
+        class.cover={not captions.is_empty()}
+        role="status"
+        aria-atomic="false"
+      >
         for at, caption in captions key at { <p class="caption">{caption}</p> }
       </div>
       <p class="sr-only hint-speech" role="status">
         if @hint is some(hint) { {speech.of_hint(puzzle.drawing.grid, hint)} }
       </p>
       if @hint is some(hint) {
-        <section class="panel hint" aria-label="Your hint">
+        <section class="panel hint cover" aria-label="Your hint">
           <p>{hint.explanation()}</p>
           <button on.click={on.mark(hint.followed(marks))}>
             if hint is :mistake(_) { "Clear it" } else { "Mark it for me" }
