@@ -1,19 +1,8 @@
-// What can be seen and reached on a phone.
+// What can be seen and reached on a phone. player/in_view.tests has its hints and its cursor.
 import test_tabs { css, wait }
-import ./page_helpers {
-  BoardOnPage, code_in, gift_in, is_above, is_left_of, loop_on_cake, maker_layout, open_still,
-  player_layout, store_marks,
-}
-import ./phone_helpers { Phone, holds_across, open_on_phone, open_phone, open_wordy_cake }
-import ./rules/composer
-import ./rules/drawing
-import ./rules/gift
-import ./rules/helpers { fullest, hat, right_marks_but }
-import ./rules/hint { next_hint }
-import ./rules/mark { Mark }
-import ./rules/puzzle
-import ./rules/recipe { Recipe }
-import ./rules/samples
+import ./page_helpers { is_above, is_left_of, maker_layout, player_layout, store_marks }
+import ./phone_helpers { Phone, holds_across, open_phone, open_wordy_cake }
+import ./rules/helpers { right_marks_but }
 
 with test_tabs
 
@@ -47,9 +36,6 @@ test "the nest's first caption appears in view on a narrow phone, and doesn't mo
   // A real phone also lengthens a page that's too wide, which puts a caption below its screen.
   expect not tab.overflows_horizontally(css("html"))
 }
-
-// These are too large to count as phones, but a hint has to be seen on them too.
-const tablets: List<(Int, Int)> = [(769, 513), (1024, 600), (820, 1100)]
 
 // Each control is within the window's width, clear of the others, and large enough for its words.
 fn Phone.expect_fit(self, within: Str = "main") {
@@ -191,114 +177,4 @@ test "on every phone, the player's board and picture fit, and a swipe beside the
   store_marks(board, right_marks_but(drawing, _ => false))
   expect tab.is_visible("Solve it again")
   phone.on_every_size(it => it.expect_boards_fit())
-}
-
-fn Phone.expect_hint_in_view(self, board: BoardOnPage, framed: [Int]) {
-  hint = @tab.bounding_box(css(".hint"))
-  expect @shows(css(".hint")) and @shows_any(board, framed)
-  expect @tab.count(css(".earned-captions p")) == 0
-    or not @tab.bounding_box(css(".earned-captions")).overlaps(hint)
-}
-
-test "on a small phone held sideways, each of the cake's first four hints can be seen" {
-  set_time_limit(120s)
-  phone = open_phone(each((568, 320), (667, 375), (740, 360)))
-  phone.tab.tap("Play it")
-  board = phone.player().0
-  for _ in 0..4 {
-    phone.tab.tap("Hint")
-    phone.expect_hint_in_view(board, board.framed())
-    phone.tab.tap("Mark it for me")
-  }
-}
-
-test "on a short phone, two long captions don't hide a hint, and come back after it" {
-  set_time_limit(120s)
-  maker = open_still("/")
-  loop_on_cake(maker, 1, 1, 13, first_row: 1, last_row: 4)
-  loop_on_cake(maker, 2, 4, 6)
-  loop_on_cake(maker, 3, 8, 10)
-  captions: List<Text> = [
-    "ONLY THREE CANDLES? WE RAN OUT OF ROOM FOR ALL THE OTHERS.",
-    "YOU DON'T LOOK A DAY OVER FOUR, WHATEVER YOUR KNEES MAY SAY",
-  ]
-
-  for at, caption in captions { maker.type("Caption for surprise {at + 1}", caption) }
-  wait(1s)
-  phone = open_phone(each((360, 560), (375, 553)), "/#play={code_in(maker.value("Link"))}")
-  tab = phone.tab
-  (board, drawing) = phone.player()
-  store_marks(board, right_marks_but(drawing, cell => drawing.stages[cell] == 3))
-  expect tab.is_visible("154 of 169 cells marked")
-  for is_zoomed in [false, true] {
-    if is_zoomed { tab.press_in("Zoom", "space") }
-    tab.scroll_by(css("main"), 0.0, -2000.0)
-    tab.tap("Hint")
-    phone.expect_hint_in_view(board, board.framed())
-    tab.tap("Mark it for me")
-    expect tab.texts(css(".earned-captions p")) == captions and phone.shows(css(".earned-captions"))
-  }
-}
-
-// Hint is pressed with the page at its top and at its end, with Zoom off and then on.
-fn Phone.expect_hint_on_every_size(self, board: BoardOnPage, marks: [Mark]) {
-  store_marks(board, marks)
-  framed = next_hint(gift_in(@tab.address()).puzzle, marks)?.cells() else []
-  for is_zoomed in [false, true] {
-    if is_zoomed { @tab.press_in("Zoom", "space") }
-    @on_every_size(it => {
-      for scroll in [-3000.0, 3000.0] {
-        @tab.scroll_by(css("main"), 0.0, scroll)
-        @tab.fire_event("Hint", "click")
-        it.expect_hint_in_view(board, framed)
-      }
-    }, also: tablets)
-  }
-}
-
-test "on every phone a hint can be seen, under the longest title and captions" {
-  set_time_limit(4m)
-  phone = open_wordy_cake()
-  phone.tab.tap("Play it")
-  (board, drawing) = phone.player()
-  marks = right_marks_but(drawing, cell => drawing.stages[cell] == 3)
-  phone.expect_hint_on_every_size(board, marks)
-  expect phone.tab.count(css(".earned-captions p")) == 2
-}
-
-test "on every phone, the hint with the longest words can be seen" {
-  set_time_limit(4m)
-  puzzle = hat(Recipe { level: :tricky })
-  compared = puzzle.trace.moves.first_where(move => move.clues.size == 2) else panic("it's tricky")
-  phone = open_on_phone(puzzle)
-  phone.expect_hint_on_every_size(phone.player().0, puzzle.trace.marks_after(compared.round - 1))
-  expect phone.tab.has_text(css(".hint"), "Compare the")
-}
-
-test "on every phone, a hint in a corner of the board with the most run lengths can be seen" {
-  set_time_limit(4m)
-  (puzzle, corner) = (fullest(), each(0, 224))
-  var marks = List.filled(225, Mark.unknown)
-  marks[corner] = Mark.of(not puzzle.drawing.shaded[corner])
-  phone = open_on_phone(puzzle)
-  phone.expect_hint_on_every_size(phone.player().0, marks)
-}
-
-test "with Zoom on, neither the captions nor a hint hide the keyboard's cursor" {
-  set_time_limit(4m)
-  phone = open_wordy_cake()
-  tab = phone.tab
-  tab.tap("Play it")
-  (board, drawing) = phone.player()
-  store_marks(board, right_marks_but(drawing, cell => drawing.stages[cell] == 3))
-  tab.tap("Zoom")
-  if each(false, true) { tab.tap("Hint") }
-  expect tab.count(css(".earned-captions p")) == 2
-  tab.resize(360, 480)
-  tab.focus(board.target)
-  tab.scroll_by(css("main"), 0.0, -3000.0)
-  for row in 1..13 {
-    tab.press("down")
-    expect Phone { tab, width: 360, height: 480 }.shows_any(board, [13 * row])
-  }
 }

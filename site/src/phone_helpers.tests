@@ -3,7 +3,7 @@
 import test_tabs { BoundingBox, BrowserTab, css, open_blank_tab, wait }
 import ./page_helpers { BoardOnPage, address_of, board_for, gift_in, loop_on_cake }
 import ./rules/drawing { Drawing }
-import ./rules/helpers { wordless }
+import ./rules/helpers { hat, wordless }
 import ./rules/puzzle { Puzzle }
 
 pub data Phone { tab: BrowserTab, width: Int, height: Int }
@@ -44,6 +44,30 @@ pub fn Phone.player(self) -> (BoardOnPage, Drawing) {
   (board_for(@tab, "The puzzle", puzzle), puzzle.drawing)
 }
 
+pub const zoom_frame = css(".zoom-frame")
+
+// All of the frame is in this window, so only the frame can hide a cell.
+pub fn open_hat_on_phone() -> (Phone, BoardOnPage) {
+  phone = open_on_phone(hat(), size: (390, 800))
+  phone.tab.set_reduced_motion(false)
+  expect phone.shows(zoom_frame)
+  (phone, phone.player().0)
+}
+
+// A diagonal swipe within Zoom's frame.
+pub fn swipe(board: BoardOnPage, from: F64, to: F64) {
+  board.tab.finger_down(zoom_frame, from, from)
+  board.tab.finger_move(zoom_frame, to, to)
+  board.tab.finger_up()
+  wait(1s)
+}
+
+pub fn touch(board: BoardOnPage, x: F64, y: F64) {
+  board.tab.finger_down(board.target, board.pixel(x), board.pixel(y))
+  board.tab.finger_up()
+  wait(1s)
+}
+
 // Upright and then sideways, from the smallest up, and on each side of where the layout changes.
 const sizes: List<(Int, Int)> = [
   (320, 320), (320, 568), (360, 560), (375, 553), (390, 664), (410, 780), (417, 720), (440, 830),
@@ -80,7 +104,7 @@ pub fn Phone.shows(self, target: Str) -> Bool {
 // Whether all of one of these cells is inside Zoom's frame and the window, with neither a caption
 // nor a hint over it.
 pub fn Phone.shows_any(self, board: BoardOnPage, cells: [Int]) -> Bool {
-  (canvas, frame) = (@tab.bounding_box(board.target), @tab.bounding_box(css(".zoom-frame")))
+  (canvas, frame) = (@tab.bounding_box(board.target), @tab.bounding_box(zoom_frame))
   notes = css(".earned-captions:has(p), .hint")
   covers = if @tab.count(notes) == 0 { [] } else { @tab.bounding_boxes(notes) }
   (corner, width) = (board.pixel(0.0), board.cell_width())
