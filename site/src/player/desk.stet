@@ -72,7 +72,7 @@ pub view Desk(
         on.finish={on.mark(after(value))}
       />
     </section>
-    <div class="side-panels">
+    <div class="notes">
       // It's the same for every puzzle while it's empty, and so it gives nothing away.
       <div
         class="earned-captions"

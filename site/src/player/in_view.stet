@@ -1,9 +1,9 @@
 // Scrolls the page and Zoom's frame, so that the player can see the cursor and a hint's cells. No
 // other code scrolls either of them.
 //
-// Anything that may lie over the board from below has the class `cover`, and is kept clear of. The
-// style sheet has the part of the job that happens while no code runs: it sticks those covers to
-// the window's edge, and keeps the browser's own scrolling clear of them.
+// Anything that may lie over the board from below has the class `cover`, and is kept clear of.
+// styles/in_view.css has the part of the job that happens while no code runs: it sticks the covers
+// to the window's edge, and keeps the browser's own scrolling clear of them.
 import browser
 import ../board/scene { Scene }
 import ../board/touch_board { Drag, TouchBoard }

@@ -1,5 +1,8 @@
 import test_tabs { css, wait }
-import ../page_helpers { BoardOnPage, code_in, gift_in, loop_on_cake, open_still, store_marks }
+import ../page_helpers {
+  BoardOnPage, board_for, code_in, gift_in, loop_on_cake, open_captioned_cake, open_still,
+  store_marks,
+}
 import ../phone_helpers {
   Phone, open_hat_on_phone, open_on_phone, open_phone, open_wordy_cake, swipe, touch,
 }
@@ -45,6 +48,24 @@ test "with Zoom on, neither the captions nor a hint hide the keyboard's cursor" 
     tab.press("down")
     expect Phone { tab, width: 360, height: 480 }.shows_any(board, [13 * row])
   }
+}
+
+test "in a narrow window, Tab doesn't leave the focus behind a caption" {
+  set_time_limit(120s)
+  tab = open_captioned_cake()
+  tab.click("Play it")
+  puzzle = gift_in(tab.address()).puzzle
+  board = board_for(tab, "The puzzle", puzzle)
+  store_marks(board, right_marks_but(puzzle.drawing, cell => puzzle.drawing.stages[cell] == 2))
+  tab.resize(390, 480)
+  tab.focus(board.target)
+
+  // The switch comes next. This puts it inside the window, but behind the caption.
+  tab.scroll_by(css("main"), 0.0, tab.bounding_box("Zoom").y - 440.0)
+  expect tab.bounding_box("Zoom").overlaps(tab.bounding_box(css(".earned-captions")))
+  tab.press("tab")
+  expect tab.is_focused("Zoom")
+  expect not tab.bounding_box("Zoom").overlaps(tab.bounding_box(css(".earned-captions")))
 }
 
 test "switching Zoom on shows the cell that was marked last" {
