@@ -3,7 +3,7 @@
 import test_tabs { BrowserTab, css, wait }
 import ./page_helpers {
   BoardOnPage, board_for, code_in, editor_in, gift_in, head_start_chosen, head_start_told,
-  is_asking, loop_on_cake, open_player, open_still,
+  is_asking, loop_on_cake, open_as_friend, open_player, open_still,
 }
 import ./rules/clue { Clue }
 import ./rules/drawing { Drawing }
@@ -29,7 +29,7 @@ fn expect_head_start(tab: BrowserTab, choice: Str, marked: Int, cells: Int) {
 // The rows of the board that the link opens with, which has no caption.
 fn rows_sent(tab: BrowserTab) -> List<Text> {
   link = tab.value("Link")
-  friend = open_still("/#play={code_in(link)}", browser: "friend")
+  friend = open_as_friend(link)
   expect friend.count(css(".earned-captions p")) == 0
   board_for(friend, "The puzzle", gift_in(link).puzzle).read().words().list().map(row => Text(row))
 }
@@ -49,7 +49,7 @@ test "Half opens the cake's link with the time-lapse's first round, and keeps it
   expect head_start_told(tab) == "The player starts with 52 of 169 cells marked."
   expect gift_in(tab.value("Link")).puzzle == puzzle and tab.value("Round") == "1"
   first_round = board_for(tab, "The time-lapse", puzzle).read()
-  friend = open_still("/#play={code_in(tab.value("Link"))}", browser: "friend")
+  friend = open_as_friend(tab.value("Link"))
   shown = board_for(friend, "The puzzle", puzzle).read()
   rows = shown.words().list()
   expect shown == first_round and friend.is_visible("52 of 169 cells marked")

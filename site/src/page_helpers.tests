@@ -92,6 +92,11 @@ pub fn open_still(address: Str, browser: Str = "tab") -> BrowserTab {
   tab
 }
 
+// A friend's browser has none of the maker's storage.
+pub fn open_as_friend(link: Str) -> BrowserTab {
+  open_still("/#play={code_in(link)}", browser: "friend")
+}
+
 pub fn open_player(gift: Gift) -> BoardOnPage {
   board_for(open_still(address_of(gift)), "The puzzle", gift.puzzle)
 }

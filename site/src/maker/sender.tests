@@ -1,7 +1,7 @@
 import test_tabs { BrowserTab, css, wait }
 import ../page_helpers {
-  BoardOnPage, board_for, code_in, editor_in, gift_in, loop_on_cake, open_captioned_cake,
-  open_still, punchline, setup, store_marks,
+  BoardOnPage, board_for, code_in, editor_in, gift_in, loop_on_cake, open_as_friend,
+  open_captioned_cake, open_still, punchline, setup, store_marks,
 }
 import ../rules/helpers { hat, right_marks_but }
 import ../rules/recipe { Recipe }
@@ -25,7 +25,7 @@ test "a friend who solves the copied link gets the maker's picture and words" {
   sent = maker.copied() else ""
   expect sent == maker.value("Link") and sent.starts_with("http")
 
-  friend = open_still("/#play={code_in(sent)}", browser: "friend")
+  friend = open_as_friend(sent)
   expect friend.texts(css("h1")) == ["For Zoë"]
   board = board_for(friend, "The puzzle", gift_in(sent).puzzle)
   for cell in [10, 11, 12, 70] { board.tap(cell) }
@@ -91,7 +91,7 @@ test "a title and a message are sent without their outer spaces, and blank ones 
   for field in ["Title", "Message"] { maker.type(field, "   ") }
   sent = gift_in(maker.value("Link"))
   expect sent.title == "" and sent.message == ""
-  friend = open_still("/#play={code_in(maker.value("Link"))}", browser: "friend")
+  friend = open_as_friend(maker.value("Link"))
   expect friend.texts(css("h1")) == ["A puzzle for you"]
   board = board_for(friend, "The puzzle", sent.puzzle)
   store_marks(board, right_marks_but(sent.puzzle.drawing, _ => false))

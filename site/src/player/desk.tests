@@ -3,7 +3,7 @@ import test_tabs { BrowserTab, css }
 import ../board/clue_listener { listen_to, to_be_heard }
 import ../board/clue_reader { red_on }
 import ../page_helpers {
-  BoardOnPage, board_for, code_in, gift_in, open_captioned_cake, open_every_kind, open_still,
+  BoardOnPage, board_for, gift_in, open_as_friend, open_captioned_cake, open_every_kind, open_still,
   punchline, setup, store_marks,
 }
 import ../rules/clue { Clue }
@@ -134,7 +134,7 @@ test "for random marks, the clues that are red and called broken are those that 
 fn play_captioned_cake() -> (BoardOnPage, Drawing) {
   sent = open_captioned_cake().value("Link")
   puzzle = gift_in(sent).puzzle
-  tab = open_still("/#play={code_in(sent)}", browser: "friend")
+  tab = open_as_friend(sent)
   (board_for(tab, "The puzzle", puzzle), puzzle.drawing)
 }
 
